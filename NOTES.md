@@ -1,0 +1,16 @@
+# Notes
+
+## Open questions about the spec
+- **Does a tied seat count as filled?** The spec asks both that every trial fills the seats and that an unsettled tie is reported. A tied seat is counted, but as tied between the named parties. It's never given to one of them.
+- **What if no party reaches its threshold?** Filling the seats and keeping the threshold then conflict. The threshold wins: such a trial is reported as leaving its seats empty, and reported counts like that are refused.
+- **What does an error rate mean?** The spec doesn't say. Here it's the most by which each party's count in a precinct may be off, in either direction, independently of every other count. A fault that leans the same way in many precincts isn't modeled.
+- **Are there several districts?** A run covers one pool of seats, under a divisor method. Thresholds are shares of the votes in that run's file.
+
+## Rules that must always hold
+1. Every trial fills exactly the available seats.
+2. Every trial agrees with a plain whole-number allocation of its counts.
+3. With no errors, every trial gives the original result.
+4. A tie that my rules can't settle is reported, and never settled for me.
+5. A party below its threshold gets nothing.
+6. No count is moved further than my error rate allows, or below zero.
+7. Every example in the report really happens, and I can reproduce it.
