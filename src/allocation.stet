@@ -37,27 +37,135 @@ pub fn Bid.beats(self, other: Bid) -> Bool {
   @tie_rank > other.tie_rank
 }
 
+// The claims' own definition of one bid coming before another: party a's bid when it holds
+// `a_held` seats, against party b's when it holds `b_held`.
+spec fn is_ahead(rules: Rules, votes: [Votes], a: Int, a_held: Int, b: Int, b_held: Int) -> Bool {
+  difference = votes[a] * rules.divisors[b_held] - votes[b] * rules.divisors[a_held]
+  if difference != 0 { return difference > 0 }
+  if rules.tie_rule == :more_votes and votes[a] != votes[b] { return votes[a] > votes[b] }
+  if rules.tie_rule == :fewer_seats and a_held != b_held { return a_held < b_held }
+  rules.parties[a].tie_rank > rules.parties[b].tie_rank
+}
+
+// Each party's last seat was won by a bid that's ahead of every qualified party's next bid.
+spec fn is_earned(rules: Rules, votes: [Votes], is_qualified: [Bool], won: [Size]) -> Bool {
+  every a in 0..votes.size {
+    every b in 0..votes.size {
+      if won[a] > 0 and is_qualified[b] and won[b] < rules.divisors.size {
+        is_ahead(rules, votes, a, won[a] - 1, b, won[b])
+      }
+    }
+  }
+}
+
+// The marked parties are exactly the qualified ones whose next bids no other is ahead of.
+spec fn are_leaders(
+  rules: Rules,
+  votes: [Votes],
+  is_qualified: [Bool],
+  won: [Size],
+  is_leader: [Bool],
+) -> Bool {
+  every a in 0..votes.size {
+    if is_leader[a] {
+      is_qualified[a] and every b in 0..votes.size {
+        if is_qualified[b] { is_leader[b] != is_ahead(rules, votes, a, won[a], b, won[b]) }
+      }
+    }
+  }
+}
+
+proof fn ranks_in_order(a: Bid, b: Bid, c: Bid) {
+  claim if not b.beats(a) and not c.beats(b) { not c.beats(a) }
+  claim if not b.beats(a) and b.beats(c) { a.beats(c) }
+  claim if a.beats(b) and not c.beats(b) { a.beats(c) }
+}
+
 // Marks the qualified parties whose next bids no other beats.
 fn find_leaders(rules: Rules, votes: [Votes], is_qualified: [Bool], won: [Size]) -> List<Bool> {
-  var best: Bid? = none
+  proved require rules.parties.size == votes.size,
+    is_qualified.size == votes.size,
+    won.size == votes.size
+  proved require is_qualified.has(true), every held in won { held < rules.seats() }
+  claim result.size == votes.size
+  claim are_leaders(rules, votes, is_qualified, won, result)
+
+  bids = List.filled_by(votes.size, party => bid(rules, votes, party, won[party]))
+  var best = is_qualified.find(true) else panic("a party has qualified")
   for party in 0..votes.size {
-    if not is_qualified[party] { continue }
-    next = bid(rules, votes, party, won[party])
-    if best is some(leading) and not next.beats(leading) { continue }
-    best = next
+    invariant 0 <= best < votes.size and is_qualified[best]
+    invariant every seen in 0..party {
+      if is_qualified[seen] { not bids[seen].beats(bids[best]) }
+    }
+
+    prove every seen in 0..party {
+      if not bids[seen].beats(bids[best]) and bids[party].beats(bids[best]) {
+        not bids[seen].beats(bids[party])
+      }
+    } by {
+      ranks_in_order(bids[party], bids[best], bids[seen])
+    }
+
+    if is_qualified[party] and bids[party].beats(bids[best]) { best = party }
   }
 
-  leading = best else panic("a party has qualified")
-  List.filled_by(
-    votes.size,
-    party => is_qualified[party] and not leading.beats(bid(rules, votes, party, won[party])),
-  )
+  prove every a in 0..votes.size {
+    every b in 0..votes.size {
+      if is_qualified[a] and is_qualified[b] and not bids[best].beats(bids[a]) {
+        bids[a].beats(bids[b]) == bids[best].beats(bids[b])
+      }
+    }
+  } by {
+    ranks_in_order(bids[a], bids[best], bids[b])
+    ranks_in_order(bids[best], bids[a], bids[b])
+  }
+
+  List.filled_by(votes.size, party => is_qualified[party] and not bids[best].beats(bids[party]))
+}
+
+// Gives a seat to each leader.
+fn award(edit won: [Size], is_leader: [Bool]) {
+  require won.size == is_leader.size
+  claim every party in 0..won.size { won[party] == (old won)[party] + Int(is_leader[party]) }
+  claim won.sum() == (old won).sum() + is_leader.count(leads => leads)
+
+  for party, leads in is_leader { won[party] += Int(leads) }
 }
 
 // Awards the seats in order of their bids. Equal bids only make a tie if there are too few seats
 // left for all of them. If no party qualifies, no seat is filled.
 pub fn allocate(rules: Rules, votes: [Votes]) -> Outcome {
   require votes.size == rules.parties.size
+  claim result.is_qualified.size == votes.size
+    and result.won.size == votes.size
+    and result.is_tied.size == votes.size
+
+  // The seats are filled exactly.
+  claim result.won.sum() + result.tied_seats
+    == if result.is_qualified.has(true) { rules.divisors.size } else { 0 }
+
+  // A party below its threshold gets nothing, and any other with a vote takes part.
+  claim every party in 0..votes.size {
+    result.is_qualified[party]
+      == (votes[party] > 0
+        and votes[party] * million >= votes.sum() * rules.parties[party].threshold)
+  }
+
+  claim every party in 0..votes.size {
+    if not result.is_qualified[party] { result.won[party] == 0 and not result.is_tied[party] }
+  }
+
+  // No party holds a seat that another has an equal or better right to.
+  claim is_earned(rules, votes, result.is_qualified, result.won)
+
+  // A reported tie is a real one.
+  claim if result.tied_seats > 0 {
+    result.is_tied.count(tied => tied) > result.tied_seats
+      and (every held in result.won { held < rules.divisors.size })
+      and are_leaders(rules, votes, result.is_qualified, result.won, result.is_tied)
+  } else {
+    not result.is_tied.has(true)
+  }
 
   total = votes.sum()
   is_qualified = List.filled_by(
@@ -67,17 +175,22 @@ pub fn allocate(rules: Rules, votes: [Votes]) -> Outcome {
   var won = List<Size>.filled(votes.size, 0)
   var seats_left = if is_qualified.has(true) { rules.seats() } else { 0 }
   while seats_left > 0 {
+    invariant won.size == votes.size and seats_left >= 0
+    invariant won.sum() + seats_left == if is_qualified.has(true) { rules.seats() } else { 0 }
+    invariant every party in 0..votes.size {
+      if not is_qualified[party] { won[party] == 0 }
+    }
+
+    invariant is_earned(rules, votes, is_qualified, won)
+
     is_leader = find_leaders(rules, votes, is_qualified, won)
-    if is_leader.count(leads => leads) > seats_left {
+    leaders = is_leader.count(leads => leads)
+    if leaders > seats_left {
       return Outcome { is_qualified, won, is_tied: is_leader, tied_seats: seats_left }
     }
 
-    for party, leads in is_leader {
-      if leads {
-        won[party] += 1
-        seats_left -= 1
-      }
-    }
+    award(edit won, is_leader)
+    seats_left -= leaders
   }
 
   Outcome { is_qualified, won, is_tied: List.filled(votes.size, false), tied_seats: 0 }
