@@ -1,0 +1,100 @@
+// The reported precinct counts, and the CSV that holds them.
+import csv
+import ./rules { Votes, max_reported_votes }
+
+// A Percent's units are millionths.
+pub type Percent = Decimal(4)
+pub type ErrorRate = Percent where 0 <= it <= 100
+pub type Count = Int where 0 <= it <= max_reported_votes
+
+// `votes` has an item for each party.
+pub data Precinct { name: Text, votes: List<Count>, error_rate: ErrorRate }
+
+// Only `parse` makes one, so all the votes together are at most `max_reported_votes`.
+pub type Counts { pub readonly parties: List<Text>, pub readonly precincts: List<Precinct> }
+
+// What's wrong with a file that the user supplied.
+pub data Invalid { message: Text }
+
+const name_column = "precinct"
+const rate_column = "error_percent"
+
+pub fn Counts.totals(self) -> List<Votes> {
+  List.filled_by(@parties.size, party => Votes(@precincts.sum(precinct => precinct.votes[party])))
+}
+
+// `default_rate` is for the precincts that have no error rate of their own.
+pub fn parse(text: Str, default_rate: ErrorRate?) -> Counts {
+  read_rows(text, default_rate) catch csv.ParseError(e) { fail Invalid { message: "{e}" } }
+}
+
+fn read_rows(text: Str, default_rate: ErrorRate?) -> Counts {
+  var reader = csv.named_reader(text, ',')
+  reader.rename_columns(name => name.trim())
+  columns = find_columns(reader.names)
+  var precincts = List<Precinct>(), names = Set<Text>(), total = 0
+  while reader.next() {
+    precinct = read_precinct(reader, columns, default_rate)
+    if names.has(precinct.name) {
+      fail invalid_row(reader, "the precinct \"{precinct.name}\" is listed twice")
+    }
+
+    total += precinct.votes.sum()
+    if total > max_reported_votes {
+      fail invalid_row(
+        reader,
+        "there are more than {max_reported_votes.with_commas()} votes in all",
+      )
+    }
+
+    names.add(precinct.name)
+    precincts.push(precinct)
+  }
+
+  if precincts.is_empty() { fail Invalid { message: "there are no precincts" } }
+  Counts { parties: columns.parties.map(column => reader.names[column]), precincts }
+}
+
+data Columns { name: Int, rate: Int?, parties: List<Int> }
+
+fn find_columns(header: [Text]) -> Columns {
+  name = header.find_where(title => title.equals_no_case_ascii(name_column))
+    else fail Invalid { message: "the header has no \"{name_column}\" column" }
+  rate = header.find_where(title => title.equals_no_case_ascii(rate_column))
+  var parties = List<Int>()
+  for column, title in header {
+    if title.is_empty() { fail Invalid { message: "column {column + 1} has no name" } }
+    if column != name and column != rate { parties.push(column) }
+  }
+
+  if parties.is_empty() { fail Invalid { message: "the header names no party" } }
+  Columns { name, rate, parties }
+}
+
+fn read_precinct(reader: csv.Reader, columns: Columns, default_rate: ErrorRate?) -> Precinct {
+  name = reader.row[columns.name].trim()
+  if name.is_empty() { fail invalid_row(reader, "the precinct has no name") }
+  votes = columns.parties.map(column => read_count(reader, column))
+  own_rate = if columns.rate is some(column) { reader.row[column].trim() } else { "" }
+  error_rate = if own_rate.is_empty() {
+    default_rate else fail invalid_row(reader, "no error rate: give --error, or an {rate_column}")
+  } else {
+    parse_rate(own_rate)
+      else fail invalid_row(reader, "{rate_column} must be 0 to 100, with up to 4 decimal places")
+  }
+
+  Precinct { name, votes, error_rate }
+}
+
+fn read_count(reader: csv.Reader, column: Int) -> Count {
+  cell = reader.row[column].trim()
+  if cell.parse_digits(10) is some(number) and Count.of(number) is some(count) { return count }
+  range = "a whole number from 0 to {max_reported_votes.with_commas()}"
+  fail invalid_row(reader, "the votes for {reader.names[column]} must be {range}, not \"{cell}\"")
+}
+
+fn parse_rate(text: Str) -> ErrorRate? { ErrorRate.of(try Percent.read(text)) }
+
+fn invalid_row(reader: csv.Reader, problem: Str) -> Invalid {
+  Invalid { message: "line {reader.line}: {problem}" }
+}

@@ -1,0 +1,48 @@
+test "it reads parties, precincts and error rates" {
+  counts =
+    parse("Precinct, Red,error_percent,Blue\r\n\"Mill, East\",10,2.5, 20\r\nQuay,1,,0\r\n", 0.5)
+  expect counts.parties == ["Red", "Blue"]
+  expect counts.precincts == [
+    Precinct { name: "Mill, East", votes: [10, 20], error_rate: 2.5 },
+    Precinct { name: "Quay", votes: [1, 0], error_rate: 0.5 },
+  ]
+  expect counts.totals() == [11, 20]
+}
+
+test "a default rate isn't needed if every precinct has its own" {
+  expect parse("precinct,Red,error_percent\nQuay,1,0\n", none).precincts[0].error_rate == 0
+  expect parse("precinct,Red,error_percent\nQuay,1,0\nMill,1,\n", none) fails Invalid {
+    message: "line 3: no error rate: give --error, or an error_percent",
+  }
+}
+
+fn problem(text: Str) -> Text {
+  _ = parse(text, 1) catch e { return e.message }
+  "none"
+}
+
+test problem {
+  ""                                => "the header has no \"precinct\" column"
+  "Red,Blue\n1,2"                   => "the header has no \"precinct\" column"
+  "precinct,error_percent\nA,1"     => "the header names no party"
+  "precinct,Red,\nA,1,2"            => "column 3 has no name"
+  "precinct,Red"                    => "there are no precincts"
+  "precinct,Red\n ,1"               => "line 2: the precinct has no name"
+  "precinct,Red\nA,1\nA ,2"         => "line 3: the precinct \"A\" is listed twice"
+  "precinct,Red\nA,1999999999\nB,1" => "none"
+  "precinct,Red\nA,2000000000\nB,1" => "line 3: there are more than 2,000,000,000 votes in all"
+  "precinct,Red,Red \nA,1,2"        => "two columns have the same name, on line 1"
+  "precinct,Red,Blue\nA,1"          => "a row has a different number of cells than the header, on line 2"
+}
+
+test "a count has to be a whole number in range" {
+  cell = each("", "-1", "1.5", "1 000", "2000000001", "99999999999999999999")
+  expect problem("precinct,Red\nA,{cell}")
+    == "line 2: the votes for Red must be a whole number from 0 to 2,000,000,000, not \"{cell}\""
+}
+
+test "an error rate has to be a percentage, and is never rounded" {
+  cell = each("-1", "100.0001", "0.00001", "1%")
+  expect problem("precinct,Red,error_percent\nA,1,{cell}")
+    == "line 2: error_percent must be 0 to 100, with up to 4 decimal places"
+}
