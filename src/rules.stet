@@ -1,4 +1,5 @@
 // An election's rules, in whole numbers. A party is known by its position in `Rules.parties`.
+import json { Json }
 
 // These limits keep a party's votes within 32 bits even if errors double them, and votes times a
 // divisor within an Int.
@@ -18,6 +19,7 @@ pub type Threshold = Int where 0 <= it < million
 
 // Says which of two parties gets a seat when their ratios are equal.
 pub type TieRule = more_votes | fewer_seats
+pub TieRule is Json
 
 pub data Party {
   threshold: Threshold = 0,
