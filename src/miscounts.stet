@@ -1,0 +1,93 @@
+// The counting errors, and the plain way to draw them: one trial at a time.
+//
+// A count's reach is the count times its error rate. Every whole error within the reach, up or
+// down, is equally likely. If the reach has a fraction, the next error beyond it is that fraction
+// as likely, so that small counts are neither exact nor always off by one.
+import random
+import ./counts { Count, Counts, ErrorRate }
+import ./rules { Votes, million }
+
+// Turns 32 random bits into what a count might have been, with one multiplication and no division.
+// Picture a slot of `1 << shift` points for each possible count, from `lowest` up. A draw picks one
+// of `span` points, leaving out `trim` at each end, which makes the two outer slots less likely.
+pub data Spread { lowest: u32, span: u32, trim: u32, shift: Shift }
+pub type Shift = u32 where it < 32
+
+// Returns the most votes by which a count can be off, which is its reach rounded up.
+pub fn largest_error(count: Count, rate: ErrorRate) -> Int {
+  (count * rate.units).ceil_div(million)
+}
+
+pub fn Spread.new(count: Count, rate: ErrorRate) -> Spread {
+  limit = largest_error(count, rate)
+  slots = u32(2 * limit + 1)
+  shift = slots.leading_zeros()
+  slot_size = 1 << shift
+  trim = (limit * million - count * rate.units) * slot_size / million
+  Spread {
+    lowest: u32(count - limit),
+    span: u32(slots * slot_size - 2 * trim),
+    trim: u32(trim),
+    shift: u32(shift),
+  }
+}
+
+pub fn Spread.draw(self, bits: u32) -> Int {
+  point = Int((u64(bits) * @span) >> 32) + @trim
+  @lowest + (point >> Int(@shift))
+}
+
+// No draw is negative, or further from the count than its reach rounded up. So at a rate of 0,
+// every draw is the count.
+pub proof fn stays_within_reach(count: Count, rate: ErrorRate, bits: u32) {
+  spec drawn = Spread.new(count, rate).draw(bits)
+  claim drawn >= 0
+  claim (drawn - count).abs() * 1_000_000 < count * rate.units + 1_000_000
+}
+
+// The state of xoshiro128+, whose steps suit 32-bit lanes.
+pub data Generator { a: u32, b: u32, c: u32, d: u32 }
+
+// A trial's errors depend only on the seed and its number, and not on its lane or its core.
+pub fn Generator.new(seed: Int, trial: Int) -> Generator {
+  var seeder = random.stream(seed, trial)
+  first = seeder.next()
+  second = seeder.next()
+  Generator { a: u32.wrap(first), b: u32(first >> 32), c: u32.wrap(second), d: u32(second >> 32) }
+}
+
+fn Generator.next(edit self) -> u32 {
+  bits = @a +% @d
+  shifted = @b <<% 9
+  @c ^= @a
+  @d ^= @b
+  @b ^= @c
+  @a ^= @d
+  @c ^= shifted
+  @d = @d.rotate_left(11)
+  bits
+}
+
+// `spreads[party][precinct]` is for one count. A trial takes a draw for each in that order, even
+// for an exact count, so changing one precinct's rate leaves the others' errors as they were.
+pub data Miscounts { spreads: List<List<Spread>>, seed: Int }
+
+pub fn Miscounts.new(counts: Counts, seed: Int) -> Miscounts {
+  spreads = List.filled_by(counts.parties.size, party => {
+    counts.precincts.map(precinct => Spread.new(precinct.votes[party], precinct.error_rate))
+  })
+
+  Miscounts { spreads, seed }
+}
+
+// One trial's counts, as `votes[party][precinct]`.
+pub data Trial { votes: List<List<Votes>> }
+
+pub fn Miscounts.trial(self, number: Int) -> Trial {
+  var generator = Generator.new(@seed, number)
+  Trial {
+    votes: @spreads.map(column => column.map(spread => Votes(spread.draw(generator.next())))),
+  }
+}
+
+pub fn Trial.totals(self) -> List<Votes> { @votes.map(column => Votes(column.sum())) }
