@@ -1,0 +1,72 @@
+import arrays
+import random
+import ./counts
+import ./rules { Party, TieRule }
+import ./samples { SmallRules, dhondt, model_outcome }
+
+fn random_totals(seed: Int, parties: Size, most: Int) -> List<Row> {
+  var rng = random.new(seed)
+  List.filled_by(parties, _ => arrays.map([0; width], _ => u32(rng.between(0, most))))
+}
+
+fn expect_model(rules: Rules, totals: [Row]) {
+  for lane, outcome in allocate(rules, totals) {
+    expect outcome == model_outcome(rules, lane_votes(totals, lane))
+  }
+}
+
+test "each lane agrees with the model, where ties and thresholds are common" (
+  small: SmallRules,
+  seed: Int,
+) {
+  expect_model(small.rules(), random_totals(seed, small.party_count, each(1, 4, 12)))
+}
+
+test "each lane agrees with the model at the largest votes and divisors" {
+  rules = Rules {
+    parties: [Party {}, Party { threshold: 333_333 }, Party { tie_rank: u32.max_value() }],
+    divisors: [1_999_999_997, 1_999_999_998, 1_999_999_999, 2_000_000_000],
+    tie_rule: each(none, some(TieRule.more_votes), some(TieRule.fewer_seats)),
+  }
+
+  shortfalls = random_totals(each(1, 2, 3), 3, 6)
+  expect_model(rules, shortfalls.map(row => arrays.map(row, less => 4_000_000_000 - less)))
+}
+
+test "each lane agrees with the plain allocation of a large chamber" {
+  rules = dhondt(20, 150)
+  totals = random_totals(7, 20, each(30, 5_000_000))
+  for lane, outcome in allocate(rules, totals) {
+    expect outcome == allocation.allocate(rules, lane_votes(totals, lane))
+  }
+}
+
+fn expect_plain_totals(text: Str, seed: Int, first_trial: Int) {
+  miscounts = Miscounts.new(counts.parse(text, none), seed)
+  totals = draw_totals(miscounts, first_trial)
+  for lane in 0..width {
+    expect lane_votes(totals, lane) == miscounts.trial(first_trial + lane).totals()
+  }
+}
+
+data SmallPrecinct { red: u16, blue: u8, rate: counts.ErrorRate }
+type SmallPrecincts = List<SmallPrecinct> where 1 <= it.size <= 20
+
+test "each lane draws its own trial's errors" (
+  precincts: SmallPrecincts,
+  seed: Int,
+  first_trial: u32,
+) {
+  var text = "precinct,Red,Blue,error_percent\n"
+  for name, precinct in precincts {
+    text.add("{name},{precinct.red},{precinct.blue},{precinct.rate}\n")
+  }
+
+  expect_plain_totals(text, seed, first_trial)
+}
+
+test "the most votes at the highest rate don't wrap" {
+  rows =
+    each("A,2000000000,100", "A,1999999999,99.9999\nB,1,100", "A,1000000000,100\nB,1000000000,100")
+  expect_plain_totals("precinct,Red,error_percent\n{rows}", each(0..8), 1)
+}
