@@ -1,0 +1,85 @@
+import random
+import ./allocation { allocate }
+import ./rules { Party }
+import ./samples { SmallRules, dhondt }
+
+fn changes(rules: Rules, reported: [Votes], trial: [Votes]) -> List<Change> {
+  between(rules, reported, allocate(rules, reported), allocate(rules, trial))
+}
+
+fn seat(party: Size, held: Size) -> Seat { Seat { party, held } }
+
+test "nothing changes if the seats stay where they were" {
+  expect changes(dhondt(2, 2), [210, 100], [205, 101]) == []
+  expect changes(dhondt(2, 2), [200, 100], [202, 101]) == []
+}
+
+test "a seat can move, enter a tie or leave one" {
+  (red, blue) = (seat(0, 1), seat(1, 0))
+  contest = Contest.ratio(red, blue)
+  expect changes(dhondt(2, 2), [201, 100], [199, 100])
+    == [Change { from: :party(red), to: :party(blue), contest }]
+  expect changes(dhondt(2, 2), [201, 100], [200, 100])
+    == [Change { from: :party(red), to: :tie([red, blue]), contest }]
+  expect changes(dhondt(2, 2), [200, 100], [199, 100])
+    == [Change { from: :tie([red, blue]), to: :party(blue), contest }]
+}
+
+test "a party that falls below its threshold gives up each of its seats, weakest first" {
+  rules = Rules { ..dhondt(3, 7), parties: [Party {}, Party {}, Party { threshold: 300_000 }] }
+  expect changes(rules, [410, 290, 300], [410, 290, 299]) == [
+    Change { from: :party(seat(2, 1)), to: :party(seat(0, 3)), contest: :threshold(2) },
+    Change { from: :party(seat(2, 0)), to: :party(seat(1, 2)), contest: :threshold(2) },
+  ]
+  expect changes(rules, [410, 290, 299], [410, 290, 300])
+    .all(change => change.contest == :threshold(2))
+}
+
+test "a tie that ends because a third party drops out is put down to its threshold" {
+  rules = Rules { ..dhondt(3, 2), parties: [Party {}, Party {}, Party { threshold: 400_000 }] }
+  expect changes(rules, [30, 30, 40], [30, 30, 39]).map(change => change.contest)
+    == [:threshold(2), :threshold(2)]
+}
+
+test "the seats are left empty if the only qualified party drops out" {
+  expect changes(dhondt(1, 1), [1], [0])
+    == [Change { from: :party(seat(0, 0)), to: :nobody, contest: :threshold(0) }]
+}
+
+fn add_seat(edit won: [Int], edit tied_seats: Int, holder: Holder, step: Int) {
+  match holder {
+    :party(seat) => won[seat.party] += step
+    :tie(_) => tied_seats += step
+    :nobody => {}
+  }
+}
+
+test "the changes add up to the trial's outcome, and each contest really turned" (
+  small: SmallRules,
+  seed: Int,
+) {
+  rules = small.rules()
+  var rng = random.new(seed)
+  for _ in 0..40 {
+    reported = rules.parties.map(_ => Votes(rng.below(7)))
+    trial = reported.map(votes => Votes(max(votes + rng.between(-1, 1), 0)))
+    (before, after) = (allocate(rules, reported), allocate(rules, trial))
+    if not before.is_qualified.has(true) { continue }  // The program refuses such counts.
+
+    var won = before.won.map(seats => Int(seats)), tied_seats = Int(before.tied_seats)
+    found = between(rules, reported, before, after)
+    for change in found {
+      add_seat(edit won, edit tied_seats, change.from, -1)
+      add_seat(edit won, edit tied_seats, change.to, 1)
+      expect match change.contest {
+        :threshold(party) => before.is_qualified[party] != after.is_qualified[party]
+        :ratio(a, b) => not is_stronger(rules, reported, b, a)
+          and not is_stronger(rules, trial, a, b)
+          and (is_stronger(rules, reported, a, b) or is_stronger(rules, trial, b, a))
+      }
+    }
+
+    expect won == after.won.map(seats => Int(seats)) and tied_seats == after.tied_seats
+    expect found.is_empty() == (before.won == after.won and before.is_tied == after.is_tied)
+  }
+}
