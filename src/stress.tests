@@ -1,0 +1,73 @@
+import ./changes { Seat }
+import ./counts { ErrorRate }
+import ./samples { SmallRules, dhondt, model_outcome }
+
+// Runs one trial at a time, allocates it by the model, and counts from the full list of results.
+fn plain_run(election: Election, miscounts: Miscounts, trials: Int) -> Tally {
+  outcomes =
+    List.filled_by(trials, at => model_outcome(election.rules, miscounts.trial(at + 1).totals()))
+  found = outcomes.map(outcome => election.changes_in(outcome))
+  var tally = Tally {
+    trials,
+    changed: found.count(list => list.size > 0),
+    tied: outcomes.count(outcome => outcome.is_tied.has(true)),
+  }
+
+  for change in Set.of(found.flatten()) {
+    tally.by_seat[change.from] = found.count(list => list.any(other => other.from == change.from))
+    at = found.find_min_by(list => (not list.has(change), list.size)) else panic("there's a trial")
+    tally.by_change[change] = Occurrences {
+      trials: found.count(list => list.has(change)),
+      example: Example { seats_moved: found[at].size, trial: at + 1 },
+    }
+  }
+
+  tally
+}
+
+type FewVotes = Int where 0 <= it <= 6
+type FewTrials = Int where 1 <= it <= 50
+
+// Returns none if no party qualifies.
+fn small_election(small: SmallRules, votes: [[FewVotes; 5]; 2], rate: ErrorRate) -> Election? {
+  var text = "precinct," + ["A", "B", "C", "D", "E"][..small.party_count].join(",")
+  for name, row in votes {
+    text.add("\n{name}," + row[..small.party_count].map(count => "{count}").join(","))
+  }
+
+  Election.new(counts.parse(text, rate), small.rules()) catch _ { return none }
+}
+
+test "the tally is that of plain trials" (
+  small: SmallRules,
+  votes: [[FewVotes; 5]; 2],
+  trials: FewTrials,
+  seed: Int,
+) {
+  election = small_election(small, votes, each(10, 100)) else return
+  miscounts = Miscounts.new(election.counts, seed)
+  expect run(election, miscounts, trials) == plain_run(election, miscounts, trials)
+}
+
+test "with no errors, every trial gives the original result" (
+  small: SmallRules,
+  votes: [[FewVotes; 5]; 2],
+  seed: Int,
+) {
+  election = small_election(small, votes, 0) else return
+  tied = if election.outcome.tied_seats > 0 { 40 } else { 0 }
+  expect run(election, Miscounts.new(election.counts, seed), 40) == Tally { trials: 40, tied }
+}
+
+test "changes come up as often as the error model says" {
+  // Both reaches are almost exactly 1. Of the nine pairs of errors, Blue wins in one and ties in
+  // two.
+  election = Election.new(counts.parse("precinct,Red,Blue\nA,100,99", 1.0050), dhondt(2, 1))
+  tally = run(election, Miscounts.new(election.counts, 1), 9000)
+  expect 2850 < tally.changed < 3150 and 1880 < tally.tied < 2120
+  expect tally.by_seat == Map.of_pairs([(Holder.party(Seat { party: 0, held: 0 }), tally.changed)])
+}
+
+test "counts in which no party qualifies are refused" {
+  expect Election.new(counts.parse("precinct,Red\nA,0", 1), dhondt(1, 1)) fails Invalid { .. }
+}
