@@ -1,2 +1,52 @@
-// The command comes later, once there are files to read and a report to print.
-fn main() {}
+// seatstress RULES COUNTS
+import cli
+import io
+import system
+import ./counts { ErrorRate, Invalid }
+import ./miscounts { Miscounts }
+import ./report
+import ./rules_file
+import ./stress { Election, TrialNumber }
+
+// Reruns a seat allocation under small counting errors, to show where a recount could matter.
+data Options {
+  rules: cli.File,               // JSON with the seats, divisors, thresholds and tie rules
+  counts: cli.File,              // CSV with a row for each precinct and a column for each party
+  error: ErrorRate?,             // how far a count may be off, where the CSV doesn't say
+  trials: TrialNumber = 10_000,  // how many trials to run
+  seed: Int = 1,                 // the same seed gives the same trials
+}
+
+Options is cli.Cli {
+  rules as "RULES", counts as "COUNTS", error as "--error PERCENT"
+}
+
+fn load(options: Options) -> Election {
+  reported = counts.parse(io.read_text(options.counts.path()), options.error) catch Invalid(e) {
+    fail Invalid { message: "{options.counts.text()}: {e.message}" }
+  }
+
+  rules = rules_file.parse(io.read_text(options.rules.path()), reported.parties) catch Invalid(e) {
+    fail Invalid { message: "{options.rules.text()}: {e.message}" }
+  }
+
+  Election.new(reported, rules)
+}
+
+fn main() -> u8 {
+  options = cli.read<Options>("seatstress") catch e { return cli.report(e) }
+  election = load(options) catch e {
+    return match e {
+      Invalid(invalid) => io.report(1, "seatstress: {system.unquoted_line(invalid.message)}")
+      io.Error(reason) => io.report(2, "seatstress: {reason}")
+    }
+  }
+
+  miscounts = Miscounts.new(election.counts, options.seed)
+  output = report.write(election, options.seed, stress.run(election, miscounts, options.trials))
+  io.with_stdout(add => add(output)) catch e {
+    return io.report(3, "seatstress: output was lost: {e}")
+  }
+
+  0
+}

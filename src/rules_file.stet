@@ -43,6 +43,8 @@ pub fn parse(text: Str, parties: [Text]) -> Rules {
   }
 
   ranks = tie_ranks(file, parties)
+
+  // allow(slow-guard): it runs once, as the file is read.
   Rules {
     parties: List.filled_by(parties.size, party => Party {
       threshold: (file.party_threshold_percent.get(parties[party])

@@ -57,6 +57,8 @@ pub fn run(election: Election, miscounts: Miscounts, trials: TrialNumber) -> Tal
     Tally {},
     (edit tally, batch) => {
       first = 1 + batch * lanes.width
+
+      // allow(slow-guard): it's one pass over the totals, and each seat takes another.
       outcomes = lanes.allocate(election.rules, lanes.draw_totals(miscounts, first))
       for lane, outcome in outcomes {
         if first + lane <= trials { tally.add(election, first + lane, outcome) }
