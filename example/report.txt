@@ -12,7 +12,48 @@ TRIALS
 2,000 trials with seed 1. A seat changed in 985 trials (49.25%).
 
 FRAGILE SEATS
-Seat           Trials   Share
-Green seat 1      560  28.00%
-Red seat 6        419  20.95%
-Yellow seat 3       6   0.30%
+Seat           Trials   Share  Close calls
+Green seat 1      560  28.00%  1
+Red seat 6        419  20.95%  2
+Yellow seat 3       6   0.30%  3
+
+Below, a precinct's doubt is the share of a close call's variance that its recount removes.
+
+CLOSE CALL 1: Green and its 5% threshold
+Green would drop out if it lost 4 votes.
+
+Precinct        Doubt   Green
+Postal votes   42.44%  302 ±5
+Docks          36.34%  214 ±5
+University      5.71%  302 ±2
+Market Square   2.75%  191 ±1
+Woodlands       2.68%  151 ±1
+The other 10.08% of the doubt is in 5 more precincts.
+
+Green seat 1 -> Islanders seat 1, in 560 trials (28.00%)
+
+CLOSE CALL 2: Red seat 6 against Islanders seat 1
+Islanders would be ahead with 5 more votes.
+
+Precinct        Doubt        Red  Islanders
+Ferry Island   45.53%     188 ±1   1,478 ±8
+Docks          25.87%  2,210 ±45      61 ±2
+Postal votes   23.70%  2,630 ±40     140 ±3
+Woodlands       1.11%   1,598 ±8      14 ±1
+Market Square   0.95%   1,327 ±7      19 ±1
+The other 2.83% of the doubt is in 5 more precincts.
+
+Red seat 6 -> Islanders seat 1, in 419 trials (20.95%)
+
+CLOSE CALL 3: Yellow seat 3 against Islanders seat 1
+Islanders would be ahead with 14 more votes.
+
+Precinct        Doubt     Yellow  Islanders
+Ferry Island   57.56%      75 ±1   1,478 ±8
+Postal votes   27.22%  1,105 ±17     140 ±3
+Docks           6.66%     330 ±7      61 ±2
+Woodlands       2.18%     903 ±5      14 ±1
+Market Square   1.59%     688 ±4      19 ±1
+The other 4.79% of the doubt is in 5 more precincts.
+
+Yellow seat 3 -> Islanders seat 1, in 6 trials (0.30%)

@@ -15,7 +15,10 @@ data Options {
   error: ErrorRate?,             // how far a count may be off, where the CSV doesn't say
   trials: TrialNumber = 10_000,  // how many trials to run
   seed: Int = 1,                 // the same seed gives the same trials
+  precincts: AtLeastOne = 5,     // how many precincts to list for each close call
 }
+
+type AtLeastOne = Int where it >= 1
 
 Options is cli.Cli {
   rules as "RULES", counts as "COUNTS", error as "--error PERCENT"
@@ -43,7 +46,8 @@ fn main() -> u8 {
   }
 
   miscounts = Miscounts.new(election.counts, options.seed)
-  output = report.write(election, options.seed, stress.run(election, miscounts, options.trials))
+  tally = stress.run(election, miscounts, options.trials)
+  output = report.write(election, miscounts, tally, options.precincts)
   io.with_stdout(add => add(output)) catch e {
     return io.report(3, "seatstress: output was lost: {e}")
   }

@@ -18,6 +18,15 @@ pub fn largest_error(count: Count, rate: ErrorRate) -> Int {
   (count * rate.units).ceil_div(million)
 }
 
+// Returns the mean square of a count's error.
+pub fn error_variance(count: Count, rate: ErrorRate) -> F64 {
+  reach = F64(count * rate.units) / F64(million)
+  whole = reach.floor()
+  inner = whole * (whole + 1.0) * (2.0 * whole + 1.0) / 3.0
+  outer = 2.0 * (reach - whole) * (whole + 1.0) * (whole + 1.0)
+  (inner + outer) / (2.0 * reach + 1.0)
+}
+
 pub fn Spread.new(count: Count, rate: ErrorRate) -> Spread {
   limit = largest_error(count, rate)
   slots = u32(2 * limit + 1)

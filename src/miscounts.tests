@@ -17,6 +17,14 @@ test histogram {
   1, 1     => [(0, 40), (1, 4016), (2, 40)]
 }
 
+test "the variance is that of the draws" {
+  count = each(0, 30, 100, 1234)
+  rate: ErrorRate = each(0, 1, 1.5)
+  squares = histogram(count, rate).sum(((drawn, times)) => (drawn - count).pow(2) * times)
+  expected = error_variance(count, rate)
+  expect (F64(squares) / 4096.0 - expected).abs() <= expected / 500.0
+}
+
 test "the extreme draws are the largest errors, down and up" {
   count = each(1_000, 123_457, 2_000_000_000)
   rate: ErrorRate = each(0.0001, 0.3, 50, 100)

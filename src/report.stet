@@ -1,14 +1,38 @@
 // Writes the report for the auditor.
+import parallel
 import printf
 import unicode
-import ./changes { Holder, Seat, tied_bids }
+import ./changes { Change, Contest, Holder, Seat, tied_bids }
+import ./contests
 import ./counts { Percent }
-import ./stress { Election, Tally }
+import ./miscounts { Miscounts, largest_error }
+import ./stress { Election, Occurrences, Tally }
 
-pub fn write(election: Election, seed: Int, tally: Tally) -> Text {
-  var sections: List<Text> = [reported_result(election), summary(seed, tally)]
-  if tally.changed > 0 { sections.push(fragile_seats(election, tally)) }
+// A contest and the changes that came of it, with the commonest first.
+data CloseCall { contest: Contest, changes: List<(Change, Occurrences)> }
+
+// `max_precincts` is how many to list for each close call.
+pub fn write(election: Election, miscounts: Miscounts, tally: Tally, max_precincts: Int) -> Text {
+  var sections: List<Text> = [reported_result(election), summary(miscounts.seed, tally)]
+  calls = close_calls(tally)
+  if not calls.is_empty() { sections.push(fragile_seats(election, tally, calls)) }
+  sections += parallel.filled_by(calls.size, at => {
+    var text = "CLOSE CALL {at + 1}: {describe_contest(election, calls[at].contest)}\n"
+    text.add(precincts_to_recount(election, calls[at].contest, max_precincts))
+    text.add("\n" + list_changes(election, tally, calls[at].changes))
+    text
+  })
+
   sections.join("\n")
+}
+
+fn close_calls(tally: Tally) -> List<CloseCall> {
+  var by_contest = Map<Contest, List<(Change, Occurrences)>>()
+  for entry in tally.by_change.entry_list().sorted_by(entry => -entry.value.trials) {
+    by_contest.get_or_insert(entry.key.contest, []).push((entry.key, entry.value))
+  }
+
+  by_contest.map((contest, changes) => CloseCall { contest, changes })
 }
 
 fn reported_result(election: Election) -> Text {
@@ -59,17 +83,90 @@ fn summary(seed: Int, tally: Tally) -> Text {
   text
 }
 
-fn fragile_seats(election: Election, tally: Tally) -> Text {
-  var rows: List<List<Text>> = [["Seat", "Trials", "Share"]]
+fn fragile_seats(election: Election, tally: Tally, calls: [CloseCall]) -> Text {
+  var call_numbers = Map<Holder, List<Text>>()
+  for at, call in calls {
+    for (change, _) in call.changes {
+      call_numbers.get_or_insert(change.from, []).push_unique("{at + 1}")
+    }
+  }
+
+  var rows: List<List<Text>> = [["Seat", "Trials", "Share", "Close calls"]]
   for entry in tally.by_seat.entry_list().sorted_by(entry => -entry.value) {
+    numbers = call_numbers.get(entry.key) else panic("a seat is only counted with its change")
     rows.push([
       holder_name(election, entry.key),
       entry.value.with_commas(),
       share(entry.value, tally.trials),
+      numbers.join(", "),
     ])
   }
 
-  "FRAGILE SEATS\n" + unicode.format_table(rows, [:left, :right, :right])
+  "FRAGILE SEATS\n{unicode.format_table(rows, [:left, :right, :right])}\n"
+    + "Below, a precinct's doubt is the share of a close call's variance that its recount removes.\n"
+}
+
+// Returns a title, and a line with the margin.
+fn describe_contest(election: Election, contest: Contest) -> Text {
+  margin = contests.margin(election, contest)
+  match contest {
+    :ratio(defender, challenger) => {
+      title = "{seat_name(election, defender)} against {seat_name(election, challenger)}"
+      name = party_name(election, challenger.party)
+      "{title}\n{name} would be ahead with {counted(margin, "more vote")}.\n"
+    }
+    :threshold(party) => {
+      name = party_name(election, party)
+      turn = if election.outcome.is_qualified[party] {
+        "drop out if it lost {counted(margin, "vote")}"
+      } else {
+        "qualify with {counted(margin, "more vote")}"
+      }
+
+      "{name} and {its_threshold(election, party)}\n{name} would {turn}.\n"
+    }
+  }
+}
+
+fn precincts_to_recount(election: Election, contest: Contest, max_precincts: Int) -> Text {
+  parties: List<Size> = match contest {
+    :ratio(defender, challenger) => [defender.party, challenger.party]
+    :threshold(party) => [party]
+  }
+
+  var header: List<Text> = ["Precinct", "Doubt"]
+  for party in parties { header.push(party_name(election, party)) }
+  var rows: List<List<Text>> = [header]
+  bearings = contests.bearings(election, contest)
+  listed = bearings.first_items(max_precincts)
+  for bearing in listed {
+    precinct = election.counts.precincts[bearing.precinct]
+    var row: List<Text> = [precinct.name, "{(bearing.share * 100.0).to_fixed(2)}%"]
+    for party in parties {
+      votes = precinct.votes[party]
+      row.push("{votes.with_commas()} ±{largest_error(votes, precinct.error_rate).with_commas()}")
+    }
+
+    rows.push(row)
+  }
+
+  table = unicode.format_table(rows, [:left, :right, :right, :right])
+  if listed.size == bearings.size { return table }
+
+  var unlisted_share = 0.0
+  for bearing in bearings[listed.size..] { unlisted_share += bearing.share }
+  others = counted(bearings.size - listed.size, "more precinct")
+  "{table}The other {(unlisted_share * 100.0).to_fixed(2)}% of the doubt is in {others}.\n"
+}
+
+fn list_changes(election: Election, tally: Tally, changes: [(Change, Occurrences)]) -> Text {
+  var text = ""
+  for (change, occurrences) in changes {
+    (from, to) = (holder_name(election, change.from), holder_name(election, change.to))
+    text.add("{from} -> {to}, in {frequency(occurrences.trials, tally)}\n")
+  }
+
+  text
 }
 
 fn party_name(election: Election, party: Size) -> Text {

@@ -1,0 +1,51 @@
+import ./allocation { allocate }
+import ./changes { Seat }
+import ./counts
+import ./rules { Party, Rules, Threshold }
+import ./samples { dhondt }
+
+const red_against_blue = Contest.ratio(Seat { party: 0, held: 1 }, Seat { party: 1, held: 0 })
+
+fn election_of(rows: Str, take rules: Rules) -> Election {
+  Election.new(counts.parse("precinct,Red,Blue,Green,error_percent\n{rows}", 1), rules)
+}
+
+fn with_green_threshold(threshold: Threshold) -> Rules {
+  Rules { ..dhondt(3, 2), parties: [Party {}, Party {}, Party { threshold }] }
+}
+
+test "a challenger's margin takes it past the defender, and not just level" {
+  expect margin(election_of("A,210,100,0,", dhondt(3, 2)), red_against_blue) == 6
+  expect margin(election_of("A,211,100,0,", dhondt(3, 2)), red_against_blue) == 6
+  expect margin(election_of("A,200,100,0,", dhondt(3, 2)), red_against_blue) == 1
+}
+
+test "a threshold's margin is the fewest votes that cross it" {
+  rules = with_green_threshold(each(0, 50_000, 333_333, 900_000))
+  green = each(1, 4, 5, 6, 47, 48, 855, 900)
+  election = election_of("A,95,0,{green},", rules)
+  was_qualified = election.outcome.is_qualified[2]
+  needed = margin(election, :threshold(2))
+  for moved in [needed - 1, needed] {
+    votes = if was_qualified { green - moved } else { green + moved }
+    expect (allocate(rules, [95, 0, votes]).is_qualified[2] != was_qualified) == (moved == needed)
+  }
+}
+
+fn percentages(election: Election, contest: Contest) -> List<Text> {
+  bearings(election, contest).map(bearing => {
+    "{election.counts.precincts[bearing.precinct].name} {(bearing.share * 100.0).to_fixed(0)}"
+  })
+}
+
+test "a precinct bears by its rate and the rivals' votes, scaled by their divisors" {
+  rows =
+    "red,100000,0,0,\nblue,0,100000,0,\ngreen,0,0,100000,\nexact,900000,0,0,0\nrough,100000,0,0,3"
+  expect percentages(election_of(rows, dhondt(3, 2)), red_against_blue)
+    == ["rough 64", "blue 29", "red 7"]
+}
+
+test "every party's votes bear on a threshold, and its own the most" {
+  election = election_of("red,100000,0,0,\ngreen,0,0,100000,", with_green_threshold(250_000))
+  expect percentages(election, :threshold(2)) == ["green 90", "red 10"]
+}
