@@ -31,6 +31,15 @@ Woodlands       2.68%  151 ±1
 The other 10.08% of the doubt is in 5 more precincts.
 
 Green seat 1 -> Islanders seat 1, in 560 trials (28.00%)
+Example: trial 8
+  Party               Votes  Seats
+  Green      1,849 -> 1,839  1 -> 0
+  Islanders  1,785 -> 1,779  0 -> 1
+  The errors that mattered most:
+  Precinct      Party           Votes
+  Docks         Green      214 -> 210
+  Postal votes  Green      302 -> 298
+  Postal votes  Blue   2,418 -> 2,452
 
 CLOSE CALL 2: Red seat 6 against Islanders seat 1
 Islanders would be ahead with 5 more votes.
@@ -44,6 +53,15 @@ Market Square   0.95%   1,327 ±7      19 ±1
 The other 2.83% of the doubt is in 5 more precincts.
 
 Red seat 6 -> Islanders seat 1, in 419 trials (20.95%)
+Example: trial 12
+  Party                 Votes  Seats
+  Red        14,060 -> 14,054  6 -> 5
+  Islanders    1,785 -> 1,791  0 -> 1
+  The errors that mattered most:
+  Precinct      Party               Votes
+  Ferry Island  Islanders  1,478 -> 1,484
+  Postal votes  Red        2,630 -> 2,602
+  Docks         Islanders        61 -> 62
 
 CLOSE CALL 3: Yellow seat 3 against Islanders seat 1
 Islanders would be ahead with 14 more votes.
@@ -57,3 +75,12 @@ Market Square   1.59%     688 ±4      19 ±1
 The other 4.79% of the doubt is in 5 more precincts.
 
 Yellow seat 3 -> Islanders seat 1, in 6 trials (0.30%)
+Example: trial 234
+  Party               Votes  Seats
+  Yellow     6,423 -> 6,407  3 -> 2
+  Islanders  1,785 -> 1,794  0 -> 1
+  The errors that mattered most:
+  Precinct      Party               Votes
+  Ferry Island  Islanders  1,478 -> 1,485
+  Postal votes  Islanders      140 -> 142
+  Docks         Yellow         330 -> 324

@@ -11,6 +11,13 @@ pub type Holder = party(Seat) | tie(List<Seat>) | nobody
 // The close call that went the other way in a trial.
 pub type Contest = ratio(defender: Seat, challenger: Seat) | threshold(party: Size)
 
+pub fn Contest.parties(self) -> List<Size> {
+  match self {
+    :ratio(defender, challenger) => [defender.party, challenger.party]
+    :threshold(party) => [party]
+  }
+}
+
 pub data Change { from: Holder, to: Holder, contest: Contest }
 
 type Status = out | tied | won

@@ -4,7 +4,7 @@
 // so that sum's variance is the sum of each precinct's part. Recounting a precinct removes its
 // part, which makes the parts a fair way to rank them.
 import ./changes { Contest }
-import ./miscounts { error_variance }
+import ./miscounts { Trial, error_variance }
 import ./rules { million }
 import ./stress { Election }
 
@@ -69,4 +69,36 @@ pub fn bearings(election: Election, contest: Contest) -> List<Bearing> {
   for edit bearing in found { bearing.share /= total }
   found.sort_by(bearing => -bearing.share)
   found
+}
+
+// A count that a trial altered, and how far that pushed a contest toward turning.
+pub data Push { precinct: Size, party: Size, distance: F64 }
+
+// Returns the trial's errors that did the most to turn the contest, with the largest first.
+pub fn largest_pushes(
+  election: Election,
+  contest: Contest,
+  trial: Trial,
+  most: Size,
+) -> List<Push> {
+  require most > 0
+
+  var largest = List<Push>()
+  for party, weight in weights(election, contest) {
+    if weight == 0.0 { continue }
+    for index, precinct in election.counts.precincts {
+      distance = weight * F64(trial.votes[party][index] - precinct.votes[party])
+      to_beat = if largest.size < most { 0.0 } else { largest[most - 1].distance }
+      if distance <= to_beat { continue }
+      largest.insert(largest.partition_point(push => push.distance >= distance), Push {
+        precinct: index,
+        party,
+        distance,
+      })
+
+      largest.truncate(most)
+    }
+  }
+
+  largest
 }

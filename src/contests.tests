@@ -49,3 +49,19 @@ test "every party's votes bear on a threshold, and its own the most" {
   election = election_of("red,100000,0,0,\ngreen,0,0,100000,", with_green_threshold(250_000))
   expect percentages(election, :threshold(2)) == ["green 90", "red 10"]
 }
+
+test "only errors that favor the challenger push, by their size over their party's divisor" {
+  election = election_of("A,100,50,9,\nB,100,50,9,\nC,100,40,9,", dhondt(3, 2))
+  trial = Trial { votes: [[94, 109, 99], [52, 45, 44], [0, 9, 30]] }
+  pushes = largest_pushes(election, red_against_blue, trial, 9)
+  expect pushes.map(push => (push.party, push.precinct)) == [(1, 2), (0, 0), (1, 0), (0, 2)]
+  expect largest_pushes(election, red_against_blue, trial, 2) == pushes[..2]
+}
+
+test "errors push a threshold from whichever side the party is on" {
+  trial = Trial { votes: [[90, 90], [0, 0], [9, 12]] }
+  above = election_of("A,90,0,10,\nB,90,0,10,", with_green_threshold(100_000))
+  expect largest_pushes(above, :threshold(2), trial, 9).map(push => push.precinct) == [0]
+  below = election_of("A,90,0,10,\nB,90,0,10,", with_green_threshold(100_001))
+  expect largest_pushes(below, :threshold(2), trial, 9).map(push => push.precinct) == [1]
+}

@@ -2,11 +2,14 @@
 import parallel
 import printf
 import unicode
+import ./allocation { Outcome, allocate }
 import ./changes { Change, Contest, Holder, Seat, tied_bids }
 import ./contests
 import ./counts { Percent }
-import ./miscounts { Miscounts, largest_error }
+import ./miscounts { Miscounts, Trial, largest_error }
 import ./stress { Election, Occurrences, Tally }
+
+const errors_per_example = 3
 
 // A contest and the changes that came of it, with the commonest first.
 data CloseCall { contest: Contest, changes: List<(Change, Occurrences)> }
@@ -19,7 +22,7 @@ pub fn write(election: Election, miscounts: Miscounts, tally: Tally, max_precinc
   sections += parallel.filled_by(calls.size, at => {
     var text = "CLOSE CALL {at + 1}: {describe_contest(election, calls[at].contest)}\n"
     text.add(precincts_to_recount(election, calls[at].contest, max_precincts))
-    text.add("\n" + list_changes(election, tally, calls[at].changes))
+    text.add(changes_with_examples(election, miscounts, tally, calls[at]))
     text
   })
 
@@ -129,11 +132,7 @@ fn describe_contest(election: Election, contest: Contest) -> Text {
 }
 
 fn precincts_to_recount(election: Election, contest: Contest, max_precincts: Int) -> Text {
-  parties: List<Size> = match contest {
-    :ratio(defender, challenger) => [defender.party, challenger.party]
-    :threshold(party) => [party]
-  }
-
+  parties = contest.parties()
   var header: List<Text> = ["Precinct", "Doubt"]
   for party in parties { header.push(party_name(election, party)) }
   var rows: List<List<Text>> = [header]
@@ -159,15 +158,63 @@ fn precincts_to_recount(election: Election, contest: Contest, max_precincts: Int
   "{table}The other {(unlisted_share * 100.0).to_fixed(2)}% of the doubt is in {others}.\n"
 }
 
-fn list_changes(election: Election, tally: Tally, changes: [(Change, Occurrences)]) -> Text {
+// Changes that have the same example are listed together above it.
+fn changes_with_examples(
+  election: Election,
+  miscounts: Miscounts,
+  tally: Tally,
+  call: CloseCall,
+) -> Text {
   var text = ""
-  for (change, occurrences) in changes {
-    (from, to) = (holder_name(election, change.from), holder_name(election, change.to))
-    text.add("{from} -> {to}, in {frequency(occurrences.trials, tally)}\n")
+  for number, changes in call.changes.group_by(((_, occurrences)) => occurrences.example.trial) {
+    // The lanes found these changes, and the plain code has to find them too.
+    trial = miscounts.trial(number)
+    outcome = allocate(election.rules, trial.totals())
+    confirmed = election.changes_in(outcome)
+    text.add("\n")
+    for (change, occurrences) in changes {
+      if not confirmed.has(change) { panic("the lanes agree with the plain allocation") }
+      (from, to) = (holder_name(election, change.from), holder_name(election, change.to))
+      text.add("{from} -> {to}, in {frequency(occurrences.trials, tally)}\n")
+    }
+
+    text.add("Example: trial {number}\n")
+    for line in example(election, call.contest, trial, outcome).lines() { text.add("  {line}\n") }
   }
 
   text
 }
+
+// Shows the parties that are in the contest or whose seats changed, and the errors that did most.
+fn example(election: Election, contest: Contest, trial: Trial, after: Outcome) -> Text {
+  var rows: List<List<Text>> = [["Party", "Votes", "Seats"]]
+  for party, votes in trial.totals() {
+    (seats_before, seats_after) = (seats_held(election.outcome, party), seats_held(after, party))
+    if seats_before == seats_after and not contest.parties().has(party) { continue }
+    rows.push([
+      party_name(election, party),
+      step(election.totals[party], votes),
+      "{seats_before} -> {seats_after}",
+    ])
+  }
+
+  var errors: List<List<Text>> = [["Precinct", "Party", "Votes"]]
+  for push in contests.largest_pushes(election, contest, trial, errors_per_example) {
+    precinct = election.counts.precincts[push.precinct]
+    votes = step(precinct.votes[push.party], trial.votes[push.party][push.precinct])
+    errors.push([precinct.name, party_name(election, push.party), votes])
+  }
+
+  unicode.format_table(rows, [:left, :right])
+    + "The errors that mattered most:\n"
+    + unicode.format_table(errors, [:left, :left, :right])
+}
+
+fn seats_held(outcome: Outcome, party: Size) -> Text {
+  "{outcome.won[party].with_commas()}{if outcome.is_tied[party] { " and a tie" } else { "" }}"
+}
+
+fn step(before: Int, after: Int) -> Text { "{before.with_commas()} -> {after.with_commas()}" }
 
 fn party_name(election: Election, party: Size) -> Text {
   printf.replace_control_chars(election.counts.parties[party])
@@ -210,11 +257,4 @@ fn share(part: Int, whole: Int) -> Text {
   } else {
     "{hundredths / 100}.{(hundredths % 100).zero_pad(2)}%"
   }
-}
-
-test share {
-  49_999, 1_000_000 => "4.99%"
-  1, 1_000_000      => "<0.01%"
-  0, 7              => "0.00%"
-  7, 7              => "100.00%"
 }

@@ -1,6 +1,8 @@
 // Elections for the tests, and a model of the allocation that shares no code with the program.
 import ./allocation { Outcome }
+import ./counts { ErrorRate }
 import ./rules { Divisor, Party, Rules, TieRule, Votes }
+import ./stress { Election }
 
 // D'Hondt's divisors, with no thresholds and no tie rules.
 pub fn dhondt(parties: Size, seats: Size) -> Rules {
@@ -32,6 +34,19 @@ pub fn SmallRules.rules(self) -> Rules {
     divisors: List.filled_by(@steps.size, held => Divisor(@steps[..held + 1].sum())),
     tie_rule: @tie_rule,
   }
+}
+
+pub type SmallVotes = [[UpTo6; 5]; 2]
+pub type UpTo6 = Int where 0 <= it <= 6
+
+// Returns none if no party qualifies.
+pub fn small_election(small: SmallRules, votes: SmallVotes, rate: ErrorRate) -> Election? {
+  var text = "precinct," + ["A", "B", "C", "D", "E"][..small.party_count].join(",")
+  for name, row in votes {
+    text.add("\n{name}," + row[..small.party_count].map(count => "{count}").join(","))
+  }
+
+  Election.new(counts.parse(text, rate), small.rules()) catch _ { return none }
 }
 
 data Entry { party: Size, held: Size }

@@ -1,6 +1,5 @@
 import ./changes { Seat }
-import ./counts { ErrorRate }
-import ./samples { SmallRules, dhondt, model_outcome }
+import ./samples { SmallRules, SmallVotes, dhondt, model_outcome, small_election }
 
 // Runs one trial at a time, allocates it by the model, and counts from the full list of results.
 fn plain_run(election: Election, miscounts: Miscounts, trials: Int) -> Tally {
@@ -25,22 +24,11 @@ fn plain_run(election: Election, miscounts: Miscounts, trials: Int) -> Tally {
   tally
 }
 
-type FewVotes = Int where 0 <= it <= 6
 type FewTrials = Int where 1 <= it <= 50
-
-// Returns none if no party qualifies.
-fn small_election(small: SmallRules, votes: [[FewVotes; 5]; 2], rate: ErrorRate) -> Election? {
-  var text = "precinct," + ["A", "B", "C", "D", "E"][..small.party_count].join(",")
-  for name, row in votes {
-    text.add("\n{name}," + row[..small.party_count].map(count => "{count}").join(","))
-  }
-
-  Election.new(counts.parse(text, rate), small.rules()) catch _ { return none }
-}
 
 test "the tally is that of plain trials" (
   small: SmallRules,
-  votes: [[FewVotes; 5]; 2],
+  votes: SmallVotes,
   trials: FewTrials,
   seed: Int,
 ) {
@@ -51,7 +39,7 @@ test "the tally is that of plain trials" (
 
 test "with no errors, every trial gives the original result" (
   small: SmallRules,
-  votes: [[FewVotes; 5]; 2],
+  votes: SmallVotes,
   seed: Int,
 ) {
   election = small_election(small, votes, 0) else return

@@ -1,0 +1,22 @@
+import ./samples { SmallRules, SmallVotes, small_election }
+
+test share {
+  49_999, 1_000_000 => "4.99%"
+  1, 1_000_000      => "<0.01%"
+  0, 7              => "0.00%"
+  7, 7              => "100.00%"
+}
+
+test "every change is listed, with an example" (small: SmallRules, votes: SmallVotes, seed: Int) {
+  election = small_election(small, votes, 40) else return
+  miscounts = Miscounts.new(election.counts, seed)
+  tally = stress.run(election, miscounts, 32)
+  lines = write(election, miscounts, tally, 1).lines().map(line => Text(line))
+  for change, occurrences in tally.by_change {
+    (from, to) = (holder_name(election, change.from), holder_name(election, change.to))
+    expect lines.any(line => line.starts_with("{from} -> {to}, in {occurrences.trials} trial"))
+    expect lines.has("Example: trial {occurrences.example.trial}")
+    expect contests.margin(election, change.contest) > 0
+    expect not contests.bearings(election, change.contest).is_empty()
+  }
+}
