@@ -23,6 +23,21 @@ pub fn Counts.totals(self) -> List<Votes> {
   List.filled_by(@parties.size, party => Votes(@precincts.sum(precinct => precinct.votes[party])))
 }
 
+// Writes these parties and precincts as CSV, with `votes[party][precinct]` as their counts.
+pub fn Counts.csv_with(self, votes: [List<Votes>]) -> Text {
+  var writer = csv.Writer.for_programs(',', line_ending: :lf)
+  writer.write_cell(name_column)
+  for party in @parties { writer.write_cell(party) }
+  writer.end_row()
+  for index, precinct in @precincts {
+    writer.write_cell(precinct.name)
+    for column in votes { writer.write_cell("{column[index]}") }
+    writer.end_row()
+  }
+
+  writer.take_text()
+}
+
 // `default_rate` is for the precincts that have no error rate of their own.
 pub fn parse(text: Str, default_rate: ErrorRate?) -> Counts {
   read_rows(text, default_rate) catch csv.ParseError(e) { fail Invalid { message: "{e}" } }

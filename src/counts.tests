@@ -16,6 +16,12 @@ test "a default rate isn't needed if every precinct has its own" {
   }
 }
 
+test "it writes other counts for the same parties and precincts" {
+  counts = parse("Red,precinct,Blue,error_percent\n1,\"Mill, East\",2,5\n3,Quay,4,5\n", none)
+  expect counts.csv_with([[10, 30], [20, 40]])
+    == "precinct,Red,Blue\n\"Mill, East\",10,20\nQuay,30,40\n"
+}
+
 fn problem(text: Str) -> Text {
   _ = parse(text, 1) catch e { return e.message }
   "none"

@@ -16,6 +16,7 @@ data Options {
   trials: TrialNumber = 10_000,  // how many trials to run
   seed: Int = 1,                 // the same seed gives the same trials
   precincts: AtLeastOne = 5,     // how many precincts to list for each close call
+  replay: TrialNumber?,          // print this trial's counts as CSV, in place of the report
 }
 
 type AtLeastOne = Int where it >= 1
@@ -36,6 +37,16 @@ fn load(options: Options) -> Election {
   Election.new(reported, rules)
 }
 
+fn run(election: Election, options: Options) -> Text {
+  miscounts = Miscounts.new(election.counts, options.seed)
+  if options.replay is some(number) {
+    return election.counts.csv_with(miscounts.trial(number).votes)
+  }
+
+  tally = stress.run(election, miscounts, options.trials)
+  report.write(election, miscounts, tally, options.precincts)
+}
+
 fn main() -> u8 {
   options = cli.read<Options>("seatstress") catch e { return cli.report(e) }
   election = load(options) catch e {
@@ -45,9 +56,7 @@ fn main() -> u8 {
     }
   }
 
-  miscounts = Miscounts.new(election.counts, options.seed)
-  tally = stress.run(election, miscounts, options.trials)
-  output = report.write(election, miscounts, tally, options.precincts)
+  output = run(election, options)
   io.with_stdout(add => add(output)) catch e {
     return io.report(3, "seatstress: output was lost: {e}")
   }

@@ -28,6 +28,14 @@ test "the example gives its report" with scenarios {
   })
 }
 
+test "replaying an example gives counts with that example's result" with scenarios {
+  with_files(example_rules, example_counts, () => {
+    // The example's report shows Green going from 1,849 votes and a seat to 1,839 and none.
+    write_file("counts.csv", output_of("--error 0.5 --replay 8"))
+    expect output_of("--error 0 --trials 1").contains("Green       1,839   4.97%      0  below")
+  })
+}
+
 test "a tie in the reported counts is reported, with or without errors" with scenarios {
   with_files(one_seat, "precinct,Red,Blue,Green\nQuay,7,7,7", () => {
     expect output_of("--error 0 --trials 20") == """
