@@ -19,10 +19,11 @@ pub fn write(election: Election, miscounts: Miscounts, tally: Tally, max_precinc
   var sections: List<Text> = [reported_result(election), summary(miscounts.seed, tally)]
   calls = close_calls(tally)
   if not calls.is_empty() { sections.push(fragile_seats(election, tally, calls)) }
+  examples = write_examples(election, miscounts, tally)
   sections += parallel.filled_by(calls.size, at => {
     var text = "CLOSE CALL {at + 1}: {describe_contest(election, calls[at].contest)}\n"
     text.add(precincts_to_recount(election, calls[at].contest, max_precincts))
-    text.add(changes_with_examples(election, miscounts, tally, calls[at]))
+    text.add(changes_with_examples(election, tally, calls[at], examples))
     text
   })
 
@@ -161,28 +162,51 @@ fn precincts_to_recount(election: Election, contest: Contest, max_precincts: Int
 // Changes that have the same example are listed together above it.
 fn changes_with_examples(
   election: Election,
-  miscounts: Miscounts,
   tally: Tally,
   call: CloseCall,
+  examples: Examples,
 ) -> Text {
   var text = ""
   for number, changes in call.changes.group_by(((_, occurrences)) => occurrences.example.trial) {
-    // The lanes found these changes, and the plain code has to find them too.
-    trial = miscounts.trial(number)
-    outcome = allocate(election.rules, trial.totals())
-    confirmed = election.changes_in(outcome)
     text.add("\n")
     for (change, occurrences) in changes {
-      if not confirmed.has(change) { panic("the lanes agree with the plain allocation") }
       (from, to) = (holder_name(election, change.from), holder_name(election, change.to))
       text.add("{from} -> {to}, in {frequency(occurrences.trials, tally)}\n")
     }
 
     text.add("Example: trial {number}\n")
-    for line in example(election, call.contest, trial, outcome).lines() { text.add("  {line}\n") }
+    shown = examples.get((number, call.contest)) else panic("every change has an example")
+    for line in shown.lines() { text.add("  {line}\n") }
   }
 
   text
+}
+
+// The text of each example, by its trial and contest.
+type Examples = Map<(Int, Contest), Text>
+
+// Replays each example's trial once, however many changes it stands for.
+fn write_examples(election: Election, miscounts: Miscounts, tally: Tally) -> Examples {
+  var by_trial = Map<Int, Set<Change>>()
+  for change, occurrences in tally.by_change {
+    by_trial.get_or_insert(occurrences.example.trial, Set()).add(change)
+  }
+
+  written = parallel.map(by_trial.entry_list(), entry => {
+    (number, changes) = (entry.key, entry.value)
+    trial = miscounts.trial(number)
+    outcome = allocate(election.rules, trial.totals())
+
+    // The lanes found these changes, and the plain code has to find them too.
+    if not Set.of(election.changes_in(outcome)).has_all(changes) {
+      panic("the lanes agree with the plain allocation")
+    }
+
+    Set.of(changes.map(change => change.contest))
+      .map(contest => ((number, contest), example(election, contest, trial, outcome)))
+  })
+
+  Map.of_pairs(written.flatten())
 }
 
 // Shows the parties that are in the contest or whose seats changed, and the errors that did most.
