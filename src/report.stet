@@ -141,7 +141,7 @@ fn precincts_to_recount(election: Election, contest: Contest, max_precincts: Int
   listed = bearings.first_items(max_precincts)
   for bearing in listed {
     precinct = election.counts.precincts[bearing.precinct]
-    var row: List<Text> = [precinct.name, "{(bearing.share * 100.0).to_fixed(2)}%"]
+    var row: List<Text> = [precinct.name, doubt(bearing.share)]
     for party in parties {
       votes = precinct.votes[party]
       row.push("{votes.with_commas()} ±{largest_error(votes, precinct.error_rate).with_commas()}")
@@ -156,7 +156,7 @@ fn precincts_to_recount(election: Election, contest: Contest, max_precincts: Int
   var unlisted_share = 0.0
   for bearing in bearings[listed.size..] { unlisted_share += bearing.share }
   others = counted(bearings.size - listed.size, "more precinct")
-  "{table}The other {(unlisted_share * 100.0).to_fixed(2)}% of the doubt is in {others}.\n"
+  "{table}The other {doubt(unlisted_share)} of the doubt is in {others}.\n"
 }
 
 // Changes that have the same example are listed together above it.
@@ -281,4 +281,9 @@ fn share(part: Int, whole: Int) -> Text {
   } else {
     "{hundredths / 100}.{(hundredths % 100).zero_pad(2)}%"
   }
+}
+
+// A precinct that's listed has some doubt, however little.
+fn doubt(fraction: F64) -> Text {
+  if fraction < 0.0001 { "<0.01%" } else { "{(fraction * 100.0).to_fixed(2)}%" }
 }

@@ -7,6 +7,11 @@ test share {
   7, 7              => "100.00%"
 }
 
+test doubt {
+  0.42444 => "42.44%"
+  0.00002 => "<0.01%"
+}
+
 test "every change is listed, with an example" (small: SmallRules, votes: SmallVotes, seed: Int) {
   election = small_election(small, votes, 40) else return
   miscounts = Miscounts.new(election.counts, seed)
