@@ -1,5 +1,5 @@
 // The plain whole-number allocation, for one set of party totals.
-import ./rules { Divisor, Rules, Votes, million, qualifies }
+import ./rules { Divisor, Rules, Votes, qualifies }
 
 // The lists have an item for each party. The parties in `is_tied` have equal bids for the last
 // `tied_seats` seats, which `won` leaves out.
@@ -87,7 +87,7 @@ fn find_leaders(rules: Rules, votes: [Votes], is_qualified: [Bool], won: [Size])
     is_qualified.size == votes.size,
     won.size == votes.size
   proved require is_qualified.has(true), every held in won { held < rules.seats() }
-  claim result.size == votes.size
+  claim result.size == votes.size and result.has(true)
   claim are_leaders(rules, votes, is_qualified, won, result)
 
   bids = List.filled_by(votes.size, party => bid(rules, votes, party, won[party]))
@@ -136,6 +136,7 @@ fn award(edit won: [Size], is_leader: [Bool]) {
 // left for all of them. If no party qualifies, no seat is filled.
 pub fn allocate(rules: Rules, votes: [Votes]) -> Outcome {
   require votes.size == rules.parties.size
+  claim terminates
   claim result.is_qualified.size == votes.size
     and result.won.size == votes.size
     and result.is_tied.size == votes.size
@@ -148,7 +149,7 @@ pub fn allocate(rules: Rules, votes: [Votes]) -> Outcome {
   claim every party in 0..votes.size {
     result.is_qualified[party]
       == (votes[party] > 0
-        and votes[party] * million >= votes.sum() * rules.parties[party].threshold)
+        and votes[party] * 1_000_000 >= votes.sum() * rules.parties[party].threshold)
   }
 
   claim every party in 0..votes.size {
@@ -182,6 +183,7 @@ pub fn allocate(rules: Rules, votes: [Votes]) -> Outcome {
     }
 
     invariant is_earned(rules, votes, is_qualified, won)
+    decreases seats_left
 
     is_leader = find_leaders(rules, votes, is_qualified, won)
     leaders = is_leader.count(leads => leads)
