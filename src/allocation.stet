@@ -75,12 +75,6 @@ spec fn are_leaders(
   }
 }
 
-proof fn ranks_in_order(a: Bid, b: Bid, c: Bid) {
-  claim if not b.beats(a) and not c.beats(b) { not c.beats(a) }
-  claim if not b.beats(a) and b.beats(c) { a.beats(c) }
-  claim if a.beats(b) and not c.beats(b) { a.beats(c) }
-}
-
 // Marks the qualified parties whose next bids no other beats.
 fn find_leaders(rules: Rules, votes: [Votes], is_qualified: [Bool], won: [Size]) -> List<Bool> {
   proved require rules.parties.size == votes.size,
@@ -98,26 +92,16 @@ fn find_leaders(rules: Rules, votes: [Votes], is_qualified: [Bool], won: [Size])
       if is_qualified[seen] { not bids[seen].beats(bids[best]) }
     }
 
-    prove every seen in 0..party {
-      if not bids[seen].beats(bids[best]) and bids[party].beats(bids[best]) {
-        not bids[seen].beats(bids[party])
-      }
-    } by {
-      ranks_in_order(bids[party], bids[best], bids[seen])
-    }
-
     if is_qualified[party] and bids[party].beats(bids[best]) { best = party }
   }
 
+  // A bid that's level with the best beats exactly the bids that the best does.
   prove every a in 0..votes.size {
     every b in 0..votes.size {
       if is_qualified[a] and is_qualified[b] and not bids[best].beats(bids[a]) {
         bids[a].beats(bids[b]) == bids[best].beats(bids[b])
       }
     }
-  } by {
-    ranks_in_order(bids[a], bids[best], bids[b])
-    ranks_in_order(bids[best], bids[a], bids[b])
   }
 
   List.filled_by(votes.size, party => is_qualified[party] and not bids[best].beats(bids[party]))
