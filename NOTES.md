@@ -14,3 +14,16 @@
 5. A party below its threshold gets nothing.
 6. No count is moved further than my error rate allows, or below zero.
 7. Every example in the report really happens, and I can reproduce it.
+
+## Other rules that a user would notice
+- A party with no votes gets no seat, even with no threshold. A count of 0 stays 0 in every trial.
+- Thresholds are tested again in each trial, against that trial's total.
+- Equal ratios are only a tie if there aren't enough seats left for all of them.
+- If the reported result has an unsettled tie, that tie is listed as a fragile seat whenever a trial breaks it.
+- If a trial moves several seats, the weakest that was lost is said to go to the strongest that was gained, and so on, by the reported votes. A seat that enters or leaves a tie is paired with that tie first.
+- A change's example is the trial with that change that moves the fewest seats, and the earliest of those.
+- A party that crosses its threshold without moving a seat isn't reported as a change.
+- Every change is listed, however rare, so rates that make most seats fragile give a very long report.
+- Shares of votes and of trials are rounded down, so 4.999% never shows as 5.00%.
+- There's no default error rate. A precinct with none is refused, as is a blank count, a repeated precinct or an unknown name in the rules.
+- Changing one precinct's counts or rate leaves the other precincts' errors as they were, for the same seed. Reordering rows or columns doesn't.

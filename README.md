@@ -1,3 +1,66 @@
 # seatstress
 
 Reruns a proportional election's seat allocation under thousands of small counting errors, to show auditors where a recount could matter.
+
+    stet build -o tmp/seatstress
+    tmp/seatstress example/rules.json example/counts.csv --error 0.5 --trials 2000
+
+That prints [example/report.txt](example/report.txt): the reported result, the fragile seats, and a section like this for each close call.
+
+    CLOSE CALL 2: Red seat 6 against Islanders seat 1
+    Islanders would be ahead with 5 more votes.
+
+    Precinct        Doubt        Red  Islanders
+    Ferry Island   45.53%     188 ±1   1,478 ±8
+    Docks          25.87%  2,210 ±45      61 ±2
+    ...
+    Red seat 6 -> Islanders seat 1, in 419 trials (20.95%)
+    Example: trial 12
+      Party                 Votes  Seats
+      Red        14,060 -> 14,054  6 -> 5
+      Islanders    1,785 -> 1,791  0 -> 1
+      ...
+
+Recount from the top of the list. A precinct's *doubt* is the share of that close call's variance that its recount would remove. To check an example, print its counts and allocate them, here or with any other tool:
+
+    tmp/seatstress example/rules.json example/counts.csv --error 0.5 --replay 12 > tmp/trial.csv
+    tmp/seatstress example/rules.json tmp/trial.csv --error 0
+
+`--help` lists the options. The exit code is 0 for a report, 1 for a mistake in a file, 2 for a wrong option or a file that can't be read, and 3 if output was lost.
+
+## The counts
+A CSV with a `precinct` column and a column of votes for each party. Leave out totals and spoiled ballots, or they'll be taken for parties. An optional `error_percent` column gives a precinct its own rate in place of `--error`. After a recount, enter the new counts and a rate of 0.
+
+In each trial, every count moves up or down by a random whole number. At 0.5%, a count of 1,000 is equally likely to be anything from 995 to 1,005. A count of 100 can be off by half a vote at most, so 99 and 101 are each half as likely as 100. The errors are independent, so **a fault that leans one way in many precincts isn't covered**, and a seat that no trial changes could still be wrong.
+
+## The rules
+A JSON file. Only `seats` and `divisors` are needed.
+
+| Name | Value |
+|-|-|
+| `seats` | 1 to 100,000 |
+| `divisors` | `"dhondt"` (1, 2, 3 …), `"sainte_lague"` (1, 3, 5 …), or your own increasing list with a number for each seat |
+| `first_divisor` | Replaces the first divisor, as with `1.4` |
+| `threshold_percent` | The share of all votes that a party has to reach |
+| `party_threshold_percent` | Other thresholds for some parties, as in `{"Islanders": 0}` |
+| `tie_rule` | Who wins between equal ratios: `"more_votes"` or `"fewer_seats"` |
+| `tie_order` | Every party's name, winners first, for the ties that `tie_rule` leaves. Use it for lots that were drawn in advance |
+
+Divisors and percentages are exact, with up to four decimal places. A divisor is above 0 and at most 200,000, and an election has at most 2 billion votes, so that cross multiplication fits in 64 bits.
+
+## Speed
+Trials run 16 at a time, one in each SIMD lane (src/lanes.stet), on all cores. With 100,000 precincts, 20 parties and 630 seats, 10,000 trials take about 1.4 s and 85 MB on four cores with AVX-512. The same seed gives the same report on any number of cores.
+
+## What's proved
+These hold for every answer of the plain allocation (src/allocation.stet), which gives the reported result and every example:
+- The seats that are won and those that are tied add up to exactly the seats available, unless no party qualifies.
+- A party qualifies just when it has a vote and reaches its threshold. Any other gets no seat, and is in no tie.
+- Each party's last seat has a strictly better claim than any qualified party's next, by ratio and then by your tie rules. So no tie is settled for you.
+- A reported tie names just the parties that are level at the front of the line, and they outnumber the seats that are left.
+
+For the plain way of drawing an error (src/miscounts.stet), it's proved that no count goes below zero, or moves by more than its error rate rounded up to a whole vote. So at a rate of 0, no count moves.
+
+## What's only tested or checked
+- **The SIMD lanes, which run the trials, are only tested.** They're compared with the plain code and with a separate model, on generated elections and at the limits. test/recount.py checks the built program's trials against exact fractions.
+- On every run, each example is worked out again by the plain code, and the program stops if that doesn't find the same change.
+- Reading the files, the odds of each error, naming and counting the changes, the margins, the ranking of precincts and the report's text are tested.
