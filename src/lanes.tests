@@ -1,12 +1,16 @@
-import arrays
 import random
 import ./counts
 import ./rules { Party, TieRule }
 import ./samples { SmallRules, dhondt, model_outcome }
 
-fn random_totals(seed: Int, parties: Size, most: Int) -> List<Row> {
+fn random_totals(seed: Int, parties: Size, least: Int, most: Int) -> List<Row> {
   var rng = random.new(seed)
-  List.filled_by(parties, _ => arrays.map([0; width], _ => u32(rng.between(0, most))))
+  var totals = List.filled(parties, [u32(0); width])
+  for edit row in totals {
+    for edit votes in row { votes = u32(rng.between(least, most)) }
+  }
+
+  totals
 }
 
 fn expect_model(rules: Rules, totals: [Row]) {
@@ -19,7 +23,7 @@ test "each lane agrees with the model, where ties and thresholds are common" (
   small: SmallRules,
   seed: Int,
 ) {
-  expect_model(small.rules(), random_totals(seed, small.party_count, each(1, 4, 12)))
+  expect_model(small.rules(), random_totals(seed, small.party_count, 0, each(1, 4, 12)))
 }
 
 test "each lane agrees with the model at the largest votes and divisors" {
@@ -29,13 +33,12 @@ test "each lane agrees with the model at the largest votes and divisors" {
     tie_rule: each(none, some(TieRule.more_votes), some(TieRule.fewer_seats)),
   }
 
-  shortfalls = random_totals(each(1, 2, 3), 3, 6)
-  expect_model(rules, shortfalls.map(row => arrays.map(row, less => 4_000_000_000 - less)))
+  expect_model(rules, random_totals(each(1, 2, 3), 3, 3_999_999_994, 4_000_000_000))
 }
 
 test "each lane agrees with the plain allocation of a large chamber" {
   rules = dhondt(20, 150)
-  totals = random_totals(7, 20, each(30, 5_000_000))
+  totals = random_totals(7, 20, 0, each(30, 5_000_000))
   for lane, outcome in allocate(rules, totals) {
     expect outcome == allocation.allocate(rules, lane_votes(totals, lane))
   }
