@@ -31,7 +31,7 @@ Recount from the top of the list. A precinct's *doubt* is the share of that clos
 ## The counts
 A CSV with a `precinct` column and a column of votes for each party. Leave out totals and spoiled ballots, or they'll be taken for parties. An optional `error_percent` column gives a precinct its own rate in place of `--error`. After a recount, enter the new counts and a rate of 0.
 
-In each trial, every count moves up or down by a random whole number. At 0.5%, a count of 1,000 is equally likely to be anything from 995 to 1,005. A count of 100 can be off by half a vote at most, so 99 and 101 are each half as likely as 100. The errors are independent, so **a fault that leans one way in many precincts isn't covered**, and a seat that no trial changes could still be wrong.
+In each trial, every count moves up or down by a random whole number. At 0.5%, a count of 1,000 is equally likely to be anything from 995 to 1,005. For a count of 100, that rate is only half a vote, so 99 and 101 are each half as likely as 100. The errors are independent, so **a fault that leans one way in many precincts isn't covered**, and a seat that no trial changes could still be wrong.
 
 ## The rules
 A JSON file. Only `seats` and `divisors` are needed.
@@ -58,7 +58,7 @@ These hold for every answer of the plain allocation (src/allocation.stet), which
 - Each party's last seat has a strictly better claim than any qualified party's next, by ratio and then by your tie rules. So no tie is settled for you.
 - A reported tie names just the parties that are level at the front of the line, and they outnumber the seats that are left.
 
-For the plain way of drawing an error (src/miscounts.stet), it's proved that no count goes below zero, or moves by more than its error rate rounded up to a whole vote. So at a rate of 0, no count moves.
+For the plain way of drawing an error (src/miscounts.stet), it's proved that no count goes below zero, or moves by more than the count times its error rate, rounded up to a whole vote. So at a rate of 0, no count moves.
 
 ## What's only tested or checked
 - **The SIMD lanes, which run the trials, are only tested.** They're compared with the plain code and with a separate model, on generated elections and at the limits. test/recount.py checks the built program's trials against exact fractions.
