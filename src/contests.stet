@@ -3,8 +3,9 @@
 // A contest turns when a weighted sum of the party totals crosses zero. Counts err independently,
 // so that sum's variance is the sum of each precinct's part. Recounting a precinct removes its
 // part, which makes the parts a fair way to rank them.
+import sorted/numbers
 import ./changes { Contest }
-import ./miscounts { Trial, error_variance }
+import ./miscounts { Miscounts, Trial, error_variance }
 import ./rules { million }
 import ./stress { Election }
 
@@ -50,55 +51,90 @@ fn weights(election: Election, contest: Contest) -> List<F64> {
 // A precinct's share of a contest's variance, from 0 to 1.
 pub data Bearing { precinct: Size, share: F64 }
 
-// Returns every precinct whose errors can move the contest, with the largest share first.
-pub fn bearings(election: Election, contest: Contest) -> List<Bearing> {
-  party_weights = weights(election, contest)
-  var found = List<Bearing>(), total = 0.0
-  for index, precinct in election.counts.precincts {
-    var variance = 0.0
-    for party, weight in party_weights {
-      if weight != 0.0 {
-        variance += weight * weight * error_variance(precinct.votes[party], precinct.error_rate)
-      }
-    }
+// The precincts whose errors can move a contest: those with the largest shares, in order, and then
+// how many others there are and what they share.
+pub data Bearings { listed: List<Bearing>, others: Size, others_share: F64 }
 
-    if variance > 0.0 { found.push(Bearing { precinct: index, share: variance }) }
-    total += variance
+pub fn bearings(election: Election, contest: Contest, most_listed: Int) -> Bearings {
+  require most_listed > 0
+
+  var shares = variances(election, contest), total = 0.0, bearing_count = 0
+  for variance in shares { total += variance }
+  var listed = List<Bearing>(), to_beat = -1.0
+  for precinct in 0..shares.size {
+    if shares[precinct] == 0.0 { continue }
+    shares[precinct] /= total
+    bearing_count += 1
+    if shares[precinct] > to_beat { listed.push(Bearing { precinct, share: shares[precinct] }) }
+    if listed.size / 2 >= most_listed {
+      keep_largest(edit listed, most_listed)
+      to_beat = listed[most_listed - 1].share
+    }
   }
 
-  for edit bearing in found { bearing.share /= total }
+  keep_largest(edit listed, most_listed)
+
+  // The sum's last bits depend on its order, which is largest first.
+  numbers.sort_floats(edit shares)
+  var others_share = 0.0
+  for share in reverse shares[..shares.size - listed.size] { others_share += share }
+  Bearings { others: bearing_count - listed.size, others_share, listed }
+}
+
+fn keep_largest(edit found: List<Bearing>, most: Int) {
   found.sort_by(bearing => -bearing.share)
-  found
+  found.truncate(min(most, found.size))
+}
+
+// Returns each precinct's part of the contest's variance.
+fn variances(election: Election, contest: Contest) -> List<F64> {
+  var parts = List.filled(election.counts.precinct_count, 0.0)
+  for party, weight in weights(election, contest) {
+    if weight == 0.0 { continue }
+    column = election.counts.columns[party]
+    by_kind = column.kinds.map(kind => weight * weight * error_variance(kind.count, kind.rate))
+    column.each((precinct, kind) => { parts[precinct] += by_kind[kind] })
+  }
+
+  parts
 }
 
 // A count that a trial altered, and how far that pushed a contest toward turning.
-pub data Push { precinct: Size, party: Size, distance: F64 }
+pub data Push { precinct: Size, party: Size, reported: Int, drawn: Int, distance: F64 }
 
 // Returns the trial's errors that did the most to turn the contest, with the largest first.
 pub fn largest_pushes(
   election: Election,
   contest: Contest,
+  miscounts: Miscounts,
   trial: Trial,
   most: Size,
 ) -> List<Push> {
-  require most > 0
-
-  var largest = List<Push>()
+  var pushes = Pushes { most }
   for party, weight in weights(election, contest) {
     if weight == 0.0 { continue }
-    for index, precinct in election.counts.precincts {
-      distance = weight * F64(trial.votes[party][index] - precinct.votes[party])
-      to_beat = if largest.size < most { 0.0 } else { largest[most - 1].distance }
-      if distance <= to_beat { continue }
-      largest.insert(largest.partition_point(push => push.distance >= distance), Push {
-        precinct: index,
-        party,
-        distance,
-      })
-
-      largest.truncate(most)
-    }
+    _ = miscounts.draw_column(party, trial.starts[party], (precinct, reported, drawn) => {
+      pushes.add(weight, party, precinct, reported, drawn)
+    })
   }
 
-  largest
+  pushes.largest
+}
+
+data Pushes { most: Size, largest: List<Push> = [], to_beat: F64 = 0.0 }
+
+inline fn Pushes.add(
+  edit self,
+  weight: F64,
+  party: Size,
+  precinct: Size,
+  reported: Int,
+  drawn: Int,
+) {
+  distance = weight * F64(drawn - reported)
+  if distance <= @to_beat { return }
+  place = @largest.partition_point(push => push.distance >= distance)
+  @largest.insert(place, Push { precinct, party, reported, drawn, distance })
+  @largest.truncate(@most)
+  if @largest.size == @most { @to_beat = @largest[@most - 1].distance }
 }

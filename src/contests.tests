@@ -33,8 +33,8 @@ test "a threshold's margin is the fewest votes that cross it" {
 }
 
 fn percentages(election: Election, contest: Contest) -> List<Text> {
-  bearings(election, contest).map(bearing => {
-    "{election.counts.precincts[bearing.precinct].name} {(bearing.share * 100.0).to_fixed(0)}"
+  bearings(election, contest, 9).listed.map(bearing => {
+    "{election.counts.name(bearing.precinct)} {(bearing.share * 100.0).to_fixed(0)}"
   })
 }
 
@@ -50,18 +50,55 @@ test "every party's votes bear on a threshold, and its own the most" {
   expect percentages(election, :threshold(2)) == ["green 90", "red 10"]
 }
 
+test "a short list of bearings is the start of the full one" (counts: [[u8; 3]; 12], most: u8) {
+  var rows = "exact,1,1,1,0\n"
+  for name, row in counts { rows.add("{name},{row[0] % 4},{row[1] % 4},{row[2]},\n") }
+  election = election_of(rows, dhondt(3, 2))
+  all = bearings(election, red_against_blue, 13).listed
+  expect all.size == counts.count(row => row[0] % 4 + row[1] % 4 > 0)
+  expect all == all.sorted_by(bearing => (-bearing.share, bearing.precinct))
+
+  listed = all.first_items(most % 6 + 1)
+  var others_share = 0.0
+  for bearing in all[listed.size..] { others_share += bearing.share }
+  expect bearings(election, red_against_blue, most % 6 + 1)
+    == Bearings { listed, others: all.size - listed.size, others_share }
+}
+
+// Finds the largest pushes among the given counts, which are `votes[party][precinct]`.
+fn pushes_in(election: Election, contest: Contest, votes: [List<Int>], most: Size) -> List<Push> {
+  var pushes = Pushes { most }
+  for party, weight in weights(election, contest) {
+    for precinct, drawn in votes[party] {
+      pushes.add(weight, party, precinct, election.counts.columns[party].at(precinct).count, drawn)
+    }
+  }
+
+  pushes.largest
+}
+
+test "a trial's pushes are those of its replayed counts" {
+  election =
+    election_of("A,900,500,90,\nB,1000,500,90,\nC,1000,400,90,", with_green_threshold(50_000))
+  miscounts = Miscounts.new(election.counts, 1)
+  (contest, number) = (each(red_against_blue, Contest.threshold(2)), each(1..5))
+  votes = miscounts.votes(number).map(column => column.map(drawn => Int(drawn)))
+  expect largest_pushes(election, contest, miscounts, miscounts.trial(number), 3)
+    == pushes_in(election, contest, votes, 3)
+}
+
 test "only errors that favor the challenger push, by their size over their party's divisor" {
   election = election_of("A,100,50,9,\nB,100,50,9,\nC,100,40,9,", dhondt(3, 2))
-  trial = Trial { votes: [[94, 109, 99], [52, 45, 44], [0, 9, 30]] }
-  pushes = largest_pushes(election, red_against_blue, trial, 9)
+  trial: List<List<Int>> = [[94, 109, 99], [52, 45, 44], [0, 9, 30]]
+  pushes = pushes_in(election, red_against_blue, trial, 9)
   expect pushes.map(push => (push.party, push.precinct)) == [(1, 2), (0, 0), (1, 0), (0, 2)]
-  expect largest_pushes(election, red_against_blue, trial, 2) == pushes[..2]
+  expect pushes_in(election, red_against_blue, trial, 2) == pushes[..2]
 }
 
 test "errors push a threshold from whichever side the party is on" {
-  trial = Trial { votes: [[90, 90], [0, 0], [9, 12]] }
+  trial: List<List<Int>> = [[90, 90], [0, 0], [9, 12]]
   above = election_of("A,90,0,10,\nB,90,0,10,", with_green_threshold(100_000))
-  expect largest_pushes(above, :threshold(2), trial, 9).map(push => push.precinct) == [0]
+  expect pushes_in(above, :threshold(2), trial, 9).map(push => push.precinct) == [0]
   below = election_of("A,90,0,10,\nB,90,0,10,", with_green_threshold(100_001))
-  expect largest_pushes(below, :threshold(2), trial, 9).map(push => push.precinct) == [1]
+  expect pushes_in(below, :threshold(2), trial, 9).map(push => push.precinct) == [1]
 }

@@ -1,5 +1,6 @@
 // The reported precinct counts, and the CSV that holds them.
 import csv
+import ./column { Column, Kind }
 import ./rules { Votes, max_reported_votes }
 
 // A Percent's units are millionths.
@@ -8,10 +9,20 @@ pub type ErrorRate = Percent where 0 <= it <= 100
 pub type Count = Int where 0 <= it <= max_reported_votes
 
 // `votes` has an item for each party.
-pub data Precinct { name: Text, votes: List<Count>, error_rate: ErrorRate }
+data Precinct { name: Text, votes: List<Count>, error_rate: ErrorRate }
 
-// Only `parse` makes one, so all the votes together are at most `max_reported_votes`.
-pub type Counts { pub readonly parties: List<Text>, pub readonly precincts: List<Precinct> }
+// All the votes together are at most `max_reported_votes`.
+pub type Counts {
+  pub readonly parties: List<Text>,
+  pub readonly columns: List<Column>,
+  pub readonly precinct_count: Size = 0,
+  total: Int = 0,
+  name_pages: List<List<u8>> = [],
+}
+
+// The precincts' names are packed into pages. Each is followed by a byte that UTF-8 never uses.
+const names_per_page = 128
+const end_of_name = 0xff
 
 // What's wrong with a file that the user supplied.
 pub data Invalid { message: Text }
@@ -19,9 +30,33 @@ pub data Invalid { message: Text }
 const name_column = "precinct"
 const rate_column = "error_percent"
 
-pub fn Counts.totals(self) -> List<Votes> {
-  List.filled_by(@parties.size, party => Votes(@precincts.sum(precinct => precinct.votes[party])))
+pub fn Counts.new(take parties: List<Text>) -> Counts {
+  Counts { columns: parties.map(_ => Column.new()), parties }
 }
+
+// Returns false, and adds nothing, if there would be too many votes in all.
+pub fn Counts.add(edit self, name: Str, votes: [Count], rate: ErrorRate) -> Bool {
+  require votes.size == @columns.size
+
+  total = @total + votes.sum()
+  if total > max_reported_votes { return false }
+  for party, count in votes { @columns[party].push(Kind { count, rate }) }
+  if @precinct_count % names_per_page == 0 { @name_pages.push([]) }
+  edit page = @name_pages[@precinct_count / names_per_page]
+  page.extend(name)
+  page.push(end_of_name)
+  @precinct_count += 1
+  @total = total
+  true
+}
+
+pub fn Counts.name(self, precinct: Size) -> Text {
+  page = @name_pages[precinct / names_per_page]
+  name = page.split(end_of_name).get(precinct % names_per_page) else panic("it has been added")
+  name.utf8() else panic("it was added as text")
+}
+
+pub fn Counts.totals(self) -> List<Votes> { @columns.map(column => Votes(column.total)) }
 
 // Writes these parties and precincts as CSV, with `votes[party][precinct]` as their counts.
 pub fn Counts.csv_with(self, votes: [List<Votes>]) -> Text {
@@ -29,9 +64,9 @@ pub fn Counts.csv_with(self, votes: [List<Votes>]) -> Text {
   writer.write_cell(name_column)
   for party in @parties { writer.write_cell(party) }
   writer.end_row()
-  for index, precinct in @precincts {
-    writer.write_cell(precinct.name)
-    for column in votes { writer.write_cell("{column[index]}") }
+  for precinct in 0..@precinct_count {
+    writer.write_cell(@name(precinct))
+    for column in votes { writer.write_cell("{column[precinct]}") }
     writer.end_row()
   }
 
@@ -47,15 +82,14 @@ fn read_rows(text: Str, default_rate: ErrorRate?) -> Counts {
   var reader = csv.named_reader(text, ',')
   reader.rename_columns(name => name.trim())
   columns = find_columns(reader.names)
-  var precincts = List<Precinct>(), names = Set<Text>(), total = 0
+  var counts = Counts.new(columns.parties.map(column => reader.names[column])), names = Set<Text>()
   while reader.next() {
     precinct = read_precinct(reader, columns, default_rate)
     if names.has(precinct.name) {
       fail invalid_row(reader, "the precinct \"{precinct.name}\" is listed twice")
     }
 
-    total += precinct.votes.sum()
-    if total > max_reported_votes {
+    if not counts.add(precinct.name, precinct.votes, precinct.error_rate) {
       fail invalid_row(
         reader,
         "there are more than {max_reported_votes.with_commas()} votes in all",
@@ -63,11 +97,10 @@ fn read_rows(text: Str, default_rate: ErrorRate?) -> Counts {
     }
 
     names.add(precinct.name)
-    precincts.push(precinct)
   }
 
-  if precincts.is_empty() { fail Invalid { message: "there are no precincts" } }
-  Counts { parties: columns.parties.map(column => reader.names[column]), precincts }
+  if names.is_empty() { fail Invalid { message: "there are no precincts" } }
+  counts
 }
 
 data Columns { name: Int, rate: Int?, parties: List<Int> }

@@ -1,8 +1,16 @@
+fn Counts.precincts(self) -> List<Precinct> {
+  List.filled_by(@precinct_count, precinct => Precinct {
+    name: @name(precinct),
+    votes: @columns.map(column => column.at(precinct).count),
+    error_rate: @columns[0].at(precinct).rate,
+  })
+}
+
 test "it reads parties, precincts and error rates" {
   counts =
     parse("Precinct, Red,error_percent,Blue\r\n\"Mill, East\",10,2.5, 20\r\nQuay,1,,0\r\n", 0.5)
   expect counts.parties == ["Red", "Blue"]
-  expect counts.precincts == [
+  expect counts.precincts() == [
     Precinct { name: "Mill, East", votes: [10, 20], error_rate: 2.5 },
     Precinct { name: "Quay", votes: [1, 0], error_rate: 0.5 },
   ]
@@ -10,10 +18,16 @@ test "it reads parties, precincts and error rates" {
 }
 
 test "a default rate isn't needed if every precinct has its own" {
-  expect parse("precinct,Red,error_percent\nQuay,1,0\n", none).precincts[0].error_rate == 0
+  expect parse("precinct,Red,error_percent\nQuay,1,0\n", none).precincts()[0].error_rate == 0
   expect parse("precinct,Red,error_percent\nQuay,1,0\nMill,1,\n", none) fails Invalid {
     message: "line 3: no error rate: give --error, or an error_percent",
   }
+}
+
+test "it keeps the name of each of many precincts" {
+  names = List.filled_by(300, precinct => "Précinct {precinct}")
+  counts = parse("precinct,Red\n" + names.map(name => "{name},1\n").join(""), 1)
+  expect counts.precincts().map(precinct => precinct.name) == names
 }
 
 test "it writes other counts for the same parties and precincts" {

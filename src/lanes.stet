@@ -20,9 +20,10 @@ pub simd fn draw_totals(miscounts: Miscounts, first_trial: Int) -> List<Row> {
   }
 
   var totals = List<Row>()
-  for column in miscounts.spreads {
+  for party, spreads in miscounts.spreads {
     var total = [u32(0); width]
-    for spread in column {
+    miscounts.counts.columns[party].each((_, kind) => {
+      spread = spreads[kind]
       for lane in 0..width {
         bits = a[lane] +% d[lane]
         shifted = b[lane] <<% 9
@@ -37,7 +38,7 @@ pub simd fn draw_totals(miscounts: Miscounts, first_trial: Int) -> List<Row> {
         point = u32((u64(bits) * u64(spread.span)) >> 32) +% spread.trim
         total[lane] = total[lane] +% spread.lowest +% (point >> Int(spread.shift))
       }
-    }
+    })
 
     totals.push(total)
   }

@@ -45,10 +45,11 @@ test "each lane agrees with the plain allocation of a large chamber" {
 }
 
 fn expect_plain_totals(text: Str, seed: Int, first_trial: Int) {
-  miscounts = Miscounts.new(counts.parse(text, none), seed)
+  reported = counts.parse(text, none)
+  miscounts = Miscounts.new(reported, seed)
   totals = draw_totals(miscounts, first_trial)
   for lane in 0..width {
-    expect lane_votes(totals, lane) == miscounts.trial(first_trial + lane).totals()
+    expect lane_votes(totals, lane) == miscounts.trial(first_trial + lane).totals
   }
 }
 

@@ -39,9 +39,7 @@ fn load(options: Options) -> Election {
 
 fn run(election: Election, options: Options) -> Text {
   miscounts = Miscounts.new(election.counts, options.seed)
-  if options.replay is some(number) {
-    return election.counts.csv_with(miscounts.trial(number).votes)
-  }
+  if options.replay is some(number) { return election.counts.csv_with(miscounts.votes(number)) }
 
   tally = stress.run(election, miscounts, options.trials)
   report.write(election, miscounts, tally, options.precincts)

@@ -77,26 +77,56 @@ fn Generator.next(edit self) -> u32 {
   bits
 }
 
-// `spreads[party][precinct]` is for one count. A trial takes a draw for each in that order, even
-// for an exact count, so changing one precinct's rate leaves the others' errors as they were.
-pub data Miscounts { spreads: List<List<Spread>>, seed: Int }
+// `spreads[party]` has an item for each kind in that party's column. A trial takes a draw for each
+// count, a party at a time, and even for an exact count. So changing one precinct's rate leaves the
+// others' errors as they were.
+pub data Miscounts { counts: read Counts, spreads: List<List<Spread>>, seed: Int }
 
 pub fn Miscounts.new(counts: Counts, seed: Int) -> Miscounts {
-  spreads = List.filled_by(counts.parties.size, party => {
-    counts.precincts.map(precinct => Spread.new(precinct.votes[party], precinct.error_rate))
-  })
-
-  Miscounts { spreads, seed }
+  spreads =
+    counts.columns.map(column => column.kinds.map(kind => Spread.new(kind.count, kind.rate)))
+  Miscounts { counts, spreads, seed }
 }
 
-// One trial's counts, as `votes[party][precinct]`.
-pub data Trial { votes: List<List<Votes>> }
+// A trial's counts aren't kept. Each party's are drawn again from the generator that began them.
+pub data Trial { totals: List<Votes> = [], starts: List<Generator> = [] }
 
 pub fn Miscounts.trial(self, number: Int) -> Trial {
-  var generator = Generator.new(@seed, number)
-  Trial {
-    votes: @spreads.map(column => column.map(spread => Votes(spread.draw(generator.next())))),
+  var generator = Generator.new(@seed, number), trial = Trial {}
+  for party in 0..@spreads.size {
+    trial.starts.push(generator)
+    var total = 0
+    generator = @draw_column(party, generator, (_, _, drawn) => { total += drawn })
+    trial.totals.push(total)
   }
+
+  trial
 }
 
-pub fn Trial.totals(self) -> List<Votes> { @votes.map(column => Votes(column.sum())) }
+// Passes each precinct's position, its reported count and its drawn one. Returns the generator as
+// those draws leave it.
+pub inline fn Miscounts.draw_column(
+  self,
+  party: Size,
+  start: Generator,
+  visit: fn(Size, Count, Int),
+) -> Generator {
+  var generator = start
+  column = @counts.columns[party]
+  spreads = @spreads[party]
+  column.each((precinct, kind) => {
+    visit(precinct, column.kinds[kind].count, spreads[kind].draw(generator.next()))
+  })
+
+  generator
+}
+
+// Returns one trial's counts, as `votes[party][precinct]`.
+pub fn Miscounts.votes(self, number: Int) -> List<List<Votes>> {
+  var generator = Generator.new(@seed, number)
+  List.filled_by(@spreads.size, party => {
+    var votes = List<Votes>()
+    generator = @draw_column(party, generator, (_, _, drawn) => votes.push(drawn))
+    votes
+  })
+}

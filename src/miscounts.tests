@@ -52,8 +52,14 @@ test "a trial depends on its seed and number" {
   expect Miscounts.new(reported, 2).trial(1) != first
 }
 
+test "a trial's totals are those of its counts" {
+  reported = counts.parse(two_precincts, 10)
+  miscounts = Miscounts.new(reported, 1)
+  expect miscounts.trial(3).totals == miscounts.votes(3).map(column => Votes(column.sum()))
+}
+
 test "marking one precinct as exact leaves the others' errors alone" {
-  before = Miscounts.new(counts.parse(two_precincts, 10), 1).trial(1)
-  after = Miscounts.new(counts.parse(two_precincts + "0", 10), 1).trial(1)
-  expect after.votes == [[before.votes[0][0], 7000], [before.votes[1][0], 6000]]
+  before = Miscounts.new(counts.parse(two_precincts, 10), 1).votes(1)
+  after = Miscounts.new(counts.parse(two_precincts + "0", 10), 1).votes(1)
+  expect after == [[before[0][0], 7000], [before[1][0], 6000]]
 }

@@ -59,7 +59,7 @@ fn reported_result(election: Election) -> Text {
   }
 
   seats = counted(election.rules.seats(), "seat")
-  precincts = counted(election.counts.precincts.size, "precinct")
+  precincts = counted(election.counts.precinct_count, "precinct")
   var text = "REPORTED RESULT\n{seats}, {counted(total, "vote")}, {precincts}\n\n"
   text.add(unicode.format_table(rows, [:left, :right, :right, :right]))
   if outcome.tied_seats > 0 {
@@ -137,26 +137,21 @@ fn precincts_to_recount(election: Election, contest: Contest, max_precincts: Int
   var header: List<Text> = ["Precinct", "Doubt"]
   for party in parties { header.push(party_name(election, party)) }
   var rows: List<List<Text>> = [header]
-  bearings = contests.bearings(election, contest)
-  listed = bearings.first_items(max_precincts)
-  for bearing in listed {
-    precinct = election.counts.precincts[bearing.precinct]
-    var row: List<Text> = [precinct.name, doubt(bearing.share)]
+  bearings = contests.bearings(election, contest, max_precincts)
+  for bearing in bearings.listed {
+    var row: List<Text> = [election.counts.name(bearing.precinct), doubt(bearing.share)]
     for party in parties {
-      votes = precinct.votes[party]
-      row.push("{votes.with_commas()} ±{largest_error(votes, precinct.error_rate).with_commas()}")
+      kind = election.counts.columns[party].at(bearing.precinct)
+      row.push("{kind.count.with_commas()} ±{largest_error(kind.count, kind.rate).with_commas()}")
     }
 
     rows.push(row)
   }
 
   table = unicode.format_table(rows, [:left, :right, :right, :right])
-  if listed.size == bearings.size { return table }
-
-  var unlisted_share = 0.0
-  for bearing in bearings[listed.size..] { unlisted_share += bearing.share }
-  others = counted(bearings.size - listed.size, "more precinct")
-  "{table}The other {doubt(unlisted_share)} of the doubt is in {others}.\n"
+  if bearings.others == 0 { return table }
+  others = counted(bearings.others, "more precinct")
+  "{table}The other {doubt(bearings.others_share)} of the doubt is in {others}.\n"
 }
 
 // Changes that have the same example are listed together above it.
@@ -195,7 +190,7 @@ fn write_examples(election: Election, miscounts: Miscounts, tally: Tally) -> Exa
   written = parallel.map(by_trial.entry_list(), entry => {
     (number, changes) = (entry.key, entry.value)
     trial = miscounts.trial(number)
-    outcome = allocate(election.rules, trial.totals())
+    outcome = allocate(election.rules, trial.totals)
 
     // The lanes found these changes, and the plain code has to find them too.
     if not Set.of(election.changes_in(outcome)).has_all(changes) {
@@ -203,16 +198,22 @@ fn write_examples(election: Election, miscounts: Miscounts, tally: Tally) -> Exa
     }
 
     Set.of(changes.map(change => change.contest))
-      .map(contest => ((number, contest), example(election, contest, trial, outcome)))
+      .map(contest => ((number, contest), example(election, contest, miscounts, trial, outcome)))
   })
 
   Map.of_pairs(written.flatten())
 }
 
 // Shows the parties that are in the contest or whose seats changed, and the errors that did most.
-fn example(election: Election, contest: Contest, trial: Trial, after: Outcome) -> Text {
+fn example(
+  election: Election,
+  contest: Contest,
+  miscounts: Miscounts,
+  trial: Trial,
+  after: Outcome,
+) -> Text {
   var rows: List<List<Text>> = [["Party", "Votes", "Seats"]]
-  for party, votes in trial.totals() {
+  for party, votes in trial.totals {
     (seats_before, seats_after) = (seats_held(election.outcome, party), seats_held(after, party))
     if seats_before == seats_after and not contest.parties().has(party) { continue }
     rows.push([
@@ -223,10 +224,9 @@ fn example(election: Election, contest: Contest, trial: Trial, after: Outcome) -
   }
 
   var errors: List<List<Text>> = [["Precinct", "Party", "Votes"]]
-  for push in contests.largest_pushes(election, contest, trial, errors_per_example) {
-    precinct = election.counts.precincts[push.precinct]
-    votes = step(precinct.votes[push.party], trial.votes[push.party][push.precinct])
-    errors.push([precinct.name, party_name(election, push.party), votes])
+  for push in contests.largest_pushes(election, contest, miscounts, trial, errors_per_example) {
+    name = election.counts.name(push.precinct)
+    errors.push([name, party_name(election, push.party), step(push.reported, push.drawn)])
   }
 
   unicode.format_table(rows, [:left, :right])

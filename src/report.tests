@@ -22,6 +22,6 @@ test "every change is listed, with an example" (small: SmallRules, votes: SmallV
     expect lines.any(line => line.starts_with("{from} -> {to}, in {occurrences.trials} trial"))
     expect lines.has("Example: trial {occurrences.example.trial}")
     expect contests.margin(election, change.contest) > 0
-    expect not contests.bearings(election, change.contest).is_empty()
+    expect not contests.bearings(election, change.contest, 1).listed.is_empty()
   }
 }

@@ -4,7 +4,7 @@ import ./samples { SmallRules, SmallVotes, dhondt, model_outcome, small_election
 // Runs one trial at a time, allocates it by the model, and counts from the full list of results.
 fn plain_run(election: Election, miscounts: Miscounts, trials: Int) -> Tally {
   outcomes =
-    List.filled_by(trials, at => model_outcome(election.rules, miscounts.trial(at + 1).totals()))
+    List.filled_by(trials, at => model_outcome(election.rules, miscounts.trial(at + 1).totals))
   found = outcomes.map(outcome => election.changes_in(outcome))
   var tally = Tally {
     trials,
