@@ -1,7 +1,6 @@
 // Runs 16 trials side by side, one in each SIMD lane. miscounts.stet and allocation.stet do the
 // same work for one trial, and are the ones to read first.
 import ./allocation { Outcome }
-import ./miscounts { Generator, Miscounts }
 import ./rules { Rules, Votes, qualifies }
 
 // Wider rows don't fit in AVX2's registers, and narrower ones waste half of AVX-512's.
@@ -10,41 +9,6 @@ pub const width = 16
 // A number for each lane.
 pub type Row = [u32; width]
 type WideRow = [u64; width]
-
-// Returns each party's totals in the trials from `first_trial` on.
-pub simd fn draw_totals(miscounts: Miscounts, first_trial: Int) -> List<Row> {
-  var a = [u32(0); width], b = [u32(0); width], c = [u32(0); width], d = [u32(0); width]
-  for lane in 0..width {
-    start = Generator.new(miscounts.seed, first_trial + lane)
-    (a[lane], b[lane], c[lane], d[lane]) = (start.a, start.b, start.c, start.d)
-  }
-
-  var totals = List<Row>()
-  for party, spreads in miscounts.spreads {
-    var total = [u32(0); width]
-    miscounts.counts.columns[party].each((_, kind) => {
-      spread = spreads[kind]
-      for lane in 0..width {
-        bits = a[lane] +% d[lane]
-        shifted = b[lane] <<% 9
-        c[lane] ^= a[lane]
-        d[lane] ^= b[lane]
-        b[lane] ^= c[lane]
-        a[lane] ^= d[lane]
-        c[lane] ^= shifted
-        d[lane] = d[lane].rotate_left(11)
-
-        // These sums never wrap: a Spread's slots fit in 32 bits, and so does twice every vote.
-        point = u32((u64(bits) * u64(spread.span)) >> 32) +% spread.trim
-        total[lane] = total[lane] +% spread.lowest +% (point >> Int(spread.shift))
-      }
-    })
-
-    totals.push(total)
-  }
-
-  totals
-}
 
 // Returns each party's total in one lane.
 pub fn lane_votes(totals: [Row], lane: Int) -> List<Votes> { totals.map(row => Votes(row[lane])) }

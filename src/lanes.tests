@@ -1,5 +1,4 @@
 import random
-import ./counts
 import ./rules { Party, TieRule }
 import ./samples { SmallRules, dhondt, model_outcome }
 
@@ -42,35 +41,4 @@ test "each lane agrees with the plain allocation of a large chamber" {
   for lane, outcome in allocate(rules, totals) {
     expect outcome == allocation.allocate(rules, lane_votes(totals, lane))
   }
-}
-
-fn expect_plain_totals(text: Str, seed: Int, first_trial: Int) {
-  reported = counts.parse(text, none)
-  miscounts = Miscounts.new(reported, seed)
-  totals = draw_totals(miscounts, first_trial)
-  for lane in 0..width {
-    expect lane_votes(totals, lane) == miscounts.trial(first_trial + lane).totals
-  }
-}
-
-data SmallPrecinct { red: u16, blue: u8, rate: counts.ErrorRate }
-type SmallPrecincts = List<SmallPrecinct> where 1 <= it.size <= 20
-
-test "each lane draws its own trial's errors" (
-  precincts: SmallPrecincts,
-  seed: Int,
-  first_trial: u32,
-) {
-  var text = "precinct,Red,Blue,error_percent\n"
-  for name, precinct in precincts {
-    text.add("{name},{precinct.red},{precinct.blue},{precinct.rate}\n")
-  }
-
-  expect_plain_totals(text, seed, first_trial)
-}
-
-test "the most votes at the highest rate don't wrap" {
-  rows =
-    each("A,2000000000,100", "A,1999999999,99.9999\nB,1,100", "A,1000000000,100\nB,1000000000,100")
-  expect_plain_totals("precinct,Red,error_percent\n{rows}", each(0..8), 1)
 }

@@ -65,7 +65,7 @@ pub fn Generator.new(seed: Int, trial: Int) -> Generator {
   Generator { a: u32.wrap(first), b: u32(first >> 32), c: u32.wrap(second), d: u32(second >> 32) }
 }
 
-fn Generator.next(edit self) -> u32 {
+pub fn Generator.next(edit self) -> u32 {
   bits = @a +% @d
   shifted = @b <<% 9
   @c ^= @a

@@ -3,7 +3,9 @@ import parallel
 import ./allocation { Outcome, allocate }
 import ./changes { Change, Holder }
 import ./counts { Counts, Invalid }
+import ./batches { width }
 import ./lanes
+import ./plan { Plan }
 import ./miscounts { Miscounts }
 import ./rules { Rules, Votes }
 
@@ -12,6 +14,9 @@ pub type TrialNumber = Int where 1 <= it <= 1_000_000_000
 
 // Enough to keep any machine's cores busy.
 const parallel_parts = 256
+
+// How many batches take turns on each block of counts, at most.
+const batches_per_group = 32
 
 // The election as it was reported. Its seats are all filled.
 pub type Election {
@@ -51,21 +56,45 @@ pub data Tally {
 }
 
 pub fn run(election: Election, miscounts: Miscounts, trials: TrialNumber) -> Tally {
+  plan = Plan.new(miscounts)
+  bounds = part_bounds(trials.ceil_div(width))
   parallel.fold(
-    trials.ceil_div(lanes.width),
-    parallel_parts,
+    bounds.size - 1,
+    bounds.size - 1,
     Tally {},
-    (edit tally, batch) => {
-      first = 1 + batch * lanes.width
+    (edit tally, part) => {
+      for group in bounds[part]..bounds[part + 1] by batches_per_group {
+        numbers = List.filled_by(min(batches_per_group, bounds[part + 1] - group), batch => {
+          batches.filled_by(lane => u32(1 + (group + batch) * width + lane))
+        })
 
-      // allow(slow-guard): it's one pass over the totals, and each seat takes another.
-      outcomes = lanes.allocate(election.rules, lanes.draw_totals(miscounts, first))
-      for lane, outcome in outcomes {
-        if first + lane <= trials { tally.add(election, first + lane, outcome) }
+        for batch, totals in plan.draw_totals(numbers) {
+          for row in 0..batches.rows {
+            // allow(slow-guard): it's one pass over the totals, and each seat takes another.
+            outcomes = lanes.allocate(election.rules, totals.map(total => total[row]))
+            for lane, outcome in outcomes {
+              trial = Int(numbers[batch][row][lane])
+              if trial <= trials { tally.add(election, trial, outcome) }
+            }
+          }
+        }
       }
     },
     (edit tally, take later) => tally.merge(later),
   )
+}
+
+// Divides the batches into parts, and returns where each starts and the last ends. The parts shrink
+// toward the end, so that the cores finish together.
+fn part_bounds(batch_count: Int) -> List<Int> {
+  largest = max(batch_count / parallel_parts, batches_per_group)
+  var bounds: List<Int> = [0], done = 0
+  while done < batch_count {
+    done += min((batch_count - done).ceil_div(8), largest)
+    bounds.push(done)
+  }
+
+  bounds
 }
 
 fn Tally.add(edit self, election: Election, trial: Int, outcome: Outcome) {

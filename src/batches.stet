@@ -1,0 +1,27 @@
+// Trials run side by side, one in each SIMD lane. A batch has four vectors' worth, so that what's
+// decided once for a count serves 64 trials.
+pub const row_width = 16
+pub const rows = 4
+pub const width = rows * row_width
+
+// A number for each lane of a vector.
+//
+// The compiler only uses AVX-512's full width in a function that has a variable of this size. An
+// array of rows isn't enough, so don't fold such a variable away.
+pub type Row = [u32; row_width]
+
+// A number for each lane of a batch.
+pub type Batch = [Row; rows]
+
+pub inline fn filled(number: u32) -> Batch { [[number; row_width]; rows] }
+
+pub inline fn filled_by(number_for: fn(Int) -> u32) -> Batch {
+  var batch = filled(0)
+  for row in 0..rows {
+    for k in 0..row_width { batch[row][k] = number_for(row * row_width + k) }
+  }
+
+  batch
+}
+
+pub inline fn at(batch: Batch, lane: Int) -> u32 { batch[lane / row_width][lane % row_width] }
