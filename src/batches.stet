@@ -1,5 +1,7 @@
 // Trials run side by side, one in each SIMD lane. A batch has four vectors' worth, so that what's
 // decided once for a count serves 64 trials.
+import masks
+
 pub const row_width = 16
 pub const rows = 4
 pub const width = rows * row_width
@@ -25,3 +27,27 @@ pub inline fn filled_by(number_for: fn(Int) -> u32) -> Batch {
 }
 
 pub inline fn at(batch: Batch, lane: Int) -> u32 { batch[lane / row_width][lane % row_width] }
+
+// Some of a batch's lanes, as a bit for each.
+pub type LaneSet = u64
+pub const every_lane: LaneSet = u64.max_value()
+
+pub inline fn has(set: LaneSet, lane: Int) -> Bool { (set >> lane) & 1 == 1 }
+
+// `test` is given a row, and a place in it.
+pub inline fn lanes_where(test: fn(Int, Int) -> Bool) -> LaneSet {
+  var set: LaneSet = 0
+  for row in 0..rows {
+    set |= u64(masks.bitmask_x16(k => test(row, k))) << (row * row_width)
+  }
+
+  set
+}
+
+pub inline fn each_lane(set: LaneSet, visit: fn(Int)) {
+  var left = set
+  while left != 0 {
+    visit(masks.first_set_bit(left))
+    left = masks.clear_first_set_bit(left)
+  }
+}

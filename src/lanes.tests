@@ -1,19 +1,29 @@
 import random
+import ./outlook { Range }
 import ./rules { Party, TieRule }
 import ./samples { SmallRules, dhondt, model_outcome }
 
-fn random_totals(seed: Int, parties: Size, least: Int, most: Int) -> List<Row> {
+fn random_totals(seed: Int, ranges: [Range]) -> List<Batch> {
   var rng = random.new(seed)
-  var totals = List.filled(parties, [u32(0); width])
-  for edit row in totals {
-    for edit votes in row { votes = u32(rng.between(least, most)) }
-  }
-
-  totals
+  ranges.map(range => batches.filled_by(_ => u32(rng.between(range.low, range.high))))
 }
 
-fn expect_model(rules: Rules, totals: [Row]) {
-  for lane, outcome in allocate(rules, totals) {
+fn outcomes(rules: Rules, ranges: [Range], totals: [Batch]) -> List<Outcome> {
+  outlook = Outlook.new(rules, ranges)
+  var awards = Awards.new(rules, outlook)
+  awards.allocate(totals)
+  found = List.filled_by(width, lane => awards.outcome(lane))
+  for lane in [0, 17, width - 1] {
+    batches.each_lane(awards.lanes_like(lane), other => { expect found[other] == found[lane] })
+    expect batches.has(awards.lanes_like(lane), lane)
+  }
+
+  found
+}
+
+fn expect_model(rules: Rules, seed: Int, ranges: [Range]) {
+  totals = random_totals(seed, ranges)
+  for lane, outcome in outcomes(rules, ranges, totals) {
     expect outcome == model_outcome(rules, lane_votes(totals, lane))
   }
 }
@@ -22,7 +32,20 @@ test "each lane agrees with the model, where ties and thresholds are common" (
   small: SmallRules,
   seed: Int,
 ) {
-  expect_model(small.rules(), random_totals(seed, small.party_count, 0, each(1, 4, 12)))
+  expect_model(small.rules(), seed, List.filled(small.party_count, Range {
+    low: 0,
+    high: each(1, 4, 12),
+  }))
+}
+
+test "each lane agrees with the model, where some seats are sure" (small: SmallRules, seed: Int) {
+  var rng = random.new(seed)
+  ranges = List.filled_by(small.party_count, _ => {
+    low = rng.below(13)
+    Range { low, high: low + rng.below(3) }
+  })
+
+  expect_model(small.rules(), seed, ranges)
 }
 
 test "each lane agrees with the model at the largest votes and divisors" {
@@ -32,13 +55,18 @@ test "each lane agrees with the model at the largest votes and divisors" {
     tie_rule: each(none, some(TieRule.more_votes), some(TieRule.fewer_seats)),
   }
 
-  expect_model(rules, random_totals(each(1, 2, 3), 3, 3_999_999_994, 4_000_000_000))
+  expect_model(
+    rules,
+    each(1, 2, 3),
+    List.filled(3, Range { low: 3_999_999_994, high: 4_000_000_000 }),
+  )
 }
 
 test "each lane agrees with the plain allocation of a large chamber" {
   rules = dhondt(20, 150)
-  totals = random_totals(7, 20, 0, each(30, 5_000_000))
-  for lane, outcome in allocate(rules, totals) {
+  ranges = List.filled(20, Range { low: 0, high: each(30, 5_000_000) })
+  totals = random_totals(7, ranges)
+  for lane, outcome in outcomes(rules, ranges, totals) {
     expect outcome == allocation.allocate(rules, lane_votes(totals, lane))
   }
 }

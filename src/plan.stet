@@ -4,38 +4,69 @@ import ./counts { Counts }
 import ./draws { Draws }
 import ./generators { Generators }
 import ./miscounts { Miscounts }
+import ./outlook { Outlook, Range }
+import ./rules { Rules }
 
-pub type Plan { counts: read Counts, seed: Int, draws: List<Draws> }
+pub type Plan { pub readonly outlook: Outlook, counts: read Counts, seed: Int, draws: List<Draws> }
 
-pub fn Plan.new(miscounts: Miscounts) -> Plan {
+pub fn Plan.new(rules: Rules, miscounts: Miscounts) -> Plan {
+  columns = miscounts.counts.columns
+  ranges = List.filled_by(columns.size, party => {
+    reach = miscounts.largest_total_error(party)
+    Range { low: columns[party].total - reach, high: columns[party].total + reach }
+  })
+
   Plan {
+    outlook: Outlook.new(rules, ranges),
     counts: miscounts.counts,
     seed: miscounts.seed,
     draws: List.filled_by(
-      miscounts.spreads.size,
-      party => Draws.new(miscounts.counts.columns[party], miscounts.spreads[party]),
+      columns.size,
+      party => Draws.new(columns[party], miscounts.spreads[party]),
     ),
   }
 }
 
-// Returns each party's totals, for each batch of trial numbers.
-pub fn Plan.draw_totals(self, trials: [Batch]) -> List<List<Batch>> {
-  var generators = trials.map(numbers => Generators.new(@seed, numbers)), marks = List<u16>()
-  var totals = trials.map(_ => @counts.columns.map(column => batches.filled(u32(column.total))))
-  for party, column in @counts.columns {
+// Batches that take turns on each block of counts.
+pub type Group {
+  plan: read Plan,
+  generators: List<Generators> = [],
+  totals: List<Batch> = [],  // each party's for the first batch, then for the second, and so on
+  marks: List<u16> = [],
+}
+
+pub fn Group.new(plan: Plan) -> Group { Group { plan } }
+
+pub fn Group.clear(edit self) {
+  @generators.clear()
+  @totals.clear()
+}
+
+// Adds a batch, given the number of each lane's trial.
+pub fn Group.add(edit self, trials: Batch) {
+  @generators.push(Generators.new(@plan.seed, trials))
+  for column in @plan.counts.columns { @totals.push(batches.filled(u32(column.total))) }
+}
+
+pub fn Group.draw(edit self) {
+  columns = @plan.counts.columns
+  for party, column in columns {
     for block in column.blocks {
-      for batch in 0..trials.size {
+      for batch in 0..@generators.size {
         draws.add_errors(
-          @draws[party],
+          @plan.draws[party],
           block,
           block.codes.size,
-          edit generators[batch],
-          edit totals[batch][party],
-          edit marks,
+          edit @generators[batch],
+          edit @totals[batch * columns.size + party],
+          edit @marks,
         )
       }
     }
   }
+}
 
-  totals
+// Returns each party's totals in one batch.
+pub fn Group.party_totals(self, batch: Size) -> [Batch] {
+  @totals.chunk(batch, @plan.counts.columns.size)
 }

@@ -1,12 +1,19 @@
 import random
 import ./counts
+import ./samples
 
 fn expect_plain_totals(text: Str, seed: Int, first_trial: Int) {
   reported = counts.parse(text, none)
   miscounts = Miscounts.new(reported, seed)
   trials =
     List.filled_by(2, batch => batches.filled_by(lane => u32(first_trial + 2 * lane + batch)))
-  for batch, totals in Plan.new(miscounts).draw_totals(trials) {
+  rules = samples.dhondt(reported.parties.size, 1)
+  plan = Plan.new(rules, miscounts)
+  var group = Group.new(plan)
+  for numbers in trials { group.add(numbers) }
+  group.draw()
+  for batch in 0..trials.size {
+    totals = group.party_totals(batch)
     for lane in 0..batches.width {
       expect totals.map(total => Int(batches.at(total, lane)))
         == miscounts.trial(batches.at(trials[batch], lane)).totals.map(total => Int(total))

@@ -7,7 +7,8 @@ import ./changes { Change, Contest, Holder, Seat, tied_bids }
 import ./contests
 import ./counts { Percent }
 import ./miscounts { Miscounts, Trial, largest_error }
-import ./stress { Election, Occurrences, Tally }
+import ./stress { Election }
+import ./tally { Occurrences, Tally }
 
 const errors_per_example = 3
 

@@ -1,13 +1,15 @@
 // Runs the trials on all cores, and tallies what changed.
+import masks
 import parallel
 import ./allocation { Outcome, allocate }
-import ./changes { Change, Holder }
+import ./changes { Change }
 import ./counts { Counts, Invalid }
 import ./batches { width }
-import ./lanes
-import ./plan { Plan }
+import ./lanes { Awards, Standing }
 import ./miscounts { Miscounts }
+import ./plan { Group, Plan }
 import ./rules { Rules, Votes }
+import ./tally { Alike, Tally }
 
 // Trials are numbered from 1.
 pub type TrialNumber = Int where 1 <= it <= 1_000_000_000
@@ -17,6 +19,10 @@ const parallel_parts = 256
 
 // How many batches take turns on each block of counts, at most.
 const batches_per_group = 32
+
+// Trials are counted by their outcome, so that each outcome's changes are worked out once. Large
+// errors can give every trial its own, so only this many are kept waiting.
+const most_outcomes_kept = 1000
 
 // The election as it was reported. Its seats are all filled.
 pub type Election {
@@ -40,48 +46,80 @@ pub fn Election.changes_in(self, trial: Outcome) -> List<Change> {
   changes.between(@rules, @totals, @outcome, trial)
 }
 
-// The best example moves the fewest seats, and is the earliest of those.
-pub data Example { seats_moved: Size, trial: Int }
-Example is Ordered
-
-pub data Occurrences { trials: Int, example: Example }
-
-// Every number here is a count of trials.
-pub data Tally {
-  trials: Int = 0,
-  changed: Int = 0,
-  tied: Int = 0,
-  by_seat: Map<Holder, Int> = Map(),
-  by_change: Map<Change, Occurrences> = Map(),
-}
-
 pub fn run(election: Election, miscounts: Miscounts, trials: TrialNumber) -> Tally {
-  plan = Plan.new(miscounts)
+  plan = Plan.new(election.rules, miscounts)
   bounds = part_bounds(trials.ceil_div(width))
   parallel.fold(
     bounds.size - 1,
     bounds.size - 1,
     Tally {},
     (edit tally, part) => {
-      for group in bounds[part]..bounds[part + 1] by batches_per_group {
-        numbers = List.filled_by(min(batches_per_group, bounds[part + 1] - group), batch => {
-          batches.filled_by(lane => u32(1 + (group + batch) * width + lane))
-        })
-
-        for batch, totals in plan.draw_totals(numbers) {
-          for row in 0..batches.rows {
-            // allow(slow-guard): it's one pass over the totals, and each seat takes another.
-            outcomes = lanes.allocate(election.rules, totals.map(total => total[row]))
-            for lane, outcome in outcomes {
-              trial = Int(numbers[batch][row][lane])
-              if trial <= trials { tally.add(election, trial, outcome) }
-            }
-          }
-        }
-      }
+      first = 1 + bounds[part] * width
+      run_trials(
+        election,
+        plan,
+        min(bounds[part + 1] * width, trials) + 1 - first,
+        at => u32(first + at),
+        edit tally,
+      )
     },
     (edit tally, take later) => tally.merge(later),
   )
+}
+
+// Runs `count` trials, whose numbers increase. A last batch's spare lanes repeat the last trial.
+inline fn run_trials(
+  election: Election,
+  plan: Plan,
+  count: Int,
+  number_at: fn(Int) -> u32,
+  edit tally: Tally,
+) {
+  var group = Group.new(plan), awards = Awards.new(election.rules, plan.outlook)
+  var seen = Map<List<Standing>, Alike>(), standings = List<Standing>()
+  for start in 0..count by batches_per_group * width {
+    group.clear()
+    end = min(start + batches_per_group * width, count)
+    for first in start..end by width {
+      group.add(batches.filled_by(lane => number_at(min(first + lane, end - 1))))
+    }
+
+    group.draw()
+    for first in start..end by width {
+      awards.allocate(group.party_totals((first - start) / width))
+      var left = batches.every_lane >> max(first + width - end, 0)
+      while left != 0 {
+        lane = masks.first_set_bit(left)
+        alike = awards.lanes_like(lane) & left
+        awards.read_standings(lane, edit standings)
+        seen.get_or_insert(standings, Alike {
+          trials: 0,
+          first: number_at(first + lane),
+        }).trials += alike.count_ones()
+
+        left ^= alike
+      }
+
+      if seen.size > most_outcomes_kept { tally_outcomes(election, plan, edit seen, edit tally) }
+    }
+  }
+
+  tally_outcomes(election, plan, edit seen, edit tally)
+}
+
+// Empties `seen` into the tally.
+fn tally_outcomes(
+  election: Election,
+  plan: Plan,
+  edit seen: Map<List<Standing>, Alike>,
+  edit tally: Tally,
+) {
+  for standings, alike in seen {
+    outcome = lanes.outcome_of(election.rules, plan.outlook, standings)
+    tally.add(alike, outcome, election.changes_in(outcome))
+  }
+
+  seen.clear()
 }
 
 // Divides the batches into parts, and returns where each starts and the last ends. The parts shrink
@@ -95,37 +133,4 @@ fn part_bounds(batch_count: Int) -> List<Int> {
   }
 
   bounds
-}
-
-fn Tally.add(edit self, election: Election, trial: Int, outcome: Outcome) {
-  @trials += 1
-  if outcome.tied_seats > 0 { @tied += 1 }
-  if outcome == election.outcome { return }
-
-  // A party can cross its threshold without moving any seat.
-  var found = election.changes_in(outcome)
-  if found.is_empty() { return }
-  @changed += 1
-  example = Example { seats_moved: found.size, trial }
-
-  // A tie for several seats is listed once for each, but a trial only counts once.
-  found.dedup()
-  for at, change in found {
-    if at == 0 or change.from != found[at - 1].from { @by_seat.increment(change.from) }
-    @add_change(change, Occurrences { trials: 1, example })
-  }
-}
-
-fn Tally.merge(edit self, other: Tally) {
-  @trials += other.trials
-  @changed += other.changed
-  @tied += other.tied
-  for seat, trials in other.by_seat { @by_seat.get_or_insert(seat, 0) += trials }
-  for change, occurrences in other.by_change { @add_change(change, occurrences) }
-}
-
-fn Tally.add_change(edit self, change: Change, more: Occurrences) {
-  edit seen = @by_change.get_or_insert(change, Occurrences { ..more, trials: 0 })
-  seen.trials += more.trials
-  if more.example < seen.example { seen.example = more.example }
 }

@@ -1,5 +1,6 @@
-import ./changes { Seat }
+import ./changes { Holder, Seat }
 import ./samples { SmallRules, SmallVotes, dhondt, model_outcome, small_election }
+import ./tally { Example, Occurrences }
 
 // Runs one trial at a time, allocates it by the model, and counts from the full list of results.
 fn plain_run(election: Election, miscounts: Miscounts, trials: Int) -> Tally {
@@ -24,7 +25,7 @@ fn plain_run(election: Election, miscounts: Miscounts, trials: Int) -> Tally {
   tally
 }
 
-type FewTrials = Int where 1 <= it <= 50
+type FewTrials = Int where 1 <= it <= 150
 
 test "the tally is that of plain trials" (
   small: SmallRules,

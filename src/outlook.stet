@@ -1,0 +1,113 @@
+// What's sure about a result, given only the range that each party's total is in.
+//
+// Awarded one by one, most seats would go to the same parties in every trial. This finds those
+// once, so that the lanes start from them and award the rest.
+import ./allocation { Outcome }
+import ./rules { Divisor, Rules, Votes, qualifies }
+
+pub data Range { low: Votes, high: Votes }
+
+// Whether a party qualifies.
+pub type Chance = no | maybe | yes
+
+// A party wins at least `sure_seats`. If it's settled, it wins exactly those and is in no tie, and
+// its chance is `yes` or `no`.
+pub data Prospect { chance: Chance, sure_seats: Size, is_settled: Bool }
+
+data Ratio { votes: Votes, divisor: Divisor }
+
+fn Ratio.is_above(self, other: Ratio) -> Bool { @votes * other.divisor > other.votes * @divisor }
+
+// The ratio that wins the last seat is at least `floor`, and at most `ceiling`. There's no floor
+// unless some party is sure to qualify, and no ceiling unless one may.
+data Cutoff { floor: Ratio?, ceiling: Ratio? }
+
+pub type Outlook {
+  pub readonly ranges: List<Range>,
+  pub readonly prospects: List<Prospect>,
+  pub readonly contenders: List<Size>,  // the parties that aren't settled
+  pub readonly open_seats: Size,        // the seats that aren't sure, which is always at least one
+}
+
+pub fn Outlook.new(rules: Rules, ranges: [Range]) -> Outlook {
+  require ranges.size == rules.parties.size
+
+  (all_low, all_high) = (ranges.sum(range => range.low), ranges.sum(range => range.high))
+  chances = List.filled_by(ranges.size, party => {
+    Range { low, high } = ranges[party]
+    threshold = rules.parties[party].threshold
+    if qualifies(low, all_high - high + low, threshold) {
+      Chance.yes
+    } else if qualifies(high, all_low - low + high, threshold) {
+      Chance.maybe
+    } else {
+      Chance.no
+    }
+  })
+
+  cutoff = Cutoff {
+    floor: last_ratio(rules, party => if chances[party] is :yes { ranges[party].low } else { 0 }),
+    ceiling: last_ratio(rules, party => if chances[party] is :no { 0 } else { ranges[party].high }),
+  }
+
+  prospects =
+    List.filled_by(ranges.size, party => cutoff.prospect(rules, ranges[party], chances[party]))
+  var contenders = List<Size>()
+  for party, prospect in prospects {
+    if not prospect.is_settled { contenders.push(party) }
+  }
+
+  Outlook {
+    open_seats: rules.seats() - prospects.sum(prospect => prospect.sure_seats),
+    ranges,
+    prospects,
+    contenders,
+  }
+}
+
+pub fn Outlook.covers(self, total_of: fn(Int) -> Int) -> Bool {
+  every party in 0..@ranges.size { @ranges[party].low <= total_of(party) <= @ranges[party].high }
+}
+
+fn Cutoff.prospect(self, rules: Rules, range: Range, chance: Chance) -> Prospect {
+  if chance is not :yes {
+    return Prospect { chance, sure_seats: 0, is_settled: chance is :no }
+  }
+
+  (some(floor), some(ceiling)) = (@floor, @ceiling) else panic("this party is sure to qualify")
+  sure_seats =
+    rules.divisors.partition_point(divisor => Ratio { votes: range.low, divisor }.is_above(ceiling))
+  next_bid = Ratio { votes: range.high, divisor: rules.divisors[sure_seats] }
+  Prospect { chance, sure_seats, is_settled: floor.is_above(next_bid) }
+}
+
+data Bidder { ratio: Ratio, held: Size }
+
+fn is_before(a: Bidder, b: Bidder) -> Bool { a.ratio.is_above(b.ratio) }
+
+// Returns the ratio that wins the last seat, among the parties that are given any votes.
+fn last_ratio(rules: Rules, votes_of: fn(Size) -> Votes) -> Ratio? {
+  var bidders = Heap<Bidder>()
+  for party in 0..rules.parties.size {
+    ratio = Ratio { votes: votes_of(party), divisor: rules.divisors[0] }
+    if ratio.votes > 0 { bidders.push(Bidder { ratio, held: 0 }, is_before) }
+  }
+
+  for _ in 1..rules.seats() {
+    winner = copy try bidders.peek()
+    ratio = Ratio { ..winner.ratio, divisor: rules.divisors[winner.held + 1] }
+    _ = bidders.replace_first(Bidder { ratio, held: winner.held + 1 }, is_before)
+  }
+
+  (try bidders.peek()).ratio
+}
+
+// Returns an outcome that's right for the settled parties, for the contenders to be written into.
+pub fn Outlook.settled_outcome(self) -> Outcome {
+  Outcome {
+    is_qualified: @prospects.map(prospect => prospect.chance is :yes),
+    won: @prospects.map(prospect => prospect.sure_seats),
+    is_tied: List.filled(@prospects.size, false),
+    tied_seats: 0,
+  }
+}
