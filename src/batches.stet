@@ -26,6 +26,19 @@ pub inline fn filled_by(number_for: fn(Int) -> u32) -> Batch {
   batch
 }
 
+pub inline fn counting_from(first: u32) -> Batch {
+  require first <= u32.max_value() - width
+
+  var batch = filled(0)
+  for row in 0..rows {
+    var numbers = [u32(0); row_width]
+    for k in 0..row_width { numbers[k] = first + u32(row * row_width + k) }
+    batch[row] = numbers
+  }
+
+  batch
+}
+
 pub inline fn at(batch: Batch, lane: Int) -> u32 { batch[lane / row_width][lane % row_width] }
 
 // Some of a batch's lanes, as a bit for each.

@@ -103,3 +103,29 @@ pub inline fn Generators.lone_step(edit self) {
     }
   }
 }
+
+// The state with no bits flipped, so that a state of zeros steps to zeros.
+pub const word_count = 4
+pub type Words = [Batch; word_count]
+
+pub inline fn Generators.words(self) -> Words {
+  [flipped(@a, a_flip), flipped(@even_b, even_flip), flipped(@odd_b, odd_flip), @d]
+}
+
+pub inline fn Generators.of_words(words: Words) -> Generators {
+  Generators {
+    a: flipped(words[0], a_flip),
+    even_b: flipped(words[1], even_flip),
+    odd_b: flipped(words[2], odd_flip),
+    d: words[3],
+  }
+}
+
+inline fn flipped(batch: Batch, bits: u32) -> Batch {
+  var changed = batches.filled(0)
+  for row in 0..rows {
+    for k in 0..row_width { changed[row][k] = batch[row][k] ^ bits }
+  }
+
+  changed
+}

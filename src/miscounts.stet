@@ -88,17 +88,6 @@ pub fn Miscounts.new(counts: Counts, seed: Int) -> Miscounts {
   Miscounts { counts, spreads, seed }
 }
 
-// Returns the furthest that errors can take a party's total, up or down.
-pub fn Miscounts.largest_total_error(self, party: Size) -> Int {
-  column = @counts.columns[party]
-  var total = 0
-  column.each((_, kind) => {
-    total += column.kinds[kind].count - @spreads[party][kind].lowest
-  })
-
-  total
-}
-
 // A trial's counts aren't kept. Each party's are drawn again from the generator that began them.
 pub data Trial { totals: List<Votes> = [], starts: List<Generator> = [] }
 

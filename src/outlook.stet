@@ -3,12 +3,28 @@
 // Awarded one by one, most seats would go to the same parties in every trial. This finds those
 // once, so that the lanes start from them and award the rest.
 import ./allocation { Outcome }
-import ./rules { Divisor, Rules, Votes, qualifies }
+import ./rules { Divisor, Rules, Threshold, Votes, qualifies }
 
 pub data Range { low: Votes, high: Votes }
 
+// The range of some parties' totals together.
+pub data Sum { low: Int, high: Int }
+
+pub fn Sum.of(ranges: [Range]) -> Sum {
+  Sum { low: ranges.sum(range => range.low), high: ranges.sum(range => range.high) }
+}
+
+pub fn Sum.without(self, range: Range) -> Sum {
+  Sum { low: @low - range.low, high: @high - range.high }
+}
+
 // Whether a party qualifies.
 pub type Chance = no | maybe | yes
+
+fn Chance.new(range: Range, others: Sum, threshold: Threshold) -> Chance {
+  if qualifies(range.low, range.low + others.high, threshold) { return :yes }
+  if qualifies(range.high, range.high + others.low, threshold) { :maybe } else { :no }
+}
 
 // A party wins at least `sure_seats`. If it's settled, it wins exactly those and is in no tie, and
 // its chance is `yes` or `no`.
@@ -27,22 +43,16 @@ pub type Outlook {
   pub readonly prospects: List<Prospect>,
   pub readonly contenders: List<Size>,  // the parties that aren't settled
   pub readonly open_seats: Size,        // the seats that aren't sure, which is always at least one
+  has_open_threshold: Bool,
+  cutoff: Cutoff,
 }
 
 pub fn Outlook.new(rules: Rules, ranges: [Range]) -> Outlook {
   require ranges.size == rules.parties.size
 
-  (all_low, all_high) = (ranges.sum(range => range.low), ranges.sum(range => range.high))
+  all_votes = Sum.of(ranges)
   chances = List.filled_by(ranges.size, party => {
-    Range { low, high } = ranges[party]
-    threshold = rules.parties[party].threshold
-    if qualifies(low, all_high - high + low, threshold) {
-      Chance.yes
-    } else if qualifies(high, all_low - low + high, threshold) {
-      Chance.maybe
-    } else {
-      Chance.no
-    }
+    Chance.new(ranges[party], all_votes.without(ranges[party]), rules.parties[party].threshold)
   })
 
   cutoff = Cutoff {
@@ -61,12 +71,27 @@ pub fn Outlook.new(rules: Rules, ranges: [Range]) -> Outlook {
     open_seats: rules.seats() - prospects.sum(prospect => prospect.sure_seats),
     ranges,
     prospects,
+    has_open_threshold: contenders.any(
+      party => chances[party] is :maybe and rules.parties[party].threshold > 0
+    ),
     contenders,
+    cutoff,
   }
 }
 
 pub fn Outlook.covers(self, total_of: fn(Int) -> Int) -> Bool {
   every party in 0..@ranges.size { @ranges[party].low <= total_of(party) <= @ranges[party].high }
+}
+
+// Says whether the lanes need a party's exact total, to award its seats or to test a threshold.
+pub fn Outlook.needs_total(self, party: Size) -> Bool {
+  @has_open_threshold or not @prospects[party].is_settled
+}
+
+// Says whether a party would still be settled with a wider range.
+pub fn Outlook.would_settle(self, rules: Rules, party: Size, range: Range, others: Sum) -> Bool {
+  chance = Chance.new(range, others, rules.parties[party].threshold)
+  @prospects[party].is_settled and @cutoff.prospect(rules, range, chance) == @prospects[party]
 }
 
 fn Cutoff.prospect(self, rules: Rules, range: Range, chance: Chance) -> Prospect {

@@ -1,72 +1,164 @@
-// Takes batches of trials through an election's counts.
-import ./batches { Batch }
+// Chooses which counts the lanes draw.
+//
+// A party whose seats are safe from the worst that its counts could do needn't be drawn at all, and
+// one that's nearly safe only until the counts that are left can't matter. The generators jump over
+// the rest, so the counts that are drawn get the same errors as ever.
+//
+// Far more is safe if the drawn totals stay near the reported ones, as they almost always do. A
+// plan may count on that. It then has limits for each trial to be checked against, and a trial that
+// breaks one has to be run again by a plan with none. So the odds here affect only speed.
+import ./column { Column }
 import ./counts { Counts }
 import ./draws { Draws }
-import ./generators { Generators }
-import ./miscounts { Miscounts }
-import ./outlook { Outlook, Range }
-import ./rules { Rules }
+import ./jumps { Jump }
+import ./miscounts { Miscounts, error_variance, largest_error }
+import ./outlook { Outlook, Range, Sum }
+import ./rules { Rules, Votes }
 
-pub type Plan { pub readonly outlook: Outlook, counts: read Counts, seed: Int, draws: List<Draws> }
+// A party is drawn in its first `precincts`. Its errors there are at most `allowance` in all, up or
+// down, or else the trial is run again. The other precincts' errors are at most `rest`.
+data Portion { precincts: Size, allowance: Int, rest: Int }
 
-pub fn Plan.new(rules: Rules, miscounts: Miscounts) -> Plan {
-  columns = miscounts.counts.columns
-  ranges = List.filled_by(columns.size, party => {
-    reach = miscounts.largest_total_error(party)
-    Range { low: columns[party].total - reach, high: columns[party].total + reach }
-  })
+// A party's draws, and the jump from the end of the ones before.
+pub data Stage { jump: Jump, party: Size, precincts: Size, draws: Draws }
 
-  Plan {
-    outlook: Outlook.new(rules, ranges),
-    counts: miscounts.counts,
-    seed: miscounts.seed,
-    draws: List.filled_by(
-      columns.size,
-      party => Draws.new(columns[party], miscounts.spreads[party]),
-    ),
-  }
+// The drawn counts and the reported rest have to add up to a total in this range.
+pub data Limit { party: Size, range: Range }
+
+pub type Plan {
+  pub readonly counts: read Counts,
+  pub readonly seed: Int,
+  pub readonly outlook: Outlook,
+  pub readonly stages: List<Stage>,
+  pub readonly limits: List<Limit>,
 }
 
-// Batches that take turns on each block of counts.
-pub type Group {
-  plan: read Plan,
-  generators: List<Generators> = [],
-  totals: List<Batch> = [],  // each party's for the first batch, then for the second, and so on
-  marks: List<u16> = [],
+// Returns a plan that's right for every trial.
+pub fn Plan.without_limits(rules: Rules, miscounts: Miscounts) -> Plan {
+  Plan.new(miscounts, Choice.new(rules, miscounts.counts.totals(), survey(miscounts), none))
 }
 
-pub fn Group.new(plan: Plan) -> Group { Group { plan } }
-
-pub fn Group.clear(edit self) {
-  @generators.clear()
-  @totals.clear()
+// Returns a plan that allows each total this many standard deviations, if that saves enough to pay
+// for the trials that are run again.
+pub fn Plan.quickest(rules: Rules, miscounts: Miscounts, deviations: F64) -> Plan {
+  (totals, errors) = (miscounts.counts.totals(), survey(miscounts))
+  safe = Choice.new(rules, totals, errors, none)
+  hopeful = Choice.new(rules, totals, errors, deviations)
+  Plan.new(miscounts, if hopeful.work() < 0.95 * safe.work() { hopeful } else { safe })
 }
 
-// Adds a batch, given the number of each lane's trial.
-pub fn Group.add(edit self, trials: Batch) {
-  @generators.push(Generators.new(@plan.seed, trials))
-  for column in @plan.counts.columns { @totals.push(batches.filled(u32(column.total))) }
-}
+fn Plan.new(miscounts: Miscounts, choice: Choice) -> Plan {
+  from miscounts
 
-pub fn Group.draw(edit self) {
-  columns = @plan.counts.columns
-  for party, column in columns {
-    for block in column.blocks {
-      for batch in 0..@generators.size {
-        draws.add_errors(
-          @plan.draws[party],
-          block,
-          block.codes.size,
-          edit @generators[batch],
-          edit @totals[batch * columns.size + party],
-          edit @marks,
-        )
+  counts = miscounts.counts
+  var stages = List<Stage>(), limits = List<Limit>(), skipped = 0
+  for party, portion in choice.portions {
+    column = counts.columns[party]
+    if portion.precincts > 0 {
+      draws = Draws.new(column, miscounts.spreads[party])
+      stages.push(Stage { jump: Jump.new(skipped), party, precincts: portion.precincts, draws })
+      skipped = 0
+      if choice.has_limits {
+        limits.push(Limit { party, range: around(column.total, portion.allowance) })
       }
     }
+
+    skipped += counts.precinct_count - portion.precincts
   }
+
+  Plan { counts, seed: miscounts.seed, outlook: choice.outlook, stages, limits }
 }
 
-// Returns each party's totals in one batch.
-pub fn Group.party_totals(self, batch: Size) -> [Batch] {
-  @totals.chunk(batch, @plan.counts.columns.size)
+// A portion for each party, and what's sure with those.
+data Choice { portions: List<Portion>, outlook: Outlook, has_limits: Bool }
+
+fn Choice.new(rules: Rules, totals: [Votes], errors: [List<Errors>], deviations: F64?) -> Choice {
+  options = errors.map(so_far => portions_of(so_far, deviations))
+  whole = Choice.of(rules, totals, options.map(portions => portions[portions.size - 1]), deviations)
+
+  // Each party gets the smallest portion that leaves it settled, whatever the others' errors are.
+  widest = List.filled_by(totals.size, party => options[party][0].range(totals[party]))
+  all_votes = Sum.of(widest)
+  smallest = List.filled_by(totals.size, party => {
+    others = all_votes.without(widest[party])
+    options[party].first_where(portion => {
+      whole.outlook.would_settle(rules, party, portion.range(totals[party]), others)
+    }) else whole.portions[party]
+  })
+
+  partial = Choice.of(rules, totals, smallest, deviations)
+  is_enough = every party in 0..totals.size {
+    smallest[party] == whole.portions[party] or not partial.outlook.needs_total(party)
+  }
+
+  if is_enough { partial } else { whole }
+}
+
+fn Choice.of(
+  rules: Rules,
+  totals: [Votes],
+  take portions: List<Portion>,
+  deviations: F64?,
+) -> Choice {
+  ranges = List.filled_by(totals.size, party => portions[party].range(totals[party]))
+  Choice { portions, outlook: Outlook.new(rules, ranges), has_limits: deviations is not none }
+}
+
+// Estimates a trial's cost, in draws. Comparing two bids takes about two.
+fn Choice.work(self) -> F64 {
+  F64(
+    @portions.sum(portion => portion.precincts) + 2 * @outlook.open_seats * @outlook.contenders.size
+  )
+}
+
+fn Portion.range(self, total: Votes) -> Range { around(total, @allowance + @rest) }
+
+fn around(total: Int, distance: Int) -> Range {
+  Range { low: total - distance, high: total + distance }
+}
+
+// A column is offered in about this many equal steps.
+const portion_steps = 16
+
+// The errors in a column's first `precincts`: the most that they can add up to, and their variance.
+data Errors { precincts: Size = 0, largest: Int = 0, variance: F64 = 0.0 }
+
+fn survey(miscounts: Miscounts) -> List<List<Errors>> {
+  miscounts.counts.columns.map(column => errors_so_far(column, miscounts.counts.precinct_count))
+}
+
+// Returns the errors in longer and longer parts of a party's column, from none of it up to all.
+fn errors_so_far(column: Column, size: Size) -> List<Errors> {
+  by_kind = column.kinds.map(
+    kind => (largest_error(kind.count, kind.rate), error_variance(kind.count, kind.rate))
+  )
+  stride = size.ceil_div(portion_steps)
+  var so_far = Errors {}, found: List<Errors> = [Errors {}], end = stride
+  column.each((precinct, kind) => {
+    so_far.largest += by_kind[kind].0
+    so_far.variance += by_kind[kind].1
+    if precinct + 1 == end {
+      found.push(Errors { ..so_far, precincts: end })
+      end = min(end + stride, size)
+    }
+  })
+
+  found
+}
+
+fn portions_of(so_far: [Errors], deviations: F64?) -> List<Portion> {
+  so_far.map(errors => {
+    // The two spare votes are for errors so rare that one of them is already several deviations.
+    allowance = if deviations is some(times) {
+      (times * errors.variance.sqrt() + 2.0).to_int_clamped(0, errors.largest)
+    } else {
+      errors.largest
+    }
+
+    Portion {
+      precincts: errors.precincts,
+      allowance,
+      rest: so_far[so_far.size - 1].largest - errors.largest,
+    }
+  })
 }

@@ -1,4 +1,5 @@
 // Elections for the tests, and a model of the allocation that shares no code with the program.
+import random
 import ./allocation { Outcome }
 import ./counts { ErrorRate }
 import ./rules { Divisor, Party, Rules, TieRule, Votes }
@@ -47,6 +48,21 @@ pub fn small_election(small: SmallRules, votes: SmallVotes, rate: ErrorRate) -> 
   }
 
   Election.new(counts.parse(text, rate), small.rules()) catch _ { return none }
+}
+
+// Returns an election with enough precincts for a plan to leave some undrawn, or none if no party
+// qualifies.
+pub fn uneven_election(small: SmallRules, seed: Int) -> Election? {
+  var rng = random.new(seed)
+  var text = "precinct," + ["A", "B", "C", "D", "E"][..small.party_count].join(",")
+  sizes = List.filled_by(small.party_count, _ => 1 + rng.below(120))
+  for name in 0..rng.between(20, 45) {
+    text.add("\n{name}," + sizes.map(size => "{rng.below(size)}").join(","))
+  }
+
+  Election.new(counts.parse(text, if rng.chance(0.5) { 3 } else { 25 }), small.rules()) catch _ {
+    return none
+  }
 }
 
 data Entry { party: Size, held: Size }

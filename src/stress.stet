@@ -4,10 +4,11 @@ import parallel
 import ./allocation { Outcome, allocate }
 import ./changes { Change }
 import ./counts { Counts, Invalid }
-import ./batches { width }
+import ./batches { Batch, width }
+import ./groups { Group }
 import ./lanes { Awards, Standing }
 import ./miscounts { Miscounts }
-import ./plan { Group, Plan }
+import ./plan { Plan }
 import ./rules { Rules, Votes }
 import ./tally { Alike, Tally }
 
@@ -17,8 +18,9 @@ pub type TrialNumber = Int where 1 <= it <= 1_000_000_000
 // Enough to keep any machine's cores busy.
 const parallel_parts = 256
 
-// How many batches take turns on each block of counts, at most.
-const batches_per_group = 32
+// How far the first plan expects a total to stray. About one trial in 16,000 goes further, for each
+// party that's drawn, and is run again.
+const usual_deviations = 4.0
 
 // Trials are counted by their outcome, so that each outcome's changes are worked out once. Large
 // errors can give every trial its own, so only this many are kept waiting.
@@ -47,64 +49,99 @@ pub fn Election.changes_in(self, trial: Outcome) -> List<Change> {
 }
 
 pub fn run(election: Election, miscounts: Miscounts, trials: TrialNumber) -> Tally {
-  plan = Plan.new(election.rules, miscounts)
-  bounds = part_bounds(trials.ceil_div(width))
+  run_by(Plan.quickest(election.rules, miscounts, usual_deviations), election, miscounts, trials)
+}
+
+fn run_by(plan: Plan, election: Election, miscounts: Miscounts, trials: TrialNumber) -> Tally {
+  var results = run_in_parts(election, plan, :first(trials))
+  if not results.strays.is_empty() {
+    safe_plan = Plan.without_limits(election.rules, miscounts)
+    results.tally.merge(run_in_parts(election, safe_plan, :listed(results.strays)).tally)
+  }
+
+  results.tally.put_in_order()
+  results.tally
+}
+
+// Some trials' numbers, in increasing order.
+type Trials = first(Int) | listed([u32])
+
+fn Trials.count(self) -> Int {
+  match self {
+    :first(count) => count
+    :listed(numbers) => numbers.size
+  }
+}
+
+// Returns the numbers from this position on. Lanes past the last have numbers that mean nothing.
+simd fn Trials.batch_at(self, start: Int) -> Batch {
+  match self {
+    :first(_) => batches.counting_from(u32(start + 1))
+    :listed(numbers) => batches.filled_by(lane => numbers.get(start + lane) else 0)
+  }
+}
+
+// `strays` are the trials that broke a plan's limits, which the tally leaves out.
+data Results { tally: Tally = Tally {}, strays: List<u32> = [] }
+
+fn run_in_parts(election: Election, plan: Plan, trials: Trials) -> Results {
+  bounds = part_bounds(trials.count().ceil_div(width))
   parallel.fold(
     bounds.size - 1,
     bounds.size - 1,
-    Tally {},
-    (edit tally, part) => {
-      first = 1 + bounds[part] * width
-      run_trials(
-        election,
-        plan,
-        min(bounds[part + 1] * width, trials) + 1 - first,
-        at => u32(first + at),
-        edit tally,
-      )
+    Results {},
+    (edit results, part) => {
+      end = min(bounds[part + 1] * width, trials.count())
+      run_part(election, plan, trials, bounds[part] * width, end, edit results)
     },
-    (edit tally, take later) => tally.merge(later),
+    (edit results, take later) => {
+      results.tally.merge(later.tally)
+      results.strays.extend(later.strays)
+    },
   )
 }
 
-// Runs `count` trials, whose numbers increase. A last batch's spare lanes repeat the last trial.
-inline fn run_trials(
+// Runs the trials at the positions from `start` up to `end`.
+fn run_part(
   election: Election,
   plan: Plan,
-  count: Int,
-  number_at: fn(Int) -> u32,
-  edit tally: Tally,
+  trials: Trials,
+  start: Int,
+  end: Int,
+  edit results: Results,
 ) {
   var group = Group.new(plan), awards = Awards.new(election.rules, plan.outlook)
-  var seen = Map<List<Standing>, Alike>(), standings = List<Standing>()
-  for start in 0..count by batches_per_group * width {
-    group.clear()
-    end = min(start + batches_per_group * width, count)
-    for first in start..end by width {
-      group.add(batches.filled_by(lane => number_at(min(first + lane, end - 1))))
+  var numbers = List<Batch>(), seen = Map<List<Standing>, Alike>(), standings = List<Standing>()
+  group_width = group.best_size() * width
+  for group_start in start..end by group_width {
+    numbers.clear()
+    for at in group_start..min(group_start + group_width, end) by width {
+      numbers.push(trials.batch_at(at))
     }
 
-    group.draw()
-    for first in start..end by width {
-      awards.allocate(group.party_totals((first - start) / width))
-      var left = batches.every_lane >> max(first + width - end, 0)
+    group.draw(numbers)
+    for batch, number in numbers {
+      in_use = batches.every_lane >> max(group_start + (batch + 1) * width - end, 0)
+      var left = in_use & group.within_limits(batch)
+      batches.each_lane(in_use ^ left, lane => results.strays.push(batches.at(number, lane)))
+      awards.allocate(group.party_totals(batch))
       while left != 0 {
         lane = masks.first_set_bit(left)
         alike = awards.lanes_like(lane) & left
         awards.read_standings(lane, edit standings)
-        seen.get_or_insert(standings, Alike {
-          trials: 0,
-          first: number_at(first + lane),
-        }).trials += alike.count_ones()
-
+        edit so_far =
+          seen.get_or_insert(standings, Alike { trials: 0, first: batches.at(number, lane) })
+        so_far.trials += alike.count_ones()
         left ^= alike
       }
 
-      if seen.size > most_outcomes_kept { tally_outcomes(election, plan, edit seen, edit tally) }
+      if seen.size > most_outcomes_kept {
+        tally_outcomes(election, plan, edit seen, edit results.tally)
+      }
     }
   }
 
-  tally_outcomes(election, plan, edit seen, edit tally)
+  tally_outcomes(election, plan, edit seen, edit results.tally)
 }
 
 // Empties `seen` into the tally.
@@ -125,7 +162,7 @@ fn tally_outcomes(
 // Divides the batches into parts, and returns where each starts and the last ends. The parts shrink
 // toward the end, so that the cores finish together.
 fn part_bounds(batch_count: Int) -> List<Int> {
-  largest = max(batch_count / parallel_parts, batches_per_group)
+  largest = max(batch_count / parallel_parts, groups.most_batches)
   var bounds: List<Int> = [0], done = 0
   while done < batch_count {
     done += min((batch_count - done).ceil_div(8), largest)

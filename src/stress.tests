@@ -1,5 +1,5 @@
 import ./changes { Holder, Seat }
-import ./samples { SmallRules, SmallVotes, dhondt, model_outcome, small_election }
+import ./samples { SmallRules, SmallVotes, dhondt, model_outcome, small_election, uneven_election }
 import ./tally { Example, Occurrences }
 
 // Runs one trial at a time, allocates it by the model, and counts from the full list of results.
@@ -16,13 +16,24 @@ fn plain_run(election: Election, miscounts: Miscounts, trials: Int) -> Tally {
   for change in Set.of(found.flatten()) {
     tally.by_seat[change.from] = found.count(list => list.any(other => other.from == change.from))
     at = found.find_min_by(list => (not list.has(change), list.size)) else panic("there's a trial")
+    first = found.find_where(list => list.has(change)) else panic("there's a trial")
+    var distinct = copy found[first]
+    distinct.dedup()
     tally.by_change[change] = Occurrences {
       trials: found.count(list => list.has(change)),
       example: Example { seats_moved: found[at].size, trial: at + 1 },
+      first: (first + 1, distinct.find(change) else panic("it's there")),
     }
   }
 
   tally
+}
+
+// The order of the maps decides the order of the report.
+fn expect_same(tally: Tally, plain: Tally) {
+  expect tally == plain
+  expect tally.by_seat.keys() == plain.by_seat.keys()
+    and tally.by_change.keys() == plain.by_change.keys()
 }
 
 type FewTrials = Int where 1 <= it <= 150
@@ -35,7 +46,14 @@ test "the tally is that of plain trials" (
 ) {
   election = small_election(small, votes, each(10, 100)) else return
   miscounts = Miscounts.new(election.counts, seed)
-  expect run(election, miscounts, trials) == plain_run(election, miscounts, trials)
+  expect_same(run(election, miscounts, trials), plain_run(election, miscounts, trials))
+}
+
+test "so it is when counts are left undrawn and many trials stray" (small: SmallRules, seed: Int) {
+  election = uneven_election(small, seed) else return
+  miscounts = Miscounts.new(election.counts, seed)
+  plan = Plan.quickest(election.rules, miscounts, each(0.5, usual_deviations))
+  expect_same(run_by(plan, election, miscounts, 70), plain_run(election, miscounts, 70))
 }
 
 test "with no errors, every trial gives the original result" (

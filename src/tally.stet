@@ -6,9 +6,10 @@ import ./changes { Change, Holder }
 pub data Example { seats_moved: Size, trial: Int }
 Example is Ordered
 
-pub data Occurrences { trials: Int, example: Example }
+// `first` is the earliest trial with a change, and its place among that trial's changes.
+pub data Occurrences { trials: Int, example: Example, first: (Int, Int) }
 
-// Every number here is a count of trials. The maps are in order of each key's first trial.
+// Every number here is a count of trials.
 pub data Tally {
   trials: Int = 0,
   changed: Int = 0,
@@ -37,7 +38,7 @@ pub fn Tally.add(edit self, alike: Alike, outcome: Outcome, take found: List<Cha
       @by_seat.get_or_insert(change.from, 0) += alike.trials
     }
 
-    @add_change(change, Occurrences { trials: alike.trials, example })
+    @add_change(change, Occurrences { trials: alike.trials, example, first: (alike.first, at) })
   }
 }
 
@@ -53,4 +54,18 @@ fn Tally.add_change(edit self, change: Change, more: Occurrences) {
   edit seen = @by_change.get_or_insert(change, Occurrences { ..more, trials: 0 })
   seen.trials += more.trials
   if more.example < seen.example { seen.example = more.example }
+  if more.first < seen.first { seen.first = more.first }
+}
+
+// Orders the maps as if the trials had been added one by one, since the report lists equally common
+// changes that way.
+pub fn Tally.put_in_order(edit self) {
+  var by_seat = Map<Holder, Int>(), by_change = Map<Change, Occurrences>()
+  for entry in @by_change.entry_list().sorted_by(entry => entry.value.first) {
+    by_seat[entry.key.from] =
+      @by_seat.get(entry.key.from) else panic("a change counts for its seat")
+    by_change[entry.key] = entry.value
+  }
+
+  (@by_seat, @by_change) = (by_seat, by_change)
 }
