@@ -28,12 +28,10 @@ pub simd fn Generators.new(seed: Int, trials: Batch) -> Generators {
       (a[k], b[k], c[k], d[k]) = (start.a, start.b, start.c, start.d)
     }
 
-    for k in 0..row_width {
-      made.a[row][k] = a[k] ^ a_flip
-      made.even_b[row][k] = b[k] ^ even_flip
-      made.odd_b[row][k] = a[k] ^ b[k] ^ c[k] ^ odd_flip
-      made.d[row][k] = d[k]
-    }
+    for k in 0..row_width { made.a[row][k] = a[k] ^ a_flip }
+    for k in 0..row_width { made.even_b[row][k] = b[k] ^ even_flip }
+    for k in 0..row_width { made.odd_b[row][k] = a[k] ^ b[k] ^ c[k] ^ odd_flip }
+    for k in 0..row_width { made.d[row][k] = d[k] }
   }
 
   made
@@ -49,13 +47,15 @@ pub inline fn Generators.in_registers(self) -> Generators {
 }
 
 pub inline fn Generators.copy_from(edit self, other: Generators) {
+  copy_rows(other.a, edit @a)
+  copy_rows(other.even_b, edit @even_b)
+  copy_rows(other.odd_b, edit @odd_b)
+  copy_rows(other.d, edit @d)
+}
+
+inline fn copy_rows(source: Batch, edit target: Batch) {
   for row in 0..rows {
-    for k in 0..row_width {
-      @a[row][k] = other.a[row][k]
-      @even_b[row][k] = other.even_b[row][k]
-      @odd_b[row][k] = other.odd_b[row][k]
-      @d[row][k] = other.d[row][k]
-    }
+    for k in 0..row_width { target[row][k] = source[row][k] }
   }
 }
 

@@ -1,7 +1,7 @@
 import random
 import ./counts
 import ./miscounts { Miscounts }
-import ./plan { every_count }
+import ./plan { Plans, every_count }
 import ./samples { SmallRules, uneven_election }
 
 fn expect_plain_totals(text: Str, seed: Int, first_trial: Int) {
@@ -53,13 +53,9 @@ test "a trial within a plan's limits is in its outlook, with the totals that it 
 ) {
   election = uneven_election(small, seed) else return
   miscounts = Miscounts.new(election.counts, seed)
+  plans = Plans.new(election.rules, miscounts, 1.0)
   is_safe = each(false, true)
-  plan = if is_safe {
-    Plan.without_limits(election.rules, miscounts)
-  } else {
-    Plan.quickest(election.rules, miscounts, 1.0)
-  }
-
+  plan = if is_safe and plans.fallback is some(fallback) { fallback } else { plans.first }
   var group = Group.new(plan)
   group.draw([batches.counting_from(1)])
   if is_safe { expect group.within_limits(0) == batches.every_lane }

@@ -34,9 +34,26 @@ data Ratio { votes: Votes, divisor: Divisor }
 
 fn Ratio.is_above(self, other: Ratio) -> Bool { @votes * other.divisor > other.votes * @divisor }
 
-// The ratio that wins the last seat is at least `floor`, and at most `ceiling`. There's no floor
-// unless some party is sure to qualify, and no ceiling unless one may.
-data Cutoff { floor: Ratio?, ceiling: Ratio? }
+// A ratio below `floor` never wins a seat, and one above `ceiling` always does. The ceiling is kept
+// at or above the floor, so that the last seat is always left for the lanes to award.
+data Cutoff { floor: Ratio, ceiling: Ratio }
+
+// Returns none if no party is sure to qualify.
+fn Cutoff.new(rules: Rules, ranges: [Range], chances: [Chance]) -> Cutoff? {
+  floor = try ratio_after(rules, rules.seats() - 1, party => if chances[party] is :yes {
+    ranges[party].low
+  } else {
+    0
+  })
+
+  best_loser = ratio_after(rules, rules.seats(), party => if chances[party] is :no {
+    0
+  } else {
+    ranges[party].high
+  }) else floor
+
+  Cutoff { floor, ceiling: if best_loser.is_above(floor) { best_loser } else { floor } }
+}
 
 pub type Outlook {
   pub readonly ranges: List<Range>,
@@ -44,7 +61,7 @@ pub type Outlook {
   pub readonly contenders: List<Size>,  // the parties that aren't settled
   pub readonly open_seats: Size,        // the seats that aren't sure, which is always at least one
   has_open_threshold: Bool,
-  cutoff: Cutoff,
+  cutoff: Cutoff?,
 }
 
 pub fn Outlook.new(rules: Rules, ranges: [Range]) -> Outlook {
@@ -55,13 +72,9 @@ pub fn Outlook.new(rules: Rules, ranges: [Range]) -> Outlook {
     Chance.new(ranges[party], all_votes.without(ranges[party]), rules.parties[party].threshold)
   })
 
-  cutoff = Cutoff {
-    floor: last_ratio(rules, party => if chances[party] is :yes { ranges[party].low } else { 0 }),
-    ceiling: last_ratio(rules, party => if chances[party] is :no { 0 } else { ranges[party].high }),
-  }
-
+  cutoff = Cutoff.new(rules, ranges, chances)
   prospects =
-    List.filled_by(ranges.size, party => cutoff.prospect(rules, ranges[party], chances[party]))
+    List.filled_by(ranges.size, party => Prospect.new(rules, cutoff, ranges[party], chances[party]))
   var contenders = List<Size>()
   for party, prospect in prospects {
     if not prospect.is_settled { contenders.push(party) }
@@ -91,15 +104,15 @@ pub fn Outlook.needs_total(self, party: Size) -> Bool {
 // Says whether a party would still be settled with a wider range.
 pub fn Outlook.would_settle(self, rules: Rules, party: Size, range: Range, others: Sum) -> Bool {
   chance = Chance.new(range, others, rules.parties[party].threshold)
-  @prospects[party].is_settled and @cutoff.prospect(rules, range, chance) == @prospects[party]
+  @prospects[party].is_settled and Prospect.new(rules, @cutoff, range, chance) == @prospects[party]
 }
 
-fn Cutoff.prospect(self, rules: Rules, range: Range, chance: Chance) -> Prospect {
+fn Prospect.new(rules: Rules, cutoff: Cutoff?, range: Range, chance: Chance) -> Prospect {
   if chance is not :yes {
     return Prospect { chance, sure_seats: 0, is_settled: chance is :no }
   }
 
-  (some(floor), some(ceiling)) = (@floor, @ceiling) else panic("this party is sure to qualify")
+  Cutoff { floor, ceiling } = cutoff else panic("this party is sure to qualify")
   sure_seats =
     rules.divisors.partition_point(divisor => Ratio { votes: range.low, divisor }.is_above(ceiling))
   next_bid = Ratio { votes: range.high, divisor: rules.divisors[sure_seats] }
@@ -110,18 +123,23 @@ data Bidder { ratio: Ratio, held: Size }
 
 fn is_before(a: Bidder, b: Bidder) -> Bool { a.ratio.is_above(b.ratio) }
 
-// Returns the ratio that wins the last seat, among the parties that are given any votes.
-fn last_ratio(rules: Rules, votes_of: fn(Size) -> Votes) -> Ratio? {
+// Returns the best ratio that's left after some seats are awarded, among the parties with any
+// votes.
+fn ratio_after(rules: Rules, seats: Int, votes_of: fn(Size) -> Votes) -> Ratio? {
   var bidders = Heap<Bidder>()
   for party in 0..rules.parties.size {
     ratio = Ratio { votes: votes_of(party), divisor: rules.divisors[0] }
     if ratio.votes > 0 { bidders.push(Bidder { ratio, held: 0 }, is_before) }
   }
 
-  for _ in 1..rules.seats() {
-    winner = copy try bidders.peek()
-    ratio = Ratio { ..winner.ratio, divisor: rules.divisors[winner.held + 1] }
-    _ = bidders.replace_first(Bidder { ratio, held: winner.held + 1 }, is_before)
+  for _ in 0..seats {
+    winner = try bidders.pop(is_before)
+    if rules.divisors.get(winner.held + 1) is some(divisor) {
+      bidders.push(
+        Bidder { ratio: Ratio { ..winner.ratio, divisor }, held: winner.held + 1 },
+        is_before,
+      )
+    }
   }
 
   (try bidders.peek()).ratio

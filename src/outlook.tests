@@ -6,8 +6,8 @@ test "only the seats that the ranges could move are left open" {
   rules = Rules { ..dhondt(4, 10), parties: List.filled(4, Party { threshold: 50_000 }) }
   ranges = [6000, 2990, 1000, 10].map(votes => Range { low: votes - 10, high: votes + 10 })
   outlook = Outlook.new(rules, ranges)
-  expect outlook.prospects.map(prospect => prospect.sure_seats) == [5, 2, 0, 0]
-  expect outlook.contenders == [0, 1, 2] and outlook.open_seats == 3
+  expect outlook.prospects.map(prospect => prospect.sure_seats) == [6, 3, 0, 0]
+  expect outlook.contenders == [2] and outlook.open_seats == 1
 }
 
 test "what's called sure holds for any totals in the ranges" (small: SmallRules, seed: Int) {

@@ -33,18 +33,23 @@ pub type Plan {
   pub readonly limits: List<Limit>,
 }
 
-// Returns a plan that's right for every trial.
-pub fn Plan.without_limits(rules: Rules, miscounts: Miscounts) -> Plan {
-  Plan.new(miscounts, Choice.new(rules, miscounts.counts.totals(), survey(miscounts), none))
-}
+// `first` is for every trial. If it has limits, `fallback` is for the trials that break them.
+pub data Plans { first: Plan, fallback: Plan? }
 
-// Returns a plan that allows each total this many standard deviations, if that saves enough to pay
-// for the trials that are run again.
-pub fn Plan.quickest(rules: Rules, miscounts: Miscounts, deviations: F64) -> Plan {
-  (totals, errors) = (miscounts.counts.totals(), survey(miscounts))
-  safe = Choice.new(rules, totals, errors, none)
-  hopeful = Choice.new(rules, totals, errors, deviations)
-  Plan.new(miscounts, if hopeful.work() < 0.95 * safe.work() { hopeful } else { safe })
+// The limits allow each total this many standard deviations. They're only used if they save enough
+// to pay for the trials that are run again.
+pub fn Plans.new(rules: Rules, miscounts: Miscounts, deviations: F64) -> Plans {
+  from miscounts
+
+  counts = miscounts.counts
+  errors = counts.columns.map(column => errors_so_far(column, counts.precinct_count))
+  safe = Choice.new(rules, counts.totals(), errors, none)
+  hopeful = Choice.new(rules, counts.totals(), errors, deviations)
+  if hopeful.work() < 0.95 * safe.work() {
+    Plans { first: Plan.new(miscounts, hopeful), fallback: Plan.new(miscounts, safe) }
+  } else {
+    Plans { first: Plan.new(miscounts, safe), fallback: none }
+  }
 }
 
 fn Plan.new(miscounts: Miscounts, choice: Choice) -> Plan {
@@ -122,10 +127,6 @@ const portion_steps = 16
 
 // The errors in a column's first `precincts`: the most that they can add up to, and their variance.
 data Errors { precincts: Size = 0, largest: Int = 0, variance: F64 = 0.0 }
-
-fn survey(miscounts: Miscounts) -> List<List<Errors>> {
-  miscounts.counts.columns.map(column => errors_so_far(column, miscounts.counts.precinct_count))
-}
 
 // Returns the errors in longer and longer parts of a party's column, from none of it up to all.
 fn errors_so_far(column: Column, size: Size) -> List<Errors> {

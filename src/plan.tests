@@ -5,7 +5,11 @@ import ./samples { dhondt }
 // Returns a plan that draws every count, whether or not it matters.
 pub fn every_count(miscounts: Miscounts) -> Plan {
   totals = miscounts.counts.totals()
-  portions = survey(miscounts).map(so_far => portions_of(so_far, none)[so_far.size - 1])
+  portions = miscounts.counts.columns.map(column => {
+    so_far = errors_so_far(column, miscounts.counts.precinct_count)
+    portions_of(so_far, none)[so_far.size - 1]
+  })
+
   Plan.new(miscounts, Choice.of(dhondt(totals.size, 1), totals, portions, none))
 }
 
@@ -15,7 +19,7 @@ fn drawn(rules: Rules, votes: Str) -> (List<(Size, Size)>, Bool) {
   rows = List.filled_by(64, name => "{name},{votes}\n").join("")
   reported = counts.parse("precinct,A,B,C,D\n{rows}", 5) catch _ { panic("it's valid") }
   miscounts = Miscounts.new(reported, 1)
-  plan = Plan.quickest(rules, miscounts, 4.0)
+  plan = Plans.new(rules, miscounts, 4.0).first
   (plan.stages.map(stage => (stage.party, stage.precincts)), not plan.limits.is_empty())
 }
 

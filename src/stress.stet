@@ -8,7 +8,7 @@ import ./batches { Batch, width }
 import ./groups { Group }
 import ./lanes { Awards, Standing }
 import ./miscounts { Miscounts }
-import ./plan { Plan }
+import ./plan { Plan, Plans }
 import ./rules { Rules, Votes }
 import ./tally { Alike, Tally }
 
@@ -18,9 +18,9 @@ pub type TrialNumber = Int where 1 <= it <= 1_000_000_000
 // Enough to keep any machine's cores busy.
 const parallel_parts = 256
 
-// How far the first plan expects a total to stray. About one trial in 16,000 goes further, for each
+// How far the first plan expects a total to stray. About one trial in 700 goes further, for each
 // party that's drawn, and is run again.
-const usual_deviations = 4.0
+const usual_deviations = 3.2
 
 // Trials are counted by their outcome, so that each outcome's changes are worked out once. Large
 // errors can give every trial its own, so only this many are kept waiting.
@@ -49,34 +49,49 @@ pub fn Election.changes_in(self, trial: Outcome) -> List<Change> {
 }
 
 pub fn run(election: Election, miscounts: Miscounts, trials: TrialNumber) -> Tally {
-  run_by(Plan.quickest(election.rules, miscounts, usual_deviations), election, miscounts, trials)
+  run_by(Plans.new(election.rules, miscounts, usual_deviations), election, trials)
 }
 
-fn run_by(plan: Plan, election: Election, miscounts: Miscounts, trials: TrialNumber) -> Tally {
-  var results = run_in_parts(election, plan, :first(trials))
-  if not results.strays.is_empty() {
-    safe_plan = Plan.without_limits(election.rules, miscounts)
-    results.tally.merge(run_in_parts(election, safe_plan, :listed(results.strays)).tally)
-  }
+fn run_by(plans: Plans, election: Election, trials: TrialNumber) -> Tally {
+  var results = in_parts(trials, (start, end, edit part) => {
+    run_part(election, plans.first, :all, start, end, edit part)
 
+    // A few strays wait for those of other parts, so that they don't take a batch to themselves.
+    if part.strays.size >= width / 2 {
+      strays = replace(edit part.strays, [])
+      run_strays(election, plans, strays, 0, strays.size, edit part)
+    }
+  })
+
+  strays = results.strays
+  rerun = in_parts(
+    strays.size,
+    (start, end, edit part) => run_strays(election, plans, strays, start, end, edit part),
+  )
+  results.tally.merge(rerun.tally)
   results.tally.put_in_order()
   results.tally
 }
 
-// Some trials' numbers, in increasing order.
-type Trials = first(Int) | listed([u32])
-
-fn Trials.count(self) -> Int {
-  match self {
-    :first(count) => count
-    :listed(numbers) => numbers.size
-  }
+fn run_strays(
+  election: Election,
+  plans: Plans,
+  strays: [u32],
+  start: Int,
+  end: Int,
+  edit results: Results,
+) {
+  fallback = plans.fallback else panic("only a plan with limits has strays")
+  run_part(election, fallback, :listed(strays), start, end, edit results)
 }
+
+// Some trials' numbers, in increasing order.
+type Trials = all | listed([u32])
 
 // Returns the numbers from this position on. Lanes past the last have numbers that mean nothing.
 simd fn Trials.batch_at(self, start: Int) -> Batch {
   match self {
-    :first(_) => batches.counting_from(u32(start + 1))
+    :all => batches.counting_from(u32(start + 1))
     :listed(numbers) => batches.filled_by(lane => numbers.get(start + lane) else 0)
   }
 }
@@ -84,16 +99,18 @@ simd fn Trials.batch_at(self, start: Int) -> Batch {
 // `strays` are the trials that broke a plan's limits, which the tally leaves out.
 data Results { tally: Tally = Tally {}, strays: List<u32> = [] }
 
-fn run_in_parts(election: Election, plan: Plan, trials: Trials) -> Results {
-  bounds = part_bounds(trials.count().ceil_div(width))
+// Divides `count` trials among the cores, and passes `run` the start and end of each part.
+inline fn in_parts(count: Int, run: pure fn(Int, Int, edit Results)) -> Results {
+  bounds = part_bounds(count.ceil_div(width))
   parallel.fold(
     bounds.size - 1,
-    bounds.size - 1,
+    bounds.size,
     Results {},
-    (edit results, part) => {
-      end = min(bounds[part + 1] * width, trials.count())
-      run_part(election, plan, trials, bounds[part] * width, end, edit results)
-    },
+    (edit results, part) => run(
+      bounds[part] * width,
+      min(bounds[part + 1] * width, count),
+      edit results,
+    ),
     (edit results, take later) => {
       results.tally.merge(later.tally)
       results.strays.extend(later.strays)

@@ -52,8 +52,8 @@ test "the tally is that of plain trials" (
 test "so it is when counts are left undrawn and many trials stray" (small: SmallRules, seed: Int) {
   election = uneven_election(small, seed) else return
   miscounts = Miscounts.new(election.counts, seed)
-  plan = Plan.quickest(election.rules, miscounts, each(0.5, usual_deviations))
-  expect_same(run_by(plan, election, miscounts, 70), plain_run(election, miscounts, 70))
+  plans = Plans.new(election.rules, miscounts, each(0.5, usual_deviations))
+  expect_same(run_by(plans, election, 70), plain_run(election, miscounts, 70))
 }
 
 test "with no errors, every trial gives the original result" (
