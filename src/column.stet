@@ -24,12 +24,13 @@ pub type Column {
   pub readonly blocks: List<Block> = [],
   pub readonly total: Int = 0,
   numbers: Map<Kind, Size> = Map(),
+  guesses: [u8; 256] = [0; 256],  // by a count's low byte, to save most lookups in `numbers`
 }
 
 pub fn Column.new() -> Column { Column {} }
 
-pub fn Column.push(edit self, kind: Kind) {
-  number = @numbers.get(kind) else @add_kind(kind)
+pub inline fn Column.push(edit self, kind: Kind) {
+  number = @number_of(kind)
   if @blocks.is_empty() or @blocks[@blocks.size - 1].codes.size == block_size {
     @blocks.push(Block {})
   }
@@ -38,6 +39,14 @@ pub fn Column.push(edit self, kind: Kind) {
   block.codes.push(u8(min(number, escape)))
   if number >= escape { block.escaped.push(number) }
   @total += kind.count
+}
+
+inline fn Column.number_of(edit self, kind: Kind) -> Size {
+  guess = Size(@guesses[kind.count % 256])
+  if guess < @kinds.size and @kinds[guess] == kind { return guess }
+  number = @numbers.get(kind) else @add_kind(kind)
+  if number < escape { @guesses[kind.count % 256] = u8(number) }
+  number
 }
 
 fn Column.add_kind(edit self, kind: Kind) -> Size {

@@ -80,8 +80,7 @@ pub fn parse(text: Str, default_rate: ErrorRate?) -> Counts {
 
 fn read_rows(text: Str, default_rate: ErrorRate?) -> Counts {
   var reader = csv.named_reader(text, ',')
-  reader.rename_columns(name => name.trim())
-  columns = find_columns(reader.names)
+  columns = read_header(edit reader)
   var counts = Counts.new(columns.parties.map(column => reader.names[column])), names = Set<Text>()
   while reader.next() {
     precinct = read_precinct(reader, columns, default_rate)
@@ -103,9 +102,11 @@ fn read_rows(text: Str, default_rate: ErrorRate?) -> Counts {
   counts
 }
 
-data Columns { name: Int, rate: Int?, parties: List<Int> }
+pub data Columns { name: Int, rate: Int?, parties: List<Int> }
 
-fn find_columns(header: [Text]) -> Columns {
+pub fn read_header(edit reader: csv.Reader) -> Columns {
+  reader.rename_columns(name => name.trim())
+  header = reader.names
   name = header.find_where(title => title.equals_no_case_ascii(name_column))
     else fail Invalid { message: "the header has no \"{name_column}\" column" }
   rate = header.find_where(title => title.equals_no_case_ascii(rate_column))
@@ -141,7 +142,7 @@ fn read_count(reader: csv.Reader, column: Int) -> Count {
   fail invalid_row(reader, "the votes for {reader.names[column]} must be {range}, not \"{cell}\"")
 }
 
-fn parse_rate(text: Str) -> ErrorRate? { ErrorRate.of(try Percent.read(text)) }
+pub fn parse_rate(text: Str) -> ErrorRate? { ErrorRate.of(try Percent.read(text)) }
 
 fn invalid_row(reader: csv.Reader, problem: Str) -> Invalid {
   Invalid { message: "line {reader.line}: {problem}" }

@@ -2,8 +2,9 @@
 import cli
 import io
 import system
-import ./counts { ErrorRate, Invalid }
+import ./counts { Counts, ErrorRate, Invalid }
 import ./miscounts { Miscounts }
+import ./quick_counts
 import ./report
 import ./rules_file
 import ./stress { Election, TrialNumber }
@@ -25,8 +26,12 @@ Options is cli.Cli {
   rules as "RULES", counts as "COUNTS", error as "--error PERCENT"
 }
 
+fn read_counts(path: Path, default_rate: ErrorRate?) -> Counts {
+  quick_counts.read(path, default_rate) else counts.parse(io.read_text(path), default_rate)
+}
+
 fn load(options: Options) -> Election {
-  reported = counts.parse(io.read_text(options.counts.path()), options.error) catch Invalid(e) {
+  reported = read_counts(options.counts.path(), options.error) catch Invalid(e) {
     fail Invalid { message: "{options.counts.text()}: {e.message}" }
   }
 
