@@ -88,7 +88,7 @@ fn keep_largest(edit found: List<Bearing>, most: Int) {
 
 // Returns each precinct's part of the contest's variance.
 fn variances(election: Election, contest: Contest) -> List<F64> {
-  var parts = List.filled(election.counts.precinct_count, 0.0)
+  var parts = List.filled(election.counts.names.size, 0.0)
   for party, weight in weights(election, contest) {
     if weight == 0.0 { continue }
     column = election.counts.columns[party]

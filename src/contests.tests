@@ -34,7 +34,7 @@ test "a threshold's margin is the fewest votes that cross it" {
 
 fn percentages(election: Election, contest: Contest) -> List<Text> {
   bearings(election, contest, 9).listed.map(bearing => {
-    "{election.counts.name(bearing.precinct)} {(bearing.share * 100.0).to_fixed(0)}"
+    "{election.counts.names.at(bearing.precinct)} {(bearing.share * 100.0).to_fixed(0)}"
   })
 }
 

@@ -1,6 +1,7 @@
 // The reported precinct counts, and the CSV that holds them.
 import csv
 import ./column { Column, Kind }
+import ./names { Names }
 import ./rules { Votes, max_reported_votes }
 
 // A Percent's units are millionths.
@@ -15,14 +16,9 @@ data Precinct { name: Text, votes: List<Count>, error_rate: ErrorRate }
 pub type Counts {
   pub readonly parties: List<Text>,
   pub readonly columns: List<Column>,
-  pub readonly precinct_count: Size = 0,
+  pub readonly names: Names,
   total: Int = 0,
-  name_pages: List<List<u8>> = [],
 }
-
-// The precincts' names are packed into pages. Each is followed by a byte that UTF-8 never uses.
-const names_per_page = 128
-const end_of_name = 0xff
 
 // What's wrong with a file that the user supplied.
 pub data Invalid { message: Text }
@@ -31,7 +27,7 @@ const name_column = "precinct"
 const rate_column = "error_percent"
 
 pub fn Counts.new(take parties: List<Text>) -> Counts {
-  Counts { columns: parties.map(_ => Column.new()), parties }
+  Counts { columns: parties.map(_ => Column.new()), names: Names.new(), parties }
 }
 
 // Returns false, and adds nothing, if there would be too many votes in all.
@@ -41,19 +37,9 @@ pub fn Counts.add(edit self, name: Str, votes: [Count], rate: ErrorRate) -> Bool
   total = @total + votes.sum()
   if total > max_reported_votes { return false }
   for party, count in votes { @columns[party].push(Kind { count, rate }) }
-  if @precinct_count % names_per_page == 0 { @name_pages.push([]) }
-  edit page = @name_pages[@precinct_count / names_per_page]
-  page.extend(name)
-  page.push(end_of_name)
-  @precinct_count += 1
+  @names.push(name)
   @total = total
   true
-}
-
-pub fn Counts.name(self, precinct: Size) -> Text {
-  page = @name_pages[precinct / names_per_page]
-  name = page.split(end_of_name).get(precinct % names_per_page) else panic("it has been added")
-  name.utf8() else panic("it was added as text")
 }
 
 pub fn Counts.totals(self) -> List<Votes> { @columns.map(column => Votes(column.total)) }
@@ -64,11 +50,13 @@ pub fn Counts.csv_with(self, votes: [List<Votes>]) -> Text {
   writer.write_cell(name_column)
   for party in @parties { writer.write_cell(party) }
   writer.end_row()
-  for precinct in 0..@precinct_count {
-    writer.write_cell(@name(precinct))
+  var precinct = 0
+  @names.each(name => {
+    writer.write_cell(name)
     for column in votes { writer.write_cell("{column[precinct]}") }
     writer.end_row()
-  }
+    precinct += 1
+  })
 
   writer.take_text()
 }

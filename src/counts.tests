@@ -1,6 +1,6 @@
 fn Counts.precincts(self) -> List<Precinct> {
-  List.filled_by(@precinct_count, precinct => Precinct {
-    name: @name(precinct),
+  List.filled_by(@names.size, precinct => Precinct {
+    name: @names.at(precinct),
     votes: @columns.map(column => column.at(precinct).count),
     error_rate: @columns[0].at(precinct).rate,
   })

@@ -42,7 +42,7 @@ pub fn Plans.new(rules: Rules, miscounts: Miscounts, deviations: F64) -> Plans {
   from miscounts
 
   counts = miscounts.counts
-  errors = counts.columns.map(column => errors_so_far(column, counts.precinct_count))
+  errors = counts.columns.map(column => errors_so_far(column, counts.names.size))
   safe = Choice.new(rules, counts.totals(), errors, none)
   hopeful = Choice.new(rules, counts.totals(), errors, deviations)
   if hopeful.work() < 0.95 * safe.work() {
@@ -68,7 +68,7 @@ fn Plan.new(miscounts: Miscounts, choice: Choice) -> Plan {
       }
     }
 
-    skipped += counts.precinct_count - portion.precincts
+    skipped += counts.names.size - portion.precincts
   }
 
   Plan { counts, seed: miscounts.seed, outlook: choice.outlook, stages, limits }

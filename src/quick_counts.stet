@@ -4,8 +4,6 @@
 // up, and `counts.parse` reads the whole file and says what's wrong.
 import csv
 import io
-import xxh
-import sorted/numbers
 import ./counts { Columns, Count, Counts, ErrorRate }
 
 type GaveUp {}
@@ -60,15 +58,8 @@ fn Reader.add_line(edit self, line: [u8]) {
 fn Reader.finish(take self) -> Counts {
   last_line = replace(edit @unfinished_line, [])
   @add_line(last_line)
-  var rows = take @rows else fail GaveUp {}
-
-  // Two names with the same hash are almost surely the same, and the plain reader will tell.
-  numbers.sort_u64s(edit rows.name_hashes)
-  rows.name_hashes.dedup()
-  if rows.name_hashes.is_empty() or rows.name_hashes.size < rows.counts.precinct_count {
-    fail GaveUp {}
-  }
-
+  rows = take @rows else fail GaveUp {}
+  if rows.counts.names.size == 0 or rows.counts.names.may_repeat() { fail GaveUp {} }
   take rows.counts
 }
 
@@ -77,7 +68,6 @@ type Rows {
   columns: Columns,
   cell_count: Size,
   default_rate: ErrorRate?,
-  name_hashes: List<u64> = [],
 
   // These are the current row's, and are kept here to be reused.
   name: Text = "",
@@ -103,7 +93,6 @@ fn Rows.add_line(edit self, line: [u8]) {
   rate = row.rate else fail GaveUp {}
   if row.cell_count != @cell_count or @name.is_empty() { fail GaveUp {} }
   if not @counts.add(@name, @votes, rate) { fail GaveUp {} }
-  @name_hashes.push(xxh.xxh64(@name, 0))
 }
 
 data Row { rate: ErrorRate?, cell_count: Size = 0 }

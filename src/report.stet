@@ -60,7 +60,7 @@ fn reported_result(election: Election) -> Text {
   }
 
   seats = counted(election.rules.seats(), "seat")
-  precincts = counted(election.counts.precinct_count, "precinct")
+  precincts = counted(election.counts.names.size, "precinct")
   var text = "REPORTED RESULT\n{seats}, {counted(total, "vote")}, {precincts}\n\n"
   text.add(unicode.format_table(rows, [:left, :right, :right, :right]))
   if outcome.tied_seats > 0 {
@@ -140,7 +140,7 @@ fn precincts_to_recount(election: Election, contest: Contest, max_precincts: Int
   var rows: List<List<Text>> = [header]
   bearings = contests.bearings(election, contest, max_precincts)
   for bearing in bearings.listed {
-    var row: List<Text> = [election.counts.name(bearing.precinct), doubt(bearing.share)]
+    var row: List<Text> = [election.counts.names.at(bearing.precinct), doubt(bearing.share)]
     for party in parties {
       kind = election.counts.columns[party].at(bearing.precinct)
       row.push("{kind.count.with_commas()} ±{largest_error(kind.count, kind.rate).with_commas()}")
@@ -226,7 +226,7 @@ fn example(
 
   var errors: List<List<Text>> = [["Precinct", "Party", "Votes"]]
   for push in contests.largest_pushes(election, contest, miscounts, trial, errors_per_example) {
-    name = election.counts.name(push.precinct)
+    name = election.counts.names.at(push.precinct)
     errors.push([name, party_name(election, push.party), step(push.reported, push.drawn)])
   }
 

@@ -16,7 +16,7 @@ import ./tally { Alike, Tally }
 pub type TrialNumber = Int where 1 <= it <= 1_000_000_000
 
 // Enough to keep any machine's cores busy.
-const parallel_parts = 256
+const parallel_parts = 64
 
 // How far the first plan expects a total to stray. About one trial in 700 goes further, for each
 // party that's drawn, and is run again.

@@ -1,0 +1,79 @@
+// The precincts' names, packed. A name often begins as the one before it does, so it's stored as
+// how many bytes the two share, then the rest, and then a byte that UTF-8 never uses.
+import xxh
+
+const end_of_name = 0xff
+
+// Each page starts afresh, so finding one name means reading at most this many.
+const names_per_page = 128
+
+pub type Names { pub readonly size: Size = 0, pages: List<List<u8>> = [], last: List<u8> = [] }
+
+pub fn Names.new() -> Names { Names {} }
+
+pub fn Names.push(edit self, name: Str) {
+  if @size % names_per_page == 0 {
+    @pages.push([])
+    @last.clear()
+  }
+
+  var shared = 0
+  while shared < min(min(name.size, @last.size), u8.max_value()) and name[shared] == @last[shared] {
+    shared += 1
+  }
+
+  edit page = @pages[@size / names_per_page]
+  page.push(u8(shared))
+  page.extend(name.bytes[shared..])
+  page.push(end_of_name)
+  @last.truncate(shared)
+  @last.extend(name.bytes[shared..])
+  @size += 1
+}
+
+inline fn each_in_page(page: [u8], visit: fn([u8])) {
+  var name = List<u8>(), rest = page
+  while not rest.is_empty() {
+    end = 1 + rest[1..].find_or_end(end_of_name)
+    name.truncate(Size(rest[0]))
+    name.extend(rest[1..end])
+    visit(name)
+    rest = rest[end + 1..]
+  }
+}
+
+fn as_text(name: [u8]) -> Str { name.utf8() else panic("it was pushed as text") }
+
+pub fn Names.at(self, position: Size) -> Text {
+  require position < @size
+
+  var found = "", place = 0
+  each_in_page(@pages[position / names_per_page], name => {
+    if place == position % names_per_page { found = as_text(name) }
+    place += 1
+  })
+
+  found
+}
+
+pub inline fn Names.each(self, visit: fn(Str)) {
+  for page in @pages { each_in_page(page, name => visit(as_text(name))) }
+}
+
+// Only hashes are compared, so on rare occasions this is true of names that are all different.
+pub fn Names.may_repeat(self) -> Bool {
+  var slots = List<u32>.filled(@size + @size / 4 + 1, 0), may_repeat = false
+  @each(name => {
+    hash = xxh.xxh64(name)
+    mark = u32.wrap(hash) | 1
+    var slot = Int(hash.mul_high(u64(slots.size)))
+    while slots[slot] != 0 and slots[slot] != mark {
+      slot = if slot + 1 < slots.size { slot + 1 } else { 0 }
+    }
+
+    if slots[slot] == mark { may_repeat = true }
+    slots[slot] = mark
+  })
+
+  may_repeat
+}

@@ -1,0 +1,17 @@
+fn expect_kept(pushed: [Text]) {
+  var names = Names.new(), visited = List<Text>()
+  for name in pushed { names.push(name) }
+  names.each(name => visited.push(name))
+  expect visited == pushed
+  expect List.filled_by(names.size, position => names.at(position)) == pushed
+  expect names.may_repeat() == (Set.of(pushed).size < pushed.size)
+}
+
+test "names come back as they were pushed" (pushed: List<Text>) { expect_kept(pushed) }
+
+test "so they do if they share a long start, part of a character, or nothing" {
+  long = "x".repeat(300)
+  expect_kept(["{long}a", "{long}b", long, "é", "è", "", "è"])
+  different = each(299, 300)
+  expect_kept(List.filled_by(300, number => "Ward {number % different}"))
+}
