@@ -2,9 +2,16 @@
 //
 // Many precincts have the same count and error rate. Each such pair is a *kind*, which is stored
 // once, so whatever depends only on the pair is also worked out once.
-import ./counts { Count, ErrorRate }
+import ./counts { Count, ErrorRate, Percent }
 
-pub data Kind { count: Count, rate: ErrorRate }
+pub type Kind { votes: u32, rate_units: u32 }
+
+pub fn Kind.new(count: Count, rate: ErrorRate) -> Kind {
+  Kind { votes: u32(count), rate_units: u32(rate.units) }
+}
+
+pub fn Kind.count(self) -> Count { Count(@votes) }
+pub fn Kind.rate(self) -> ErrorRate { ErrorRate(Percent.units(@rate_units)) }
 
 pub const block_size = 2048
 
@@ -13,7 +20,7 @@ pub const escape = 255
 
 // A run of precincts. Each has a code, which is its kind's number or `escape`. `escaped` has the
 // number for each escape, in order.
-pub data Block { codes: List<u8> = [], escaped: List<Size> = [] }
+pub data Block { codes: List<u8> = [], escaped: List<u32> = [] }
 
 // Past this many, a new kind isn't remembered for reuse. Precincts that each have a rate of their
 // own would fill the table for nothing.
@@ -37,15 +44,15 @@ pub inline fn Column.push(edit self, kind: Kind) {
 
   edit block = @blocks[@blocks.size - 1]
   block.codes.push(u8(min(number, escape)))
-  if number >= escape { block.escaped.push(number) }
-  @total += kind.count
+  if number >= escape { block.escaped.push(u32(number)) }
+  @total += kind.votes
 }
 
 inline fn Column.number_of(edit self, kind: Kind) -> Size {
-  guess = Size(@guesses[kind.count % 256])
+  guess = Size(@guesses[kind.votes % 256])
   if guess < @kinds.size and @kinds[guess] == kind { return guess }
   number = @numbers.get(kind) else @add_kind(kind)
-  if number < escape { @guesses[kind.count % 256] = u8(number) }
+  if number < escape { @guesses[kind.votes % 256] = u8(number) }
   number
 }
 
@@ -60,21 +67,26 @@ pub fn Column.at(self, precinct: Size) -> Kind {
   block = @blocks[precinct / block_size]
   place = precinct % block_size
   if block.codes[place] != escape { return @kinds[Int(block.codes[place])] }
-  @kinds[block.escaped[block.codes[..place].count(code => code == escape)]]
+  @kinds[Int(block.escaped[block.codes[..place].count(code => code == escape)])]
+}
+
+// Passes each precinct's place in the block, and the number of its kind.
+pub inline fn Block.each(self, visit: fn(Size, Size)) {
+  var escapes = 0
+  for place, code in @codes {
+    var number = Size(code)
+    if code == escape {
+      number = @escaped[escapes]
+      escapes += 1
+    }
+
+    visit(place, number)
+  }
 }
 
 // Passes each precinct's position, and the number of its kind.
 pub inline fn Column.each(self, visit: fn(Size, Size)) {
   for index, block in @blocks {
-    var escapes = 0
-    for place, code in block.codes {
-      var number = Size(code)
-      if code == escape {
-        number = block.escaped[escapes]
-        escapes += 1
-      }
-
-      visit(index * block_size + place, number)
-    }
+    block.each((place, number) => visit(index * block_size + place, number))
   }
 }

@@ -3,8 +3,8 @@
 // A contest turns when a weighted sum of the party totals crosses zero. Counts err independently,
 // so that sum's variance is the sum of each precinct's part. Recounting a precinct removes its
 // part, which makes the parts a fair way to rank them.
-import sorted/numbers
 import ./changes { Contest }
+import ./column { Kind, block_size, escape }
 import ./miscounts { Miscounts, Trial, error_variance }
 import ./rules { million }
 import ./stress { Election }
@@ -51,52 +51,82 @@ fn weights(election: Election, contest: Contest) -> List<F64> {
 // A precinct's share of a contest's variance, from 0 to 1.
 pub data Bearing { precinct: Size, share: F64 }
 
-// The precincts whose errors can move a contest: those with the largest shares, in order, and then
-// how many others there are and what they share.
-pub data Bearings { listed: List<Bearing>, others: Size, others_share: F64 }
-
-pub fn bearings(election: Election, contest: Contest, most_listed: Int) -> Bearings {
-  require most_listed > 0
-
-  var shares = variances(election, contest), total = 0.0, bearing_count = 0
-  for variance in shares { total += variance }
-  var listed = List<Bearing>(), to_beat = -1.0
-  for precinct in 0..shares.size {
-    if shares[precinct] == 0.0 { continue }
-    shares[precinct] /= total
-    bearing_count += 1
-    if shares[precinct] > to_beat { listed.push(Bearing { precinct, share: shares[precinct] }) }
-    if listed.size / 2 >= most_listed {
-      keep_largest(edit listed, most_listed)
-      to_beat = listed[most_listed - 1].share
-    }
-  }
-
-  keep_largest(edit listed, most_listed)
-
-  // The sum's last bits depend on its order, which is largest first.
-  numbers.sort_floats(edit shares)
-  var others_share = 0.0
-  for share in reverse shares[..shares.size - listed.size] { others_share += share }
-  Bearings { others: bearing_count - listed.size, others_share, listed }
-}
-
-fn keep_largest(edit found: List<Bearing>, most: Int) {
+// Returns every precinct whose errors can move the contest, with the largest share first.
+pub fn bearings(election: Election, contest: Contest) -> List<Bearing> {
+  var found = List<Bearing>()
+  each_bearing(election, contest, bearing => found.push(bearing))
   found.sort_by(bearing => -bearing.share)
-  found.truncate(min(most, found.size))
+  found
 }
 
-// Returns each precinct's part of the contest's variance.
-fn variances(election: Election, contest: Contest) -> List<F64> {
-  var parts = List.filled(election.counts.names.size, 0.0)
-  for party, weight in weights(election, contest) {
-    if weight == 0.0 { continue }
-    column = election.counts.columns[party]
-    by_kind = column.kinds.map(kind => weight * weight * error_variance(kind.count, kind.rate))
-    column.each((precinct, kind) => { parts[precinct] += by_kind[kind] })
-  }
+// The first of a contest's bearings, and then how many others there are and what they share. That
+// sum is within `rounding` of what adding them up in order would give.
+pub data ShortList { listed: List<Bearing>, others: Size, others_share: F64, rounding: F64 }
 
-  parts
+// This keeps only the bearings that may be listed, as there can be one for every precinct.
+pub fn short_list(election: Election, contest: Contest, most: Int) -> ShortList {
+  require most > 0
+
+  var list = ShortList { listed: [], others: 0, others_share: 0.0, rounding: 0.0 }, to_beat = -1.0
+  each_bearing(election, contest, bearing => {
+    if bearing.share > to_beat { list.listed.push(bearing) } else { list.leave_out(bearing) }
+    if list.listed.size / 2 >= most {
+      list.keep_largest(most)
+      to_beat = list.listed[most - 1].share
+    }
+  })
+
+  list.keep_largest(most)
+
+  // In either order, each addition is off by at most half an epsilon of the sum.
+  list.rounding = 2.0 * F64(list.others) * F64.epsilon() * list.others_share
+  list
+}
+
+fn ShortList.leave_out(edit self, bearing: Bearing) {
+  @others += 1
+  @others_share += bearing.share
+}
+
+fn ShortList.keep_largest(edit self, most: Int) {
+  @listed.sort_by(bearing => -bearing.share)
+  while @listed.size > most and @listed.pop() is some(bearing) { @leave_out(bearing) }
+}
+
+inline fn each_bearing(election: Election, contest: Contest, visit: fn(Bearing)) {
+  var total = 0.0
+  each_variance(election, contest, (_, variance) => { total += variance })
+  each_variance(election, contest, (precinct, variance) => {
+    if variance > 0.0 { visit(Bearing { precinct, share: variance / total }) }
+  })
+}
+
+// Passes each precinct's position, and its part of the contest's variance.
+inline fn each_variance(election: Election, contest: Contest, visit: fn(Size, F64)) {
+  party_weights = weights(election, contest)
+  columns = election.counts.columns
+  common = List.filled_by(columns.size, party => {
+    weight = party_weights[party]
+    columns[party].kinds.first_items(if weight == 0.0 { 0 } else { escape })
+      .map(kind => weighted_variance(weight, kind))
+  })
+
+  for index, first_block in columns[0].blocks {
+    var parts = List.filled(first_block.codes.size, 0.0)
+    for party, weight in party_weights {
+      if weight == 0.0 { continue }
+      (column, known) = (columns[party], common[party])
+      column.blocks[index].each((place, kind) => {
+        parts[place] += known.get(kind) else weighted_variance(weight, column.kinds[kind])
+      })
+    }
+
+    for place, part in parts { visit(index * block_size + place, part) }
+  }
+}
+
+fn weighted_variance(weight: F64, kind: Kind) -> F64 {
+  weight * weight * error_variance(kind.count(), kind.rate())
 }
 
 // A count that a trial altered, and how far that pushed a contest toward turning.

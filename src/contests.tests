@@ -33,7 +33,7 @@ test "a threshold's margin is the fewest votes that cross it" {
 }
 
 fn percentages(election: Election, contest: Contest) -> List<Text> {
-  bearings(election, contest, 9).listed.map(bearing => {
+  bearings(election, contest).map(bearing => {
     "{election.counts.names.at(bearing.precinct)} {(bearing.share * 100.0).to_fixed(0)}"
   })
 }
@@ -54,15 +54,26 @@ test "a short list of bearings is the start of the full one" (counts: [[u8; 3]; 
   var rows = "exact,1,1,1,0\n"
   for name, row in counts { rows.add("{name},{row[0] % 4},{row[1] % 4},{row[2]},\n") }
   election = election_of(rows, dhondt(3, 2))
-  all = bearings(election, red_against_blue, 13).listed
+  all = bearings(election, red_against_blue)
   expect all.size == counts.count(row => row[0] % 4 + row[1] % 4 > 0)
   expect all == all.sorted_by(bearing => (-bearing.share, bearing.precinct))
 
   listed = all.first_items(most % 6 + 1)
   var others_share = 0.0
   for bearing in all[listed.size..] { others_share += bearing.share }
-  expect bearings(election, red_against_blue, most % 6 + 1)
-    == Bearings { listed, others: all.size - listed.size, others_share }
+  list = short_list(election, red_against_blue, most % 6 + 1)
+  expect list.listed == listed and list.others == all.size - listed.size
+  expect (list.others_share - others_share).abs() <= list.rounding
+}
+
+test "each precinct's share is its own, across blocks and rare kinds" {
+  rows = List.filled_by(block_size + 50, name => "{name},{name % 700},0,0,\n").join("")
+  variances = List.filled_by(block_size + 50, name => error_variance(name % 700, 1))
+  var total = 0.0
+  for variance in variances { total += variance }
+  found = bearings(election_of(rows, dhondt(3, 2)), red_against_blue)
+  expect found.size == variances.count(variance => variance > 0.0)
+  expect found.all(bearing => bearing.share == variances[bearing.precinct] / total)
 }
 
 // Finds the largest pushes among the given counts, which are `votes[party][precinct]`.
@@ -70,7 +81,13 @@ fn pushes_in(election: Election, contest: Contest, votes: [List<Int>], most: Siz
   var pushes = Pushes { most }
   for party, weight in weights(election, contest) {
     for precinct, drawn in votes[party] {
-      pushes.add(weight, party, precinct, election.counts.columns[party].at(precinct).count, drawn)
+      pushes.add(
+        weight,
+        party,
+        precinct,
+        election.counts.columns[party].at(precinct).count(),
+        drawn,
+      )
     }
   }
 

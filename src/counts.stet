@@ -36,7 +36,7 @@ pub fn Counts.add(edit self, name: Str, votes: [Count], rate: ErrorRate) -> Bool
 
   total = @total + votes.sum()
   if total > max_reported_votes { return false }
-  for party, count in votes { @columns[party].push(Kind { count, rate }) }
+  for party, count in votes { @columns[party].push(Kind.new(count, rate)) }
   @names.push(name)
   @total = total
   true

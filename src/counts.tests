@@ -1,8 +1,8 @@
 fn Counts.precincts(self) -> List<Precinct> {
   List.filled_by(@names.size, precinct => Precinct {
     name: @names.at(precinct),
-    votes: @columns.map(column => column.at(precinct).count),
-    error_rate: @columns[0].at(precinct).rate,
+    votes: @columns.map(column => column.at(precinct).count()),
+    error_rate: @columns[0].at(precinct).rate(),
   })
 }
 

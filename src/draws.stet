@@ -96,7 +96,7 @@ simd fn draw_each(
   draws: [Draw],
   spreads: [Spread],
   codes: [u8],
-  escaped: [Size],
+  escaped: [u32],
   edit generators: Generators,
   edit totals: [Row],
   edit marks: [u16],
@@ -143,7 +143,7 @@ simd fn draw_each(
 }
 
 // For most codes, one test both rules out an escape and shows that the kind exists.
-inline fn kind_of(code: u8, kind_count: Size, escaped: [Size], edit escapes: Int) -> Size {
+inline fn kind_of(code: u8, kind_count: Size, escaped: [u32], edit escapes: Int) -> Size {
   claim result < kind_count
 
   if code < min(kind_count, escape) { return code }

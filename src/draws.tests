@@ -18,8 +18,8 @@ fn first_bits_above(spread: Spread, drawn: Int) -> Int {
 fn expect_plain_draw(kind: Kind, may_cut: Bool, plain_bits: u32, lane: Int) {
   a = batches.filled_by(other => if other == lane { plain_bits ^ (1 << 31) } else { 0 })
   var generators = Generators { a, even_b: a, odd_b: a, d: batches.filled(0) }
-  spreads = [Spread.new(kind.count, kind.rate)]
-  var totals = batches.filled(u32(kind.count)), marks = List<u16>()
+  spreads = [Spread.new(kind.count(), kind.rate())]
+  var totals = batches.filled(u32(kind.count())), marks = List<u16>()
   add_errors(
     Draws { draws: [Draw.new(spreads[0], may_cut)], spreads },
     Block { codes: [0] },
@@ -29,15 +29,15 @@ fn expect_plain_draw(kind: Kind, may_cut: Bool, plain_bits: u32, lane: Int) {
     edit marks,
   )
   drawn = u32(spreads[0].draw(plain_bits))
-  expect totals == batches.filled_by(other => if other == lane { drawn } else { u32(kind.count) })
+  expect totals == batches.filled_by(other => if other == lane { drawn } else { u32(kind.count()) })
 }
 
 // Random bits almost never land next to the edge of a slot, where rounding could go wrong.
 fn expect_plain_edge(kind: Kind, may_cut: Bool, slot: Int) {
-  spread = Spread.new(kind.count, kind.rate)
+  spread = Spread.new(kind.count(), kind.rate())
   edge = first_bits_above(
     spread,
-    spread.lowest + slot % (2 * miscounts.largest_error(kind.count, kind.rate) + 1),
+    spread.lowest + slot % (2 * miscounts.largest_error(kind.count(), kind.rate()) + 1),
   )
   for distance in [-3000, -700, -129, -64, -1, 0, 1, 64, 128, 700, 3000] {
     if u32.of(edge + distance) is some(bits) {
@@ -47,27 +47,23 @@ fn expect_plain_edge(kind: Kind, may_cut: Bool, slot: Int) {
 }
 
 test "a draw at the edge of a slot is the plain one" (count: u16, rate: ErrorRate, slot: u16) {
-  expect_plain_edge(Kind { count, rate }, each(false, true), slot)
+  expect_plain_edge(Kind.new(count, rate), each(false, true), slot)
 }
 
 test "so it is for whole and half reaches, and at the limits of each way" {
   count: Count = each(0, 1, 37, 50, 100, 101, 150, 204_700, 204_701, 2_000_000_000)
-  expect_plain_edge(
-    Kind { count, rate: each(0.0001, 1, 100) },
-    each(false, true),
-    each(0, 1, 2, 4093),
-  )
+  expect_plain_edge(Kind.new(count, each(0.0001, 1, 100)), each(false, true), each(0, 1, 2, 4093))
 }
 
 test "a block of the largest scaled errors, all one way, is added exactly" {
-  kind = Kind { count: most_scaled_error, rate: 100 }
+  kind = Kind.new(most_scaled_error, 100)
   sign = each(1, -1)
   var sums = Sums { scaled: [[whole_float; row_width]; rows] }
   bits = [[i32(sign * 2_147_400_000); row_width]; rows]
   :scaled(low, high) =
-    Draw.new(Spread.new(kind.count, kind.rate), false) else panic("it's in range")
+    Draw.new(Spread.new(kind.count(), kind.rate()), false) else panic("it's in range")
   for _ in 0..block_size { expect sums.try_scaled(low, high, bits) }
-  expect Int(sums.scaled[0][0].bits()) - whole_float.bits() == sign * block_size * kind.count
+  expect Int(sums.scaled[0][0].bits()) - whole_float.bits() == sign * block_size * kind.count()
 }
 
 test "each lane's marks are counted" {

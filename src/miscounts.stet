@@ -84,7 +84,7 @@ pub data Miscounts { counts: read Counts, spreads: List<List<Spread>>, seed: Int
 
 pub fn Miscounts.new(counts: Counts, seed: Int) -> Miscounts {
   spreads =
-    counts.columns.map(column => column.kinds.map(kind => Spread.new(kind.count, kind.rate)))
+    counts.columns.map(column => column.kinds.map(kind => Spread.new(kind.count(), kind.rate())))
   Miscounts { counts, spreads, seed }
 }
 
@@ -115,7 +115,7 @@ pub inline fn Miscounts.draw_column(
   column = @counts.columns[party]
   spreads = @spreads[party]
   column.each((precinct, kind) => {
-    visit(precinct, column.kinds[kind].count, spreads[kind].draw(generator.next()))
+    visit(precinct, column.kinds[kind].count(), spreads[kind].draw(generator.next()))
   })
 
   generator

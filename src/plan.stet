@@ -131,7 +131,7 @@ data Errors { precincts: Size = 0, largest: Int = 0, variance: F64 = 0.0 }
 // Returns the errors in longer and longer parts of a party's column, from none of it up to all.
 fn errors_so_far(column: Column, size: Size) -> List<Errors> {
   by_kind = column.kinds.map(
-    kind => (largest_error(kind.count, kind.rate), error_variance(kind.count, kind.rate))
+    kind => (largest_error(kind.count(), kind.rate()), error_variance(kind.count(), kind.rate()))
   )
   stride = size.ceil_div(portion_steps)
   var so_far = Errors {}, found: List<Errors> = [Errors {}], end = stride

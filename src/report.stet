@@ -138,12 +138,14 @@ fn precincts_to_recount(election: Election, contest: Contest, max_precincts: Int
   var header: List<Text> = ["Precinct", "Doubt"]
   for party in parties { header.push(party_name(election, party)) }
   var rows: List<List<Text>> = [header]
-  bearings = contests.bearings(election, contest, max_precincts)
+  bearings = contests.short_list(election, contest, max_precincts)
   for bearing in bearings.listed {
     var row: List<Text> = [election.counts.names.at(bearing.precinct), doubt(bearing.share)]
     for party in parties {
       kind = election.counts.columns[party].at(bearing.precinct)
-      row.push("{kind.count.with_commas()} ±{largest_error(kind.count, kind.rate).with_commas()}")
+      row.push(
+        "{kind.count().with_commas()} ±{largest_error(kind.count(), kind.rate()).with_commas()}"
+      )
     }
 
     rows.push(row)
@@ -152,7 +154,17 @@ fn precincts_to_recount(election: Election, contest: Contest, max_precincts: Int
   table = unicode.format_table(rows, [:left, :right, :right, :right])
   if bearings.others == 0 { return table }
   others = counted(bearings.others, "more precinct")
-  "{table}The other {doubt(bearings.others_share)} of the doubt is in {others}.\n"
+  "{table}The other {others_doubt(election, contest, bearings)} of the doubt is in {others}.\n"
+}
+
+// The unlisted shares are added from the largest down. That order only shows if their sum is on the
+// edge between two figures, so only then are they all kept and sorted.
+fn others_doubt(election: Election, contest: Contest, list: contests.ShortList) -> Text {
+  shown = doubt(list.others_share - list.rounding)
+  if shown == doubt(list.others_share + list.rounding) { return shown }
+  var sum = 0.0
+  for bearing in contests.bearings(election, contest)[list.listed.size..] { sum += bearing.share }
+  doubt(sum)
 }
 
 // Changes that have the same example are listed together above it.

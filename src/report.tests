@@ -1,4 +1,5 @@
-import ./samples { SmallRules, SmallVotes, small_election }
+import ./counts
+import ./samples { SmallRules, SmallVotes, dhondt, small_election }
 
 test share {
   49_999, 1_000_000 => "4.99%"
@@ -12,6 +13,17 @@ test doubt {
   0.00002 => "<0.01%"
 }
 
+test "a share on the edge between two figures is added up in order" {
+  // Each of these precincts has 1/32 of the doubt, so the other 31 have 96.875%.
+  rows = List.filled_by(32, name => "{name},100,99\n").join("")
+  election = Election.new(counts.parse("precinct,Red,Blue\n{rows}", 1), dhondt(2, 1))
+  contest = Contest.ratio(Seat { party: 0, held: 0 }, Seat { party: 1, held: 0 })
+  var in_order = 0.0
+  for bearing in contests.bearings(election, contest)[1..] { in_order += bearing.share }
+  expect precincts_to_recount(election, contest, 1)
+    .ends_with("The other {doubt(in_order)} of the doubt is in 31 more precincts.\n")
+}
+
 test "every change is listed, with an example" (small: SmallRules, votes: SmallVotes, seed: Int) {
   election = small_election(small, votes, 40) else return
   miscounts = Miscounts.new(election.counts, seed)
@@ -22,6 +34,6 @@ test "every change is listed, with an example" (small: SmallRules, votes: SmallV
     expect lines.any(line => line.starts_with("{from} -> {to}, in {occurrences.trials} trial"))
     expect lines.has("Example: trial {occurrences.example.trial}")
     expect contests.margin(election, change.contest) > 0
-    expect not contests.bearings(election, change.contest, 1).listed.is_empty()
+    expect not contests.bearings(election, change.contest).is_empty()
   }
 }
