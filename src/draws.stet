@@ -29,7 +29,7 @@ const most_scaled_error = (1 << 22) / block_size - 1
 // Within 2^22 of this, an F32 holds just the whole numbers, so adding to it rounds to one.
 const whole_float = F32(3 << 22)
 
-// This is over twice the rounding error of the bits and the scale together, as F32s.
+// Rounding the bits and the scale to F32s changes their product by at most half of this fraction.
 const scale_margin = 1.0 / F64(1 << 22)
 
 pub fn Draws.new(column: Column, spreads: [Spread]) -> Draws {

@@ -17,9 +17,13 @@ pub fn Group.new(plan: Plan) -> Group { Group { plan } }
 
 pub const most_batches = 32
 
+// A group has a total for each party in each batch. This keeps them to a megabyte, if it can.
+const most_totals = 4096
+
 // Returns how many batches to run together. A short plan is remembered from one group to the next.
 pub fn Group.best_size(self) -> Size {
-  if @plan.stages.sum(stage => stage.precincts) <= block_size { 1 } else { most_batches }
+  if @plan.stages.sum(stage => stage.precincts) <= block_size { return 1 }
+  (most_totals / @plan.counts.columns.size).clamp(1, most_batches)
 }
 
 // Draws the trials, given the number for each lane of each batch.

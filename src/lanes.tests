@@ -63,6 +63,7 @@ test "each lane agrees with the model at the largest votes and divisors" {
 }
 
 test "each lane agrees with the plain allocation of a large chamber" {
+  set_max_claim_steps(50_000_000)
   rules = dhondt(20, 150)
   ranges = List.filled(20, Range { low: 0, high: each(30, 5_000_000) })
   totals = random_totals(7, ranges)

@@ -40,7 +40,7 @@ def allocate(rules, rows):
     return won, len(won) < rules["seats"]
 
 
-def check(rng, scale):
+def check(rng, scale, precincts=3):
     """Returns how many trials lost a seat, and how many were tied."""
     seats = rng.randint(3, 12)
     rules = {
@@ -50,7 +50,7 @@ def check(rng, scale):
         "tie_rule": rng.choice([None, None, "more_votes", "fewer_seats"]),
         "tie_order": rng.choice([None, None, rng.sample(PARTIES, len(PARTIES))]),
     }
-    reported = [[rng.randint(0, 8) * scale for _ in PARTIES] for _ in range(3)]
+    reported = [[rng.randint(0, 8) * scale for _ in PARTIES] for _ in range(precincts)]
     with open("rules.json", "w") as file:
         json.dump(rules, file)
     with open("counts.csv", "w") as file:
@@ -76,4 +76,8 @@ def check(rng, scale):
 
 rng = random.Random(1)
 results = [check(rng, scale) for scale in [1, 1, 1, 1, 100, 16_000_000] * 8]
+
+# Long columns draw small errors in another way, and jump over the counts that don't matter.
+long_results = [check(rng, scale, precincts=301) for scale in [1, 1, 3, 100] * 4]
+assert sum(lost for lost, _ in long_results) > 50, f"too few changes: {long_results}"
 assert all(sum(column) > 100 for column in zip(*results)), f"too few changes or ties: {results}"
