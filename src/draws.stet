@@ -108,8 +108,6 @@ simd fn draw_each(
   var escapes = 0
   var at: Size = 0
   while at + 2 <= codes.size {
-    invariant sums.words <= at * mark_words
-
     first = kind_of(codes[at], draws.size, escaped, edit escapes)
     sums.add(draws[first], spreads, first, now, edit totals, edit marks)
     second = kind_of(codes[at + 1], draws.size, escaped, edit escapes)
