@@ -23,8 +23,8 @@ const parallel_parts = 64
 const usual_deviations = 3.2
 
 // Trials are counted by their outcome, so that each outcome's changes are worked out once. Large
-// errors can give every trial its own, so only this many are kept waiting.
-const most_outcomes_kept = 1000
+// errors can give every trial its own, so only about this many standings are kept waiting.
+const most_standings_kept = 10_000
 
 // The election as it was reported. Its seats are all filled.
 pub type Election {
@@ -152,7 +152,7 @@ fn run_part(
         left ^= alike
       }
 
-      if seen.size > most_outcomes_kept {
+      if seen.size * plan.outlook.contenders.size > most_standings_kept {
         tally_outcomes(election, plan, edit seen, edit results.tally)
       }
     }
