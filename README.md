@@ -49,7 +49,19 @@ A JSON file. Only `seats` and `divisors` are needed.
 Divisors and percentages are exact, with up to four decimal places. A divisor is above 0 and at most 200,000, and an election has at most 2 billion votes, so that cross multiplication fits in 64 bits.
 
 ## Speed
-Trials run 16 at a time, one in each SIMD lane (src/lanes.stet), on all cores. With 100,000 precincts, 20 parties and 630 seats, 10,000 trials take about 1.4 s and 85 MB on four cores with AVX-512. The same seed gives the same report on any number of cores.
+Trials run 64 at a time, one in each SIMD lane, on all cores. The same seed gives the same report on any number of cores. On four cores with AVX-512:
+
+| Election | Trials | Time | Memory |
+|-|-|-|-|
+| 90,000 precincts, 20 parties, 630 seats, a threshold in doubt, 1% error | 50,000 | 2.8 s | 7.5 MB |
+| 60 precincts, 11 parties, 45 seats, 3% error | 10 million | 0.10 to 0.25 s, by how close its last seats are | 3 MB |
+
+With only AVX2, they take about three times as long. `slow/loads.py FOLDER PROGRAM...` writes these elections and times builds on them.
+
+Work that can't change a trial's result is left out, and no result is approximate:
+- src/outlook.stet finds the seats that are sure, and src/lanes.stet awards the rest one by one in each lane.
+- src/plan.stet chooses the counts that have to be drawn, and src/jumps.stet moves past the others. If a threshold is in doubt, every count is drawn.
+- src/draws.stet draws the errors, which is nearly all of a large election's time.
 
 ## What's proved
 These hold for every answer of the plain allocation (src/allocation.stet), which gives the reported result and every example:
@@ -61,6 +73,6 @@ These hold for every answer of the plain allocation (src/allocation.stet), which
 For the plain way of drawing an error (src/miscounts.stet), it's proved that no count goes below zero, or moves by more than the count times its error rate, rounded up to a whole vote. So at a rate of 0, no count moves.
 
 ## What's only tested or checked
-- **The SIMD lanes, which run the trials, are only tested.** They're compared with the plain code and with a separate model, on generated elections and at the limits. test/recount.py checks the built program's trials against exact fractions.
+- **The SIMD lanes, which run the trials, are only tested,** and so is the choice of seats and counts that they leave out. They're compared with the plain code and with a separate model, on generated elections and at the limits. test/recount.py checks the built program's trials against exact fractions.
 - On every run, each example is worked out again by the plain code, and the program stops if that doesn't find the same change.
-- Reading the files, the odds of each error, naming and counting the changes, the margins, the ranking of precincts and the report's text are tested.
+- Reading and storing the counts, reading the rules, the odds of each error, naming and counting the changes, the margins, the ranking of precincts and the report's text are tested.
