@@ -1,4 +1,7 @@
 // The plain whole-number allocation, for one set of party totals.
+part proofs/allocation
+
+import ./ratios { bid_ratio, priority, rank }
 import ./rules { Divisor, Rules, Votes, qualifies }
 
 // The lists have an item for each party. The parties in `is_tied` have equal bids for the last
@@ -39,7 +42,14 @@ pub fn Bid.beats(self, other: Bid) -> Bool {
 
 // The claims' own definition of one bid coming before another: party a's bid when it holds
 // `a_held` seats, against party b's when it holds `b_held`.
-spec fn is_ahead(rules: Rules, votes: [Votes], a: Int, a_held: Int, b: Int, b_held: Int) -> Bool {
+pub spec fn is_ahead(
+  rules: Rules,
+  votes: [Votes],
+  a: Int,
+  a_held: Int,
+  b: Int,
+  b_held: Int,
+) -> Bool {
   difference = votes[a] * rules.divisors[b_held] - votes[b] * rules.divisors[a_held]
   if difference != 0 { return difference > 0 }
   if rules.tie_rule == :more_votes and votes[a] != votes[b] { return votes[a] > votes[b] }
@@ -73,6 +83,43 @@ spec fn are_leaders(
       }
     }
   }
+}
+
+// A party takes part if it has a vote and reaches its threshold.
+pub spec fn takes_part(rules: Rules, votes: [Votes], party: Int) -> Bool {
+  votes[party] > 0 and votes[party] * 1_000_000 >= votes.sum() * rules.parties[party].threshold
+}
+
+// The outcome fills the seats exactly, and only with parties that take part.
+pub spec fn fills_seats(rules: Rules, votes: [Votes], outcome: Outcome) -> Bool {
+  rules.parties.size == votes.size
+    and outcome.is_qualified.size == votes.size
+    and outcome.won.size == votes.size
+    and outcome.is_tied.size == votes.size
+    and (every party in 0..votes.size {
+      outcome.is_qualified[party] == takes_part(rules, votes, party)
+    })
+    and (every party in 0..votes.size {
+      if not outcome.is_qualified[party] { outcome.won[party] == 0 and not outcome.is_tied[party] }
+    })
+    and outcome.won.sum() + outcome.tied_seats
+      == if outcome.is_qualified.has(true) { rules.divisors.size } else { 0 }
+}
+
+// All that `allocate` claims, under one name. Only one outcome meets it, as `has_one_allocation`
+// shows, so any code that meets it agrees with `allocate`.
+pub spec fn is_allocation(rules: Rules, votes: [Votes], outcome: Outcome) -> Bool {
+  opaque
+
+  fills_seats(rules, votes, outcome)
+    and is_earned(rules, votes, outcome.is_qualified, outcome.won)
+    and if outcome.tied_seats > 0 {
+      outcome.is_tied.count(tied => tied) > outcome.tied_seats
+        and (every held in outcome.won { held < rules.divisors.size })
+        and are_leaders(rules, votes, outcome.is_qualified, outcome.won, outcome.is_tied)
+    } else {
+      not outcome.is_tied.has(true)
+    }
 }
 
 // Marks the qualified parties whose next bids no other beats.
@@ -151,6 +198,8 @@ pub fn allocate(rules: Rules, votes: [Votes]) -> Outcome {
   } else {
     not result.is_tied.has(true)
   }
+
+  claim is_allocation(rules, votes, result)
 
   total = votes.sum()
   is_qualified = List.filled_by(
