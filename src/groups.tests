@@ -61,7 +61,7 @@ test "a trial within a plan's limits is in its outlook, with the totals that it 
   if is_safe { expect group.within_limits(0) == batches.every_lane }
   batches.each_lane(group.within_limits(0), lane => {
     totals = miscounts.trial(lane + 1).totals
-    expect plan.outlook.covers(party => totals[party])
+    for party, range in plan.outlook.ranges { expect range.low <= totals[party] <= range.high }
     for party, total in group.party_totals(0) {
       if plan.outlook.needs_total(party) { expect batches.at(total, lane) == totals[party] }
     }

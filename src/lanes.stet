@@ -22,7 +22,7 @@ pub fn Awards.new(rules: Rules, outlook: Outlook) -> Awards {
 pub fn Awards.allocate(edit self, totals: [Batch]) {
   require totals.size == @outlook.ranges.size
   tested claim every lane in 0..width {
-    if @is_as_made() and @outlook.covers(party => batches.at(totals[party], lane)) {
+    if @is_as_made() and @outlook.covers(lane_votes(totals, lane)) {
       @outcome(lane) == allocation.allocate(@rules, lane_votes(totals, lane))
     }
   }

@@ -84,3 +84,102 @@ pub spec fn priority(rules: Rules, party: Int, votes: Int) -> Int {
 pub spec fn rank(rules: Rules, party: Int, votes: Int, held: Int) -> Int {
   bid_ratio(rules, votes, held) * (1 << 66) + priority(rules, party, votes)
 }
+
+// How many of a party's bids have a ratio above the line.
+pub spec fn bids_above(rules: Rules, votes: Int, line: Int) -> Int {
+  opaque
+
+  claim 0 <= result <= rules.divisors.size
+
+  leading_bids(rules, votes, line, rules.divisors.size)
+}
+
+spec fn leading_bids(rules: Rules, votes: Int, line: Int, most: Int) -> Int {
+  claim 0 <= result <= max(most, 0)
+  claim result == 0 or bid_ratio(rules, votes, result - 1) > line
+  claim every held in result..most { bid_ratio(rules, votes, held) <= line }
+
+  if most <= 0 { return 0 }
+  if bid_ratio(rules, votes, most - 1) > line {
+    most
+  } else {
+    leading_bids(rules, votes, line, most - 1)
+  }
+}
+
+// Those are its first bids.
+pub proof fn is_above_line(rules: Rules, votes: Int, held: Int, line: Int) {
+  require votes >= 0, 0 <= held < rules.divisors.size
+  claim (bid_ratio(rules, votes, held) > line) == (held < bids_above(rules, votes, line))
+
+  unfold bids_above(rules, votes, line)
+  spec above = bids_above(rules, votes, line)
+  if held < above {
+    if votes > 0 { ratios_fall(rules, votes, held, above - 1) }
+    ratios_rise(rules, 0, votes, held)
+    ratios_rise(rules, 0, votes, above - 1)
+  }
+}
+
+// More votes or a lower line never mean fewer bids above it.
+pub proof fn more_are_above(rules: Rules, fewer: Int, more: Int, higher: Int, lower: Int) {
+  require 0 <= fewer <= more, lower <= higher
+  claim bids_above(rules, fewer, higher) <= bids_above(rules, more, lower)
+  claim if fewer == 0 and higher >= 0 { bids_above(rules, fewer, higher) == 0 }
+
+  spec last = bids_above(rules, fewer, higher) - 1
+  if last >= 0 {
+    is_above_line(rules, fewer, last, higher)
+    ratios_rise(rules, fewer, more, last)
+    is_above_line(rules, more, last, lower)
+  }
+}
+
+// How many of all the parties' bids are above the line.
+pub spec fn all_above(rules: Rules, votes: [Votes], line: Int) -> Int {
+  votes.sum(count => bids_above(rules, count, line))
+}
+
+// Compares that with a number of seats for each party.
+pub proof fn compare_seats(rules: Rules, votes: [Votes], line: Int, seats: [Size]) {
+  require seats.size == votes.size
+  claim if every at in 0..votes.size { seats[at] <= bids_above(rules, votes[at], line) } {
+    seats.sum() <= all_above(rules, votes, line)
+  }
+
+  claim if every at in 0..votes.size { seats[at] >= bids_above(rules, votes[at], line) } {
+    seats.sum() >= all_above(rules, votes, line)
+  }
+}
+
+// The same, where one party's two numbers are known to differ.
+pub proof fn compare_seats_at(rules: Rules, votes: [Votes], line: Int, seats: [Size], party: Int) {
+  require seats.size == votes.size, 0 <= party < votes.size
+
+  spec gap = bids_above(rules, votes[party], line) - seats[party]
+  claim if every at in 0..votes.size { seats[at] <= bids_above(rules, votes[at], line) } {
+    seats.sum() + gap <= all_above(rules, votes, line)
+  }
+
+  claim if every at in 0..votes.size { seats[at] >= bids_above(rules, votes[at], line) } {
+    seats.sum() + gap >= all_above(rules, votes, line)
+  }
+
+  compare_seats(
+    rules,
+    votes,
+    line,
+    seats.with_item_at(party, bids_above(rules, votes[party], line)),
+  )
+}
+
+pub proof fn more_votes_more_above(rules: Rules, fewer: [Votes], more: [Votes], line: Int) {
+  require fewer.size == more.size, every at in 0..more.size { fewer[at] <= more[at] }
+  claim all_above(rules, fewer, line) <= all_above(rules, more, line)
+
+  prove every at in 0..more.size {
+    bids_above(rules, fewer[at], line) <= bids_above(rules, more[at], line)
+  } by {
+    more_are_above(rules, fewer[at], more[at], line, line)
+  }
+}
