@@ -47,11 +47,59 @@ pub const every_lane: LaneSet = u64.max_value()
 
 pub inline fn has(set: LaneSet, lane: Int) -> Bool { (set >> lane) & 1 == 1 }
 
+pub inline fn with_lane(set: LaneSet, lane: Int) -> LaneSet {
+  claim every other in 0..width {
+    has_bit(result, other) == (other == lane or has_bit(set, other))
+  }
+
+  set | (u64(1) << lane)
+}
+
+pub inline fn in_both(one: LaneSet, other: LaneSet) -> LaneSet {
+  claim every lane in 0..width {
+    has_bit(result, lane) == (has_bit(one, lane) and has_bit(other, lane))
+  }
+
+  one & other
+}
+
+// Returns the set if it has this lane, and otherwise all the other lanes.
+pub inline fn same_side(set: LaneSet, lane: Int) -> LaneSet {
+  claim every other in 0..width {
+    has_bit(result, other) == (has_bit(set, other) == has_bit(set, lane))
+  }
+
+  if has(set, lane) { set } else { ~set }
+}
+
+// Adds the lanes of one row that a mask has.
+pub inline fn with_row(set: LaneSet, row: Int, mask: u16) -> LaneSet {
+  proved require 0 <= row < rows
+  claim every other in 0..rows {
+    every k in 0..row_width {
+      has_bit(result, other * row_width + k)
+        == (has_bit(set, other * row_width + k) or (other == row and has_bit(mask, k)))
+    }
+  }
+
+  set | (u64(mask) << (row * row_width))
+}
+
 // `test` is given a row, and a place in it.
 pub inline fn lanes_where(test: fn(Int, Int) -> Bool) -> LaneSet {
+  claim every row in 0..rows {
+    every k in 0..row_width { has_bit(result, row * row_width + k) == test(row, k) }
+  }
+
   var set: LaneSet = 0
   for row in 0..rows {
-    set |= u64(masks.bitmask_x16(k => test(row, k))) << (row * row_width)
+    invariant every done in 0..rows {
+      every k in 0..row_width {
+        has_bit(set, done * row_width + k) == (done < row and test(done, k))
+      }
+    }
+
+    set = with_row(set, row, masks.bitmask_x16(k => test(row, k)))
   }
 
   set

@@ -8,10 +8,28 @@ fn random_totals(seed: Int, ranges: [Range]) -> List<Batch> {
   ranges.map(range => batches.filled_by(_ => u32(rng.between(range.low, range.high))))
 }
 
+// Returns each party's total in one lane.
+fn lane_votes(totals: [Batch], lane: Int) -> List<Votes> {
+  totals.map(total => Votes(batches.at(total, lane)))
+}
+
+fn Awards.outcome(self, lane: Int) -> Outcome {
+  var standings = List<Standing>()
+  @read_standings(lane, edit standings)
+  outcome_of(@rules, @outlook, standings)
+}
+
 fn outcomes(rules: Rules, ranges: [Range], totals: [Batch]) -> List<Outcome> {
   outlook = Outlook.new(rules, ranges)
   var awards = Awards.new(rules, outlook)
-  awards.allocate(totals)
+
+  // As in a real run, a party that isn't drawn has no total.
+  awards.allocate(List.filled_by(totals.size, party => if outlook.needs_total(party) {
+    totals[party]
+  } else {
+    batches.filled(0)
+  }))
+
   found = List.filled_by(width, lane => awards.outcome(lane))
   for lane in [0, 17, width - 1] {
     batches.each_lane(awards.lanes_like(lane), other => { expect found[other] == found[lane] })
@@ -63,7 +81,6 @@ test "each lane agrees with the model at the largest votes and divisors" {
 }
 
 test "each lane agrees with the plain allocation of a large chamber" {
-  set_max_claim_steps(50_000_000)
   rules = dhondt(20, 150)
   ranges = List.filled(20, Range { low: 0, high: each(30, 5_000_000) })
   totals = random_totals(7, ranges)

@@ -40,6 +40,8 @@ pub data Plans { first: Plan, fallback: Plan? }
 // to pay for the trials that are run again.
 pub fn Plans.new(rules: Rules, miscounts: Miscounts, deviations: F64) -> Plans {
   from miscounts
+  claim result.first.outlook.is_for(rules)
+  claim if result.fallback is some(fallback) { fallback.outlook.is_for(rules) }
 
   counts = miscounts.counts
   errors = counts.columns.map(column => errors_so_far(column, counts.names.size))
@@ -54,6 +56,7 @@ pub fn Plans.new(rules: Rules, miscounts: Miscounts, deviations: F64) -> Plans {
 
 fn Plan.new(miscounts: Miscounts, choice: Choice) -> Plan {
   from miscounts
+  claim result.outlook == choice.outlook
 
   counts = miscounts.counts
   var stages = List<Stage>(), limits = List<Limit>(), skipped = 0
@@ -78,6 +81,8 @@ fn Plan.new(miscounts: Miscounts, choice: Choice) -> Plan {
 data Choice { portions: List<Portion>, outlook: Outlook, has_limits: Bool }
 
 fn Choice.new(rules: Rules, totals: [Votes], errors: [List<Errors>], deviations: F64?) -> Choice {
+  claim result.outlook.is_for(rules)
+
   options = errors.map(so_far => portions_of(so_far, deviations))
   whole = Choice.of(rules, totals, options.map(portions => portions[portions.size - 1]), deviations)
 

@@ -53,6 +53,9 @@ pub fn run(election: Election, miscounts: Miscounts, trials: TrialNumber) -> Tal
 }
 
 fn run_by(plans: Plans, election: Election, trials: TrialNumber) -> Tally {
+  proved require plans.first.outlook.is_for(election.rules)
+  proved require if plans.fallback is some(fallback) { fallback.outlook.is_for(election.rules) }
+
   var results = in_parts(trials, (start, end, edit part) => {
     run_part(election, plans.first, :all, start, end, edit part)
 
@@ -81,6 +84,8 @@ fn run_strays(
   end: Int,
   edit results: Results,
 ) {
+  proved require if plans.fallback is some(fallback) { fallback.outlook.is_for(election.rules) }
+
   fallback = plans.fallback else panic("only a plan with limits has strays")
   run_part(election, fallback, :listed(strays), start, end, edit results)
 }
@@ -127,6 +132,8 @@ fn run_part(
   end: Int,
   edit results: Results,
 ) {
+  proved require plan.outlook.is_for(election.rules)
+
   var group = Group.new(plan), awards = Awards.new(election.rules, plan.outlook)
   var numbers = List<Batch>(), seen = Map<List<Standing>, Alike>(), standings = List<Standing>()
   group_width = group.best_size() * width
@@ -168,6 +175,8 @@ fn tally_outcomes(
   edit seen: Map<List<Standing>, Alike>,
   edit tally: Tally,
 ) {
+  proved require plan.outlook.is_for(election.rules)
+
   for standings, alike in seen {
     outcome = lanes.outcome_of(election.rules, plan.outlook, standings)
     tally.add(alike, outcome, election.changes_in(outcome))
