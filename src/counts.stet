@@ -19,6 +19,8 @@ pub type Counts {
   pub readonly names: Names,
   total: Int = 0,
 }
+  claim every column in @columns { column.entries().size == @names.size }
+  claim @total == @columns.sum(column => column.total) and @total <= max_reported_votes
 
 // What's wrong with a file that the user supplied.
 pub data Invalid { message: Text }
@@ -27,22 +29,52 @@ const name_column = "precinct"
 const rate_column = "error_percent"
 
 pub fn Counts.new(take parties: List<Text>) -> Counts {
+  claim result.parties == parties and result.columns.size == parties.size and result.names.size == 0
+
   Counts { columns: parties.map(_ => Column.new()), names: Names.new(), parties }
 }
 
 // Returns false, and adds nothing, if there would be too many votes in all.
 pub fn Counts.add(edit self, name: Str, votes: [Count], rate: ErrorRate) -> Bool {
   require votes.size == @columns.size
+  claim result == (old @total + votes.sum() <= max_reported_votes)
+  claim @parties == old @parties and @columns.size == old @columns.size
+
+  // Each party's column gets its count, and keeps those that it had.
+  claim every party in 0..votes.size {
+    @columns[party].entries()
+      == (old @columns)[party].entries() + if result { [Kind.new(votes[party], rate)] } else { [] }
+  }
 
   total = @total + votes.sum()
   if total > max_reported_votes { return false }
-  for party, count in votes { @columns[party].push(Kind.new(count, rate)) }
+  for party, count in votes {
+    invariant @columns.size == votes.size
+    invariant @columns.sum(column => column.total) == @total + votes[..party].sum()
+    invariant every done in 0..party {
+      @columns[done].entries() == (old @columns)[done].entries() + [Kind.new(votes[done], rate)]
+    }
+
+    invariant every later in party..votes.size {
+      @columns[later].entries() == (old @columns)[later].entries()
+    }
+
+    @columns[party].push(Kind.new(count, rate))
+  }
+
   @names.push(name)
   @total = total
   true
 }
 
-pub fn Counts.totals(self) -> List<Votes> { @columns.map(column => Votes(column.total)) }
+pub fn Counts.totals(self) -> List<Votes> {
+  claim result.size == @columns.size
+  claim every party, column in @columns {
+    result[party] == column.entries().sum(kind => kind.count())
+  }
+
+  @columns.map(column => Votes(column.total))
+}
 
 // Writes these parties and precincts as CSV, with `votes[party][precinct]` as their counts.
 pub fn Counts.csv_with(self, votes: [List<Votes>]) -> Text {
