@@ -159,26 +159,44 @@ pub fn Column.at(self, precinct: Size) -> Kind {
   @kinds[Int(block.escaped[block.codes[..place].count(code => code == escape)])]
 }
 
+// Returns the number of the kind at a place, for a caller that goes through the block in order.
+inline fn Block.next_number(self, place: Size, edit escapes: Int) -> Size {
+  proved require place < @codes.size and escapes == @escapes_before(place)
+  claim result == @numbers()[place] and escapes == @escapes_before(place + 1)
+
+  code = @codes[place]
+  if code != escape { return code }
+  escapes += 1
+  @escaped[escapes - 1]
+}
+
 // Passes each precinct's place in the block, and the number of its kind.
 pub inline fn Block.each(self, visit: fn(Size, Size)) {
   var escapes = 0
-  for place, code in @codes {
+  for place in 0..@codes.size {
     invariant escapes == @escapes_before(place)
 
-    var number = Size(code)
-    if code == escape {
-      number = @escaped[escapes]
-      escapes += 1
-    }
-
-    prove number == @numbers()[place]
-    visit(place, number)
+    visit(place, @next_number(place, edit escapes))
   }
 }
 
-// Passes each precinct's position, and the number of its kind.
-pub inline fn Column.each(self, visit: fn(Size, Size)) {
-  for index, block in @blocks {
-    block.each((place, number) => visit(index * block_size + place, number))
+pub fn Column.size(self) -> Size {
+  claim result == @entries().size
+
+  if @blocks.last() is some(last) { (@blocks.size - 1) * block_size + last.codes.size } else { 0 }
+}
+
+// Passes each precinct's position, and the number of its kind. It has one loop, so that a closure's
+// invariant can name the position.
+pub inline fn Column.each(self, visit: fn(Int, Size)) {
+  var escapes = 0
+  for precinct in 0..@size() {
+    invariant precinct % block_size == 0
+      or escapes == @blocks[precinct / block_size].escapes_before(precinct % block_size)
+
+    if precinct % block_size == 0 { escapes = 0 }
+    number = @blocks[precinct / block_size].next_number(precinct % block_size, edit escapes)
+    prove @kinds.get(number) == @entries()[precinct]
+    visit(precinct, number)
   }
 }

@@ -4,6 +4,7 @@
 // down, is equally likely. If the reach has a fraction, the next error beyond it is that fraction
 // as likely, so that small counts are neither exact nor always off by one.
 import random
+import ./column { Kind }
 import ./counts { Count, Counts, ErrorRate }
 import ./rules { Votes, million }
 
@@ -28,17 +29,33 @@ pub fn error_variance(count: Count, rate: ErrorRate) -> F64 {
 }
 
 pub fn Spread.new(count: Count, rate: ErrorRate) -> Spread {
+  claim never panics
+  claim result.is_centered(count, largest_error(count, rate))
+
   limit = largest_error(count, rate)
   slots = u32(2 * limit + 1)
   shift = slots.leading_zeros()
   slot_size = 1 << shift
   trim = (limit * million - count * rate.units) * slot_size / million
+  prove 1 << 31 <= slots * slot_size < 1 << 32
+  prove 0 <= trim < slot_size
   Spread {
     lowest: u32(count - limit),
     span: u32(slots * slot_size - 2 * trim),
     trim: u32(trim),
     shift: u32(shift),
   }
+}
+
+// It has `limit` slots on each side of the count's own.
+pub spec fn Spread.is_centered(self, count: Int, limit: Int) -> Bool {
+  slot_size = 1 << Int(@shift)
+  @lowest == count - limit
+    and 0 <= limit <= count
+    and @trim < slot_size
+    and @span + 2 * @trim == (2 * limit + 1) * slot_size
+    and @span + 2 * @trim < 1 << 32
+    and @span > 0
 }
 
 pub fn Spread.draw(self, bits: u32) -> Int {
@@ -52,6 +69,16 @@ pub proof fn stays_within_reach(count: Count, rate: ErrorRate, bits: u32) {
   spec drawn = Spread.new(count, rate).draw(bits)
   claim drawn >= 0
   claim (drawn - count).abs() * 1_000_000 < count * rate.units + 1_000_000
+}
+
+// What a count becomes, given its 32 random bits.
+pub spec fn drawn_count(kind: Kind, bits: u32) -> Int {
+  opaque
+
+  claim 0 <= result and (result - kind.count()).abs() <= largest_error(kind.count(), kind.rate())
+
+  stays_within_reach(kind.count(), kind.rate(), bits)
+  Spread.new(kind.count(), kind.rate()).draw(bits)
 }
 
 // The state of xoshiro128+, whose steps suit 32-bit lanes.
@@ -77,12 +104,73 @@ pub fn Generator.next(edit self) -> u32 {
   bits
 }
 
+pub spec fn Generator.stepped(self) -> Generator {
+  var generator = self
+  _ = generator.next()
+  generator
+}
+
+// The generator after some draws.
+pub spec fn Generator.after(self, draws: Int) -> Generator {
+  if draws <= 0 { self } else { @after(draws - 1).stepped() }
+}
+
+pub proof fn steps_add_up(generator: Generator, first: Int, second: Int) {
+  require first >= 0, second >= 0
+  claim generator.after(first).after(second) == generator.after(first + second)
+}
+
+// The bits of its next draw.
+pub spec fn Generator.bits(self) -> u32 { @a +% @d }
+
+// The sum of the errors in a column's first `precincts`, which take their draws from `start` on.
+pub spec fn errors_in(entries: [Kind], start: Generator, precincts: Int) -> Int {
+  if precincts <= 0 or precincts > entries.size { return 0 }
+  kind = entries[precincts - 1]
+  errors_in(entries, start, precincts - 1)
+    + drawn_count(kind, start.after(precincts - 1).bits())
+    - kind.count()
+}
+
+// Where a party's draws begin, in a trial that begins at `start`.
+pub spec fn party_start(counts: Counts, start: Generator, party: Int) -> Generator {
+  start.after(party * counts.names.size)
+}
+
+// A party's total in that trial, with every one of its errors.
+pub spec fn trial_total(counts: Counts, start: Generator, party: Int) -> Int {
+  require 0 <= party < counts.columns.size
+
+  column = counts.columns[party]
+  column.total + errors_in(column.entries(), party_start(counts, start, party), counts.names.size)
+}
+
+// The claims about a trial are about these totals.
+pub spec fn are_trial_totals(counts: Counts, start: Generator, votes: [Votes]) -> Bool {
+  votes.size == counts.columns.size
+    and every party in 0..votes.size { votes[party] == trial_total(counts, start, party) }
+}
+
+// Each of a column's kinds has its spread.
+pub spec fn are_spreads(kinds: [Kind], spreads: [Spread]) -> Bool {
+  spreads.size == kinds.size
+    and every number, kind in kinds { spreads[number] == Spread.new(kind.count(), kind.rate()) }
+}
+
 // `spreads[party]` has an item for each kind in that party's column. A trial takes a draw for each
 // count, a party at a time, and even for an exact count. So changing one precinct's rate leaves the
 // others' errors as they were.
-pub data Miscounts { counts: read Counts, spreads: List<List<Spread>>, seed: Int }
+pub type Miscounts {
+  pub readonly counts: read Counts,
+  pub readonly spreads: List<List<Spread>>,
+  pub readonly seed: Int,
+}
+  claim @spreads.size == @counts.columns.size
+  claim every party, column in @counts.columns { are_spreads(column.kinds, @spreads[party]) }
 
 pub fn Miscounts.new(counts: Counts, seed: Int) -> Miscounts {
+  claim identical(result.counts, counts) and result.seed == seed
+
   spreads =
     counts.columns.map(column => column.kinds.map(kind => Spread.new(kind.count(), kind.rate())))
   Miscounts { counts, spreads, seed }
@@ -92,15 +180,47 @@ pub fn Miscounts.new(counts: Counts, seed: Int) -> Miscounts {
 pub data Trial { totals: List<Votes> = [], starts: List<Generator> = [] }
 
 pub fn Miscounts.trial(self, number: Int) -> Trial {
+  spec start = Generator.new(@seed, number)
+  claim are_trial_totals(@counts, start, result.totals)
+  claim every party in 0..@spreads.size {
+    result.starts[party] == party_start(@counts, start, party)
+  }
+
   var generator = Generator.new(@seed, number), trial = Trial {}
+  spec first = generator
   for party in 0..@spreads.size {
+    invariant trial.totals.size == party and trial.starts.size == party
+    invariant generator == party_start(@counts, first, party)
+    invariant every done in 0..party {
+      trial.totals[done] == trial_total(@counts, first, done)
+        and trial.starts[done] == party_start(@counts, first, done)
+    }
+
     trial.starts.push(generator)
-    var total = 0
-    generator = @draw_column(party, generator, (_, _, drawn) => { total += drawn })
+    total = @column_total(party, edit generator)
+    proof steps_add_up(first, party * @counts.names.size, @counts.names.size)
     trial.totals.push(total)
   }
 
   trial
+}
+
+fn Miscounts.column_total(self, party: Size, edit generator: Generator) -> Int {
+  require party < @counts.columns.size
+  spec column = @counts.columns[party]
+  claim result == column.total + errors_in(column.entries(), old generator, @counts.names.size)
+  claim generator == (old generator).after(@counts.names.size)
+
+  var total = 0
+  spec entries = @counts.columns[party].entries()
+  generator = @draw_column(party, generator, (precinct, _, drawn) => {
+    invariant total
+      == entries[..precinct].sum(kind => kind.count()) + errors_in(entries, old generator, precinct)
+
+    total += drawn
+  })
+
+  total
 }
 
 // Passes each precinct's position, its reported count and its drawn one. Returns the generator as
@@ -109,12 +229,14 @@ pub inline fn Miscounts.draw_column(
   self,
   party: Size,
   start: Generator,
-  visit: fn(Size, Count, Int),
+  visit: fn(Int, Count, Int),
 ) -> Generator {
   var generator = start
   column = @counts.columns[party]
   spreads = @spreads[party]
   column.each((precinct, kind) => {
+    invariant generator == start.after(precinct)
+
     visit(precinct, column.kinds[kind].count(), spreads[kind].draw(generator.next()))
   })
 
@@ -123,10 +245,58 @@ pub inline fn Miscounts.draw_column(
 
 // Returns one trial's counts, as `votes[party][precinct]`.
 pub fn Miscounts.votes(self, number: Int) -> List<List<Votes>> {
-  var generator = Generator.new(@seed, number)
-  List.filled_by(@spreads.size, party => {
-    var votes = List<Votes>()
-    generator = @draw_column(party, generator, (_, _, drawn) => votes.push(drawn))
-    votes
+  spec start = Generator.new(@seed, number)
+  claim result.size == @counts.columns.size
+  claim every party, column in @counts.columns {
+    are_drawn(column.entries(), party_start(@counts, start, party), result[party])
+  }
+
+  var generator = Generator.new(@seed, number), votes = List<List<Votes>>()
+  spec first = generator
+  for party in 0..@spreads.size {
+    invariant votes.size == party and generator == party_start(@counts, first, party)
+    invariant every done in 0..party {
+      are_drawn(@counts.columns[done].entries(), party_start(@counts, first, done), votes[done])
+    }
+
+    votes.push(@column_votes(party, edit generator))
+    proof steps_add_up(first, party * @counts.names.size, @counts.names.size)
+  }
+
+  votes
+}
+
+fn Miscounts.column_votes(self, party: Size, edit generator: Generator) -> List<Votes> {
+  require party < @counts.columns.size
+  claim are_drawn(@counts.columns[party].entries(), old generator, result)
+  claim generator == (old generator).after(@counts.names.size)
+
+  var votes = List<Votes>()
+  spec entries = @counts.columns[party].entries()
+  generator = @draw_column(party, generator, (precinct, _, drawn) => {
+    invariant are_drawn(entries[..precinct], old generator, votes)
+
+    votes.push(drawn)
   })
+
+  votes
+}
+
+// Each count has had its own draw.
+pub spec fn are_drawn(entries: [Kind], start: Generator, votes: [Votes]) -> Bool {
+  votes.size == entries.size and every precinct, kind in entries {
+    votes[precinct] == drawn_count(kind, start.after(precinct).bits())
+  }
+}
+
+// So the counts that `votes` returns add up to the totals that `trial` does.
+pub proof fn drawn_counts_add_up(
+  entries: [Kind],
+  start: Generator,
+  votes: [Votes],
+  precincts: Int,
+) {
+  require are_drawn(entries, start, votes), 0 <= precincts <= entries.size
+  claim votes[..precincts].sum()
+    == entries[..precincts].sum(kind => kind.count()) + errors_in(entries, start, precincts)
 }
