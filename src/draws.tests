@@ -66,6 +66,22 @@ test "a block of the largest scaled errors, all one way, is added exactly" {
   expect Int(sums.scaled[0][0].bits()) - whole_float.bits() == sign * block_size * kind.count()
 }
 
+test "floats round to the nearest whole number, as the proofs suppose" (seed: Int) {
+  var rng = random.new(seed)
+  room = (block_size - 1) * most_scaled_error
+  for _ in 0..200 {
+    start = if rng.chance(0.5) { rng.between(-room, room) } else { room * rng.between(-1, 1) }
+    sum = whole_float + F32(start)
+    expect offset(sum) == start and has_room(sum)
+
+    // Products that are on a half, or just beside one, are where rounding could go the wrong way.
+    number = F32(rng.between(1, 1 << rng.between(1, 31)))
+    half = F32(rng.between(-4097, 4097)) / 2.0
+    scale = F32.from_bits((half / number).bits() ^ u32(rng.below(4)))
+    expect rounds_to_nearest(sum, number, scale) and rounds_to_nearest(sum, half, 1.0)
+  }
+}
+
 test "each lane's marks are counted" {
   marked = each(1, 4, 5, 8, 9, 100, block_size)
   var rng = random.new(marked), totals = batches.filled(5000)

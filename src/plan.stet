@@ -9,9 +9,9 @@
 // breaks one has to be run again by a plan with none. So the odds here affect only speed.
 import ./column { Column }
 import ./counts { Counts }
-import ./draws { Draws }
+import ./draws { Draws, spreads_are_symmetric }
 import ./jumps { Jump }
-import ./miscounts { Miscounts, error_variance, largest_error }
+import ./miscounts { Miscounts, are_spreads, error_variance, largest_error }
 import ./outlook { Outlook, Range, Sum }
 import ./rules { Rules, Votes }
 
@@ -21,6 +21,12 @@ data Portion { precincts: Size, allowance: Int, rest: Int }
 
 // A party's draws, and the jump from the end of the ones before.
 pub data Stage { jump: Jump, party: Size, precincts: Size, draws: Draws }
+
+pub spec fn Stage.is_for(self, counts: Counts) -> Bool {
+  @party < counts.columns.size
+    and 0 < @precincts <= counts.names.size
+    and are_spreads(counts.columns[@party].kinds, @draws.spreads)
+}
 
 // The drawn counts and the reported rest have to add up to a total in this range.
 pub data Limit { party: Size, range: Range }
@@ -32,6 +38,7 @@ pub type Plan {
   pub readonly stages: List<Stage>,
   pub readonly limits: List<Limit>,
 }
+  claim every stage in @stages { stage.is_for(@counts) }
 
 // `first` is for every trial. If it has limits, `fallback` is for the trials that break them.
 pub data Plans { first: Plan, fallback: Plan? }
@@ -56,6 +63,7 @@ pub fn Plans.new(rules: Rules, miscounts: Miscounts, deviations: F64) -> Plans {
 
 fn Plan.new(miscounts: Miscounts, choice: Choice) -> Plan {
   from miscounts
+  require every portion in choice.portions { portion.precincts <= miscounts.counts.names.size }
   claim result.outlook == choice.outlook
 
   counts = miscounts.counts
@@ -63,6 +71,7 @@ fn Plan.new(miscounts: Miscounts, choice: Choice) -> Plan {
   for party, portion in choice.portions {
     column = counts.columns[party]
     if portion.precincts > 0 {
+      proof spreads_are_symmetric(column.kinds, miscounts.spreads[party])
       draws = Draws.new(column, miscounts.spreads[party])
       stages.push(Stage { jump: Jump.new(skipped), party, precincts: portion.precincts, draws })
       skipped = 0
