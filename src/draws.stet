@@ -8,7 +8,7 @@ import masks
 import ./batches { Batch, Row, row_width, rows }
 import ./column { Block, Column, block_size, escape }
 import ./generators { Bits, Generators }
-import ./miscounts { Generator, Spread }
+import ./miscounts { Generator, Spread, errors_in }
 
 // The quickest way to draw a kind of count's error.
 // - `zero`: there isn't one.

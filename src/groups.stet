@@ -1,19 +1,27 @@
 // Takes some batches of trials through a plan's draws.
-import ./batches { Batch, LaneSet, row_width }
+part proofs/groups
+
+import ./batches { Batch, LaneSet, row_width, rows, width }
 import ./column { block_size }
-import ./draws
+import ./draws { floats_round_to_nearest, wraps_to }
 import ./generators { Generators }
-import ./plan { Plan }
+import ./lanes { has_trial }
+import ./miscounts { Generator, partial_total, party_start, trial_totals }
+import ./outlook { Range }
+import ./plan { Limit, Plan, covers_trial, draws_after }
+
+// One batch on its way through the plan. `totals` has an item for each party.
+data Drawing { generators: Generators, totals: List<Batch>, start: ProofOnly<Generators> }
 
 // The batches take turns on each block of counts, so that the processor learns its branches.
-pub type Group {
-  plan: read Plan,
-  generators: List<Generators> = [],
-  totals: List<Batch> = [],  // each party's for the first batch, then for the second, and so on
-  marks: List<u16> = [],
-}
+pub type Group { pub readonly plan: read Plan, drawings: List<Drawing> = [], marks: List<u16> = [] }
+  claim every drawing in @drawings { drawing.totals.size == @plan.counts.columns.size }
 
-pub fn Group.new(plan: Plan) -> Group { Group { plan } }
+pub fn Group.new(plan: Plan) -> Group {
+  claim identical(result.plan, plan)
+
+  Group { plan }
+}
 
 pub const most_batches = 32
 
@@ -28,47 +36,174 @@ pub fn Group.best_size(self) -> Size {
 
 // Draws the trials, given the number for each lane of each batch.
 pub fn Group.draw(edit self, trials: [Batch]) {
-  columns = @plan.counts.columns
-  @generators.clear()
-  for numbers in trials { @generators.push(Generators.new(@plan.seed, numbers)) }
-  @totals.grow_to(trials.size * columns.size, batches.filled(0))
-  for stage in @plan.stages {
-    column = columns[stage.party]
-    for batch in 0..trials.size {
-      stage.jump.apply(edit @generators[batch])
-      @totals[batch * columns.size + stage.party] = batches.filled(u32(column.total))
+  claim identical(@plan, old @plan)
+  claim every batch, numbers in trials { @has_drawn(batch, numbers) }
+
+  start_drawings(@plan, trials, edit @drawings)
+  spec started = @drawings
+  for at in 0..@plan.stages.size {
+    invariant keeps_starts(started, @drawings)
+    invariant every drawing in @drawings { drawing.has_stages(@plan, at) }
+
+    draw_stage(@plan, at, edit @drawings, edit @marks)
+  }
+}
+
+inline fn start_drawings(plan: Plan, trials: [Batch], edit drawings: List<Drawing>) {
+  proved require every drawing in drawings { drawing.totals.size == plan.counts.columns.size }
+  claim drawings.size == trials.size
+  claim every batch, numbers in trials {
+    drawings[batch].starts_at(plan, numbers) and drawings[batch].has_stages(plan, 0)
+  }
+
+  drawings.truncate(trials.size)
+  for batch, numbers in trials {
+    invariant batch <= drawings.size <= trials.size
+    invariant every drawing in drawings { drawing.totals.size == plan.counts.columns.size }
+    invariant every done in 0..batch {
+      drawings[done].starts_at(plan, trials[done]) and drawings[done].has_stages(plan, 0)
     }
 
-    for start in 0..stage.precincts by block_size {
-      for batch in 0..trials.size {
-        draws.add_errors(
-          stage.draws,
-          column.blocks[start / block_size],
-          min(stage.precincts - start, block_size),
-          edit @generators[batch],
-          edit @totals[batch * columns.size + stage.party],
-          edit @marks,
-        )
-      }
+    generators = Generators.new(plan.seed, numbers)
+    if batch < drawings.size {
+      drawings[batch].generators = generators
+      drawings[batch].start = proof_only(generators)
+    } else {
+      totals = List.filled(plan.counts.columns.size, batches.filled(0))
+      drawings.push(Drawing { generators, totals, start: proof_only(generators) })
     }
   }
 }
 
-// Returns each party's totals in one batch. They're whole for the parties that the outlook needs.
-pub fn Group.party_totals(self, batch: Size) -> [Batch] {
-  @totals.chunk(batch, @plan.counts.columns.size)
+inline fn draw_stage(plan: Plan, at: Size, edit drawings: [Drawing], edit marks: List<u16>) {
+  proved require at < plan.stages.size, every drawing in drawings { drawing.has_stages(plan, at) }
+  claim keeps_starts(old drawings, drawings)
+  claim every drawing in drawings { drawing.has_stages(plan, at + 1) }
+
+  stage = plan.stages[at]
+  for batch in 0..drawings.size {
+    invariant keeps_starts(old drawings, drawings)
+    invariant every done in 0..batch { drawings[done].is_in_stage(plan, at, 0) }
+    invariant every later in batch..drawings.size { drawings[later].has_stages(plan, at) }
+
+    drawings[batch].begin_stage(plan, at)
+  }
+
+  for block in 0..stage.precincts.ceil_div(block_size) {
+    invariant keeps_starts(old drawings, drawings)
+    invariant every drawing in drawings {
+      drawing.is_in_stage(plan, at, min(block * block_size, stage.precincts))
+    }
+
+    for batch in 0..drawings.size {
+      invariant keeps_starts(old drawings, drawings)
+      invariant every done in 0..batch {
+        drawings[done].is_in_stage(plan, at, min((block + 1) * block_size, stage.precincts))
+      }
+
+      invariant every later in batch..drawings.size {
+        drawings[later].is_in_stage(plan, at, block * block_size)
+      }
+
+      drawings[batch].draw_block(plan, at, block, edit marks)
+    }
+  }
+
+  prove every drawing in drawings { drawing.has_stages(plan, at + 1) } by {
+    ends_stage(drawing, plan, at)
+  }
 }
+
+inline fn Drawing.begin_stage(edit self, plan: Plan, at: Size) {
+  proved require at < plan.stages.size, @has_stages(plan, at)
+  claim @start == old @start and @is_in_stage(plan, at, 0)
+
+  stage = plan.stages[at]
+  stage.jump.apply(edit @generators)
+  @totals[stage.party] = batches.filled(u32(plan.counts.columns[stage.party].total))
+  proof begins_stage(old self, self, plan, at)
+}
+
+inline fn Drawing.draw_block(edit self, plan: Plan, at: Size, block: Size, edit marks: List<u16>) {
+  proved require at < plan.stages.size,
+    block * block_size < plan.stages[at].precincts,
+    @is_in_stage(plan, at, block * block_size)
+  claim @start == old @start
+    and @is_in_stage(plan, at, min((block + 1) * block_size, plan.stages[at].precincts))
+
+  stage = plan.stages[at]
+  count = min(stage.precincts - block * block_size, block_size)
+  draws.add_errors(
+    stage.draws,
+    plan.counts.columns[stage.party].blocks[block],
+    count,
+    edit @generators,
+    edit @totals[stage.party],
+    edit marks,
+  )
+  proof draws_block(old self, self, plan, at, block, count)
+}
+
+// Returns each party's totals in one batch. They're whole for the parties that the outlook needs.
+pub fn Group.party_totals(self, batch: Size) -> [Batch] { @drawings[batch].totals }
 
 // Returns the lanes of a batch that the plan is right for.
 pub simd fn Group.within_limits(self, batch: Size) -> LaneSet {
+  claim if @plan.limits.is_empty() { result == batches.every_lane }
+
+  // Each of those lanes has its own trial's totals, as far as the outlook needs them.
+  claim every numbers: Batch {
+    every lane in 0..width {
+      if floats_round_to_nearest() and @has_drawn(batch, numbers) and has_bit(result, lane) {
+        has_trial(
+          @plan.outlook,
+          @party_totals(batch),
+          lane,
+          trial_totals(@plan.counts, Generator.new(@plan.seed, batches.at(numbers, lane))),
+        )
+      }
+    }
+  }
+
   totals = @party_totals(batch)
   var within = batches.every_lane
-  for limit in @plan.limits {
-    total = totals[limit.party]
-    (low, high) = ([u32(limit.range.low); row_width], [u32(limit.range.high); row_width])
-    within &= batches.lanes_where(
-      (row, k) => (total[row][k] >= low[k]) & (total[row][k] <= high[k])
-    )
+  for at, limit in @plan.limits {
+    invariant at > 0 or within == batches.every_lane
+    invariant every lane in 0..width {
+      if has_bit(within, lane) { keeps_limits(@plan.limits[..at], totals, lane) }
+    }
+
+    within = batches.in_both(within, lanes_in(limit.range, totals[limit.party]))
+  }
+
+  prove every numbers: Batch {
+    every lane in 0..width {
+      if floats_round_to_nearest() and @has_drawn(batch, numbers) and has_bit(within, lane) {
+        has_trial(
+          @plan.outlook,
+          totals,
+          lane,
+          trial_totals(@plan.counts, Generator.new(@plan.seed, batches.at(numbers, lane))),
+        )
+      }
+    }
+  } by {
+    draws_trial(@drawings[batch], @plan, lane)
+  }
+
+  within
+}
+
+inline fn lanes_in(range: Range, total: Batch) -> LaneSet {
+  claim every lane in 0..width {
+    has_bit(result, lane) == (range.low <= batches.at(total, lane) <= range.high)
+  }
+
+  (low, high) = ([u32(range.low); row_width], [u32(range.high); row_width])
+  within = batches.lanes_where((row, k) => (total[row][k] >= low[k]) & (total[row][k] <= high[k]))
+  prove every lane in 0..width {
+    has_bit(within, lane / row_width * row_width + lane % row_width)
+      == (range.low <= batches.at(total, lane) <= range.high)
   }
 
   within

@@ -69,7 +69,7 @@ test "a trial within a plan's limits is in its outlook, with the totals that it 
 }
 
 test "the most votes at the highest rate don't wrap" {
-  rows =
+  lines =
     each("A,2000000000,100", "A,1999999999,99.9999\nB,1,100", "A,1000000000,100\nB,1000000000,100")
-  expect_plain_totals("precinct,Red,error_percent\n{rows}", each(0..8), 1)
+  expect_plain_totals("precinct,Red,error_percent\n{lines}", each(0..8), 1)
 }

@@ -6,7 +6,7 @@
 import random
 import ./column { Kind }
 import ./counts { Count, Counts, ErrorRate }
-import ./rules { Votes, million }
+import ./rules { Votes, max_reported_votes, million }
 
 // Turns 32 random bits into what a count might have been, with one multiplication and no division.
 // Picture a slot of `1 << shift` points for each possible count, from `lowest` up. A draw picks one
@@ -137,18 +137,78 @@ pub spec fn party_start(counts: Counts, start: Generator, party: Int) -> Generat
   start.after(party * counts.names.size)
 }
 
-// A party's total in that trial, with every one of its errors.
-pub spec fn trial_total(counts: Counts, start: Generator, party: Int) -> Int {
+// A party's total in that trial, if only its first `precincts` have their errors.
+pub spec fn partial_total(counts: Counts, start: Generator, party: Int, precincts: Int) -> Int {
   require 0 <= party < counts.columns.size
 
   column = counts.columns[party]
-  column.total + errors_in(column.entries(), party_start(counts, start, party), counts.names.size)
+  column.total + errors_in(column.entries(), party_start(counts, start, party), precincts)
 }
 
-// The claims about a trial are about these totals.
-pub spec fn are_trial_totals(counts: Counts, start: Generator, votes: [Votes]) -> Bool {
-  votes.size == counts.columns.size
-    and every party in 0..votes.size { votes[party] == trial_total(counts, start, party) }
+// Each party's total in that trial, with every error. The claims about a trial are about these.
+pub spec fn trial_totals(counts: Counts, start: Generator) -> [Votes] {
+  opaque
+
+  claim result.size == counts.columns.size
+  claim every party in 0..result.size {
+    result[party] == partial_total(counts, start, party, counts.names.size)
+  }
+
+  prove every party in 0..counts.columns.size {
+    0 <= partial_total(counts, start, party, counts.names.size) <= 2 * max_reported_votes
+  } by {
+    partial_total_fits(counts, start, party, counts.names.size)
+  }
+
+  range_list(0, counts.columns.size)
+    .map(party => Votes(partial_total(counts, start, party, counts.names.size)))
+}
+
+// The most that the errors in a column's first `precincts` can add up to, up or down.
+pub spec fn largest_errors(entries: [Kind], precincts: Int) -> Int {
+  if precincts <= 0 or precincts > entries.size { return 0 }
+  kind = entries[precincts - 1]
+  largest_errors(entries, precincts - 1) + largest_error(kind.count(), kind.rate())
+}
+
+pub proof fn errors_are_bounded(entries: [Kind], start: Generator, from: Int, to: Int) {
+  require 0 <= from <= to <= entries.size
+  claim (errors_in(entries, start, to) - errors_in(entries, start, from)).abs()
+    <= largest_errors(entries, to) - largest_errors(entries, from)
+  claim largest_errors(entries, to) <= entries[..to].sum(kind => kind.count())
+  decreases to
+
+  if to > 0 {
+    errors_are_bounded(entries, start, min(from, to - 1), to - 1)
+  }
+}
+
+pub proof fn partial_total_fits(counts: Counts, start: Generator, party: Int, precincts: Int) {
+  require 0 <= party < counts.columns.size, 0 <= precincts <= counts.names.size
+  claim 0 <= partial_total(counts, start, party, precincts) <= 2 * max_reported_votes
+
+  spec column = counts.columns[party]
+  errors_are_bounded(column.entries(), party_start(counts, start, party), 0, precincts)
+  prove column.entries()[..precincts].sum(kind => kind.count()) <= column.total
+  prove every other in counts.columns { other.total >= 0 }
+  prove column.total <= max_reported_votes
+}
+
+// With no errors, every trial has the reported totals.
+pub proof fn exact_counts_stay(counts: Counts, start: Generator) {
+  require every column in counts.columns {
+    every kind in column.entries() { kind.rate() == 0 }
+  }
+
+  claim every party, column in counts.columns { trial_totals(counts, start)[party] == column.total }
+
+  prove every party, column in counts.columns {
+    trial_totals(counts, start)[party] == column.total
+  } by {
+    prove every precincts in 0..=counts.names.size {
+      errors_in(column.entries(), party_start(counts, start, party), precincts) == 0
+    }
+  }
 }
 
 // Each of a column's kinds has its spread.
@@ -181,7 +241,7 @@ pub data Trial { totals: List<Votes> = [], starts: List<Generator> = [] }
 
 pub fn Miscounts.trial(self, number: Int) -> Trial {
   spec start = Generator.new(@seed, number)
-  claim are_trial_totals(@counts, start, result.totals)
+  claim result.totals == trial_totals(@counts, start)
   claim every party in 0..@spreads.size {
     result.starts[party] == party_start(@counts, start, party)
   }
@@ -192,7 +252,7 @@ pub fn Miscounts.trial(self, number: Int) -> Trial {
     invariant trial.totals.size == party and trial.starts.size == party
     invariant generator == party_start(@counts, first, party)
     invariant every done in 0..party {
-      trial.totals[done] == trial_total(@counts, first, done)
+      trial.totals[done] == trial_totals(@counts, first)[done]
         and trial.starts[done] == party_start(@counts, first, done)
     }
 

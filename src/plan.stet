@@ -7,11 +7,16 @@
 // Far more is safe if the drawn totals stay near the reported ones, as they almost always do. A
 // plan may count on that. It then has limits for each trial to be checked against, and a trial that
 // breaks one has to be run again by a plan with none. So the odds here affect only speed.
-import ./column { Column }
+part proofs/plan
+
+import ./column { Column, Kind }
 import ./counts { Counts }
 import ./draws { Draws, spreads_are_symmetric }
 import ./jumps { Jump }
-import ./miscounts { Miscounts, are_spreads, error_variance, largest_error }
+import ./miscounts {
+  Generator, Miscounts, are_spreads, error_variance, largest_error, largest_errors, partial_total,
+  trial_totals,
+}
 import ./outlook { Outlook, Range, Sum }
 import ./rules { Rules, Votes }
 
@@ -22,12 +27,6 @@ data Portion { precincts: Size, allowance: Int, rest: Int }
 // A party's draws, and the jump from the end of the ones before.
 pub data Stage { jump: Jump, party: Size, precincts: Size, draws: Draws }
 
-pub spec fn Stage.is_for(self, counts: Counts) -> Bool {
-  @party < counts.columns.size
-    and 0 < @precincts <= counts.names.size
-    and are_spreads(counts.columns[@party].kinds, @draws.spreads)
-}
-
 // The drawn counts and the reported rest have to add up to a total in this range.
 pub data Limit { party: Size, range: Range }
 
@@ -37,23 +36,75 @@ pub type Plan {
   pub readonly outlook: Outlook,
   pub readonly stages: List<Stage>,
   pub readonly limits: List<Limit>,
+  portions: ProofOnly<List<Portion>>,
 }
-  claim every stage in @stages { stage.is_for(@counts) }
+  claim are_stages(@counts, @stages)
+  claim every limit in @limits {
+    any stage in @stages { stage.party == limit.party }
+  }
+  claim are_portions(@counts, @outlook, @portions)
+  claim every party, portion in @portions { is_planned(@counts, @stages, @limits, party, portion) }
+
+// If what a plan draws of a trial is within its limits, then that trial's real totals are in the
+// outlook's ranges, whatever the errors that it skips. And it draws all of each total that's
+// needed.
+pub proof fn covers_trial(plan: Plan, start: Generator) {
+  require plan.allows(start)
+  claim plan.outlook.covers(trial_totals(plan.counts, start))
+  claim every party in 0..plan.counts.columns.size {
+    if plan.outlook.needs_total(party) {
+      any stage in plan.stages {
+        stage.party == party and stage.precincts == plan.counts.names.size
+      }
+    }
+  }
+
+  prove every party, range in plan.outlook.ranges {
+    range.low <= trial_totals(plan.counts, start)[party] <= range.high
+  } by {
+    covers_party(plan, start, party)
+  }
+}
+
+pub spec fn Plan.allows(self, start: Generator) -> Bool {
+  every limit in @limits {
+    every stage in @stages {
+      if stage.party == limit.party {
+        limit.range.low
+          <= partial_total(@counts, start, stage.party, stage.precincts)
+          <= limit.range.high
+      }
+    }
+  }
+}
+
+pub spec fn Plan.is_for(self, rules: Rules, miscounts: Miscounts) -> Bool {
+  @outlook.is_for(rules) and identical(@counts, miscounts.counts) and @seed == miscounts.seed
+}
 
 // `first` is for every trial. If it has limits, `fallback` is for the trials that break them.
 pub data Plans { first: Plan, fallback: Plan? }
+
+pub spec fn Plans.is_for(self, rules: Rules, miscounts: Miscounts) -> Bool {
+  @first.is_for(rules, miscounts)
+    and if @fallback is some(fallback) {
+      fallback.is_for(rules, miscounts) and fallback.limits.is_empty()
+    } else {
+      @first.limits.is_empty()
+    }
+}
 
 // The limits allow each total this many standard deviations. They're only used if they save enough
 // to pay for the trials that are run again.
 pub fn Plans.new(rules: Rules, miscounts: Miscounts, deviations: F64) -> Plans {
   from miscounts
-  claim result.first.outlook.is_for(rules)
-  claim if result.fallback is some(fallback) { fallback.outlook.is_for(rules) }
+  require miscounts.counts.names.size > 0
+  claim result.is_for(rules, miscounts)
 
   counts = miscounts.counts
-  errors = counts.columns.map(column => errors_so_far(column, counts.names.size))
-  safe = Choice.new(rules, counts.totals(), errors, none)
-  hopeful = Choice.new(rules, counts.totals(), errors, deviations)
+  errors = counts.columns.map(column => errors_so_far(column))
+  safe = Choice.new(rules, counts, errors, none)
+  hopeful = Choice.new(rules, counts, errors, deviations)
   if hopeful.work() < 0.95 * safe.work() {
     Plans { first: Plan.new(miscounts, hopeful), fallback: Plan.new(miscounts, safe) }
   } else {
@@ -63,12 +114,25 @@ pub fn Plans.new(rules: Rules, miscounts: Miscounts, deviations: F64) -> Plans {
 
 fn Plan.new(miscounts: Miscounts, choice: Choice) -> Plan {
   from miscounts
-  require every portion in choice.portions { portion.precincts <= miscounts.counts.names.size }
+  proved require choice.is_for(miscounts.counts)
   claim result.outlook == choice.outlook
+    and identical(result.counts, miscounts.counts)
+    and result.seed == miscounts.seed
+  claim choice.has_limits or result.limits.is_empty()
 
   counts = miscounts.counts
   var stages = List<Stage>(), limits = List<Limit>(), skipped = 0
   for party, portion in choice.portions {
+    invariant are_stages(counts, stages) and every stage in stages { stage.party < party }
+    invariant skipped == party * counts.names.size - draws_after(counts, stages, stages.size)
+    invariant every limit in limits {
+      choice.has_limits and any stage in stages { stage.party == limit.party }
+    }
+
+    invariant every done in 0..party {
+      is_planned(counts, stages, limits, done, choice.portions[done])
+    }
+
     column = counts.columns[party]
     if portion.precincts > 0 {
       proof spreads_are_symmetric(column.kinds, miscounts.spreads[party])
@@ -83,16 +147,34 @@ fn Plan.new(miscounts: Miscounts, choice: Choice) -> Plan {
     skipped += counts.names.size - portion.precincts
   }
 
-  Plan { counts, seed: miscounts.seed, outlook: choice.outlook, stages, limits }
+  Plan {
+    counts,
+    seed: miscounts.seed,
+    outlook: choice.outlook,
+    stages,
+    limits,
+    portions: proof_only(choice.portions),
+  }
 }
 
 // A portion for each party, and what's sure with those.
 data Choice { portions: List<Portion>, outlook: Outlook, has_limits: Bool }
 
-fn Choice.new(rules: Rules, totals: [Votes], errors: [List<Errors>], deviations: F64?) -> Choice {
-  claim result.outlook.is_for(rules)
+fn Choice.new(rules: Rules, counts: Counts, errors: [List<Errors>], deviations: F64?) -> Choice {
+  proved require counts.names.size > 0, errors.size == counts.columns.size
+  proved require every party, column in counts.columns {
+    are_errors(column.entries(), errors[party])
+  }
 
+  claim result.outlook.is_for(rules) and result.is_for(counts)
+  claim result.has_limits == (deviations is not none)
+
+  totals = counts.totals()
   options = errors.map(so_far => portions_of(so_far, deviations))
+  prove every party, column in counts.columns {
+    every portion in options[party] { portion.is_for(column.entries(), deviations is not none) }
+  }
+
   whole = Choice.of(rules, totals, options.map(portions => portions[portions.size - 1]), deviations)
 
   // Each party gets the smallest portion that leaves it settled, whatever the others' errors are.
@@ -104,6 +186,10 @@ fn Choice.new(rules: Rules, totals: [Votes], errors: [List<Errors>], deviations:
       whole.outlook.would_settle(rules, party, portion.range(totals[party]), others)
     }) else whole.portions[party]
   })
+
+  prove every party, column in counts.columns {
+    smallest[party].is_for(column.entries(), deviations is not none)
+  }
 
   partial = Choice.of(rules, totals, smallest, deviations)
   is_enough = every party in 0..totals.size {
@@ -119,6 +205,12 @@ fn Choice.of(
   take portions: List<Portion>,
   deviations: F64?,
 ) -> Choice {
+  claim result.portions == portions and result.has_limits == (deviations is not none)
+  claim result.outlook.is_for(rules) and result.outlook.ranges.size == totals.size
+  claim every party, total in totals {
+    portions[party].has_range(total, result.outlook.ranges[party])
+  }
+
   ranges = List.filled_by(totals.size, party => portions[party].range(totals[party]))
   Choice { portions, outlook: Outlook.new(rules, ranges), has_limits: deviations is not none }
 }
@@ -143,13 +235,25 @@ const portion_steps = 16
 data Errors { precincts: Size = 0, largest: Int = 0, variance: F64 = 0.0 }
 
 // Returns the errors in longer and longer parts of a party's column, from none of it up to all.
-fn errors_so_far(column: Column, size: Size) -> List<Errors> {
+fn errors_so_far(column: Column) -> List<Errors> {
+  claim are_errors(column.entries(), result)
+
+  size = column.size()
   by_kind = column.kinds.map(
     kind => (largest_error(kind.count(), kind.rate()), error_variance(kind.count(), kind.rate()))
   )
   stride = size.ceil_div(portion_steps)
   var so_far = Errors {}, found: List<Errors> = [Errors {}], end = stride
   column.each((precinct, kind) => {
+    invariant so_far.largest == largest_errors(column.entries(), precinct)
+    invariant every errors in found { errors.is_for(column.entries()) }
+    invariant found.size > 0
+      and if precinct < size {
+        precinct < end <= size
+      } else {
+        found[found.size - 1].precincts == size
+      }
+
     so_far.largest += by_kind[kind].0
     so_far.variance += by_kind[kind].1
     if precinct + 1 == end {
@@ -162,6 +266,11 @@ fn errors_so_far(column: Column, size: Size) -> List<Errors> {
 }
 
 fn portions_of(so_far: [Errors], deviations: F64?) -> List<Portion> {
+  claim result.size == so_far.size
+  claim every at, portion in result {
+    portion.is_from(so_far[at], so_far[so_far.size - 1], deviations is not none)
+  }
+
   so_far.map(errors => {
     // The two spare votes are for errors so rare that one of them is already several deviations.
     allowance = if deviations is some(times) {

@@ -6,7 +6,7 @@ import ./samples { dhondt }
 pub fn every_count(miscounts: Miscounts) -> Plan {
   totals = miscounts.counts.totals()
   portions = miscounts.counts.columns.map(column => {
-    so_far = errors_so_far(column, miscounts.counts.names.size)
+    so_far = errors_so_far(column)
     portions_of(so_far, none)[so_far.size - 1]
   })
 

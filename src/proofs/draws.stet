@@ -86,6 +86,44 @@ pub spec fn block_errors(spreads: [Spread], block: Block, start: Generator, coun
     + error_of(spread, start.after(count - 1).bits() - (1 << 31))
 }
 
+// Given its kind's spread, `error_of` is the plain code's error.
+proof fn is_plain_error(kind: column.Kind, bits: u32) {
+  claim error_of(Spread.new(kind.count(), kind.rate()), bits - (1 << 31))
+    == miscounts.drawn_count(kind, bits) - kind.count()
+
+  spec spread = Spread.new(kind.count(), kind.rate())
+  finds_middle(spread, kind.count(), miscounts.largest_error(kind.count(), kind.rate()))
+  stays_in_slots(spread, i32(bits - (1 << 31)))
+  unfold miscounts.drawn_count(kind, bits)
+}
+
+// So a block's errors carry on the sum of its column's.
+pub proof fn are_plain_errors(
+  column: Column,
+  spreads: [Spread],
+  index: Int,
+  start: Generator,
+  count: Int,
+) {
+  require miscounts.are_spreads(column.kinds, spreads), 0 <= index < column.blocks.size
+  require 0 <= count <= column.blocks[index].codes.size
+
+  spec first = index * block_size
+  claim errors_in(column.entries(), start, first + count)
+    == errors_in(column.entries(), start, first)
+      + block_errors(spreads, column.blocks[index], start.after(first), count)
+
+  decreases count
+
+  if count > 0 {
+    spec precinct = index * block_size + count - 1
+    are_plain_errors(column, spreads, index, start, count - 1)
+    miscounts.steps_add_up(start, index * block_size, count - 1)
+    prove column.kinds.get(column.blocks[index].numbers()[count - 1]) == column.entries()[precinct]
+    is_plain_error(column.entries()[precinct], start.after(precinct).bits())
+  }
+}
+
 proof fn finds_kind(block: Block, kind_count: Int, at: Int) {
   require block.is_whole(kind_count), 0 <= at < block.codes.size
 

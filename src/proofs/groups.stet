@@ -1,0 +1,224 @@
+// Why a batch that has been through a plan's stages has its trials' totals.
+part of groups
+
+// The batch has been drawn for the trials that have these numbers.
+pub spec fn Group.has_drawn(self, batch: Int, numbers: Batch) -> Bool {
+  @drawings.get(batch) is some(drawing)
+    and drawing.starts_at(@plan, numbers)
+    and drawing.has_stages(@plan, @plan.stages.size)
+}
+
+spec fn Drawing.starts_at(self, plan: Plan, numbers: Batch) -> Bool {
+  every row in 0..rows {
+    every k in 0..row_width {
+      @start.plain(row, k) == Generator.new(plan.seed, numbers[row][k])
+    }
+  }
+}
+
+spec fn keeps_starts(before: [Drawing], after: [Drawing]) -> Bool {
+  after.size == before.size
+    and every batch in 0..after.size { after[batch].start == before[batch].start }
+}
+
+// Each lane has a party's total, with the errors of its first `precincts`.
+spec fn has_total(plan: Plan, start: Generators, total: Batch, party: Int, precincts: Int) -> Bool {
+  opaque
+
+  0 <= party < plan.counts.columns.size and every row in 0..rows {
+    every k in 0..row_width {
+      if floats_round_to_nearest() {
+        wraps_to(total[row][k], partial_total(plan.counts, start.plain(row, k), party, precincts))
+      }
+    }
+  }
+}
+
+spec fn Drawing.has_totals(self, plan: Plan, stages: Int) -> Bool {
+  @totals.size == plan.counts.columns.size
+    and stages <= plan.stages.size
+    and every at in 0..stages {
+      has_total(
+        plan,
+        @start,
+        @totals[plan.stages[at].party],
+        plan.stages[at].party,
+        plan.stages[at].precincts,
+      )
+    }
+}
+
+spec fn Drawing.has_stages(self, plan: Plan, stages: Int) -> Bool {
+  @has_totals(plan, stages)
+    and @generators.is_after(@start, draws_after(plan.counts, plan.stages, stages))
+}
+
+spec fn Drawing.is_in_stage(self, plan: Plan, at: Int, precincts: Int) -> Bool {
+  opaque
+
+  stage = plan.stages.get(at) else return false
+  @has_totals(plan, at)
+    and has_total(plan, @start, @totals[stage.party], stage.party, precincts)
+    and @generators.is_after(@start, stage.party * plan.counts.names.size + precincts)
+}
+
+proof fn moves_on(
+  start: Generators,
+  before: Generators,
+  after: Generators,
+  first: Int,
+  second: Int,
+) {
+  require before.is_after(start, first), after.is_after(before, second), first >= 0, second >= 0
+  claim after.is_after(start, first + second)
+
+  prove every row in 0..rows {
+    every k in 0..row_width {
+      after.plain(row, k) == start.plain(row, k).after(first + second)
+    }
+  } by {
+    miscounts.steps_add_up(start.plain(row, k), first, second)
+  }
+}
+
+proof fn begins_stage(before: Drawing, after: Drawing, plan: Plan, at: Int) {
+  require 0 <= at < plan.stages.size, before.has_stages(plan, at), after.start == before.start
+
+  spec party = plan.stages[at].party
+  spec taken = draws_after(plan.counts, plan.stages, at)
+
+  require after.generators.is_after(before.generators, party * plan.counts.names.size - taken)
+  require after.totals.size == before.totals.size
+  require every other in 0..after.totals.size {
+    other == party or after.totals[other] == before.totals[other]
+  }
+
+  require every row in 0..rows {
+    every k in 0..row_width {
+      after.totals[party][row][k] == plan.counts.columns[party].total
+    }
+  }
+
+  claim after.is_in_stage(plan, at, 0)
+
+  spec stage = plan.stages[at]
+  spec first = draws_after(plan.counts, plan.stages, at)
+  moves_on(
+    before.start,
+    before.generators,
+    after.generators,
+    first,
+    stage.party * plan.counts.names.size - first,
+  )
+  unfold has_total(plan, after.start, after.totals[stage.party], stage.party, 0)
+  unfold after.is_in_stage(plan, at, 0)
+}
+
+proof fn draws_block(before: Drawing, after: Drawing, plan: Plan, at: Int, block: Int, count: Int) {
+  require 0 <= at < plan.stages.size,
+    before.is_in_stage(plan, at, block * block_size),
+    after.start == before.start
+
+  spec party = plan.stages[at].party
+  spec blocks = plan.counts.columns[party].blocks
+
+  require 0 <= block < blocks.size, 0 <= count <= blocks[block].codes.size
+  require after.generators.is_after(before.generators, count)
+  require after.totals.size == before.totals.size, party < after.totals.size
+  require every other in 0..after.totals.size {
+    other == party or after.totals[other] == before.totals[other]
+  }
+
+  require every row in 0..rows {
+    every k in 0..row_width {
+      if floats_round_to_nearest() {
+        wraps_to(
+          after.totals[party][row][k],
+          before.totals[party][row][k] + draws.block_errors(
+            plan.stages[at].draws.spreads,
+            blocks[block],
+            before.generators.plain(row, k),
+            count,
+          ),
+        )
+      }
+    }
+  }
+
+  claim after.is_in_stage(plan, at, block * block_size + count)
+
+  spec stage = plan.stages[at]
+  spec done = block * block_size
+  unfold before.is_in_stage(plan, at, done)
+  unfold has_total(plan, before.start, before.totals[stage.party], stage.party, done)
+  moves_on(
+    before.start,
+    before.generators,
+    after.generators,
+    stage.party * plan.counts.names.size + done,
+    count,
+  )
+  prove every row in 0..rows {
+    every k in 0..row_width {
+      if floats_round_to_nearest() {
+        wraps_to(
+          after.totals[stage.party][row][k],
+          partial_total(plan.counts, after.start.plain(row, k), stage.party, done + count),
+        )
+      }
+    }
+  } by {
+    spec start = after.start.plain(row, k)
+    miscounts.steps_add_up(start, stage.party * plan.counts.names.size, done)
+    draws.are_plain_errors(
+      plan.counts.columns[stage.party],
+      stage.draws.spreads,
+      block,
+      party_start(plan.counts, start, stage.party),
+      count,
+    )
+  }
+
+  unfold has_total(plan, after.start, after.totals[stage.party], stage.party, done + count)
+  unfold after.is_in_stage(plan, at, done + count)
+}
+
+proof fn ends_stage(drawing: Drawing, plan: Plan, at: Int) {
+  require 0 <= at < plan.stages.size, drawing.is_in_stage(plan, at, plan.stages[at].precincts)
+  claim drawing.has_stages(plan, at + 1)
+
+  unfold drawing.is_in_stage(plan, at, plan.stages[at].precincts)
+}
+
+spec fn keeps_limits(limits: [Limit], totals: [Batch], lane: Int) -> Bool {
+  require 0 <= lane < width
+
+  every limit in limits {
+    limit.party < totals.size
+      and limit.range.low <= batches.at(totals[limit.party], lane) <= limit.range.high
+  }
+}
+
+proof fn draws_trial(drawing: Drawing, plan: Plan, lane: Int) {
+  require floats_round_to_nearest(), 0 <= lane < width
+  require drawing.has_stages(plan, plan.stages.size),
+    keeps_limits(plan.limits, drawing.totals, lane)
+  claim has_trial(
+    plan.outlook,
+    drawing.totals,
+    lane,
+    trial_totals(plan.counts, drawing.start.plain(lane / row_width, lane % row_width)),
+  )
+
+  // No total is large enough to have wrapped.
+  spec start = drawing.start.plain(lane / row_width, lane % row_width)
+  prove every stage in plan.stages {
+    batches.at(drawing.totals[stage.party], lane)
+      == partial_total(plan.counts, start, stage.party, stage.precincts)
+  } by {
+    unfold has_total(plan, drawing.start, drawing.totals[stage.party], stage.party, stage.precincts)
+    miscounts.partial_total_fits(plan.counts, start, stage.party, stage.precincts)
+  }
+
+  covers_trial(plan, start)
+}
