@@ -13,6 +13,19 @@ pub data Outcome {
   tied_seats: Size,
 }
 
+// Says whether it accounts for each seat once, whoever gets them. Every allocation does.
+pub fn Outcome.adds_up(self, rules: Rules) -> Bool {
+  @is_qualified.size == rules.parties.size
+    and @won.size == rules.parties.size
+    and @is_tied.size == rules.parties.size
+    and @won.sum() + @tied_seats == (if @is_qualified.has(true) { rules.seats() } else { 0 })
+    and if @tied_seats > 0 {
+      @is_tied.count(tied => tied) > @tied_seats
+    } else {
+      not @is_tied.has(true)
+    }
+}
+
 // A party's bid for one seat: its ratio, and then what settles a tie.
 pub data Bid { votes: Votes, divisor: Divisor, preference: Int, tie_rank: u32 }
 
