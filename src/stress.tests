@@ -17,12 +17,10 @@ fn plain_run(election: Election, miscounts: Miscounts, trials: Int) -> Tally {
     tally.by_seat[change.from] = found.count(list => list.any(other => other.from == change.from))
     at = found.find_min_by(list => (not list.has(change), list.size)) else panic("there's a trial")
     first = found.find_where(list => list.has(change)) else panic("there's a trial")
-    var distinct = copy found[first]
-    distinct.dedup()
     tally.by_change[change] = Occurrences {
       trials: found.count(list => list.has(change)),
       example: Example { seats_moved: found[at].size, trial: at + 1 },
-      first: (first + 1, distinct.find(change) else panic("it's there")),
+      first: (first + 1, found[first].find(change) else panic("it's there")),
     }
   }
 
