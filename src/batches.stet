@@ -18,6 +18,10 @@ pub type Batch = [Row; rows]
 pub inline fn filled(number: u32) -> Batch { [[number; row_width]; rows] }
 
 pub inline fn filled_by(number_for: fn(Int) -> u32) -> Batch {
+  claim every row in 0..rows {
+    every k in 0..row_width { result[row][k] == number_for(row * row_width + k) }
+  }
+
   var batch = filled(0)
   for row in 0..rows {
     for k in 0..row_width { batch[row][k] = number_for(row * row_width + k) }
@@ -28,6 +32,9 @@ pub inline fn filled_by(number_for: fn(Int) -> u32) -> Batch {
 
 pub inline fn counting_from(first: u32) -> Batch {
   require first <= u32.max_value() - width
+  claim every row in 0..rows {
+    every k in 0..row_width { result[row][k] == first + row * row_width + k }
+  }
 
   var batch = filled(0)
   for row in 0..rows {
@@ -61,6 +68,46 @@ pub inline fn in_both(one: LaneSet, other: LaneSet) -> LaneSet {
   }
 
   one & other
+}
+
+pub inline fn without(set: LaneSet, other: LaneSet) -> LaneSet {
+  claim every lane in 0..width {
+    has_bit(result, lane) == (has_bit(set, lane) and not has_bit(other, lane))
+  }
+
+  set & ~other
+}
+
+pub inline fn first_lanes(count: Int) -> LaneSet {
+  proved require 0 < count <= width
+  claim every lane in 0..width { has_bit(result, lane) == (lane < count) }
+
+  every_lane >> (width - count)
+}
+
+// How many of the lanes below `end` are in the set.
+pub spec fn lanes_below(set: LaneSet, end: Int) -> Int {
+  if end <= 0 { 0 } else { lanes_below(set, end - 1) + Int(has_bit(set, end - 1)) }
+}
+
+pub inline fn size(set: LaneSet) -> Int {
+  claim result == lanes_below(set, width)
+
+  proof counts_lanes(set, width)
+  set.count_ones()
+}
+
+proof fn counts_lanes(set: LaneSet, end: Int) {
+  require 0 < end <= width
+  claim lanes_below(set, end) == (set & (every_lane >> (width - end))).count_ones()
+
+  if end > 1 {
+    counts_lanes(set, end - 1)
+    prove (set & (every_lane >> (width - end))).count_ones()
+        == (set & (every_lane >> (width - end + 1))).count_ones() + Int(has_bit(set, end - 1)) by {
+      cases end
+    }
+  }
 }
 
 // Returns the set if it has this lane, and otherwise all the other lanes.
@@ -103,12 +150,4 @@ pub inline fn lanes_where(test: fn(Int, Int) -> Bool) -> LaneSet {
   }
 
   set
-}
-
-pub inline fn each_lane(set: LaneSet, visit: fn(Int)) {
-  var left = set
-  while left != 0 {
-    visit(masks.first_set_bit(left))
-    left = masks.clear_first_set_bit(left)
-  }
 }

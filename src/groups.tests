@@ -59,7 +59,7 @@ test "a trial within a plan's limits is in its outlook, with the totals that it 
   var group = Group.new(plan)
   group.draw([batches.counting_from(1)])
   if is_safe { expect group.within_limits(0) == batches.every_lane }
-  batches.each_lane(group.within_limits(0), lane => {
+  samples.each_lane(group.within_limits(0), lane => {
     totals = miscounts.trial(lane + 1).totals
     for party, range in plan.outlook.ranges { expect range.low <= totals[party] <= range.high }
     for party, total in group.party_totals(0) {

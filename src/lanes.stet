@@ -610,6 +610,7 @@ pub fn Awards.read_standings(self, lane: Int, edit standings: List<Standing>) {
 
 pub fn outcome_of(rules: Rules, outlook: Outlook, standings: [Standing]) -> Outcome {
   proved require outlook.is_for(rules)
+  claim result == meant_outcome(rules, outlook, standings)
 
   // It's the plain allocation of any trial that has these standings.
   claim every votes: List<Votes> {
@@ -628,6 +629,7 @@ pub fn outcome_of(rules: Rules, outlook: Outlook, standings: [Standing]) -> Outc
   }
 
   if outcome.is_tied.has(true) { outcome.tied_seats = rules.seats() - outcome.won.sum() }
+  proof means_one_outcome(rules, outlook, standings, outcome)
   prove every votes: List<Votes> {
     if stands_for(rules, outlook, standings, votes) {
       is_allocation(rules, votes, outcome) and outcome == allocation.allocate(rules, votes)

@@ -32,7 +32,7 @@ fn outcomes(rules: Rules, ranges: [Range], totals: [Batch]) -> List<Outcome> {
 
   found = List.filled_by(width, lane => awards.outcome(lane))
   for lane in [0, 17, width - 1] {
-    batches.each_lane(awards.lanes_like(lane), other => { expect found[other] == found[lane] })
+    samples.each_lane(awards.lanes_like(lane), other => { expect found[other] == found[lane] })
     expect batches.has(awards.lanes_like(lane), lane)
   }
 

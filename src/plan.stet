@@ -94,6 +94,11 @@ pub spec fn Plans.is_for(self, rules: Rules, miscounts: Miscounts) -> Bool {
     }
 }
 
+// Returns the plan that has no limits.
+pub fn Plans.safe(self) -> read Plan {
+  if @fallback is some(fallback) { fallback } else { @first }
+}
+
 // The limits allow each total this many standard deviations. They're only used if they save enough
 // to pay for the trials that are run again.
 pub fn Plans.new(rules: Rules, miscounts: Miscounts, deviations: F64) -> Plans {

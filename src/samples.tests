@@ -1,6 +1,7 @@
 // Elections for the tests, and a model of the allocation that shares no code with the program.
 import random
 import ./allocation { Outcome }
+import ./batches
 import ./counts { ErrorRate }
 import ./rules { Divisor, Party, Rules, TieRule, Votes }
 import ./stress { Election }
@@ -105,4 +106,10 @@ pub fn model_outcome(rules: Rules, votes: [Votes]) -> Outcome {
 
   if outcome.is_tied.has(true) { outcome.tied_seats = seats - outcome.won.sum() }
   outcome
+}
+
+pub fn each_lane(set: batches.LaneSet, visit: fn(Int)) {
+  for lane in 0..batches.width {
+    if batches.has(set, lane) { visit(lane) }
+  }
 }

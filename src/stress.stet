@@ -1,16 +1,20 @@
 // Runs the trials on all cores, and tallies what changed.
+part proofs/stress
+
 import masks
 import parallel
-import ./allocation { Outcome, allocate }
-import ./changes { Change }
+import ./allocation { Outcome, allocate, is_allocation }
+import ./changes { Change, Holder, has_same_seats, holds_only_in, repeats_are_together }
 import ./counts { Counts, Invalid }
-import ./batches { Batch, width }
+import ./batches { Batch, LaneSet, width }
+import ./draws { floats_round_to_nearest }
 import ./groups { Group }
-import ./lanes { Awards, Standing }
-import ./miscounts { Miscounts }
+import ./lanes { Awards, Standing, meant_outcome, stands_for }
+import ./miscounts { Generator, Miscounts, trial_totals }
 import ./plan { Plan, Plans }
 import ./rules { Rules, Votes }
-import ./tally { Alike, Tally }
+import ./outlook { Outlook }
+import ./tally { Alike, Event, Tally }
 
 // Trials are numbered from 1.
 pub type TrialNumber = Int where 1 <= it <= 1_000_000_000
@@ -33,6 +37,9 @@ pub type Election {
   pub readonly totals: List<Votes>,
   pub readonly outcome: Outcome,
 }
+  claim @totals.size == @counts.columns.size
+  claim every party, column in @counts.columns { @totals[party] == column.total }
+  claim is_allocation(@rules, @totals, @outcome) and @outcome.is_qualified.has(true)
 
 pub fn Election.new(take counts: Counts, take rules: Rules) -> Election {
   totals = counts.totals()
@@ -48,46 +55,96 @@ pub fn Election.changes_in(self, trial: Outcome) -> List<Change> {
   changes.between(@rules, @totals, @outcome, trial)
 }
 
+// What it means for a trial with this outcome to count toward an event.
+pub spec fn Election.shows(self, event: Event, outcome: Outcome) -> Bool {
+  opaque
+
+  match event {
+    :trial => true
+    :tie => outcome.tied_seats > 0
+    :any_change => not has_same_seats(@outcome, outcome)
+    :loss(holder) => holds_only_in(@outcome, outcome, holder)
+    :change(change) => @changes_in(outcome).has(change)
+  }
+}
+
+// The event happens when all of a trial's counts are drawn and allocated the plain way. Only one
+// outcome is an allocation of them, and it's the one that `allocate` returns.
+pub spec fn Election.happens(self, event: Event, seed: Int, trial: Int) -> Bool {
+  opaque
+
+  every outcome: Outcome {
+    if is_allocation(@rules, @votes_in(seed, trial), outcome) { @shows(event, outcome) }
+  }
+}
+
+pub spec fn Election.votes_in(self, seed: Int, trial: Int) -> [Votes] {
+  trial_totals(@counts, Generator.new(seed, trial))
+}
+
 pub fn run(election: Election, miscounts: Miscounts, trials: TrialNumber) -> Tally {
-  run_by(Plans.new(election.rules, miscounts, usual_deviations), election, trials)
+  proved require identical(miscounts.counts, election.counts)
+
+  // Every trial is counted once, for just what happens in it.
+  claim if floats_round_to_nearest() {
+    every event: Event {
+      result.count(event)
+        == range_list(1, trials + 1).count(trial => election.happens(event, miscounts.seed, trial))
+    }
+  }
+
+  // No seat looks safe if any trial takes it away.
+  claim if floats_round_to_nearest() {
+    result.trials == trials and every holder: Holder {
+      every trial in 1..=trials {
+        if election.happens(:loss(holder), miscounts.seed, trial) { result.by_seat.has(holder) }
+      }
+    }
+  }
+
+  tally = run_by(Plans.new(election.rules, miscounts, usual_deviations), election, trials)
+  proof if floats_round_to_nearest() { misses_nothing(election, miscounts.seed, trials, tally) }
+  tally
+}
+
+// With no errors, every trial gives the original result.
+pub proof fn exact_counts_change_nothing(election: Election, seed: Int, trial: TrialNumber) {
+  require every column in election.counts.columns {
+    every kind in column.entries() { kind.rate() == 0 }
+  }
+
+  claim every event: Event {
+    election.happens(event, seed, trial) == election.shows(event, election.outcome)
+  }
+
+  claim not election.happens(:any_change, seed, trial)
+
+  miscounts.exact_counts_stay(election.counts, Generator.new(seed, trial))
+  prove election.votes_in(seed, trial) == election.totals
+  prove every event: Event {
+    election.happens(event, seed, trial) == election.shows(event, election.outcome)
+  } by {
+    outcome_decides(election, event, seed, trial, election.outcome)
+  }
+
+  unfold election.shows(:any_change, election.outcome)
 }
 
 fn run_by(plans: Plans, election: Election, trials: TrialNumber) -> Tally {
-  proved require plans.first.outlook.is_for(election.rules)
-  proved require if plans.fallback is some(fallback) { fallback.outlook.is_for(election.rules) }
-
-  var results = in_parts(trials, (start, end, edit part) => {
-    run_part(election, plans.first, :all, start, end, edit part)
-
-    // A few strays wait for those of other parts, so that they don't take a batch to themselves.
-    if part.strays.size >= width / 2 {
-      strays = replace(edit part.strays, [])
-      run_strays(election, plans, strays, 0, strays.size, edit part)
+  spec seed = plans.first.seed
+  proved require election.can_use(plans)
+  claim if floats_round_to_nearest() {
+    every event: Event {
+      result.count(event) == Trials.all.times(election, event, seed, trials)
     }
-  })
+  }
 
+  var results = run_in_parts(election, plans.first, plans.safe(), :all, trials)
   strays = results.strays
-  rerun = in_parts(
-    strays.size,
-    (start, end, edit part) => run_strays(election, plans, strays, start, end, edit part),
-  )
+  rerun = run_in_parts(election, plans.safe(), plans.safe(), :listed(strays), strays.size)
   results.tally.merge(rerun.tally)
   results.tally.put_in_order()
   results.tally
-}
-
-fn run_strays(
-  election: Election,
-  plans: Plans,
-  strays: [u32],
-  start: Int,
-  end: Int,
-  edit results: Results,
-) {
-  proved require if plans.fallback is some(fallback) { fallback.outlook.is_for(election.rules) }
-
-  fallback = plans.fallback else panic("only a plan with limits has strays")
-  run_part(election, fallback, :listed(strays), start, end, edit results)
 }
 
 // Some trials' numbers, in increasing order.
@@ -95,6 +152,8 @@ type Trials = all | listed([u32])
 
 // Returns the numbers from this position on. Lanes past the last have numbers that mean nothing.
 simd fn Trials.batch_at(self, start: Int) -> Batch {
+  claim @has_batch(start, result)
+
   match self {
     :all => batches.counting_from(u32(start + 1))
     :listed(numbers) => batches.filled_by(lane => numbers.get(start + lane) else 0)
@@ -104,61 +163,121 @@ simd fn Trials.batch_at(self, start: Int) -> Batch {
 // `strays` are the trials that broke a plan's limits, which the tally leaves out.
 data Results { tally: Tally = Tally {}, strays: List<u32> = [] }
 
-// Divides `count` trials among the cores, and passes `run` the start and end of each part.
-inline fn in_parts(count: Int, run: pure fn(Int, Int, edit Results)) -> Results {
-  bounds = part_bounds(count.ceil_div(width))
-  parallel.fold(
+// Divides the first `count` of the trials among the cores.
+fn run_in_parts(
+  election: Election,
+  plan: Plan,
+  safe: Plan,
+  trials: Trials,
+  count: Size,
+) -> Results {
+  proved require election.can_use_both(plan, safe)
+  claim result.accounts_for(election, plan, trials, 0, count)
+
+  bounds = part_bounds(count)
+  parts = parallel.filled_by(
     bounds.size - 1,
-    bounds.size,
-    Results {},
-    (edit results, part) => run(
-      bounds[part] * width,
-      min(bounds[part + 1] * width, count),
-      edit results,
-    ),
-    (edit results, take later) => {
-      results.tally.merge(later.tally)
-      results.strays.extend(later.strays)
-    },
+    at => run_part(election, plan, safe, trials, bounds[at], bounds[at + 1]),
   )
+
+  var results = Results {}
+  for at, part in parts {
+    invariant results.accounts_for(election, plan, trials, 0, bounds[at])
+
+    results.tally.merge(part.tally)
+    results.strays.extend(part.strays)
+  }
+
+  results
+}
+
+// Divides the trials into parts of whole batches, and returns where each starts and the last ends.
+// The parts shrink toward the end, so that the cores finish together.
+fn part_bounds(count: Size) -> List<Size> {
+  claim result.size > 0 and result[0] == 0 and result[result.size - 1] == count
+  claim every at in 1..result.size { result[at - 1] < result[at] }
+
+  largest = max(count.ceil_div(width) / parallel_parts, groups.most_batches)
+  var bounds: List<Size> = [0], done = 0
+  while done < count {
+    invariant bounds.size > 0
+      and bounds[0] == 0
+      and bounds[bounds.size - 1] == done
+      and done <= count
+    invariant every at in 1..bounds.size { bounds[at - 1] < bounds[at] }
+
+    done = min(done + min((count - done).ceil_div(8 * width), largest) * width, count)
+    bounds.push(done)
+  }
+
+  bounds
 }
 
 // Runs the trials at the positions from `start` up to `end`.
 fn run_part(
   election: Election,
   plan: Plan,
+  safe: Plan,
   trials: Trials,
-  start: Int,
-  end: Int,
-  edit results: Results,
-) {
-  proved require plan.outlook.is_for(election.rules)
+  start: Size,
+  end: Size,
+) -> Results {
+  proved require election.can_use_both(plan, safe), start <= end
+  claim result.accounts_for(election, plan, trials, start, end)
+
+  var results = run_plan(election, plan, trials, start, end)
+
+  // A few strays wait for those of other parts, so that they don't take a batch to themselves.
+  if results.strays.size >= width / 2 {
+    strays = replace(edit results.strays, [])
+    results.tally.merge(run_plan(election, safe, :listed(strays), 0, strays.size).tally)
+  }
+
+  results
+}
+
+// The trials that have each list of standings, and aren't in a tally yet.
+type Seen = Map<List<Standing>, Alike>
+
+fn run_plan(election: Election, plan: Plan, trials: Trials, start: Size, end: Size) -> Results {
+  proved require election.can_run(plan), start <= end
+  claim result.accounts_for(election, plan, trials, start, end)
 
   var group = Group.new(plan), awards = Awards.new(election.rules, plan.outlook)
-  var numbers = List<Batch>(), seen = Map<List<Standing>, Alike>(), standings = List<Standing>()
+  var numbers = List<Batch>(), standings = List<Standing>(), seen = Seen(), results = Results {}
   group_width = group.best_size() * width
-  for group_start in start..end by group_width {
+  var done: Int = start
+  while done < end {
+    invariant identical(group.plan, plan)
+      and awards.rules == election.rules
+      and awards.outlook == plan.outlook
+    invariant start <= done <= end
+    invariant results.accounts_with(seen, election, plan, trials, start, done)
+
+    group_start = done
     numbers.clear()
-    for at in group_start..min(group_start + group_width, end) by width {
-      numbers.push(trials.batch_at(at))
+    for batch in 0..min(end - group_start, group_width).ceil_div(width) {
+      invariant numbers.size == batch
+      invariant every at, number in numbers { trials.has_batch(group_start + at * width, number) }
+
+      numbers.push(trials.batch_at(group_start + batch * width))
     }
 
     group.draw(numbers)
     for batch, number in numbers {
-      in_use = batches.every_lane >> max(group_start + (batch + 1) * width - end, 0)
-      var left = in_use & group.within_limits(batch)
-      batches.each_lane(in_use ^ left, lane => results.strays.push(batches.at(number, lane)))
-      awards.allocate(group.party_totals(batch))
-      while left != 0 {
-        lane = masks.first_set_bit(left)
-        alike = awards.lanes_like(lane) & left
-        awards.read_standings(lane, edit standings)
-        edit so_far =
-          seen.get_or_insert(standings, Alike { trials: 0, first: batches.at(number, lane) })
-        so_far.trials += alike.count_ones()
-        left ^= alike
-      }
+      invariant awards.rules == election.rules and awards.outlook == plan.outlook
+      invariant done == min(group_start + batch * width, end)
+      invariant results.accounts_with(seen, election, plan, trials, start, done)
 
+      count = min(end - done, width)
+      in_use = batches.first_lanes(count)
+      within = batches.in_both(in_use, group.within_limits(batch))
+      strayed = batches.without(in_use, within)
+      add_numbers(number, strayed, edit results.strays)
+      awards.allocate(group.party_totals(batch))
+      note_standings(awards, number, within, edit standings, edit seen)
+      proof counts_batch(election, awards, plan.seed, trials, done, count, number, within, strayed)
+      done += count
       if seen.size * plan.outlook.contenders.size > most_standings_kept {
         tally_outcomes(election, plan, edit seen, edit results.tally)
       }
@@ -166,34 +285,112 @@ fn run_part(
   }
 
   tally_outcomes(election, plan, edit seen, edit results.tally)
+  results
+}
+
+inline fn add_numbers(numbers: Batch, set: LaneSet, edit list: List<u32>) {
+  claim list == old list + numbers_in(numbers, set, width)
+
+  var left = set
+  spec var next = 0
+  while left != 0 {
+    invariant 0 <= next <= width and list == old list + numbers_in(numbers, set, next)
+    invariant every lane in 0..width {
+      has_bit(left, lane) == (lane >= next and has_bit(set, lane))
+    }
+
+    lane = masks.first_set_bit(left)
+    proof skips_lanes(numbers, set, next, lane)
+    list.push(batches.at(numbers, lane))
+    left = masks.clear_first_set_bit(left)
+    spec next = lane + 1
+  }
+
+  proof skips_lanes(numbers, set, next, width)
+}
+
+// Counts the lanes of the set by their standings. `standings` is only a place to work in.
+inline fn note_standings(
+  awards: Awards,
+  numbers: Batch,
+  set: LaneSet,
+  edit standings: List<Standing>,
+  edit seen: Seen,
+) {
+  claim every election: Election {
+    every event: Event {
+      waiting(election, awards.outlook, event, seen)
+        == waiting(election, awards.outlook, event, old seen)
+          + lanes_showing(election, awards, event, set, width)
+    }
+  }
+
+  var left = set
+  while left != 0 {
+    invariant every election: Election {
+      every event: Event {
+        waiting(election, awards.outlook, event, seen)
+            + lanes_showing(election, awards, event, left, width)
+          == waiting(election, awards.outlook, event, old seen)
+            + lanes_showing(election, awards, event, set, width)
+      }
+    }
+
+    lane = masks.first_set_bit(left)
+    alike = batches.in_both(awards.lanes_like(lane), left)
+    awards.read_standings(lane, edit standings)
+    add_alike(
+      standings,
+      Alike { trials: batches.size(alike), first: batches.at(numbers, lane) },
+      edit seen,
+    )
+    rest = batches.without(left, alike)
+    proof takes_alike(awards, standings, left, alike, rest)
+    left = rest
+  }
+
+  proof takes_none(awards)
+}
+
+inline fn add_alike(standings: [Standing], alike: Alike, edit seen: Seen) {
+  claim every election: Election {
+    every outlook: Outlook {
+      every event: Event {
+        waiting(election, outlook, event, seen)
+          == waiting(election, outlook, event, old seen)
+            + if election.means(outlook, event, standings) { alike.trials } else { 0 }
+      }
+    }
+  }
+
+  seen.get_or_insert(standings, Alike { ..alike, trials: 0 }).trials += alike.trials
 }
 
 // Empties `seen` into the tally.
-fn tally_outcomes(
-  election: Election,
-  plan: Plan,
-  edit seen: Map<List<Standing>, Alike>,
-  edit tally: Tally,
-) {
+fn tally_outcomes(election: Election, plan: Plan, edit seen: Seen, edit tally: Tally) {
   proved require plan.outlook.is_for(election.rules)
+  claim seen.size == 0
+  claim every event: Event {
+    tally.count(event)
+      == (old tally).count(event) + waiting(election, plan.outlook, event, old seen)
+  }
 
   for standings, alike in seen {
+    invariant every event: Event {
+      tally.count(event) + waiting_in(election, plan.outlook, event, _rest.entry_list())
+        == (old tally).count(event) + waiting(election, plan.outlook, event, seen)
+    }
+
     outcome = lanes.outcome_of(election.rules, plan.outlook, standings)
-    tally.add(alike, outcome, election.changes_in(outcome))
+    found = election.changes_in(outcome)
+    prove every event: Event {
+      event.is_in(outcome, found) == election.shows(event, outcome)
+    } by {
+      unfold election.shows(event, outcome)
+    }
+
+    tally.add(alike, outcome, found)
   }
 
   seen.clear()
-}
-
-// Divides the batches into parts, and returns where each starts and the last ends. The parts shrink
-// toward the end, so that the cores finish together.
-fn part_bounds(batch_count: Int) -> List<Int> {
-  largest = max(batch_count / parallel_parts, groups.most_batches)
-  var bounds: List<Int> = [0], done = 0
-  while done < batch_count {
-    done += min((batch_count - done).ceil_div(8), largest)
-    bounds.push(done)
-  }
-
-  bounds
 }

@@ -719,6 +719,77 @@ spec fn has_standings(outlook: Outlook, standings: [Standing], outcome: Outcome,
     }
 }
 
+spec fn tied_seats_left(rules: Rules, won: [Size], is_tied: [Bool]) -> Size {
+  if is_tied.has(true) { max(rules.divisors.size - won.sum(), 0) } else { 0 }
+}
+
+spec fn standing_of(outlook: Outlook, standings: [Standing], party: Int) -> Standing? {
+  standings.get(try outlook.contenders.find(party))
+}
+
+// The outcome that some standings mean, whatever trial they came from.
+pub spec fn meant_outcome(rules: Rules, outlook: Outlook, standings: [Standing]) -> Outcome {
+  opaque
+
+  claim if outlook.is_whole(rules) and standings.size >= outlook.contenders.size {
+    has_standings(outlook, standings, result, outlook.contenders.size)
+  }
+
+  claim result.tied_seats == tied_seats_left(rules, result.won, result.is_tied)
+
+  parties = range_list(0, outlook.prospects.size)
+  won = parties.map(party => if standing_of(outlook, standings, party) is some(standing) {
+    Size(standing.won)
+  } else {
+    outlook.prospects[party].sure_seats
+  })
+
+  is_tied = parties.map(party => standing_of(outlook, standings, party)?.is_tied else false)
+  is_qualified = parties.map(
+    party => standing_of(outlook, standings, party)?.is_qualified
+      else (outlook.prospects[party].chance is :yes)
+  )
+  Outcome { is_qualified, won, is_tied, tied_seats: tied_seats_left(rules, won, is_tied) }
+}
+
+proof fn means_one_outcome(
+  rules: Rules,
+  outlook: Outlook,
+  standings: [Standing],
+  outcome: Outcome,
+) {
+  require outlook.is_whole(rules),
+    has_standings(outlook, standings, outcome, outlook.contenders.size)
+  require outcome.tied_seats == tied_seats_left(rules, outcome.won, outcome.is_tied)
+  claim outcome == meant_outcome(rules, outlook, standings)
+
+  spec meant = meant_outcome(rules, outlook, standings)
+  prove every party in 0..outcome.won.size {
+    outcome.won[party] == meant.won[party]
+      and outcome.is_tied[party] == meant.is_tied[party]
+      and outcome.is_qualified[party] == meant.is_qualified[party]
+  } by {
+    if outlook.contenders.find(party) is some(index) {
+      prove outcome.won[party] == standings[index].won
+    }
+  }
+
+  prove outcome.won == meant.won and outcome.is_tied == meant.is_tied
+}
+
+pub proof fn standings_mean_allocation(
+  rules: Rules,
+  outlook: Outlook,
+  standings: [Standing],
+  votes: [Votes],
+) {
+  require stands_for(rules, outlook, standings, votes)
+  claim is_allocation(rules, votes, meant_outcome(rules, outlook, standings))
+
+  unfold stands_for(rules, outlook, standings, votes)
+  standings_allocate(rules, outlook, standings, votes, meant_outcome(rules, outlook, standings))
+}
+
 spec fn party_bid(bidding: [Votes], outcome: Outcome, party: Int) -> LaneBid {
   LaneBid {
     votes: bidding.get(party) else 0,
@@ -770,8 +841,7 @@ spec fn is_merged(
     and outlook.bounds(rules, bidding_votes(rules, votes))
     and standings.size == outlook.contenders.size
     and has_standings(outlook, standings, outcome, standings.size)
-    and outcome.tied_seats
-      == (if outcome.is_tied.has(true) { rules.divisors.size - outcome.won.sum() } else { 0 })
+    and outcome.tied_seats == tied_seats_left(rules, outcome.won, outcome.is_tied)
     and every party in 0..votes.size {
       outcome.is_qualified[party] == allocation.takes_part(rules, votes, party)
     }
@@ -865,8 +935,7 @@ proof fn standings_allocate(
 ) {
   require stands_for(rules, outlook, standings, votes),
     has_standings(outlook, standings, outcome, outlook.contenders.size)
-  require outcome.tied_seats
-    == if outcome.is_tied.has(true) { rules.divisors.size - outcome.won.sum() } else { 0 }
+  require outcome.tied_seats == tied_seats_left(rules, outcome.won, outcome.is_tied)
   claim votes.size == rules.parties.size and is_allocation(rules, votes, outcome)
 
   unfold stands_for(rules, outlook, standings, votes)
