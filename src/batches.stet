@@ -93,21 +93,7 @@ pub spec fn lanes_below(set: LaneSet, end: Int) -> Int {
 pub inline fn size(set: LaneSet) -> Int {
   claim result == lanes_below(set, width)
 
-  proof counts_lanes(set, width)
   set.count_ones()
-}
-
-proof fn counts_lanes(set: LaneSet, end: Int) {
-  require 0 < end <= width
-  claim lanes_below(set, end) == (set & (every_lane >> (width - end))).count_ones()
-
-  if end > 1 {
-    counts_lanes(set, end - 1)
-    prove (set & (every_lane >> (width - end))).count_ones()
-        == (set & (every_lane >> (width - end + 1))).count_ones() + Int(has_bit(set, end - 1)) by {
-      cases end
-    }
-  }
 }
 
 // Returns the set if it has this lane, and otherwise all the other lanes.

@@ -90,7 +90,6 @@ fn givers_of(rules: Rules, reported: [Votes], before: Outcome, after: Outcome) -
 
   var lost = seats_only_in(before, after)
   spec listed = lost
-  proof lists_real_seats(rules, before, after, lost)
   sort_seats(rules, reported, after, :weakest_first, edit lost)
   (ties, parties) = (ties_only_in(before, after), lost.map(seat => Holder.party(seat)))
   proof join_holders(before, after, listed, lost, parties, ties)
@@ -105,7 +104,6 @@ fn takers_of(rules: Rules, reported: [Votes], before: Outcome, after: Outcome) -
 
   var gained = seats_only_in(after, before)
   spec listed = gained
-  proof lists_real_seats(rules, after, before, gained)
   sort_seats(rules, reported, before, :strongest_first, edit gained)
   (parties, ties) = (gained.map(seat => Holder.party(seat)), ties_only_in(after, before))
   proof join_holders(after, before, listed, gained, parties, ties)
@@ -213,13 +211,8 @@ fn seats_only_in(outcome: Outcome, other: Outcome) -> List<Seat> {
   var seats = List<Seat>()
   for party, won in outcome.won {
     invariant is_distinct(seats) and seats.size == surplus(outcome.won, other.won, party)
-    invariant every seat: Seat {
-      seats.has(seat) == (seat.party < party and holds_only_in(outcome, other, :party(seat)))
-    }
 
     for held in other.won[party]..won {
-      invariant is_distinct(seats)
-      invariant seats.size == surplus(outcome.won, other.won, party) + held - other.won[party]
       invariant every seat: Seat {
         seats.has(seat)
           == (holds_only_in(outcome, other, :party(seat))
@@ -241,8 +234,6 @@ pub fn tied_bids(outcome: Outcome) -> List<Seat> {
 
   var seats = List<Seat>()
   for party, held in outcome.won {
-    invariant seats == tie_among(outcome, party)
-
     if outcome.is_tied[party] { seats.push(Seat { party, held }) }
   }
 

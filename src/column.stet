@@ -124,10 +124,6 @@ inline fn Block.push(edit self, number: Size) {
 
   @codes.push(u8(min(number, escape)))
   if number >= escape { @escaped.push(u32(number)) }
-  prove every place in 0..old @codes.size { @number_at(place) == (old self).number_at(place) } by {
-    prove @codes[..place] == (old @codes)[..place]
-    prove (old self).escapes_before(place + 1) <= (old @escaped).size
-  }
 }
 
 inline fn Column.number_of(edit self, kind: Kind) -> Size {
@@ -173,11 +169,7 @@ inline fn Block.next_number(self, place: Size, edit escapes: Int) -> Size {
 // Passes each precinct's place in the block, and the number of its kind.
 pub inline fn Block.each(self, visit: fn(Size, Size)) {
   var escapes = 0
-  for place in 0..@codes.size {
-    invariant escapes == @escapes_before(place)
-
-    visit(place, @next_number(place, edit escapes))
-  }
+  for place in 0..@codes.size { visit(place, @next_number(place, edit escapes)) }
 }
 
 pub fn Column.size(self) -> Size {

@@ -75,9 +75,7 @@ fn Draw.new(spread: Spread, may_cut: Bool) -> Draw {
   claim result.is_for(spread)
 
   largest = largest_error(spread)
-  prove every bits: i32 { error_of(spread, bits).abs() <= largest } by {
-    stays_in_slots(spread, bits)
-  }
+  prove every bits: i32 { error_of(spread, bits).abs() <= largest }
 
   if largest == 0 { return :zero }
   if largest > most_scaled_error { return :spread }
@@ -106,9 +104,6 @@ fn last_bits_before(spread: Spread, slot: Int) -> i32 {
 
   point = (slot << Int(spread.shift)) - spread.trim
   last = Int(((u64(point) << 32) - 1) / spread.span) - (1 << 31)
-  prove every bits: i32 { (bits > last) == (slot_of(spread, bits) >= slot) } by {
-    reaches_slot(spread, slot, last, bits)
-  }
 
   i32(last)
 }
@@ -273,10 +268,7 @@ inline fn Sums.add(
   )
 
   spec before = Progress { sums: self, totals, marks }
-  if draw is :zero {
-    proof adds_zero(spreads[kind], generators, before)
-    return
-  }
+  if draw is :zero { return }
 
   bits = generators.bits()
   if draw is :cuts(low, high) {
@@ -302,7 +294,6 @@ inline fn Sums.add(
   }
 
   add_spread(spreads[kind], bits, edit totals)
-  proof adds_spread(spreads[kind], generators, bits, before, Progress { sums: self, totals, marks })
 }
 
 // Each mask goes straight to memory, which leaves the vector units free.
@@ -340,7 +331,6 @@ inline fn Sums.try_scaled(edit self, low_scale: F32, high_scale: F32, bits: Bits
       & (low[3][k] == high[3][k])
   )
   if agreeing != 0xffff { return false }
-  prove every k in 0..row_width { has_bit(agreeing, k) }
   @scaled = low
   true
 }
@@ -399,7 +389,6 @@ simd fn add_marks(edit marks: [u16], marked: Size, edit totals: Batch) {
 
   var sums = batches.filled(u32.wrap(-marked)), words = marked * mark_words, weight: u32 = 1
   while words > vector_words {
-    invariant 0 <= words <= marks.size and words % rows == 0
     invariant every row in 0..rows {
       every k in 0..row_width {
         wraps_to(
@@ -425,26 +414,8 @@ simd fn add_marks(edit marks: [u16], marked: Size, edit totals: Batch) {
     spec carried = marks[..words]
     edit stored = marks[words..][..vector_words]
     for k in 0..vector_words { stored[k] = digits[k] }
-    prove stored == digits
     add_bits(stored, weight, edit sums)
     prove marks[..words] == carried
-    prove every row in 0..rows {
-      every k in 0..row_width {
-        wraps_to(
-          sums[row][k] + 2 * weight * ones(carried, row, k),
-          earlier[row][k] + weight * ones(before, row, k),
-        )
-      }
-    } by {
-      carries_weight(
-        sums[row][k],
-        earlier[row][k],
-        weight,
-        ones(before, row, k),
-        ones(carried, row, k),
-        ones(digits, row, k),
-      )
-    }
 
     weight *= 2
   }
@@ -482,11 +453,6 @@ inline fn add_pairs(pairs: Int, edit marks: [u16]) -> Vector {
   claim has_carried(old marks, marks, result, pairs)
 
   var digits = [u16(0); vector_words]
-  prove every row in 0..rows {
-    every k in 0..row_width { ones(digits, row, k) == 0 }
-  } by {
-    pads_with_zeros(digits, 0, row, k)
-  }
 
   for pair in 0..pairs {
     invariant has_carried(old marks, marks, digits, pair)
@@ -496,7 +462,6 @@ inline fn add_pairs(pairs: Int, edit marks: [u16]) -> Vector {
     carries = add_pair(marks[pair * 2 * vector_words..][..2 * vector_words], edit digits)
     edit next = marks[pair * vector_words..][..vector_words]
     for k in 0..vector_words { next[k] = carries[k] }
-    prove marks[..(pair + 1) * vector_words] == before[..pair * vector_words] + carries
     proof carries_pair(old marks, before, marks, earlier, digits, carries, pair)
   }
 
@@ -540,14 +505,6 @@ inline fn add_bits(words: [u16], weight: u32, edit sums: Batch) {
 
     spec before = sums
     add_row_bits(words[at..][..rows], weight, edit sums)
-    prove every row in 0..rows {
-      every k in 0..row_width {
-        wraps_to(sums[row][k], (old sums)[row][k] + weight * ones(words[..at + rows], row, k))
-      }
-    } by {
-      counts_next(words, at, row, k)
-      cases has_bit(words[at + row], k)
-    }
 
     at += rows
   }

@@ -58,28 +58,15 @@ pub simd fn Generators.new(seed: Int, trials: Batch) -> Generators {
 
   var made = Generators { a: trials, even_b: trials, odd_b: trials, d: trials }
   for row in 0..rows {
-    invariant every done in 0..row {
-      every k in 0..row_width { made.plain(done, k) == Generator.new(seed, trials[done][k]) }
-    }
-
     numbers = trials[row]
     var a = [u32(0); row_width], b = [u32(0); row_width]
     var c = [u32(0); row_width], d = [u32(0); row_width]
     for k in 0..row_width {
-      invariant every done in 0..k {
-        Generator { a: a[done], b: b[done], c: c[done], d: d[done] }
-          == Generator.new(seed, numbers[done])
-      }
-
       start = Generator.new(seed, numbers[k])
       (a[k], b[k], c[k], d[k]) = (start.a, start.b, start.c, start.d)
     }
 
-    spec before = made
     made.set_row(row, a, b, c, d)
-    prove every done in 0..row {
-      every k in 0..row_width { made.plain(done, k) == before.plain(done, k) }
-    }
   }
 
   made

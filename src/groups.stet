@@ -40,13 +40,7 @@ pub fn Group.draw(edit self, trials: [Batch]) {
   claim every batch, numbers in trials { @has_drawn(batch, numbers) }
 
   start_drawings(@plan, trials, edit @drawings)
-  spec started = @drawings
-  for at in 0..@plan.stages.size {
-    invariant keeps_starts(started, @drawings)
-    invariant every drawing in @drawings { drawing.has_stages(@plan, at) }
-
-    draw_stage(@plan, at, edit @drawings, edit @marks)
-  }
+  for at in 0..@plan.stages.size { draw_stage(@plan, at, edit @drawings, edit @marks) }
 }
 
 inline fn start_drawings(plan: Plan, trials: [Batch], edit drawings: List<Drawing>) {
@@ -82,27 +76,19 @@ inline fn draw_stage(plan: Plan, at: Size, edit drawings: [Drawing], edit marks:
 
   stage = plan.stages[at]
   for batch in 0..drawings.size {
-    invariant keeps_starts(old drawings, drawings)
     invariant every done in 0..batch { drawings[done].is_in_stage(plan, at, 0) }
-    invariant every later in batch..drawings.size { drawings[later].has_stages(plan, at) }
 
     drawings[batch].begin_stage(plan, at)
   }
 
   for block in 0..stage.precincts.ceil_div(block_size) {
-    invariant keeps_starts(old drawings, drawings)
     invariant every drawing in drawings {
       drawing.is_in_stage(plan, at, min(block * block_size, stage.precincts))
     }
 
     for batch in 0..drawings.size {
-      invariant keeps_starts(old drawings, drawings)
       invariant every done in 0..batch {
         drawings[done].is_in_stage(plan, at, min((block + 1) * block_size, stage.precincts))
-      }
-
-      invariant every later in batch..drawings.size {
-        drawings[later].is_in_stage(plan, at, block * block_size)
       }
 
       drawings[batch].draw_block(plan, at, block, edit marks)
@@ -168,7 +154,6 @@ pub simd fn Group.within_limits(self, batch: Size) -> LaneSet {
   totals = @party_totals(batch)
   var within = batches.every_lane
   for at, limit in @plan.limits {
-    invariant at > 0 or within == batches.every_lane
     invariant every lane in 0..width {
       if has_bit(within, lane) { keeps_limits(@plan.limits[..at], totals, lane) }
     }
@@ -201,10 +186,6 @@ inline fn lanes_in(range: Range, total: Batch) -> LaneSet {
 
   (low, high) = ([u32(range.low); row_width], [u32(range.high); row_width])
   within = batches.lanes_where((row, k) => (total[row][k] >= low[k]) & (total[row][k] <= high[k]))
-  prove every lane in 0..width {
-    has_bit(within, lane / row_width * row_width + lane % row_width)
-      == (range.low <= batches.at(total, lane) <= range.high)
-  }
 
   within
 }

@@ -36,12 +36,7 @@ pub fn Jump.new(steps: Size) -> Jump {
   if steps < shortest_leap { return :walk(steps) }
   moved = [move_bits(0, steps), move_bits(width, steps)]
   var tables = List<Table>()
-  for place in 0..nibble_count {
-    invariant tables.size == place
-      and every done in 0..place { is_table(tables[done], done, steps) }
-
-    tables.push(table_for(moved, place, proof_only(steps)))
-  }
+  for place in 0..nibble_count { tables.push(table_for(moved, place, proof_only(steps))) }
 
   :leap(tables)
 }
@@ -202,14 +197,6 @@ inline fn add_byte(tables: [Table], before: Words, byte: Size, edit after: Words
 
   shift = 8 * (byte % 4)
   for row in 0..rows {
-    invariant every done in 0..row {
-      every k in 0..row_width { has_byte(tables, before, old after, after, byte, done, k) }
-    }
-
-    invariant every word in 0..word_count {
-      every later in row..rows { after[word][later] == (old after)[word][later] }
-    }
-
     var low = [u32(0); row_width], high = [u32(0); row_width]
     for k in 0..row_width {
       low[k] = (before[byte / 4][row][k] >> shift) & 15

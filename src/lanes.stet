@@ -81,7 +81,6 @@ inline fn award_open_seats(rules: Rules, outlook: Outlook, edit bidders: [Bidder
   }
 
   last = award_seats(rules, outlook.open_seats, edit bidders)
-  spec filled = bidders
   prove every lane in 0..width {
     if is_open(rules, outlook, lane_bids(old bidders, lane)) {
       is_decided(
@@ -93,7 +92,6 @@ inline fn award_open_seats(rules: Rules, outlook: Outlook, edit bidders: [Bidder
       )
     }
   } by {
-    prove row_is_filled(rules, old bidders, bidders, outlook.open_seats, last, lane / row_width)
     filling_decides(
       rules,
       outlook,
@@ -106,7 +104,6 @@ inline fn award_open_seats(rules: Rules, outlook: Outlook, edit bidders: [Bidder
 
   var level = last.level
   while level != 0 {
-    invariant keeps_votes(old bidders, bidders)
     invariant every lane in 0..width {
       if is_open(rules, outlook, lane_bids(old bidders, lane)) {
         is_decided(rules, outlook, lane_bids(bidders, lane), last.ratio(lane), has_bit(level, lane))
@@ -115,7 +112,6 @@ inline fn award_open_seats(rules: Rules, outlook: Outlook, edit bidders: [Bidder
 
     spec before = bidders
     lane = masks.first_set_bit(level)
-    prove row_is_filled(rules, old bidders, filled, outlook.open_seats, last, lane / row_width)
     last_bid = LastBid {
       votes: batches.at(last.votes, lane),
       divisor: batches.at(last.divisor, lane),
@@ -145,7 +141,6 @@ simd fn open_bids(rules: Rules, outlook: Outlook, totals: [Batch], edit bidders:
 
   var all_votes: VotesBatch = [[0; row_width]; rows], has_all_votes = false
   for index, party in outlook.contenders {
-    invariant bidders.size == (old bidders).size
     invariant every done in 0..index {
       bidders[done].is_opened(rules, outlook, totals, outlook.contenders[done])
     }
@@ -222,14 +217,9 @@ simd fn award_seats(rules: Rules, seats: Size, edit bidders: [Bidder]) -> LastSe
 
   var last = LastSeat { votes: bidders[0].votes, divisor: bidders[0].divisor, level: 0 }
   for row in 0..rows {
-    invariant keeps_bids(old bidders, bidders)
     invariant every other in row..rows { keeps_row(old bidders, bidders, other) }
     invariant every other in row..rows {
       every k in 0..row_width { not has_bit(last.level, other * row_width + k) }
-    }
-
-    invariant every done in 0..row {
-      row_is_filled(rules, old bidders, bidders, seats, last, done)
     }
 
     spec (start, earlier) = (bidders, last)
@@ -260,11 +250,6 @@ inline fn award_row(
   claim row_is_filled(rules, old bidders, bidders, seats, last, row)
 
   for seat in 0..seats {
-    invariant keeps_bids(old bidders, bidders)
-    invariant every other in 0..rows {
-      other == row or (keeps_row(old bidders, bidders, other) and last.keeps_row(old last, other))
-    }
-
     invariant every k in 0..row_width {
       is_in_order(rules, in_lane(old bidders, row, k), in_lane(bidders, row, k), seat)
     }
@@ -336,9 +321,6 @@ inline fn Best.challenge(edit self, bidder: Bidder, number: u32, row: Int) {
   claim every k in 0..row_width { @has_met(old self, bidder, number, row, k) }
 
   for k in 0..row_width {
-    invariant every done in 0..k { @has_met(old self, bidder, number, row, done) }
-    invariant every later in k..row_width { @keeps_lane(old self, later) }
-
     ours = u64(bidder.votes[row][k]) * u64(@divisor[k])
     theirs = u64(@votes[k]) * u64(bidder.divisor[row][k])
     wins = ours > theirs
@@ -359,16 +341,7 @@ inline fn give_seat(best: Best, row: Int, edit bidders: [Bidder]) {
     bidders[index].is_given((old bidders)[index], best, index, row)
   }
 
-  for index in 0..bidders.size {
-    invariant bidders.size == (old bidders).size
-    invariant every done in 0..index {
-      bidders[done].is_given((old bidders)[done], best, done, row)
-    }
-
-    invariant every later in index..bidders.size { bidders[later] == (old bidders)[later] }
-
-    bidders[index].receive(best, u32(index), row)
-  }
+  for index in 0..bidders.size { bidders[index].receive(best, u32(index), row) }
 }
 
 inline fn Bidder.receive(edit self, best: Best, number: u32, row: Int) {
@@ -419,7 +392,6 @@ fn apply_tie_rules(
   spec applies = is_level_at(rules, outlook, start, line)
   var level = List<Level>(), seats = 0
   for index in 0..bidders.size {
-    invariant keeps_other_lanes(old bidders, bidders, lane)
     invariant if applies {
       takes_back(rules, outlook, start, lane_bids(bidders, lane), line, level, seats, index)
     }
@@ -492,7 +464,6 @@ inline fn give_back(
   )
 
   for at, (key, index) in level {
-    invariant keeps_other_lanes(old bidders, bidders, lane)
     invariant gives_back(
       lane_bids(old bidders, lane),
       lane_bids(bidders, lane),
@@ -501,23 +472,10 @@ inline fn give_back(
       is_tie,
     )
 
-    spec before = lane_bids(bidders, lane)
     if key < first_loser { bidders[index].won[lane / row_width][lane % row_width] += 1 }
     if key == first_loser and is_tie {
       bidders[index].tied = batches.with_lane(bidders[index].tied, lane)
     }
-
-    prove if index < before.size {
-      lane_bids(bidders, lane) == before.with_item_at(index, LaneBid {
-        votes: before[index].votes,
-        won: before[index].won + Int(key < first_loser),
-        is_tied: before[index].is_tied or (key == first_loser and is_tie),
-      })
-    } else {
-      lane_bids(bidders, lane) == before
-    }
-
-    prove level[..at + 1] == level[..at] + [(key, index)]
   }
 }
 
@@ -545,7 +503,6 @@ pub simd fn Awards.lanes_like(self, lane: Int) -> LaneSet {
 
   var alike = batches.every_lane
   for index, bidder in @bidders {
-    invariant has_bit(alike, lane)
     invariant every other in 0..width {
       every done in 0..index {
         if has_bit(alike, other) {
@@ -569,10 +526,6 @@ inline fn Bidder.lanes_like(self, lane: Int) -> LaneSet {
 
   won = [batches.at(@won, lane); row_width]
   same_seats = batches.lanes_where((row, k) => @won[row][k] == won[k])
-  prove every other in 0..width {
-    has_bit(same_seats, other / row_width * row_width + other % row_width)
-      == (batches.at(@won, other) == batches.at(@won, lane))
-  }
 
   batches.in_both(
     same_seats,
@@ -621,8 +574,6 @@ pub fn outcome_of(rules: Rules, outlook: Outlook, standings: [Standing]) -> Outc
 
   var outcome = outlook.settled_outcome()
   for index, party in outlook.contenders {
-    invariant outcome.tied_seats == 0 and has_standings(outlook, standings, outcome, index)
-
     outcome.won[party] = standings[index].won
     outcome.is_qualified[party] = standings[index].is_qualified
     outcome.is_tied[party] = standings[index].is_tied

@@ -38,7 +38,6 @@ pub fn Spread.new(count: Count, rate: ErrorRate) -> Spread {
   slot_size = 1 << shift
   trim = (limit * million - count * rate.units) * slot_size / million
   prove 1 << 31 <= slots * slot_size < 1 << 32
-  prove 0 <= trim < slot_size
   Spread {
     lowest: u32(count - limit),
     span: u32(slots * slot_size - 2 * trim),
@@ -189,9 +188,7 @@ pub proof fn partial_total_fits(counts: Counts, start: Generator, party: Int, pr
 
   spec column = counts.columns[party]
   errors_are_bounded(column.entries(), party_start(counts, start, party), 0, precincts)
-  prove column.entries()[..precincts].sum(kind => kind.count()) <= column.total
   prove every other in counts.columns { other.total >= 0 }
-  prove column.total <= max_reported_votes
 }
 
 // With no errors, every trial has the reported totals.
@@ -315,9 +312,6 @@ pub fn Miscounts.votes(self, number: Int) -> List<List<Votes>> {
   spec first = generator
   for party in 0..@spreads.size {
     invariant votes.size == party and generator == party_start(@counts, first, party)
-    invariant every done in 0..party {
-      are_drawn(@counts.columns[done].entries(), party_start(@counts, first, done), votes[done])
-    }
 
     votes.push(@column_votes(party, edit generator))
     proof steps_add_up(first, party * @counts.names.size, @counts.names.size)

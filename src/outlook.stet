@@ -176,9 +176,6 @@ fn Prospect.new(rules: Rules, cutoff: Cutoff?, range: Range, chance: Chance) -> 
   next_bid = Ratio { votes: range.high, divisor: rules.divisors[sure_seats] }
   proof {
     ratios.is_above_line(rules, range.low, sure_seats, ceiling.value())
-    if sure_seats > 0 {
-      ratios.is_above_line(rules, range.low, sure_seats - 1, ceiling.value())
-    }
 
     ratios.is_above_line(rules, range.high, sure_seats, floor.value() - 1)
   }
@@ -206,7 +203,6 @@ fn ratio_after(rules: Rules, seats: Size, votes: [Votes]) -> Ratio? {
     invariant is_heap(bidders.items(), is_before)
     invariant has_next_bids(rules, votes, won, bidders.items(), party)
 
-    spec before = bidders.items()
     first = Bidder {
       ratio: Ratio { votes: count, divisor: rules.divisors[0] },
       held: 0,
@@ -214,12 +210,10 @@ fn ratio_after(rules: Rules, seats: Size, votes: [Votes]) -> Ratio? {
     }
 
     if count > 0 { bidders.push(first, is_before) }
-    proof adds_first_bid(rules, votes, won, before, bidders.items(), first)
   }
 
   for awarded in 0..seats {
     invariant is_heap(bidders.items(), is_before)
-    invariant has_next_bids(rules, votes, won, bidders.items(), votes.size)
     invariant won.sum() == awarded and won_in_order(rules, votes, won, bidders.items())
 
     spec before = bidders.items()

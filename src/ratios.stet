@@ -27,13 +27,9 @@ proof fn keeps_order(a: Int, a_divisor: Divisor, b: Int, b_divisor: Divisor) {
   spec x = ratio(a, a_divisor)
   spec y = ratio(b, b_divisor)
   spec both = a_divisor * b_divisor
-  prove x * a_divisor <= a * (1 << 62) < (x + 1) * a_divisor
-  prove y * b_divisor <= b * (1 << 62) < (y + 1) * b_divisor
   prove 0 < both <= 1 << 62
   prove x * both <= a * b_divisor * (1 << 62) < (x + 1) * both
   prove y * both <= b * a_divisor * (1 << 62) < (y + 1) * both
-  prove if x > y { x * both >= (y + 1) * both }
-  prove if x <= y { x * both <= y * both }
 }
 
 // The ratio of a party with these votes, when it already holds this many seats.
@@ -55,7 +51,6 @@ pub proof fn ratios_fall(rules: Rules, votes: Int, earlier: Int, later: Int) {
   claim earlier == later or bid_ratio(rules, votes, earlier) > bid_ratio(rules, votes, later)
 
   if earlier < later {
-    divisors_increase(rules, earlier, later)
     cross_multiplies(votes, rules.divisors[earlier], votes, rules.divisors[later])
   }
 }
@@ -64,8 +59,6 @@ pub proof fn ratios_rise(rules: Rules, fewer: Int, more: Int, held: Int) {
   require 0 <= fewer <= more, 0 <= held < rules.divisors.size
   claim bid_ratio(rules, fewer, held) <= bid_ratio(rules, more, held)
   claim (bid_ratio(rules, more, held) > 0) == (more > 0) and bid_ratio(rules, more, held) >= 0
-
-  cross_multiplies(fewer, rules.divisors[held], more, rules.divisors[held])
 }
 
 // Between equal ratios, the party with the higher priority wins. Divisors increase, so there the
@@ -112,12 +105,9 @@ pub proof fn is_above_line(rules: Rules, votes: Int, held: Int, line: Int) {
   require votes >= 0, 0 <= held < rules.divisors.size
   claim (bid_ratio(rules, votes, held) > line) == (held < bids_above(rules, votes, line))
 
-  unfold bids_above(rules, votes, line)
   spec above = bids_above(rules, votes, line)
   if held < above {
     if votes > 0 { ratios_fall(rules, votes, held, above - 1) }
-    ratios_rise(rules, 0, votes, held)
-    ratios_rise(rules, 0, votes, above - 1)
   }
 }
 
@@ -131,7 +121,6 @@ pub proof fn more_are_above(rules: Rules, fewer: Int, more: Int, higher: Int, lo
   if last >= 0 {
     is_above_line(rules, fewer, last, higher)
     ratios_rise(rules, fewer, more, last)
-    is_above_line(rules, more, last, lower)
   }
 }
 
@@ -164,13 +153,6 @@ pub proof fn compare_seats_at(rules: Rules, votes: [Votes], line: Int, seats: [S
   claim if every at in 0..votes.size { seats[at] >= bids_above(rules, votes[at], line) } {
     seats.sum() + gap >= all_above(rules, votes, line)
   }
-
-  compare_seats(
-    rules,
-    votes,
-    line,
-    seats.with_item_at(party, bids_above(rules, votes[party], line)),
-  )
 }
 
 pub proof fn more_votes_more_above(rules: Rules, fewer: [Votes], more: [Votes], line: Int) {

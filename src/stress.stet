@@ -120,14 +120,11 @@ pub proof fn exact_counts_change_nothing(election: Election, seed: Int, trial: T
   claim not election.happens(:any_change, seed, trial)
 
   miscounts.exact_counts_stay(election.counts, Generator.new(seed, trial))
-  prove election.votes_in(seed, trial) == election.totals
   prove every event: Event {
     election.happens(event, seed, trial) == election.shows(event, election.outcome)
   } by {
     outcome_decides(election, event, seed, trial, election.outcome)
   }
-
-  unfold election.shows(:any_change, election.outcome)
 }
 
 fn run_by(plans: Plans, election: Election, trials: TrialNumber) -> Tally {
@@ -200,12 +197,6 @@ fn part_bounds(count: Size) -> List<Size> {
   largest = max(count.ceil_div(width) / parallel_parts, groups.most_batches)
   var bounds: List<Size> = [0], done = 0
   while done < count {
-    invariant bounds.size > 0
-      and bounds[0] == 0
-      and bounds[bounds.size - 1] == done
-      and done <= count
-    invariant every at in 1..bounds.size { bounds[at - 1] < bounds[at] }
-
     done = min(done + min((count - done).ceil_div(8 * width), largest) * width, count)
     bounds.push(done)
   }
@@ -385,8 +376,6 @@ fn tally_outcomes(election: Election, plan: Plan, edit seen: Seen, edit tally: T
     found = election.changes_in(outcome)
     prove every event: Event {
       event.is_in(outcome, found) == election.shows(event, outcome)
-    } by {
-      unfold election.shows(event, outcome)
     }
 
     tally.add(alike, outcome, found)

@@ -138,7 +138,6 @@ pub fn Tally.put_in_order(edit self) {
   claim every event: Event { @count(event) == (old self).count(event) }
 
   entries = @by_change.entry_list().sorted_by(entry => entry.value.first)
-  prove every entry in entries { @by_change.get(entry.key) == entry.value }
   prove every change, _ in @by_change {
     any entry in entries { entry.key == change }
   }

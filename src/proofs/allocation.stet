@@ -9,8 +9,6 @@ pub proof fn ranks_order_bids(rules: Rules, votes: [Votes], a: Int, i: Int, b: I
     == (rank(rules, a, votes[a], i) > rank(rules, b, votes[b], j))
 
   ratios.cross_multiplies(votes[a], rules.divisors[i], votes[b], rules.divisors[j])
-  if i < j { ratios.divisors_increase(rules, i, j) }
-  if j < i { ratios.divisors_increase(rules, j, i) }
   prove if votes[a] * rules.divisors[j] == votes[b] * rules.divisors[i] {
     (i < j) == (votes[a] < votes[b]) and (j < i) == (votes[b] < votes[a])
   }
@@ -63,7 +61,6 @@ pub proof fn allocation_is_ranked(rules: Rules, votes: [Votes], outcome: Outcome
   claim is_ranked(rules, votes, outcome)
 
   spec won = outcome.won
-  holds_at_most_all(rules, votes, outcome)
   prove every a in 0..votes.size {
     every b in 0..votes.size {
       if won[a] > 0 and outcome.is_qualified[b] and won[b] < rules.divisors.size {
@@ -91,8 +88,6 @@ pub proof fn allocation_is_ranked(rules: Rules, votes: [Votes], outcome: Outcome
 pub proof fn allocation_adds_up(rules: Rules, votes: [Votes], outcome: Outcome) {
   require is_allocation(rules, votes, outcome)
   claim outcome.adds_up(rules)
-
-  allocation_is_ranked(rules, votes, outcome)
 }
 
 pub proof fn ranked_is_allocation(rules: Rules, votes: [Votes], outcome: Outcome) {
@@ -138,7 +133,6 @@ proof fn wins_no_more(rules: Rules, votes: [Votes], one: Outcome, other: Outcome
     holds_at_most_all(rules, votes, one)
     holds_at_most_all(rules, votes, other)
     ratios.ratios_fall(rules, votes[party], other.won[party], one.won[party] - 1)
-    prove last_rank(rules, votes, one, party) <= next_rank(rules, votes, other, party)
 
     // That bid won in one outcome, and so did all that won or tied in the other.
     prove every b in 0..votes.size { one.won[b] >= other.won[b] + Int(other.is_tied[b]) } by {
@@ -149,6 +143,7 @@ proof fn wins_no_more(rules: Rules, votes: [Votes], one: Outcome, other: Outcome
       }
     }
 
+    // So the first outcome would give out more seats than there are.
     sum_exceeds(one.won, other.won, other.is_tied)
   }
 }
@@ -157,13 +152,6 @@ proof fn ties_no_more(rules: Rules, votes: [Votes], one: Outcome, other: Outcome
   require is_ranked(rules, votes, one), is_ranked(rules, votes, other), 0 <= party < votes.size
   require one.won == other.won, one.is_qualified == other.is_qualified, one.is_tied[party]
   claim other.is_tied[party]
-
-  prove other.tied_seats > 0
-
-  if other.is_tied.find(true) is some(leader) {
-    prove next_rank(rules, votes, one, party) >= next_rank(rules, votes, one, leader)
-    prove next_rank(rules, votes, other, leader) >= next_rank(rules, votes, other, party)
-  }
 }
 
 // The rules leave nothing to choose: any outcome that keeps them is the plain allocation's.
@@ -172,13 +160,11 @@ pub proof fn has_one_allocation(rules: Rules, votes: [Votes], one: Outcome, othe
   claim one == other
 
   allocation_is_ranked(rules, votes, one)
-  allocation_is_ranked(rules, votes, other)
   prove every party in 0..votes.size { one.won[party] == other.won[party] } by {
     wins_no_more(rules, votes, one, other, party)
     wins_no_more(rules, votes, other, one, party)
   }
 
-  prove one.won == other.won and one.is_qualified == other.is_qualified
   prove every party in 0..votes.size { one.is_tied[party] == other.is_tied[party] } by {
     if one.is_tied[party] { ties_no_more(rules, votes, one, other, party) }
     if other.is_tied[party] { ties_no_more(rules, votes, other, one, party) }

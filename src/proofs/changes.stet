@@ -74,11 +74,6 @@ spec fn are_seats_only_in(outcome: Outcome, other: Outcome, seats: [Seat]) -> Bo
     }
 }
 
-proof fn lists_real_seats(rules: Rules, outcome: Outcome, other: Outcome, seats: [Seat]) {
-  require outcome.adds_up(rules), are_seats_only_in(outcome, other, seats)
-  claim are_real(rules, seats)
-}
-
 spec fn are_ties_only_in(outcome: Outcome, other: Outcome, ties: [Holder]) -> Bool {
   ties.size == tied_seats_only_in(outcome, other)
     and every holder in ties { holder is :tie(seats) and seats == tie_of(outcome) }
@@ -110,16 +105,12 @@ proof fn join_holders(
   require are_ties_only_in(outcome, other, ties)
   claim are_holders(outcome, other, ties + parties) and are_holders(outcome, other, parties + ties)
 
-  prove is_distinct(sorted)
-  prove every seat: Seat { sorted.has(seat) == listed.has(seat) }
   prove every holder: Holder {
     parties.has(holder) == (holder is :party(seat) and sorted.has(seat))
   }
 
   prove every holder: Holder {
     ties.has(holder) == (holder is :tie(_) and holds_only_in(outcome, other, holder))
-  } by {
-    if ties.size > 0 { prove ties[0] is :tie(seats) and seats == tie_of(outcome) }
   }
 }
 
@@ -212,9 +203,7 @@ proof fn lists_moved_seats(
   prove every seat: Seat {
     if is_moved(outcome, other, seat) { seats.has(seat) }
   } by {
-    if holds_only_in(outcome, other, :party(seat)) {
-      prove holders.has(:party(seat))
-    } else if is_moved(outcome, other, seat) {
+    if is_moved(outcome, other, seat) and not holds_only_in(outcome, other, :party(seat)) {
       prove holders.has(:tie(tie_of(outcome)))
     }
   }
@@ -231,10 +220,6 @@ proof fn one_stays_out(rules: Rules, outcome: Outcome, other: Outcome) {
   require outcome.adds_up(rules), other.adds_up(rules), outcome.tied_seats > 0
   require every party, won in outcome.won { won <= other.won[party] }
   claim any party, won in outcome.won { outcome.is_tied[party] and won == other.won[party] }
-
-  if every party, won in outcome.won { other.won[party] >= won + Int(outcome.is_tied[party]) } {
-    allocation.sum_exceeds(other.won, outcome.won, outcome.is_tied)
-  }
 }
 
 spec fn has_turned(before: Outcome, after: Outcome, defender: Seat, challenger: Seat) -> Bool {
@@ -260,6 +245,8 @@ proof fn some_bid_overtakes(rules: Rules, before: Outcome, after: Outcome) {
   surpluses_differ(after.won, before.won, before.won.size)
   lists_tie(before, before.won.size)
   lists_tie(after, after.won.size)
+
+  // A lost seat is overtaken by a gained one. If there's none of either, a tied bid stands in.
   match (loser, gainer) {
     (some(lost), some(gained)) => {
       prove has_turned(before, after, next_seat(after, lost), next_seat(before, gained))

@@ -27,39 +27,17 @@ spec fn error_of(spread: Spread, bits: Int) -> Int {
 proof fn finds_middle(spread: Spread, count: Int, limit: Int) {
   require spread.is_centered(count, limit)
   claim largest_error(spread) == limit and is_symmetric(spread)
-
-  cases spread.shift
 }
 
 pub proof fn spreads_are_symmetric(kinds: [column.Kind], spreads: [Spread]) {
   require miscounts.are_spreads(kinds, spreads)
   claim every spread in spreads { is_symmetric(spread) }
-
-  prove every number, kind in kinds { is_symmetric(spreads[number]) } by {
-    finds_middle(spreads[number], kind.count(), miscounts.largest_error(kind.count(), kind.rate()))
-  }
 }
 
 proof fn stays_in_slots(spread: Spread, bits: i32) {
   require is_symmetric(spread)
   claim 0 <= slot_of(spread, bits) <= 2 * largest_error(spread)
   claim error_of(spread, bits) == slot_of(spread, bits) - largest_error(spread)
-
-  unfold error_of(spread, bits)
-  prove 0 <= (bits + (1 << 31)) * spread.span / (1 << 32) < spread.span
-}
-
-proof fn reaches_slot(spread: Spread, slot: Int, last: Int, bits: i32) {
-  spec point = slot * (1 << Int(spread.shift)) - spread.trim
-
-  require is_symmetric(spread), slot >= 1, last == (point * (1 << 32) - 1) / spread.span - (1 << 31)
-
-  claim (bits > last) == (slot_of(spread, bits) >= slot)
-
-  spec edge = slot * (1 << Int(spread.shift)) - spread.trim
-  prove edge > 0
-  prove (bits > last) == ((bits + (1 << 31)) * spread.span >= edge * (1 << 32))
-  prove (slot_of(spread, bits) >= slot) == ((bits + (1 << 31)) * spread.span / (1 << 32) >= edge)
 }
 
 spec fn Draw.is_for(self, spread: Spread) -> Bool {
@@ -93,8 +71,6 @@ proof fn is_plain_error(kind: column.Kind, bits: u32) {
 
   spec spread = Spread.new(kind.count(), kind.rate())
   finds_middle(spread, kind.count(), miscounts.largest_error(kind.count(), kind.rate()))
-  stays_in_slots(spread, i32(bits - (1 << 31)))
-  unfold miscounts.drawn_count(kind, bits)
 }
 
 // So a block's errors carry on the sum of its column's.
@@ -119,7 +95,6 @@ pub proof fn are_plain_errors(
     spec precinct = index * block_size + count - 1
     are_plain_errors(column, spreads, index, start, count - 1)
     miscounts.steps_add_up(start, index * block_size, count - 1)
-    prove column.kinds.get(column.blocks[index].numbers()[count - 1]) == column.entries()[precinct]
     is_plain_error(column.entries()[precinct], start.after(precinct).bits())
   }
 }
@@ -197,14 +172,6 @@ spec fn are_bits(bits: Bits, generators: Generators) -> Bool {
 proof fn adds_zero(spread: Spread, generators: Generators, progress: Progress) {
   require Draw.zero.is_for(spread), progress.is_whole()
   claim has_added(spread, generators, progress, progress)
-
-  prove every row in 0..rows {
-    every k in 0..row_width {
-      error_of(spread, i32(generators.plain(row, k).bits() - (1 << 31))) == 0
-    }
-  }
-
-  unfold has_added(spread, generators, progress, progress)
 }
 
 spec fn is_mark(mark: [u16], low: i32, high: i32, bits: Bits) -> Bool {
@@ -243,12 +210,7 @@ proof fn adds_cuts(
     every k in 0..row_width {
       adds_error(error_of(spread, bits[row][k]), before, after, row, k)
     }
-  } by {
-    counts_next(after.marks, before.sums.words, row, k)
-    counts_next(after.marks, before.sums.words + rows, row, k)
   }
-
-  unfold has_added(spread, generators, before, after)
 }
 
 spec fn Sums.has_scaled(self, before: Sums, low: F32, high: F32, bits: Bits) -> Bool {
@@ -285,28 +247,6 @@ proof fn adds_scaled(
     scales_exactly(spread, bits[row][k], before.sums.scaled[row][k])
     stays_in_slots(spread, bits[row][k])
   }
-
-  unfold has_added(spread, generators, before, after)
-}
-
-proof fn adds_spread(
-  spread: Spread,
-  generators: Generators,
-  bits: Bits,
-  before: Progress,
-  after: Progress,
-) {
-  require are_bits(bits, generators), before.is_whole(), after.is_whole()
-  require identical(after.sums, before.sums), after.marks == before.marks
-  require every row in 0..rows {
-    every k in 0..row_width {
-      wraps_to(after.totals[row][k], before.totals[row][k] + error_of(spread, bits[row][k]))
-    }
-  }
-
-  claim has_added(spread, generators, before, after)
-
-  unfold has_added(spread, generators, before, after)
 }
 
 // A block to draw, and the generators and totals at its start.
@@ -337,8 +277,6 @@ proof fn draws_none(job: Job, now: Progress) {
   require now.totals == job.totals, job.totals.size == rows, now.sums.words == 0
   require identical(now.sums.scaled, [[whole_float; row_width]; rows])
   claim job.has_drawn(0, now)
-
-  unfold job.has_drawn(0, now)
 }
 
 proof fn draws_one(job: Job, at: Int, generators: Generators, before: Progress, after: Progress) {
@@ -353,8 +291,4 @@ proof fn draws_one(job: Job, at: Int, generators: Generators, before: Progress, 
   }
 
   claim job.has_drawn(at + 1, after)
-
-  unfold job.has_drawn(at, before)
-  unfold has_added(job.spreads[job.block.numbers()[at]], generators, before, after)
-  unfold job.has_drawn(at + 1, after)
 }

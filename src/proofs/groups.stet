@@ -110,8 +110,6 @@ proof fn begins_stage(before: Drawing, after: Drawing, plan: Plan, at: Int) {
     first,
     stage.party * plan.counts.names.size - first,
   )
-  unfold has_total(plan, after.start, after.totals[stage.party], stage.party, 0)
-  unfold after.is_in_stage(plan, at, 0)
 }
 
 proof fn draws_block(before: Drawing, after: Drawing, plan: Plan, at: Int, block: Int, count: Int) {
@@ -149,7 +147,6 @@ proof fn draws_block(before: Drawing, after: Drawing, plan: Plan, at: Int, block
 
   spec stage = plan.stages[at]
   spec done = block * block_size
-  unfold before.is_in_stage(plan, at, done)
   unfold has_total(plan, before.start, before.totals[stage.party], stage.party, done)
   moves_on(
     before.start,
@@ -178,16 +175,11 @@ proof fn draws_block(before: Drawing, after: Drawing, plan: Plan, at: Int, block
       count,
     )
   }
-
-  unfold has_total(plan, after.start, after.totals[stage.party], stage.party, done + count)
-  unfold after.is_in_stage(plan, at, done + count)
 }
 
 proof fn ends_stage(drawing: Drawing, plan: Plan, at: Int) {
   require 0 <= at < plan.stages.size, drawing.is_in_stage(plan, at, plan.stages[at].precincts)
   claim drawing.has_stages(plan, at + 1)
-
-  unfold drawing.is_in_stage(plan, at, plan.stages[at].precincts)
 }
 
 spec fn keeps_limits(limits: [Limit], totals: [Batch], lane: Int) -> Bool {

@@ -133,8 +133,6 @@ proof fn adds_to_entry(before: Table, after: Table, added: LaneWords, power: Int
 
   prove row_has_added(before, after, added, power, 0)
     and row_has_added(before, after, added, power, 1)
-  prove row_has_added(before, after, added, power, 2)
-    and row_has_added(before, after, added, power, 3)
 }
 
 spec fn nibble_of(words: LaneWords, place: Int) -> Int {
@@ -248,5 +246,4 @@ proof fn looks_up_byte(
   spec low = entry(tables[2 * byte], nibble_of(words, 2 * byte))
   spec high = entry(tables[2 * byte + 1], nibble_of(words, 2 * byte + 1))
   prove plain_in(after, row, k) == mixed(mixed(plain_in(before, row, k), low), high)
-  unfold looked_up(tables, words, 2 * byte + 2) 2
 }

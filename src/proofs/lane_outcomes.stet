@@ -107,8 +107,6 @@ spec fn is_decided(
 proof fn cut_awards(rules: Rules, outlook: Outlook, bids: [LaneBid], cut: Cut) {
   require is_cut(rules, outlook, bids, cut)
   claim is_awarded(rules, outlook, bids)
-
-  unfold is_awarded(rules, outlook, bids)
 }
 
 // A party that holds just the seats that it bid for above a line is cut at that line.
@@ -118,10 +116,6 @@ proof fn is_cut_at_line(rules: Rules, party: Int, bid: LaneBid, line: Int) {
   claim bid.won == 0 or bid_ratio(rules, bid.votes, bid.won - 1) > line
   claim bid.won == rules.divisors.size or bid_ratio(rules, bid.votes, bid.won) <= line
   claim bid.is_tied or bid.is_cut(rules, party, Cut { rank: rank_above(line), is_tie: false })
-
-  ratios.more_are_above(rules, bid.votes, bid.votes, line, line)
-  if bid.won > 0 { ratios.is_above_line(rules, bid.votes, bid.won - 1, line) }
-  if bid.won < rules.divisors.size { ratios.is_above_line(rules, bid.votes, bid.won, line) }
 }
 
 proof fn compare_won(rules: Rules, bids: [LaneBid], line: Int) {
@@ -137,9 +131,6 @@ proof fn compare_won(rules: Rules, bids: [LaneBid], line: Int) {
 
   if bids.find_where(bid => bid.won != bids_above(rules, bid.votes, line)) is some(at) {
     spec rest = bids.without(at)
-    prove seats_won(rest) == seats_won(bids) - bids[at].won
-    prove bids_over(rules, rest, line)
-      == bids_over(rules, bids, line) - bids_above(rules, bids[at].votes, line)
     compare_won(rules, rest, line)
   }
 }
@@ -156,17 +147,11 @@ proof fn filling_decides(
     is_filled(rules, start, now, outlook.open_seats, last, is_level)
   claim is_decided(rules, outlook, now, last, is_level)
 
-  unfold is_open(rules, outlook, start)
-  unfold is_filled(rules, start, now, outlook.open_seats, last, is_level)
   spec floor = outlook.floor()
   spec ceiling = outlook.ceiling()
   if has_no_votes(start) {
-    prove every bid in now { last <= 0 or bids_above(rules, bid.votes, last - 1) == 0 } by {
-      ratios.more_are_above(rules, 0, 0, last - 1, last - 1)
-    }
+    prove every bid in now { last <= 0 or bids_above(rules, bid.votes, last - 1) == 0 }
 
-    prove has_no_votes(now)
-    unfold is_awarded(rules, outlook, now)
     return
   }
 
@@ -175,47 +160,21 @@ proof fn filling_decides(
 
   // Enough bids reach the floor that no seat goes to one below it.
   prove last >= floor by {
-    if last < floor {
-      prove every bid in now {
-        bids_above(rules, bid.votes, floor - 1) <= bids_above(rules, bid.votes, last)
-      } by {
-        ratios.more_are_above(rules, bid.votes, bid.votes, floor - 1, last)
-      }
-
-      compare_won(rules, now, floor - 1)
-    }
+    if last < floor { compare_won(rules, now, floor - 1) }
   }
 
   // No seat is held by a bid that's at or below this line.
   spec line = min(last - 1, ceiling)
-  prove every index in 0..now.size {
-    now[index].won <= bids_above(rules, now[index].votes, line)
-  } by {
-    ratios.more_are_above(rules, now[index].votes, now[index].votes, last - 1, line)
-    ratios.more_are_above(rules, now[index].votes, now[index].votes, ceiling, line)
-  }
+  prove every index in 0..now.size { now[index].won <= bids_above(rules, now[index].votes, line) }
 
   compare_won(rules, now, line)
-  if is_level {
-    prove every bid in now {
-      bids_above(rules, bid.votes, last - 1) <= bids_above(rules, bid.votes, line)
-    } by {
-      ratios.more_are_above(rules, bid.votes, bid.votes, last - 1, line)
-    }
-
-    prove last <= ceiling
-    unfold is_level_at(rules, outlook, now, last)
-  } else {
+  if not is_level {
     spec cut = Cut { rank: rank_above(line), is_tie: false }
-    prove every bid in now { bid.won == bids_above(rules, bid.votes, line) }
     prove every index in 0..now.size {
       now[index].is_cut(rules, outlook.contenders[index], cut)
     } by {
       is_cut_at_line(rules, outlook.contenders[index], now[index], line)
     }
-
-    unfold is_cut(rules, outlook, now, cut)
-    cut_awards(rules, outlook, now, cut)
   }
 }
 
@@ -341,10 +300,7 @@ proof fn takes_back_one(
   spec after = before.with_item_at(index, LaneBid { ..bid, won: bid.won - Int(has_won) })
   claim takes_back(rules, outlook, start, after, line, level, seats + Int(has_won), index + 1)
 
-  unfold is_level_at(rules, outlook, start, line)
   has_one_on_line(rules, bid.votes, line)
-  prove after[index].won == bids_above(rules, bid.votes, line)
-  prove (level != listed) == start[index].is_on(rules, line)
 }
 
 spec fn gives_back(
@@ -373,7 +329,6 @@ proof fn counts_by_contender(level: [Level], counts: [Int]) {
 
   if level.last() is some(last) {
     spec rest = level[..level.size - 1]
-    prove level == rest + [last]
     counts_by_contender(rest, counts.with_item_at(last.1, counts[last.1] - 1))
   }
 }
@@ -419,12 +374,9 @@ proof fn counts_around(level: [Level], seats: Int) {
     below == seats
   }
 
-  prove level == level[..seats - 1] + [level[seats - 1], level[seats]] + level[seats + 1..]
-  prove level[seats + 1..].count(entry => entry.0 < key) == 0
   prove level[..seats - 1].count(entry => entry.0 < key)
       + level[..seats - 1].count(entry => entry.0 == key)
     == seats - 1
-  prove if level[seats - 1].0 != key { level[..seats - 1].count(entry => entry.0 == key) == 0 }
 }
 
 proof fn tie_rules_award(
@@ -561,8 +513,6 @@ proof fn sums_contenders(contenders: [Size], values: [Int]) {
     spec rest = contenders[..contenders.size - 1]
     spec cleared = values.with_item_at(last, 0)
     sums_contenders(rest, cleared)
-    prove rest.sum(party => cleared[party]) == rest.sum(party => values[party])
-    prove contenders == rest + [last]
   }
 }
 
@@ -580,9 +530,6 @@ proof fn counts_contested(rules: Rules, outlook: Outlook, seats: [Int]) {
     range_list(0, seats.size).map(party => seats[party] - outlook.prospects[party].sure_seats)
   sums_contenders(outlook.contenders, extra)
   prove extra.sum() == seats.sum() - outlook.prospects.sum(prospect => prospect.sure_seats)
-  prove outlook.contenders.sum(party => extra[party])
-    == outlook.contenders.sum(party => seats[party])
-      - outlook.contenders.sum(party => outlook.prospects.get(party)?.sure_seats else 0)
 }
 
 proof fn counts_bids_over(
@@ -601,15 +548,8 @@ proof fn counts_bids_over(
     == bids_over(rules, bids, line) - contested_seats(outlook)
 
   spec above = bidding.map(votes => bids_above(rules, votes, line))
-  prove every party in 0..above.size {
-    if outlook.prospects[party].is_settled { above[party] == outlook.prospects[party].sure_seats }
-  } by {
-    ratios.more_are_above(rules, bidding[party], bidding[party], line, outlook.floor() - 1)
-    ratios.more_are_above(rules, bidding[party], bidding[party], outlook.ceiling(), line)
-  }
 
   counts_contested(rules, outlook, above)
-  prove outlook.contenders.sum(party => above[party]) == bids_over(rules, bids, line)
 }
 
 proof fn lane_opens(
@@ -649,9 +589,6 @@ proof fn lane_opens(
   }
 
   counts_bids_over(rules, outlook, bidding, bids, outlook.floor() - 1)
-  counts_bids_over(rules, outlook, bidding, bids, outlook.ceiling())
-  prove seats_won(bids) + outlook.open_seats == contested_seats(outlook)
-  unfold is_open(rules, outlook, bids)
 }
 
 proof fn lane_stands(
@@ -679,23 +616,15 @@ proof fn lane_stands(
   lane_opens(rules, outlook, totals, opened, lane, votes)
   spec bids = standing_bids(outlook, standings, bidding_votes(rules, votes))
   spec awarded = lane_bids(now, lane)
-  unfold is_awarded(rules, outlook, awarded)
-  if has_no_votes(awarded) {
-    prove has_no_votes(bids)
-    unfold is_awarded(rules, outlook, bids)
-  } else {
+  if not has_no_votes(awarded) {
     prove every cut: Cut {
       if is_cut(rules, outlook, awarded, cut) {
         every bid in awarded { bid.votes > 0 or bid.won == 0 }
       }
-    } by {
-      unfold is_cut(rules, outlook, awarded, cut)
     }
 
     prove bids == awarded
   }
-
-  unfold stands_for(rules, outlook, standings, votes)
 }
 
 // The outcome has the first `end` contenders' standings, and the settled parties' seats.
@@ -768,13 +697,7 @@ proof fn means_one_outcome(
     outcome.won[party] == meant.won[party]
       and outcome.is_tied[party] == meant.is_tied[party]
       and outcome.is_qualified[party] == meant.is_qualified[party]
-  } by {
-    if outlook.contenders.find(party) is some(index) {
-      prove outcome.won[party] == standings[index].won
-    }
   }
-
-  prove outcome.won == meant.won and outcome.is_tied == meant.is_tied
 }
 
 pub proof fn standings_mean_allocation(
@@ -786,7 +709,6 @@ pub proof fn standings_mean_allocation(
   require stands_for(rules, outlook, standings, votes)
   claim is_allocation(rules, votes, meant_outcome(rules, outlook, standings))
 
-  unfold stands_for(rules, outlook, standings, votes)
   standings_allocate(rules, outlook, standings, votes, meant_outcome(rules, outlook, standings))
 }
 
@@ -812,18 +734,6 @@ proof fn cut_allocates(rules: Rules, votes: [Votes], outcome: Outcome, cut: Cut)
   }
 
   claim is_allocation(rules, votes, outcome)
-
-  allocation.holds_at_most_all(rules, votes, outcome)
-  prove every party in 0..votes.size {
-    (outcome.won[party] == 0 or allocation.last_rank(rules, votes, outcome, party) > cut.rank)
-      and (not outcome.is_qualified[party]
-        or outcome.won[party] == rules.divisors.size
-        or (allocation.next_rank(rules, votes, outcome, party) <= cut.rank
-          and outcome.is_tied[party]
-            == (cut.is_tie and allocation.next_rank(rules, votes, outcome, party) == cut.rank)))
-  } by {
-    prove party_bid(bidding_votes(rules, votes), outcome, party).is_cut(rules, party, cut)
-  }
 
   allocation.ranked_is_allocation(rules, votes, outcome)
 }
@@ -864,7 +774,6 @@ proof fn merges_cut(
 
   claim is_allocation(rules, votes, outcome)
 
-  unfold is_cut(rules, outlook, bids, cut)
   prove every party in 0..votes.size {
     party_bid(bidding, outcome, party).is_cut(rules, party, cut)
   } by {
@@ -873,8 +782,6 @@ proof fn merges_cut(
       prove bid == bids[index]
     } else {
       ratios.more_are_above(rules, bid.votes, bid.votes, outlook.ceiling(), outlook.floor() - 1)
-      is_cut_at_line(rules, party, bid, outlook.floor() - 1)
-      is_cut_at_line(rules, party, bid, outlook.ceiling())
     }
   }
 
@@ -885,15 +792,10 @@ proof fn merges_cut(
   sums_contenders(outlook.contenders, ties)
   prove outlook.contenders.sum(party => ties[party]) == bids.count(bid => bid.is_tied)
   prove outcome.is_tied.count(tied => tied) == bids.count(bid => bid.is_tied)
-  prove outcome.is_tied.has(true) == cut.is_tie
   prove every party in 0..votes.size {
     if not outcome.is_qualified[party] { outcome.won[party] == 0 and not outcome.is_tied[party] }
-  } by {
-    prove party_bid(bidding, outcome, party).is_cut(rules, party, cut)
   }
 
-  prove outcome.won.sum() + outcome.tied_seats == rules.divisors.size
-  prove outcome.is_qualified.has(true)
   cut_allocates(rules, votes, outcome, cut)
 }
 
@@ -949,12 +851,7 @@ proof fn standings_allocate(
     }
   }
 
-  prove is_merged(rules, outlook, standings, votes, outcome)
-  unfold is_awarded(rules, outlook, bids)
-  if has_no_votes(bids) {
-    prove every index in 0..bids.size { bids[index].won == 0 and not bids[index].is_tied }
-    merges_nothing(rules, outlook, standings, votes, outcome)
-  }
+  if has_no_votes(bids) { merges_nothing(rules, outlook, standings, votes, outcome) }
 
   prove every cut: Cut {
     if is_cut(rules, outlook, bids, cut) { is_allocation(rules, votes, outcome) }

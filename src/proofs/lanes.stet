@@ -93,16 +93,6 @@ spec fn Best.is_best(self, bidders: [Bidder], end: Int, row: Int, k: Int) -> Boo
       })
 }
 
-spec fn Best.keeps_lane(self, before: Best, k: Int) -> Bool {
-  require 0 <= k < row_width
-
-  @votes[k] == before.votes[k]
-    and @divisor[k] == before.divisor[k]
-    and @held[k] == before.held[k]
-    and @winner[k] == before.winner[k]
-    and @level_votes[k] == before.level_votes[k]
-}
-
 spec fn Best.has_met(self, before: Best, bidder: Bidder, number: Int, row: Int, k: Int) -> Bool {
   require 0 <= row < rows, 0 <= k < row_width
 
@@ -251,18 +241,12 @@ proof fn adds_a_seat(
   claim is_in_order(rules, start, after, seats + 1)
   claim is_filled(rules, start, after, seats + 1, last, is_level)
 
-  unfold is_in_order(rules, start, before, seats)
   spec votes = before[winner].votes
   spec held = before[winner].won
-  ratios.ratios_rise(rules, 0, votes, held)
-  ratios.is_above_line(rules, votes, held, last)
-  ratios.is_above_line(rules, votes, held, last - 1)
   if held + 1 < rules.divisors.size {
-    ratios.ratios_rise(rules, 0, votes, held + 1)
     if votes > 0 { ratios.ratios_fall(rules, votes, held, held + 1) }
   }
 
-  prove has_added(start, after, seats + 1)
   prove every index in 0..after.size {
     after[index].won >= bids_above(rules, after[index].votes, last)
       and (after[index].won == start[index].won
@@ -276,15 +260,7 @@ proof fn adds_a_seat(
       ratios.is_above_line(rules, bid.votes, bid.won, last)
       ratios.is_above_line(rules, bid.votes, bid.won, last - 1)
     }
-
-    if bid.won > 0 {
-      ratios.is_above_line(rules, bid.votes, bid.won - 1, last - 1)
-    }
   }
-
-  prove after[winner].won > bids_above(rules, after[winner].votes, last)
-  unfold is_in_order(rules, start, after, seats + 1)
-  unfold is_filled(rules, start, after, seats + 1, last, is_level)
 }
 
 proof fn awards_best(

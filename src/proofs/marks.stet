@@ -10,14 +10,6 @@ spec fn ones(words: [u16], row: Int, k: Int) -> Int {
   ones(words[..words.size - rows], row, k) + Int(has_bit(words[words.size - rows + row], k))
 }
 
-proof fn counts_next(words: [u16], at: Int, row: Int, k: Int) {
-  require 0 <= row < rows, 0 <= at <= words.size - rows
-  claim ones(words[..at + rows], row, k)
-    == ones(words[..at], row, k) + Int(has_bit(words[at + row], k))
-
-  prove words[..at + rows][..at] == words[..at]
-}
-
 proof fn counts_split(words: [u16], at: Int, row: Int, k: Int) {
   require 0 <= row < rows, 0 <= at <= words.size, (words.size - at) % rows == 0
   claim ones(words, row, k) == ones(words[..at], row, k) + ones(words[at..], row, k)
@@ -26,7 +18,6 @@ proof fn counts_split(words: [u16], at: Int, row: Int, k: Int) {
   if at < words.size {
     spec rest = words[..words.size - rows]
     counts_split(rest, at, row, k)
-    prove rest[..at] == words[..at] and rest[at..] == words[at..][..words.size - at - rows]
   }
 }
 
@@ -36,10 +27,7 @@ proof fn pads_with_zeros(words: [u16], at: Int, row: Int, k: Int) {
   claim ones(words, row, k) == ones(words[..at], row, k)
   decreases words.size
 
-  if at < words.size {
-    pads_with_zeros(words[..words.size - rows], at, row, k)
-    prove words[..words.size - rows][..at] == words[..at]
-  }
+  if at < words.size { pads_with_zeros(words[..words.size - rows], at, row, k) }
 }
 
 spec fn is_full_sum(first: u16, second: u16, before: u16, digit: u16, carry: u16) -> Bool {
@@ -133,9 +121,6 @@ proof fn carries_pair(
   spec both = start[..from + 2 * vector_words]
   spec one = start[..from + vector_words]
   spec carried = after[..(pair + 1) * vector_words]
-  prove both[..from + vector_words] == one and one[..from] == start[..from]
-  prove carried[..pair * vector_words] == before[..pair * vector_words]
-    and carried[pair * vector_words..] == carries
   prove every row in 0..rows {
     every k in 0..row_width {
       ones(both, row, k) == ones(digits, row, k) + 2 * ones(carried, row, k)
@@ -146,11 +131,4 @@ proof fn carries_pair(
     counts_split(carried, pair * vector_words, row, k)
     adds_words(one[from..], both[from + vector_words..], earlier, digits, carries, row, k)
   }
-}
-
-proof fn carries_weight(sum: Int, earlier: Int, weight: Int, all: Int, carries: Int, digits: Int) {
-  require all == digits + 2 * carries, wraps_to(sum, earlier + weight * digits)
-  claim wraps_to(sum + 2 * weight * carries, earlier + weight * all)
-
-  prove weight * all == weight * digits + 2 * weight * carries
 }

@@ -97,27 +97,17 @@ spec fn has_sound_prospects(
 proof fn fewer_above_higher_line(rules: Rules, votes: [Votes], higher: Int, lower: Int) {
   require lower <= higher
   claim all_above(rules, votes, higher) <= all_above(rules, votes, lower)
-
-  prove every count in votes {
-    bids_above(rules, count, higher) <= bids_above(rules, count, lower)
-  } by {
-    ratios.more_are_above(rules, count, count, higher, lower)
-  }
 }
 
 proof fn every_bid_counts(rules: Rules, votes: [Votes], party: Int) {
   require 0 <= party < votes.size, votes[party] > 0
   claim all_above(rules, votes, 0) >= rules.divisors.size
-
-  ratios.ratios_rise(rules, 0, votes[party], rules.divisors.size - 1)
-  ratios.is_above_line(rules, votes[party], rules.divisors.size - 1, 0)
 }
 
 proof fn leaves_a_seat(rules: Rules, ranges: [Range], prospects: [Prospect], cutoff: Cutoff?) {
   require has_sound_prospects(rules, ranges, prospects, cutoff)
   claim prospects.sum(prospect => prospect.sure_seats) < rules.divisors.size
 
-  unfold has_sound_prospects(rules, ranges, prospects, cutoff)
   if cutoff is some(lines) {
     spec least = least_votes(ranges, prospects.map(prospect => prospect.chance))
     ratios.compare_seats(
@@ -159,17 +149,8 @@ proof fn chance_holds(rules: Rules, ranges: [Range], votes: [Votes], chance: Cha
   require chance.is_for(rules, ranges, party)
   claim chance is :maybe or takes_part(rules, votes, party) == (chance is :yes)
 
-  spec threshold = rules.parties[party].threshold
   spec exact = ranges.with_item_at(party, Range { low: votes[party], high: votes[party] })
   prove exact.sum(range => range.low) <= votes.sum() <= exact.sum(range => range.high)
-  spec others = votes.sum() - votes[party]
-  spec most = ranges.sum(range => range.high) - ranges[party].high
-  spec least = ranges.sum(range => range.low) - ranges[party].low
-  prove least <= others <= most
-  prove least * threshold <= others * threshold <= most * threshold
-  prove ranges[party].low * (1_000_000 - threshold)
-    <= votes[party] * (1_000_000 - threshold)
-    <= ranges[party].high * (1_000_000 - threshold)
 }
 
 // What an outlook says of one trial's bids.
@@ -190,14 +171,6 @@ pub spec fn Prospect.bounds(self, rules: Rules, votes: Votes, floor: Int, ceilin
     and (not @is_settled or bids_above(rules, votes, floor - 1) <= @sure_seats)
 }
 
-proof fn none_is_above_all(rules: Rules, votes: Votes) {
-  claim bids_above(rules, votes, 1 << 96) == 0
-
-  ratios.is_above_line(rules, votes, 0, 1 << 96)
-  ratios.cross_multiplies(votes, rules.divisors[0], 1 << 33, 1)
-  unfold ratios.ratio(1 << 33, 1)
-}
-
 pub proof fn is_bounded(outlook: Outlook, rules: Rules, votes: [Votes]) {
   require outlook.is_for(rules), outlook.covers(votes)
   claim outlook.bounds(rules, bidding_votes(rules, votes))
@@ -207,7 +180,6 @@ pub proof fn is_bounded(outlook: Outlook, rules: Rules, votes: [Votes]) {
   spec bidding = bidding_votes(rules, votes)
   spec floor = outlook.floor()
   spec ceiling = outlook.ceiling()
-  unfold has_sound_prospects(rules, ranges, prospects, outlook.cutoff)
   prove every party in 0..votes.size {
     prospects[party].bounds(rules, bidding[party], floor, ceiling)
   } by {
@@ -217,9 +189,7 @@ pub proof fn is_bounded(outlook: Outlook, rules: Rules, votes: [Votes]) {
   }
 
   if outlook.cutoff is none {
-    prove every count in bidding { bids_above(rules, count, ceiling) == 0 } by {
-      none_is_above_all(rules, count)
-    }
+    prove every count in bidding { bids_above(rules, count, ceiling) == 0 }
 
     if bidding.find_where(count => count > 0) is some(party) {
       every_bid_counts(rules, bidding, party)
@@ -259,13 +229,9 @@ proof fn wins_above_ceiling(rules: Rules, votes: [Votes], outcome: Outcome, line
     ratios.is_above_line(rules, votes[party], outcome.won[party], line)
     spec reached = won_or_tied(outcome)
     prove every b in 0..votes.size { reached[b] <= bids_above(rules, bidding[b], line) } by {
-      if reached[b] > 0 {
-        prove bid_ratio(rules, votes[b], reached[b] - 1) > line by { cases outcome.is_tied[b] }
-        ratios.is_above_line(rules, votes[b], reached[b] - 1, line)
-      }
+      if reached[b] > 0 { prove bid_ratio(rules, votes[b], reached[b] - 1) > line }
     }
 
-    allocation.sum_exceeds(reached, outcome.won, outcome.is_tied)
     ratios.compare_seats_at(rules, bidding, line, reached, party)
   }
 }
@@ -286,9 +252,8 @@ proof fn loses_below_floor(rules: Rules, votes: [Votes], outcome: Outcome, floor
     prove every b in 0..votes.size {
       outcome.won[b] >= bids_above(rules, bidding[b], floor - 1)
     } by {
-      ratios.more_are_above(rules, bidding[b], bidding[b], floor - 1, floor - 1)
       if outcome.is_qualified[b] and outcome.won[b] < rules.divisors.size {
-        prove bid_ratio(rules, votes[b], outcome.won[b]) < floor by { cases outcome.is_tied[party] }
+        prove bid_ratio(rules, votes[b], outcome.won[b]) < floor
         ratios.is_above_line(rules, votes[b], outcome.won[b], floor - 1)
       }
     }
@@ -344,27 +309,6 @@ spec fn won_in_order(rules: Rules, votes: [Votes], won: [Size], bidders: [Bidder
     }
 }
 
-proof fn adds_first_bid(
-  rules: Rules,
-  votes: [Votes],
-  won: [Size],
-  before: [Bidder],
-  after: [Bidder],
-  first: Bidder,
-) {
-  require has_next_bids(rules, votes, won, before, first.party), first.party < votes.size
-  require if votes[first.party] > 0 {
-    first.is_next_bid(rules, votes, won) and is_permutation(after, before + [first])
-  } else {
-    after == before and won.size == votes.size
-  }
-
-  claim has_next_bids(rules, votes, won, after, first.party + 1)
-
-  unfold has_next_bids(rules, votes, won, before, first.party)
-  unfold has_next_bids(rules, votes, won, after, first.party + 1)
-}
-
 proof fn finds_best_bid(rules: Rules, votes: [Votes], won: [Size], bidders: [Bidder]) {
   require has_next_bids(rules, votes, won, bidders, votes.size),
     won_in_order(rules, votes, won, bidders)
@@ -379,37 +323,20 @@ proof fn finds_best_bid(rules: Rules, votes: [Votes], won: [Size], bidders: [Bid
   }
 
   unfold has_next_bids(rules, votes, won, bidders, votes.size)
-  unfold won_in_order(rules, votes, won, bidders)
   spec line = if bidders.first() is some(best) { best.ratio.value() } else { 0 }
-  prove every at in 0..bidders.size { bidders[at].ratio.value() <= line } by {
-    first_is_best(bidders, at)
-  }
 
   prove every party in 0..votes.size { won[party] >= bids_above(rules, votes[party], line) } by {
     if won[party] < rules.divisors.size {
       ratios.is_above_line(rules, votes[party], won[party], line)
-      ratios.ratios_rise(rules, 0, votes[party], won[party])
-      if bidders.first() is some(best) { ratios.ratios_rise(rules, 0, best.ratio.votes, best.held) }
       if votes[party] > 0 {
-        prove bids_of(bidders, party) == 1
         prove any bidder in bidders { bidder.party == party }
       }
     }
   }
 
-  ratios.compare_seats(rules, votes, line, won)
   if bidders.first() is some(best) {
-    ratios.ratios_rise(rules, 0, best.ratio.votes, best.held)
     ratios.is_above_line(rules, best.ratio.votes, best.held, line - 1)
-    ratios.compare_seats_at(rules, votes, line - 1, won, best.party)
   }
-}
-
-proof fn first_is_best(bidders: [Bidder], at: Int) {
-  require is_heap(bidders, is_before), 0 <= at < bidders.size
-  claim bidders[at].ratio.value() <= bidders[0].ratio.value()
-
-  if at > 0 { first_is_best(bidders, (at - 1) / 2) }
 }
 
 proof fn awards_best_bid(
@@ -439,22 +366,13 @@ proof fn awards_best_bid(
   claim has_next_bids(rules, votes, now, after, votes.size)
     and won_in_order(rules, votes, now, after)
 
-  unfold has_next_bids(rules, votes, won, before, votes.size)
-  unfold won_in_order(rules, votes, won, before)
   spec best = winner.ratio.value()
-  prove winner.is_next_bid(rules, votes, won)
   prove every party in 0..votes.size {
     bids_of(rest, party) + Int(party == winner.party) == bids_of(before, party)
   }
 
-  prove every party in 0..votes.size {
-    bids_of(after, party) == bids_of(rest, party) + bids_of(next, party)
-  }
-
   prove bids_of(rest, winner.party) == 0
-  prove every at in 0..before.size { before[at].ratio.value() <= best } by {
-    first_is_best(before, at)
-  }
+  prove every at in 0..before.size { before[at].ratio.value() <= best }
 
   prove every bidder in rest {
     bidder.is_next_bid(rules, votes, now) and bidder.ratio.value() <= best
@@ -469,8 +387,6 @@ proof fn awards_best_bid(
   }
 
   ratios.is_above_line(rules, winner.ratio.votes, winner.held, best - 1)
-  ratios.is_above_line(rules, winner.ratio.votes, winner.held, 0)
-  ratios.ratios_rise(rules, 0, winner.ratio.votes, winner.held)
   prove every bidder in after {
     every party in 0..votes.size {
       now[party] <= bids_above(rules, votes[party], bidder.ratio.value() - 1)
@@ -478,7 +394,4 @@ proof fn awards_best_bid(
   } by {
     ratios.more_are_above(rules, votes[party], votes[party], best - 1, bidder.ratio.value() - 1)
   }
-
-  unfold has_next_bids(rules, votes, now, after, votes.size)
-  unfold won_in_order(rules, votes, now, after)
 }

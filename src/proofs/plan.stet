@@ -95,9 +95,6 @@ proof fn covers_party(plan: Plan, start: Generator, party: Int) {
   spec column = plan.counts.columns[party]
   spec portion = plan.portions[party]
   spec first = miscounts.party_start(plan.counts, start, party)
-  prove is_planned(plan.counts, plan.stages, plan.limits, party, portion)
   miscounts.errors_are_bounded(column.entries(), first, 0, portion.precincts)
   miscounts.errors_are_bounded(column.entries(), first, portion.precincts, plan.counts.names.size)
-  prove (partial_total(plan.counts, start, party, portion.precincts) - column.total).abs()
-    <= portion.allowance
 }

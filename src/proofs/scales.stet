@@ -30,9 +30,6 @@ proof fn scales_are_apart(bits: i32, span: u32, slot_size: u32, low: F32, high: 
 
   claim if bits == 0 { product(bits, low) == 0.0 }
   claim product(bits, low).abs() <= 2049.0 and product(bits, high).abs() <= 2049.0
-
-  prove F64(span) <= 4095.001 * F64(slot_size)
-  prove 0.0 < exact_scale(span, slot_size) <= 4095.01 / 4294967296.0
 }
 
 // Floats that are clearly apart stand for whole numbers in the same order.
@@ -49,19 +46,9 @@ proof fn compares_exactly(bits: i32, span: u32, slot_size: u32, halves: i16) {
 
   spec left = Int(bits) * span
   spec right = Int(halves) * slot_size
-  spec x = F64(bits) * exact_scale(span, slot_size)
-  spec half = F64(halves) * 0.5
-  if bits > 0 and halves > 0 {
-    prove if x * 0.99999999 >= half { F64(left) >= F64(right) * 2147483648.0 * 1.000000001 }
-    prove if x * 1.00000001 <= half { F64(left) <= F64(right) * 2147483648.0 * 0.999999999 }
-    floats_keep_order(left, right)
-  }
+  if bits > 0 and halves > 0 { floats_keep_order(left, right) }
 
-  if bits < 0 and halves < 0 {
-    prove if x * 0.99999999 <= half { F64(left) <= F64(right) * 2147483648.0 * 1.000000001 }
-    prove if x * 1.00000001 >= half { F64(left) >= F64(right) * 2147483648.0 * 0.999999999 }
-    floats_keep_order(left, right)
-  }
+  if bits < 0 and halves < 0 { floats_keep_order(left, right) }
 }
 
 proof fn floats_keep_order(left: Int, right: Int) {
@@ -111,18 +98,12 @@ proof fn is_nearest_error(spread: Spread, bits: i32, error: Int) {
   claim error_of(spread, bits) == error
 
   stays_in_slots(spread, bits)
-  spec size = 1 << Int(spread.shift)
-  spec slot = largest_error(spread) + error
-  spec point = (bits + (1 << 31)) * spread.span / (1 << 32) + spread.trim
-  prove slot * size <= point < (slot + 1) * size
 }
 
 proof fn stays_small(whole: Int, near: F64) {
   require whole.abs() <= 1 << 32, near.abs() <= 2049.0
   require F64(2 * whole - 1) * 0.5 <= near <= F64(2 * whole + 1) * 0.5
   claim whole.abs() <= 2050
-
-  prove F64(2 * whole - 1) <= 4098.5 and F64(2 * whole + 1) >= -4098.5
 }
 
 proof fn scales_exactly(spread: Spread, bits: i32, sum: F32) {

@@ -150,34 +150,6 @@ spec fn splits(set: LaneSet, one: LaneSet, other: LaneSet) -> Bool {
   }
 }
 
-proof fn takes_alike_below(
-  election: Election,
-  awards: Awards,
-  event: Event,
-  standings: [Standing],
-  set: LaneSet,
-  alike: LaneSet,
-  rest: LaneSet,
-  end: Int,
-) {
-  require 0 <= end <= width, splits(set, alike, rest)
-  require every lane in 0..width {
-    if has_bit(alike, lane) { awards.standings(lane) == standings }
-  }
-
-  claim lanes_showing(election, awards, event, set, end)
-    == lanes_showing(election, awards, event, rest, end)
-      + if election.means(awards.outlook, event, standings) {
-        batches.lanes_below(alike, end)
-      } else {
-        0
-      }
-
-  if end > 0 {
-    takes_alike_below(election, awards, event, standings, set, alike, rest, end - 1)
-  }
-}
-
 proof fn takes_alike(
   awards: Awards,
   standings: [Standing],
@@ -200,8 +172,6 @@ proof fn takes_alike(
             0
           }
     }
-  } by {
-    takes_alike_below(election, awards, event, standings, set, alike, rest, width)
   }
 }
 
@@ -235,7 +205,6 @@ proof fn outcome_decides(
   require is_allocation(election.rules, election.votes_in(seed, trial), outcome)
   claim election.happens(event, seed, trial) == election.shows(event, outcome)
 
-  unfold election.happens(event, seed, trial)
   prove every other: Outcome {
     if is_allocation(election.rules, election.votes_in(seed, trial), other) { other == outcome }
   } by {
@@ -318,9 +287,7 @@ proof fn counts_batch(
     Int(lane < count) == Int(has_bit(within, lane)) + Int(has_bit(strayed, lane))
   }
 
-  claim strayed != 0 or numbers_in(numbers, strayed, width).is_empty() by {
-    if strayed == 0 { skips_lanes(numbers, strayed, 0, width) }
-  }
+  claim strayed != 0 or numbers_in(numbers, strayed, width).is_empty()
 
   claim every event: Event {
     if floats_round_to_nearest() {
@@ -351,18 +318,13 @@ proof fn misses_nothing(election: Election, seed: Int, trials: TrialNumber, tall
 
   prove every trial in 1..=trials { election.happens(:trial, seed, trial) } by {
     unfold election.happens(:trial, seed, trial)
-    prove every outcome: Outcome { election.shows(:trial, outcome) } by {
-      unfold election.shows(:trial, outcome)
-    }
   }
 
-  prove tally.count(:trial) == trials
   prove every holder: Holder {
     every trial in 1..=trials {
       if election.happens(:loss(holder), seed, trial) { tally.count(:loss(holder)) > 0 }
     }
   } by {
     prove range_list(1, trials + 1)[trial - 1] == trial
-    count_range(range_list(1, trials + 1), other => election.happens(:loss(holder), seed, other))
   }
 }
