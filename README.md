@@ -64,15 +64,48 @@ Work that can't change a trial's result is left out, and no result is approximat
 - src/draws.stet draws the errors, which is nearly all of a large election's time.
 
 ## What's proved
-These hold for every answer of the plain allocation (src/allocation.stet), which gives the reported result and every example:
+The claims are beside the code, and their lemmas are in src/proofs/. They're about runs that finish: they don't say that the program never stops with an error, or runs out of memory.
+
+**The allocation** (src/allocation.stet), for the reported result and every example:
 - The seats that are won and those that are tied add up to exactly the seats available, unless no party qualifies.
 - A party qualifies just when it has a vote and reaches its threshold. Any other gets no seat, and is in no tie.
 - Each party's last seat has a strictly better claim than any qualified party's next, by ratio and then by your tie rules. So no tie is settled for you.
 - A reported tie names just the parties that are level at the front of the line, and they outnumber the seats that are left.
+- Only one outcome keeps all of these rules.
 
-For the plain way of drawing an error (src/miscounts.stet), it's proved that no count goes below zero, or moves by more than the count times its error rate, rounded up to a whole vote. So at a rate of 0, no count moves.
+**The counts** (src/counts.stet, src/miscounts.stet):
+- The packed columns hold exactly the counts and rates that were added to them, in order, and each party's total is their sum.
+- No error takes a count below zero, or moves it by more than the count times its error rate, rounded up to a whole vote.
+- A trial's counts depend only on the reported ones, their rates, the seed and the trial's number. Examples and `--replay` work out those same counts.
+- If every rate is 0, every trial has the original result.
 
-## What's only tested or checked
-- **The SIMD lanes, which run the trials, are only tested,** and so is the choice of seats and counts that they leave out. They're compared with the plain code and with a separate model, on generated elections and at the limits. test/recount.py checks the built program's trials against exact fractions.
-- On every run, each example is worked out again by the plain code, and the program stops if that doesn't find the same change.
-- Reading and storing the counts, reading the rules, the odds of each error, naming and counting the changes, the margins, the ranking of precincts and the report's text are tested.
+**The changes** (src/changes.stet): between two allocations, a seat is listed as lost or gained just when it was. Listing them can't panic, so long as some party qualified in the reported result.
+
+**The trials** (`run` in src/stress.stet): each number in the tally is what you'd get by drawing every count of every trial and allocating each one the plain way. That covers the number of trials, of those with a change or a tie, and of those with each lost seat and each change. So:
+- Every trial is counted exactly once, even one that strays from the first plan and is run again.
+- Every trial's outcome keeps the allocation's rules.
+- No seat looks safe if any trial takes it away.
+
+That goes through the sure seats, the plan's ranges, the skipped counts, the jumps, and the lanes' generators, draws and awards.
+
+### Where the proofs stop
+- **The proof about the trials supposes one fact about floats, which is only tested.** The lanes draw some errors by a multiply-add of 32-bit floats, and rely on it rounding to the nearest, as IEEE 754 says. The prover doesn't know which float has which bits. See `floats_round_to_nearest` in src/draws.stet.
+- They start once the files are read, and end at the tally. Neither the reading nor the report's text is proved.
+- They're about the errors that the generator gives. They don't say that those are random, or have the odds described above.
+- The count of each change takes the pairing of seats, and the close call that's named, from the program's own code.
+- They trust the compiler, including its SIMD code, and that work spread over cores gives a plain loop's result.
+
+## What's checked on every run
+- Each example is worked out again by the plain code, and the program stops if that doesn't find the same change.
+- Each outcome that's tallied is checked to account for every seat.
+
+## What's only tested
+- Reading the counts and the rules, storing the precincts' names, and writing a replayed trial as CSV.
+- The odds of each error.
+- Which lost seat is paired with which gained one, and which close call it's put down to.
+- Which trial is a change's example, and the order of equally common changes. So it's proved that the tally's numbers are the same on any number of cores, but only tested that the whole report is.
+- The margins, the ranking of precincts, the errors that an example says mattered most, and the report's text.
+
+The lanes are also compared with the plain code and with a separate model, on generated elections and at the limits. test/recount.py checks the built program's trials against exact fractions, with the real instructions and threads.
+
+The first `stet prove` takes several minutes, much of it to show that the sort in src/changes.stet can't panic.
