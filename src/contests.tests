@@ -20,6 +20,15 @@ test "a challenger's margin takes it past the defender, and not just level" {
   expect margin(election_of("A,200,100,0,", dhondt(3, 2)), red_against_blue) == 1
 }
 
+test "drawing level is enough if the tie rules favor the challenger" {
+  fewer_seats = Rules { ..dhondt(3, 2), tie_rule: :fewer_seats }
+  by_lot = Rules { ..dhondt(3, 2), parties: [Party {}, Party { tie_rank: 1 }, Party {}] }
+  rules = each(fewer_seats, by_lot)
+  expect allocate(rules, [200, 100, 0]).won == [1, 1, 0]
+  expect margin(election_of("A,200,99,0,", rules), red_against_blue) == 1
+  expect margin(election_of("A,201,99,0,", rules), red_against_blue) == 2
+}
+
 test "a threshold's margin is the fewest votes that cross it" {
   rules = with_green_threshold(each(0, 50_000, 333_333, 900_000))
   green = each(1, 4, 5, 6, 47, 48, 855, 900)
