@@ -3,30 +3,62 @@
 // A contest turns when a weighted sum of the party totals crosses zero. Counts err independently,
 // so that sum's variance is the sum of each precinct's part. Recounting a precinct removes its
 // part, which makes the parts a fair way to rank them.
-import ./changes { Contest }
+import ./allocation { is_ahead, takes_part }
+import ./changes { Contest, Seat }
 import ./column { Kind, block_size, escape }
 import ./miscounts { Miscounts, Trial, error_variance }
-import ./rules { million }
+import ./rules { Rules, Votes, million }
 import ./stress { Election }
 
 // Returns the fewest votes that turn the contest, if only one party's total changes. They're added
 // to a challenger or to a party below its threshold, and taken from one that has reached it.
 pub fn margin(election: Election, contest: Contest) -> Int {
-  (rules, totals) = (election.rules, election.totals)
   match contest {
-    :ratio(defender, challenger) => {
-      level =
-        totals[defender.party] * rules.divisors[challenger.held] / rules.divisors[defender.held]
-      level + 1 - totals[challenger.party]
-    }
-    :threshold(party) => {
-      // A party's own votes also count toward the total that its threshold is a share of.
-      threshold = rules.parties[party].threshold
-      spare = totals[party] * million - totals.sum() * threshold
-      per_vote = million - threshold
-      if spare < 0 { (-spare).ceil_div(per_vote) } else { min(spare / per_vote + 1, totals[party]) }
-    }
+    :ratio(defender, challenger) =>
+      votes_to_overtake(election.rules, election.totals, defender, challenger)
+    :threshold(party) => votes_to_cross(election.rules, election.totals, party)
   }
+}
+
+fn votes_to_overtake(rules: Rules, totals: [Votes], defender: Seat, challenger: Seat) -> Int {
+  require totals.size == rules.parties.size, defender.party != challenger.party
+  require defender.party < totals.size, defender.held < rules.seats(), totals[defender.party] > 0
+  require challenger.party < totals.size, challenger.held < rules.seats()
+
+  // The challenger is ahead with that many more votes, and never with fewer.
+  claim every votes: Votes {
+    is_ahead(
+      rules,
+      totals.with_item_at(challenger.party, votes),
+      challenger.party,
+      challenger.held,
+      defender.party,
+      defender.held,
+    ) == (votes >= totals[challenger.party] + result)
+  }
+
+  level = totals[defender.party] * rules.divisors[challenger.held] / rules.divisors[defender.held]
+  level + 1 - totals[challenger.party]
+}
+
+fn votes_to_cross(rules: Rules, totals: [Votes], party: Size) -> Int {
+  require totals.size == rules.parties.size, party < totals.size, totals[party] > 0
+
+  // The party is on the other side after that many votes, and never after fewer.
+  claim every votes: Votes {
+    takes_part(rules, totals.with_item_at(party, votes), party)
+      == if takes_part(rules, totals, party) {
+        votes > totals[party] - result
+      } else {
+        votes >= totals[party] + result
+      }
+  }
+
+  // A party's own votes also count toward the total that its threshold is a share of.
+  threshold = rules.parties[party].threshold
+  spare = totals[party] * million - totals.sum() * threshold
+  per_vote = million - threshold
+  if spare < 0 { (-spare).ceil_div(per_vote) } else { min(spare / per_vote + 1, totals[party]) }
 }
 
 // Returns how far one more vote for each party pushes the contest toward turning.
