@@ -3,7 +3,7 @@
 // A contest turns when a weighted sum of the party totals crosses zero. Counts err independently,
 // so that sum's variance is the sum of each precinct's part. Recounting a precinct removes its
 // part, which makes the parts a fair way to rank them.
-import ./allocation { is_ahead, takes_part }
+import ./allocation { Bid, bid, is_ahead, takes_part }
 import ./changes { Contest, Seat }
 import ./column { Kind, block_size, escape }
 import ./miscounts { Miscounts, Trial, error_variance }
@@ -37,8 +37,18 @@ fn votes_to_overtake(rules: Rules, totals: [Votes], defender: Seat, challenger: 
     ) == (votes >= totals[challenger.party] + result)
   }
 
-  level = totals[defender.party] * rules.divisors[challenger.held] / rules.divisors[defender.held]
-  level + 1 - totals[challenger.party]
+  to_match = totals[defender.party] * rules.divisors[challenger.held]
+  divisor = rules.divisors[defender.held]
+  wins_tie = level_bid(rules, challenger).beats(level_bid(rules, defender))
+  needed = if wins_tie { to_match.ceil_div(divisor) } else { to_match / divisor + 1 }
+  needed - totals[challenger.party]
+}
+
+// A bid for the seat with a ratio of 1. Only the tie rules can separate two of these, and they rank
+// them as they would at any other ratio.
+fn level_bid(rules: Rules, seat: Seat) -> Bid {
+  votes = List<Votes>.filled(rules.parties.size, rules.divisors[seat.held])
+  bid(rules, votes, seat.party, seat.held)
 }
 
 fn votes_to_cross(rules: Rules, totals: [Votes], party: Size) -> Int {
