@@ -55,6 +55,12 @@ test problem {
   "precinct,Red,Blue\nA,1"          => "a row has a different number of cells than the header, on line 2"
 }
 
+test "a second column of names or rates isn't taken for a party" {
+  expect problem("precinct,Red,error_percent,Error_Percent\nA,20,1,30")
+    == "the header has two \"error_percent\" columns"
+  expect problem("Precinct,Red,PRECINCT\nMill,20,30") == "the header has two \"precinct\" columns"
+}
+
 test "a count has to be a whole number in range" {
   cell = each("", "-1", "1.5", "1 000", "2000000001", "99999999999999999999")
   expect problem("precinct,Red\nA,{cell}")
