@@ -125,6 +125,15 @@ fn read_rows(text: Str, default_rate: ErrorRate?) -> Counts {
 pub data Columns { name: Int, rate: Int?, parties: List<Int> }
 
 pub fn read_header(edit reader: csv.Reader) -> Columns {
+  // A column holds votes just when its title isn't that of the names or the rates.
+  claim if succeeds {
+    every column, title in reader.names {
+      result.parties.has(column)
+        == not (title.equals_no_case_ascii("precinct")
+          or title.equals_no_case_ascii("error_percent"))
+    }
+  }
+
   reader.rename_columns(name => name.trim())
   header = reader.names
   name = header.find_where(title => title.equals_no_case_ascii(name_column))

@@ -1,3 +1,5 @@
+import random
+
 fn Counts.precincts(self) -> List<Precinct> {
   List.filled_by(@names.size, precinct => Precinct {
     name: @names.at(precinct),
@@ -71,4 +73,43 @@ test "an error rate has to be a percentage, and is never rounded" {
   cell = each("-1", "100.0001", "0.00001", "1%")
   expect problem("precinct,Red,error_percent\nA,1,{cell}")
     == "line 2: error_percent must be 0 to 100, with up to 4 decimal places"
+}
+
+// Titles and names that are easy to mistake for something else, or that have to be quoted.
+const odd_names: List<Text> = [
+  "precinct",
+  "Precinct ",
+  "error_percent",
+  "ERROR_PERCENT",
+  "Red",
+  " red",
+  "7",
+  "=A1",
+  "\u{feff}é",
+  "Mill, \"East\"",
+  "two\r\nlines",
+]
+
+test "whatever is read can be written for a replay, and read back the same" (seed: Int) {
+  var rng = random.new(seed), writer = csv.Writer.for_programs(',', line_ending: :lf)
+  var titles = List.filled_by(rng.between(1, 4), _ => odd_names[rng.below(odd_names.size)])
+  name_at = rng.below(titles.size + 1)
+  titles.insert(name_at, name_column)
+  for title in titles { writer.write_cell(title) }
+  writer.end_row()
+  for _ in 0..rng.between(1, 3) {
+    name = odd_names[rng.below(odd_names.size)]
+    for at in 0..titles.size {
+      writer.write_cell(if at == name_at { name } else { "{rng.below(100)}" })
+    }
+
+    writer.end_row()
+  }
+
+  counts = parse(writer.take_text(), 1) catch _ { return }
+  rows = counts.precincts()
+  votes = List.filled_by(counts.parties.size, party => rows.map(row => Votes(row.votes[party])))
+  replayed = parse(counts.csv_with(votes), 0)
+  expect replayed.parties == counts.parties
+  expect replayed.precincts() == rows.map(row => Precinct { ..row, error_rate: 0 })
 }
