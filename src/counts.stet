@@ -142,7 +142,12 @@ pub fn read_header(edit reader: csv.Reader) -> Columns {
   var parties = List<Int>()
   for column, title in header {
     if title.is_empty() { fail Invalid { message: "column {column + 1} has no name" } }
-    if column != name and column != rate { parties.push(column) }
+    if column == name or column == rate { continue }
+    if title.equals_no_case_ascii(name_column) or title.equals_no_case_ascii(rate_column) {
+      fail Invalid { message: "the header has two \"{title.lower_ascii()}\" columns" }
+    }
+
+    parties.push(column)
   }
 
   if parties.is_empty() { fail Invalid { message: "the header names no party" } }
