@@ -41,6 +41,16 @@ test "a tie that ends because a third party drops out is put down to its thresho
     == [:threshold(2), :threshold(2)]
 }
 
+test "one party can leave a tie between 2,000, within a test's time limit" {
+  reported = List<Votes>.filled(2000, 100)
+  trial = reported[..1999] + [Votes(101)]
+  tie = List.filled_by(2000, party => seat(party, 0))
+  contest = Contest.ratio(seat(0, 0), seat(1999, 0))
+  expect changes(dhondt(2000, 1000), reported, trial)
+    == [Change { from: :tie(tie), to: :party(seat(1999, 0)), contest }]
+      + List.filled(999, Change { from: :tie(tie), to: :tie(tie[..1999]), contest })
+}
+
 test "the seats are left empty if the only qualified party drops out" {
   expect changes(dhondt(1, 1), [1], [0])
     == [Change { from: :party(seat(0, 0)), to: :nobody, contest: :threshold(0) }]
