@@ -64,6 +64,27 @@ fn add_seat(edit won: [Int], edit tied_seats: Int, holder: Holder, step: Int) {
   }
 }
 
+fn expect_changes_add_up(rules: Rules, reported: [Votes], trial: [Votes]) {
+  (before, after) = (allocate(rules, reported), allocate(rules, trial))
+  if not before.is_qualified.has(true) { return }  // The program refuses such counts.
+
+  var won = before.won.map(seats => Int(seats)), tied_seats = Int(before.tied_seats)
+  found = between(rules, reported, before, after)
+  for change in found {
+    add_seat(edit won, edit tied_seats, change.from, -1)
+    add_seat(edit won, edit tied_seats, change.to, 1)
+    expect match change.contest {
+      :threshold(party) => before.is_qualified[party] != after.is_qualified[party]
+      :ratio(a, b) => not is_stronger(rules, reported, b, a)
+        and not is_stronger(rules, trial, a, b)
+        and (is_stronger(rules, reported, a, b) or is_stronger(rules, trial, b, a))
+    }
+  }
+
+  expect won == after.won.map(seats => Int(seats)) and tied_seats == after.tied_seats
+  expect found.is_empty() == (before.won == after.won and before.is_tied == after.is_tied)
+}
+
 test "the changes add up to the trial's outcome, and each contest really turned" (
   small: SmallRules,
   seed: Int,
@@ -73,23 +94,30 @@ test "the changes add up to the trial's outcome, and each contest really turned"
   for _ in 0..40 {
     reported = rules.parties.map(_ => Votes(rng.below(7)))
     trial = reported.map(votes => Votes(max(votes + rng.between(-1, 1), 0)))
-    (before, after) = (allocate(rules, reported), allocate(rules, trial))
-    if not before.is_qualified.has(true) { continue }  // The program refuses such counts.
-
-    var won = before.won.map(seats => Int(seats)), tied_seats = Int(before.tied_seats)
-    found = between(rules, reported, before, after)
-    for change in found {
-      add_seat(edit won, edit tied_seats, change.from, -1)
-      add_seat(edit won, edit tied_seats, change.to, 1)
-      expect match change.contest {
-        :threshold(party) => before.is_qualified[party] != after.is_qualified[party]
-        :ratio(a, b) => not is_stronger(rules, reported, b, a)
-          and not is_stronger(rules, trial, a, b)
-          and (is_stronger(rules, reported, a, b) or is_stronger(rules, trial, b, a))
-      }
-    }
-
-    expect won == after.won.map(seats => Int(seats)) and tied_seats == after.tied_seats
-    expect found.is_empty() == (before.won == after.won and before.is_tied == after.is_tied)
+    expect_changes_add_up(rules, reported, trial)
   }
+}
+
+const crowd = 1500
+
+// A crowd of level parties is tied for half of the seats, and one large party holds the rest.
+type Crowd = level | last_ahead | last_behind | half_ahead | large_party_out
+
+fn Crowd.votes(self) -> List<Votes> {
+  var votes = List<Votes>.filled(crowd, 100) + [Votes(50 * crowd + 50)]
+  match self {
+    :level => {}
+    :last_ahead => votes[crowd - 1] = 101
+    :last_behind => votes[crowd - 1] = 99
+    :half_ahead => votes[crowd / 2..crowd].fill(101)
+    :large_party_out => votes[crowd] = 1
+  }
+
+  votes
+}
+
+test "so they do in good time, however a very large tie begins, changes or ends" {
+  var rules = dhondt(crowd + 1, crowd)
+  rules.parties[crowd].threshold = 100_000
+  expect_changes_add_up(rules, each(Crowd.all).votes(), each(Crowd.all).votes())
 }
