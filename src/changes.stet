@@ -76,10 +76,26 @@ pub fn between(rules: Rules, reported: [Votes], before: Outcome, after: Outcome)
 
   takers = takers_of(rules, reported, before, after)
   if givers.size != takers.size { panic("both outcomes fill the same number of seats") }
-  List.filled_by(
-    givers.size,
-    at => pair(rules, before, after, givers, takers, givers[at], takers[at]),
-  )
+  if givers.is_empty() { return [] }
+
+  // Two seats can both leave a tie because of what happened to a third.
+  elsewhere = any_contest(rules, before, after, givers, takers)
+  var found = List<Change>()
+  for at, from in givers {
+    invariant found.size == at and are_paired(givers, takers, found)
+
+    // A tie is listed once for each of its seats, and a large one is too slow to search each time.
+    to = takers[at]
+    contest = if at > 0 and from == givers[at - 1] and to == takers[at - 1] {
+      found[at - 1].contest
+    } else {
+      contest_between(rules, before, after, from, to) else elsewhere
+    }
+
+    found.push(Change { from, to, contest })
+  }
+
+  found
 }
 
 // Returns the holder of each seat that was lost, weakest first.
@@ -126,29 +142,20 @@ fn sort_seats(rules: Rules, reported: [Votes], other: Outcome, order: Order, edi
   })
 }
 
-fn pair(
+fn contest_between(
   rules: Rules,
   before: Outcome,
   after: Outcome,
-  givers: [Holder],
-  takers: [Holder],
   from: Holder,
   to: Holder,
-) -> Change {
+) -> Contest? {
   proved require before.adds_up(rules), after.adds_up(rules)
-  proved require before.is_qualified.has(true), after.is_qualified.has(true)
-  proved require are_holders(before, after, givers), are_holders(after, before, takers)
-  proved require givers.has(from), takers.has(to)
+  proved require holds_only_in(before, after, from), holds_only_in(after, before, to)
   claim never panics
-  claim result.from == from and result.to == to
 
   proof finds_seats(rules, before, after, from)
   proof finds_seats(rules, after, before, to)
-
-  // Two seats can both leave a tie because of what happened to a third.
-  contest = find_contest(before, after, from.seats(), to.seats())
-    else any_contest(rules, before, after, givers, takers)
-  Change { from, to, contest }
+  find_contest(before, after, from.seats(), to.seats())
 }
 
 fn any_contest(
@@ -184,13 +191,14 @@ fn Holder.seats(self) -> List<Seat> {
   }
 }
 
+// A tie's bids are listed once, however many seats it holds.
 fn seats_of(holders: [Holder]) -> List<Seat> {
   claim never panics
   claim every seat: Seat {
     result.has(seat) == any holder in holders { holder.stands_for().has(seat) }
   }
 
-  holders.flat_map(Holder.seats)
+  Set.of(holders).keys().flat_map(Holder.seats)
 }
 
 fn is_stronger(rules: Rules, votes: [Votes], a: Seat, b: Seat) -> Bool {

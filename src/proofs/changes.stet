@@ -125,6 +125,19 @@ pub spec fn repeats_are_together(changes: [Change]) -> Bool {
   }
 }
 
+// Each change so far is from its giver to its taker, and is the one before it if those are the
+// same.
+spec fn are_paired(givers: [Holder], takers: [Holder], found: [Change]) -> Bool {
+  found.size <= givers.size
+    and found.size <= takers.size
+    and (every at, change in found { change.from == givers[at] and change.to == takers[at] })
+    and every at in 1..found.size {
+      if givers[at - 1] == givers[at] and takers[at - 1] == takers[at] {
+        found[at - 1] == found[at]
+      }
+    }
+}
+
 proof fn seats_balance(rules: Rules, before: Outcome, after: Outcome) {
   require before.adds_up(rules), after.adds_up(rules), before.is_qualified.has(true)
   claim seats_moved(before, after) - seats_moved(after, before)
