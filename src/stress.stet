@@ -3,7 +3,7 @@ part proofs/stress
 
 import masks
 import parallel
-import ./allocation { Outcome, allocate, is_allocation }
+import ./allocation { Outcome, allocate, is_allocation, takes_part }
 import ./changes { Change, Holder, has_same_seats, holds_only_in, repeats_are_together }
 import ./counts { Counts, Invalid }
 import ./batches { Batch, LaneSet, width }
@@ -42,6 +42,12 @@ pub type Election {
   claim is_allocation(@rules, @totals, @outcome) and @outcome.is_qualified.has(true)
 
 pub fn Election.new(take counts: Counts, take rules: Rules) -> Election {
+  require rules.parties.size == counts.columns.size
+
+  // It's the election that was read, which is only refused if no party takes part.
+  claim if succeeds { identical(result.counts, counts) and result.rules == rules }
+  claim succeeds == any party in 0..rules.parties.size { takes_part(rules, counts.totals(), party) }
+
   totals = counts.totals()
   outcome = allocate(rules, totals)
   if not outcome.is_qualified.has(true) {
