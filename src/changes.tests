@@ -35,6 +35,18 @@ test "a party that falls below its threshold gives up each of its seats, weakest
     .all(change => change.contest == :threshold(2))
 }
 
+test "a seat that enters or leaves a tie is paired with that tie" {
+  (strong, weak, gained, level) = (seat(0, 0), seat(1, 0), seat(2, 0), seat(3, 0))
+  tie = Holder.tie([weak, level])
+  entering = changes(dhondt(4, 2), [10, 9, 8, 7], [7, 8, 10, 8])
+  expect entering.map(change => (change.from, change.to))
+    == [(:party(strong), :party(gained)), (:party(weak), tie)]
+
+  leaving = changes(dhondt(4, 2), [10, 8, 7, 8], [7, 9, 10, 8])
+  expect leaving.map(change => (change.from, change.to))
+    == [(tie, :party(weak)), (:party(strong), :party(gained))]
+}
+
 test "a tie that ends because a third party drops out is put down to its threshold" {
   rules = Rules { ..dhondt(3, 2), parties: [Party {}, Party {}, Party { threshold: 400_000 }] }
   expect changes(rules, [30, 30, 40], [30, 30, 39]).map(change => change.contest)

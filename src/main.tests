@@ -36,6 +36,26 @@ test "replaying an example gives counts with that example's result" with scenari
   })
 }
 
+test "--seed chooses the errors, for the trials and for a replay" with scenarios {
+  with_files(example_rules, example_counts, () => {
+    seed = each(-1, 0, 2, Int.max_value())
+    reported = counts.parse(example_counts.utf8() else panic("it's text"), 0.5)
+    drawn = reported.csv_with(Miscounts.new(reported, seed).votes(8))
+    expect output_of("--error 0.5 --seed {seed} --replay 8") == drawn
+    expect output_of("--error 0.5 --seed {seed} --trials 9").contains("9 trials with seed {seed}.")
+  })
+}
+
+test "--precincts is how many are listed for a close call" with scenarios {
+  rows = List.filled_by(8, name => "{name},50,50\n").join("")
+  with_files(one_seat, "precinct,Red,Blue\n{rows}", () => {
+    most = each(1, 7, 8, Int.max_value())
+    lines = output_of("--error 10 --trials 1 --precincts {most}").lines().map(line => Text(line))
+    expect lines.count(line => line.ends_with("12.50%  50 ±5  50 ±5")) == min(most, 8)
+    expect lines.any(line => line.starts_with("The other ")) == (most < 8)
+  })
+}
+
 test "a tie in the reported counts is reported, with or without errors" with scenarios {
   with_files(one_seat, "precinct,Red,Blue,Green\nQuay,7,7,7", () => {
     expect output_of("--error 0 --trials 20") == """
