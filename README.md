@@ -26,7 +26,9 @@ Recount from the top of the list. A precinct's *doubt* is the share of that clos
     tmp/seatstress example/rules.json example/counts.csv --error 0.5 --replay 12 > tmp/trial.csv
     tmp/seatstress example/rules.json tmp/trial.csv --error 0
 
-`--help` lists the options. The exit code is 0 for a report, 1 for a mistake in a file, 2 for a wrong option or a file that can't be read, and 3 if output was lost.
+A replay is read like any other file, so this program refuses one whose errors took it past 2 billion votes, or left no party qualified.
+
+`--help` lists the options. The exit code is 0 for a report, 1 for a mistake in a file, 2 for a wrong option or a file that can't be read, 3 if output was lost, and 141 if the pipe that it prints to was closed.
 
 ## The counts
 A CSV with a `precinct` column and a column of votes for each party. Leave out totals and spoiled ballots, or they'll be taken for parties. An optional `error_percent` column gives a precinct its own rate in place of `--error`. After a recount, enter the new counts and a rate of 0.
@@ -58,6 +60,8 @@ Trials run 64 at a time, one in each SIMD lane, on all cores. The same seed give
 
 With only AVX2, they take about three times as long. `slow/loads.py FOLDER PROGRAM...` writes these elections and times builds on them.
 
+Each different outcome takes time that grows with the square of the parties in its tie, so 10,000 trials of a tie between a thousand parties take about a minute.
+
 Work that can't change a trial's result is left out, and no result is approximate:
 - src/outlook.stet finds the seats that are sure, and src/lanes.stet awards the rest one by one in each lane.
 - src/plan.stet chooses the counts that have to be drawn, and src/jumps.stet moves past the others. If a threshold is in doubt, every count is drawn.
@@ -72,14 +76,18 @@ The claims are beside the code, and their lemmas are in src/proofs/. They're abo
 - Each party's last seat has a strictly better claim than any qualified party's next, by ratio and then by your tie rules. So no tie is settled for you.
 - A reported tie names just the parties that are level at the front of the line, and they outnumber the seats that are left.
 - Only one outcome keeps all of these rules.
+- The reported result is that of the counts and rules that were read. Those are refused just when no party qualifies.
 
 **The counts** (src/counts.stet, src/miscounts.stet):
+- A column of the CSV is a party's just when its title isn't `precinct` or `error_percent`, in any case.
 - The packed columns hold exactly the counts and rates that were added to them, in order, and each party's total is their sum.
 - No error takes a count below zero, or moves it by more than the count times its error rate, rounded up to a whole vote.
 - A trial's counts depend only on the reported ones, their rates, the seed and the trial's number. Examples and `--replay` work out those same counts.
 - If every rate is 0, every trial has the original result.
 
 **The changes** (src/changes.stet): between two allocations, a seat is listed as lost or gained just when it was. Listing them can't panic, so long as some party qualified in the reported result.
+
+**The margins** (src/contests.stet): each is the fewest votes that put the challenger ahead, by ratio and then by your tie rules, or that take a party across its threshold, if no other party's total changes.
 
 **The trials** (`run` in src/stress.stet): each number in the tally is what you'd get by drawing every count of every trial and allocating each one the plain way. That covers the number of trials, of those with a change or a tie, and of those with each lost seat and each change. So:
 - Every trial is counted exactly once, even one that strays from the first plan and is run again.
@@ -90,7 +98,7 @@ That goes through the sure seats, the plan's ranges, the skipped counts, the jum
 
 ### Where the proofs stop
 - **The proof about the trials supposes one fact about floats, which is only tested.** The lanes draw some errors by a multiply-add of 32-bit floats, and rely on it rounding to the nearest, as IEEE 754 says. The prover doesn't know which float has which bits. See `floats_round_to_nearest` in src/draws.stet.
-- They start once the files are read, and end at the tally. Neither the reading nor the report's text is proved.
+- Apart from the header's titles, they start once the files are read, and they end at the tally and the margins. The rest of the reading, the options and the report's text aren't proved.
 - They're about the errors that the generator gives. They don't say that those are random, or have the odds described above.
 - The count of each change takes the pairing of seats, and the close call that's named, from the program's own code.
 - They trust the compiler, including its SIMD code, and that work spread over cores gives a plain loop's result.
@@ -100,12 +108,12 @@ That goes through the sure seats, the plan's ranges, the skipped counts, the jum
 - Each outcome that's tallied is checked to account for every seat.
 
 ## What's only tested
-- Reading the counts and the rules, storing the precincts' names, and writing a replayed trial as CSV.
+- Reading the options, the counts and the rules, storing the precincts' names, and writing a replayed trial as CSV.
 - The odds of each error.
 - Which lost seat is paired with which gained one, and which close call it's put down to.
 - Which trial is a change's example, and the order of equally common changes. So it's proved that the tally's numbers are the same on any number of cores, but only tested that the whole report is.
-- The margins, the ranking of precincts, the errors that an example says mattered most, and the report's text.
+- The ranking of precincts, the errors that an example says mattered most, and the report's text, including that each close call shows its own margin.
 
-The lanes are also compared with the plain code and with a separate model, on generated elections and at the limits. test/recount.py checks the built program's trials against exact fractions, with the real instructions and threads.
+The lanes are also compared with the plain code and with a separate model, on generated elections and at the limits. test/recount.py checks the built program's trials, margins, doubts and examples against exact fractions, with the real instructions and threads.
 
 The first `stet prove` takes several minutes, much of it to show that the sort in src/changes.stet can't panic.
