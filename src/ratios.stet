@@ -27,7 +27,6 @@ proof fn keeps_order(a: Int, a_divisor: Divisor, b: Int, b_divisor: Divisor) {
   spec x = ratio(a, a_divisor)
   spec y = ratio(b, b_divisor)
   spec both = a_divisor * b_divisor
-  prove 0 < both <= 1 << 62
   prove x * both <= a * b_divisor * (1 << 62) < (x + 1) * both
   prove y * both <= b * a_divisor * (1 << 62) < (y + 1) * both
 }
@@ -51,6 +50,7 @@ pub proof fn ratios_fall(rules: Rules, votes: Int, earlier: Int, later: Int) {
   claim earlier == later or bid_ratio(rules, votes, earlier) > bid_ratio(rules, votes, later)
 
   if earlier < later {
+    // The votes are the same, and the later divisor is larger.
     cross_multiplies(votes, rules.divisors[earlier], votes, rules.divisors[later])
   }
 }

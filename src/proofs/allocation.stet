@@ -130,17 +130,13 @@ proof fn wins_no_more(rules: Rules, votes: [Votes], one: Outcome, other: Outcome
   claim one.won[party] <= other.won[party]
 
   if one.won[party] > other.won[party] {
-    holds_at_most_all(rules, votes, one)
     holds_at_most_all(rules, votes, other)
     ratios.ratios_fall(rules, votes[party], other.won[party], one.won[party] - 1)
 
     // That bid won in one outcome, and so did all that won or tied in the other.
     prove every b in 0..votes.size { one.won[b] >= other.won[b] + Int(other.is_tied[b]) } by {
       spec held = other.won[b] + Int(other.is_tied[b]) - 1
-      if one.won[b] <= held {
-        ratios.ratios_fall(rules, votes[b], one.won[b], held)
-        prove last_rank(rules, votes, one, party) > next_rank(rules, votes, one, b)
-      }
+      if one.won[b] <= held { ratios.ratios_fall(rules, votes[b], one.won[b], held) }
     }
 
     // So the first outcome would give out more seats than there are.

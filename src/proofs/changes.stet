@@ -106,10 +106,6 @@ proof fn join_holders(
   claim are_holders(outcome, other, ties + parties) and are_holders(outcome, other, parties + ties)
 
   prove every holder: Holder {
-    parties.has(holder) == (holder is :party(seat) and sorted.has(seat))
-  }
-
-  prove every holder: Holder {
     ties.has(holder) == (holder is :tie(_) and holds_only_in(outcome, other, holder))
   }
 }

@@ -373,10 +373,6 @@ proof fn counts_around(level: [Level], seats: Int) {
   } else {
     below == seats
   }
-
-  prove level[..seats - 1].count(entry => entry.0 < key)
-      + level[..seats - 1].count(entry => entry.0 == key)
-    == seats - 1
 }
 
 proof fn tie_rules_award(
@@ -791,7 +787,6 @@ proof fn merges_cut(
   spec ties = outcome.is_tied.map(tied => Int(tied))
   sums_contenders(outlook.contenders, ties)
   prove outlook.contenders.sum(party => ties[party]) == bids.count(bid => bid.is_tied)
-  prove outcome.is_tied.count(tied => tied) == bids.count(bid => bid.is_tied)
   prove every party in 0..votes.size {
     if not outcome.is_qualified[party] { outcome.won[party] == 0 and not outcome.is_tied[party] }
   }

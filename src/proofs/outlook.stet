@@ -322,7 +322,6 @@ proof fn finds_best_bid(rules: Rules, votes: [Votes], won: [Size], bidders: [Bid
     all_above(rules, votes, 0) <= won.sum()
   }
 
-  unfold has_next_bids(rules, votes, won, bidders, votes.size)
   spec line = if bidders.first() is some(best) { best.ratio.value() } else { 0 }
 
   prove every party in 0..votes.size { won[party] >= bids_above(rules, votes[party], line) } by {
