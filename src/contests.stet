@@ -39,9 +39,48 @@ fn votes_to_overtake(rules: Rules, totals: [Votes], defender: Seat, challenger: 
 
   to_match = totals[defender.party] * rules.divisors[challenger.held]
   divisor = rules.divisors[defender.held]
-  wins_tie = level_bid(rules, challenger).beats(level_bid(rules, defender))
-  needed = if wins_tie { to_match.ceil_div(divisor) } else { to_match / divisor + 1 }
+  is_level_enough = wins_tie(rules, challenger, defender)
+  needed = if is_level_enough { to_match.ceil_div(divisor) } else { to_match / divisor + 1 }
   needed - totals[challenger.party]
+}
+
+// Returns the margin the other way: the fewest votes that the defender has to lose for the
+// challenger to be ahead, if no other party's total changes.
+pub fn votes_to_fall_behind(
+  rules: Rules,
+  totals: [Votes],
+  defender: Seat,
+  challenger: Seat,
+) -> Int {
+  require totals.size == rules.parties.size, defender.party != challenger.party
+  require defender.party < totals.size, defender.held < rules.seats()
+  require challenger.party < totals.size, challenger.held < rules.seats()
+  require totals[challenger.party] > 0
+
+  // The challenger is ahead once the defender has lost that many votes, and never before.
+  claim every votes: Votes {
+    is_ahead(
+      rules,
+      totals.with_item_at(defender.party, votes),
+      challenger.party,
+      challenger.held,
+      defender.party,
+      defender.held,
+    ) == (votes <= totals[defender.party] - result)
+  }
+
+  // No seat looks safe because it would take more votes than the defender has.
+  claim result <= totals[defender.party]
+
+  to_match = totals[challenger.party] * rules.divisors[defender.held]
+  divisor = rules.divisors[challenger.held]
+  is_level_enough = wins_tie(rules, challenger, defender)
+  most_kept = if is_level_enough { to_match / divisor } else { to_match.ceil_div(divisor) - 1 }
+  totals[defender.party] - most_kept
+}
+
+fn wins_tie(rules: Rules, seat: Seat, other: Seat) -> Bool {
+  level_bid(rules, seat).beats(level_bid(rules, other))
 }
 
 // A bid for the seat with a ratio of 1. Only the tie rules can separate two of these, and they rank
