@@ -8,7 +8,7 @@ Reruns a proportional election's seat allocation under thousands of small counti
 That prints [example/report.txt](example/report.txt): the reported result, the fragile seats, and a section like this for each close call.
 
     CLOSE CALL 2: Red seat 6 against Islanders seat 1
-    Islanders would be ahead with 5 more votes.
+    Islanders would be ahead with 5 more votes, or if Red lost 36 votes.
 
     Precinct        Doubt        Red  Islanders
     Ferry Island   45.53%     188 ±1   1,478 ±8
@@ -20,6 +20,10 @@ That prints [example/report.txt](example/report.txt): the reported result, the f
       Red        14,060 -> 14,054  6 -> 5
       Islanders    1,785 -> 1,791  0 -> 1
       ...
+
+A close call between two seats gives its margin both ways. The first figure is the fewest votes that the challenger (Islanders) would have to gain for its seat to be ahead. The second is the fewest that the defender (Red) would have to lose, which may be all of its votes. Either can be much the smaller, so read both. Each supposes that no other party's total changes, so errors in both parties' counts can turn a seat with less than either.
+
+Being ahead is by ratio, and then by your tie rules. Drawing level is enough just when those favor the challenger, and an unsettled tie isn't ahead. Both figures compare the two seats alone. They leave out thresholds, which are close calls of their own.
 
 Recount from the top of the list. A precinct's *doubt* is the share of that close call's variance that its recount would remove. To check an example, print its counts and allocate them, here or with any other tool:
 

@@ -42,7 +42,7 @@ Example: trial 8
   Postal votes  Blue   2,418 -> 2,452
 
 CLOSE CALL 2: Red seat 6 against Islanders seat 1
-Islanders would be ahead with 5 more votes.
+Islanders would be ahead with 5 more votes, or if Red lost 36 votes.
 
 Precinct        Doubt        Red  Islanders
 Ferry Island   45.53%     188 ±1   1,478 ±8
@@ -64,7 +64,7 @@ Example: trial 12
   Docks         Islanders        61 -> 62
 
 CLOSE CALL 3: Yellow seat 3 against Islanders seat 1
-Islanders would be ahead with 14 more votes.
+Islanders would be ahead with 14 more votes, or if Yellow lost 49 votes.
 
 Precinct        Doubt     Yellow  Islanders
 Ferry Island   57.56%      75 ±1   1,478 ±8

@@ -111,14 +111,16 @@ fn fragile_seats(election: Election, tally: Tally, calls: [CloseCall]) -> Text {
     + "Below, a precinct's doubt is the share of a close call's variance that its recount removes.\n"
 }
 
-// Returns a title, and a line with the margin.
+// Returns a title, and a line with the margin, which goes both ways if it's between two seats.
 fn describe_contest(election: Election, contest: Contest) -> Text {
   margin = contests.margin(election, contest)
   match contest {
     :ratio(defender, challenger) => {
       title = "{seat_name(election, defender)} against {seat_name(election, challenger)}"
       name = party_name(election, challenger.party)
-      "{title}\n{name} would be ahead with {counted(margin, "more vote")}.\n"
+      loss = contests.votes_to_fall_behind(election.rules, election.totals, defender, challenger)
+      other_way = "if {party_name(election, defender.party)} lost {counted(loss, "vote")}"
+      "{title}\n{name} would be ahead with {counted(margin, "more vote")}, or {other_way}.\n"
     }
     :threshold(party) => {
       name = party_name(election, party)

@@ -24,6 +24,16 @@ test "a share on the edge between two figures is added up in order" {
     .ends_with("The other {doubt(in_order)} of the doubt is in 31 more precincts.\n")
 }
 
+test "a margin is given both ways, with commas, and the challenger's gain first" {
+  election = Election.new(counts.parse("precinct,Large,Small\nA,990000,100500", 1), dhondt(2, 10))
+  contest = Contest.ratio(Seat { party: 1, held: 0 }, Seat { party: 0, held: 9 })
+  expect describe_contest(election, contest) == """
+    Small seat 1 against Large seat 10
+    Large would be ahead with 15,001 more votes, or if Small lost 1,501 votes.
+
+    """
+}
+
 test "every change is listed, with an example" (small: SmallRules, votes: SmallVotes, seed: Int) {
   election = small_election(small, votes, 40) else return
   miscounts = Miscounts.new(election.counts, seed)
@@ -35,5 +45,9 @@ test "every change is listed, with an example" (small: SmallRules, votes: SmallV
     expect lines.has("Example: trial {occurrences.example.trial}")
     expect contests.margin(election, change.contest) > 0
     expect not contests.bearings(election, change.contest).is_empty()
+    if change.contest is :ratio(defender, challenger) {
+      loss = contests.votes_to_fall_behind(election.rules, election.totals, defender, challenger)
+      expect 0 < loss <= election.totals[defender.party]
+    }
   }
 }

@@ -63,6 +63,14 @@ def variance(count):
     return (inner + 2 * fraction * (whole + 1) ** 2) / (2 * count * RATE + 1)
 
 
+def check_loss(rules, totals, defender, challenger, call):
+    line = rf"^{challenger[0]} would be ahead with [\d,]+ more votes?, or if {defender[0]} lost ([\d,]+) votes?\.$"
+    left = totals[defender[0]] - number(re.search(line, call, re.M)[1])
+    rival = bid(rules, challenger, totals[challenger[0]])
+    turns = [rival > bid(rules, defender, votes) for votes in (left + 1, left)]
+    assert left >= 0 and turns == [False, True], (rules, totals, call)
+
+
 def check_margin(rules, totals, call):
     """Returns what one vote for each party counts for in the close call."""
     margin = number(re.search(r"([\d,]+) (more )?vote", call)[1])
@@ -70,6 +78,7 @@ def check_margin(rules, totals, call):
         defender, challenger = (title[1], int(title[2])), (title[3], int(title[4]))
         to_beat = bid(rules, defender, totals[title[1]])
         turns = [bid(rules, challenger, totals[title[3]] + n) > to_beat for n in (margin - 1, margin)]
+        check_loss(rules, totals, defender, challenger, call)
         weights = {title[1]: -1 / divisor(rules, defender), title[3]: 1 / divisor(rules, challenger)}
     else:
         party = re.match(r"\d+: (\w) and its", call)[1]
