@@ -37,6 +37,8 @@ A replay is read like any other file, so this program refuses one whose errors t
 ## The counts
 A CSV with a `precinct` column and a column of votes for each party. Leave out totals and spoiled ballots, or they'll be taken for parties. An optional `error_percent` column gives a precinct its own rate in place of `--error`. After a recount, enter the new counts and a rate of 0.
 
+Names are compared as they're spelled, so **a precinct that's repeated in another spelling is counted twice**, even if only its case or a no-break space differs.
+
 In each trial, every count moves up or down by a random whole number. At 0.5%, a count of 1,000 is equally likely to be anything from 995 to 1,005. For a count of 100, that rate is only half a vote, so 99 and 101 are each half as likely as 100. The errors are independent, so **a fault that leans one way in many precincts isn't covered**, and a seat that no trial changes could still be wrong.
 
 ## The rules

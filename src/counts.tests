@@ -57,6 +57,11 @@ test problem {
   "precinct,Red,Blue\nA,1"          => "a row has a different number of cells than the header, on line 2"
 }
 
+test "a precinct that's repeated in another spelling is counted twice" {
+  other = each("mill lane", "Mill\u{a0}Lane", "Mill Lane\u{a0}")
+  expect parse("precinct,Red\nMill Lane,10\n{other},10", 1).totals() == [20]
+}
+
 test "a second column of names or rates isn't taken for a party" {
   expect problem("precinct,Red,error_percent,Error_Percent\nA,20,1,30")
     == "the header has two \"error_percent\" columns"

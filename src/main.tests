@@ -115,6 +115,18 @@ test "each failure has its message and exit code" with scenarios {
   })
 }
 
+test "a replay past the limit on votes is printed, but refused when it's read back" with scenarios {
+  with_files(one_seat, "precinct,Large,Small\nNorth,1999999990,1", () => {
+    replay = output_of("--error 100 --replay 40")
+    expect replay == "precinct,Large,Small\nNorth,3280959208,1\n"
+    write_file("counts.csv", replay)
+    expect run_command("rules.json counts.csv --error 0") == refusal(
+      1,
+      "counts.csv: line 2: the votes for Large must be a whole number from 0 to 2,000,000,000, not \"3280959208\"",
+    )
+  })
+}
+
 test "a reader that goes away ends the tool with 141" with scenarios {
   with_files(one_seat, "precinct,Red\nQuay,1", () => {
     process = start_command("rules.json counts.csv --error 0 --trials 1")
