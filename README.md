@@ -93,7 +93,9 @@ The claims are beside the code, and their lemmas are in src/proofs/. They're abo
 
 **The changes** (src/changes.stet): between two allocations, a seat is listed as lost or gained just when it was. Listing them can't panic, so long as some party qualified in the reported result.
 
-**The margins** (src/contests.stet): each is the fewest votes that put the challenger ahead, by ratio and then by your tie rules, or that take a party across its threshold, if no other party's total changes.
+**The margins** (src/contests.stet), if no other party's total changes:
+- The challenger's gain and the defender's loss are each enough to put the challenger ahead, by ratio and then by your tie rules, and no fewer votes are. The loss is never more than the defender has.
+- A threshold's margin is the fewest votes that take the party across it.
 
 **The trials** (`run` in src/stress.stet): each number in the tally is what you'd get by drawing every count of every trial and allocating each one the plain way. That covers the number of trials, of those with a change or a tie, and of those with each lost seat and each change. So:
 - Every trial is counted exactly once, even one that strays from the first plan and is run again.
@@ -118,7 +120,7 @@ That goes through the sure seats, the plan's ranges, the skipped counts, the jum
 - The odds of each error.
 - Which lost seat is paired with which gained one, and which close call it's put down to.
 - Which trial is a change's example, and the order of equally common changes. So it's proved that the tally's numbers are the same on any number of cores, but only tested that the whole report is.
-- The ranking of precincts, the errors that an example says mattered most, and the report's text, including that each close call shows its own margin.
+- The ranking of precincts, the errors that an example says mattered most, and the report's text, including that each close call shows its own figures, in the right order.
 
 The lanes are also compared with the plain code and with a separate model, on generated elections and at the limits. test/recount.py checks the built program's trials, margins, doubts and examples against exact fractions, with the real instructions and threads.
 

@@ -55,14 +55,7 @@ pub fn Bid.beats(self, other: Bid) -> Bool {
 
 // The claims' own definition of one bid coming before another: party a's bid when it holds
 // `a_held` seats, against party b's when it holds `b_held`.
-pub spec fn is_ahead(
-  rules: Rules,
-  votes: [Votes],
-  a: Int,
-  a_held: Int,
-  b: Int,
-  b_held: Int,
-) -> Bool {
+pub spec fn is_ahead(rules: Rules, votes: [Int], a: Int, a_held: Int, b: Int, b_held: Int) -> Bool {
   difference = votes[a] * rules.divisors[b_held] - votes[b] * rules.divisors[a_held]
   if difference != 0 { return difference > 0 }
   if rules.tie_rule == :more_votes and votes[a] != votes[b] { return votes[a] > votes[b] }

@@ -25,11 +25,12 @@ fn votes_to_overtake(rules: Rules, totals: [Votes], defender: Seat, challenger: 
   require defender.party < totals.size, defender.held < rules.seats(), totals[defender.party] > 0
   require challenger.party < totals.size, challenger.held < rules.seats()
 
-  // The challenger is ahead with that many more votes, and never with fewer.
-  claim every votes: Votes {
+  // The challenger is ahead with that many more votes, and never with fewer. `votes` is any Int,
+  // as it may take more than an election can have.
+  claim every votes: Int {
     is_ahead(
       rules,
-      totals.with_item_at(challenger.party, votes),
+      totals.map(total => Int(total)).with_item_at(challenger.party, votes),
       challenger.party,
       challenger.held,
       defender.party,

@@ -29,6 +29,13 @@ test "drawing level is enough if the tie rules favor the challenger" {
   expect margin(election_of("A,201,99,0,", rules), red_against_blue) == 2
 }
 
+test "a challenger may need more votes than an election can have" {
+  rules = Rules { ..dhondt(3, 2), divisors: [1, max_divisor] }
+  contest = Contest.ratio(Seat { party: 0, held: 0 }, Seat { party: 1, held: 1 })
+  expect margin(election_of("A,1000000000,1000000000,0,", rules), contest)
+    == 1_999_999_999_000_000_001
+}
+
 // The votes that Red has to lose for Blue's first seat to be ahead of its second.
 fn reds_loss(rules: Rules, red: Votes, blue: Votes) -> Int {
   votes_to_fall_behind(
