@@ -14,6 +14,8 @@ None.
 8. The same files, options and seed give the same report, on any number of cores.
 9. Each of the two figures in a close call between seats is enough to put the challenger ahead, and one vote fewer isn't.
 10. The same files, options and seed give the same trials, fragile seats and examples as they did before margins were given both ways.
+11. If the recount that a plan asks for confirms those counts, no errors within the limits in any K other precincts can change a seat, or make or break a tie.
+12. A call's figure in a plan is exact: its example turns it, and no errors in fewer precincts can.
 
 ## Other rules that a user would notice
 - A close call between two seats gives the fewest votes that the challenger would have to gain, and then the fewest that the defender would have to lose, which may be all of them. Each supposes that no other party's total changes.
@@ -37,3 +39,7 @@ None.
 - Shares of votes and of trials are rounded down, so 4.999% never shows as 5.00%.
 - There's no default error rate. A precinct with none is refused, as is a blank count, a repeated precinct, a second `precinct` or `error_percent` column in any case, or an unknown name in the rules.
 - Changing one precinct's counts or rate leaves the other precincts' errors as they were, for the same seed. Reordering rows or columns doesn't.
+- `--plan` runs no trials. `--trials`, `--seed` and `--precincts` have no effect on it, but a value that's out of range is still refused.
+- In a plan, a party that errors leave with no votes no longer qualifies, even if its threshold is 0 or no other party has a vote.
+- A plan's example turns its call, which needn't move that call's seat. For one, a party that qualifies may still win nothing.
+- With `--plan`, `--replay` takes the number of a call that's shown for that K. Those numbers have no commas, as a close call's don't.
