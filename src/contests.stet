@@ -80,7 +80,7 @@ pub fn votes_to_fall_behind(
   totals[defender.party] - most_kept
 }
 
-fn wins_tie(rules: Rules, seat: Seat, other: Seat) -> Bool {
+pub fn wins_tie(rules: Rules, seat: Seat, other: Seat) -> Bool {
   level_bid(rules, seat).beats(level_bid(rules, other))
 }
 
