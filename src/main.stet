@@ -5,9 +5,11 @@ import system
 import ./counts { Counts, ErrorRate, Invalid }
 import ./miscounts { Miscounts }
 import ./quick_counts
+import ./recount { Recount }
 import ./report
 import ./rules_file
 import ./stress { Election, TrialNumber }
+import ./swings { Limits }
 
 // Reruns a seat allocation under small counting errors, to show where a recount could matter.
 data Options {
@@ -18,12 +20,13 @@ data Options {
   seed: Int = 1,                 // the same seed gives the same trials
   precincts: AtLeastOne = 5,     // how many precincts to list for each close call
   replay: TrialNumber?,          // print this trial's counts as CSV, in place of the report
+  plan: AtLeastOne?,             // run no trials, and plan a recount against errors in K precincts
 }
 
 type AtLeastOne = Int where it >= 1
 
 Options is cli.Cli {
-  rules as "RULES", counts as "COUNTS", error as "--error PERCENT"
+  rules as "RULES", counts as "COUNTS", error as "--error PERCENT", plan as "--plan K"
 }
 
 fn read_counts(path: Path, default_rate: ErrorRate?) -> Counts {
@@ -43,6 +46,10 @@ fn load(options: Options) -> Election {
 }
 
 fn run(election: Election, options: Options) -> Text {
+  if options.plan is some(most_wrong) {
+    return report.write_plan(election, Recount.new(Limits.new(election), most_wrong))
+  }
+
   miscounts = Miscounts.new(election.counts, options.seed)
   if options.replay is some(number) { return election.counts.csv_with(miscounts.votes(number)) }
 

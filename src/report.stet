@@ -7,6 +7,7 @@ import ./changes { Change, Contest, Holder, Seat, tied_bids }
 import ./contests
 import ./counts { Percent }
 import ./miscounts { Miscounts, Trial, largest_error }
+import ./recount { Recount }
 import ./stress { Election }
 import ./tally { Occurrences, Tally }
 
@@ -29,6 +30,44 @@ pub fn write(election: Election, miscounts: Miscounts, tally: Tally, max_precinc
   })
 
   sections.join("\n")
+}
+
+pub fn write_plan(election: Election, recount: Recount) -> Text {
+  heading = "RECOUNT PLAN\nAgainst errors in any {counted(recount.most_wrong, "precinct")}.\n"
+  tables = if recount.calls.is_empty() {
+    "No errors within the limits can change a seat.\n"
+  } else {
+    "{plan_calls(election, recount)}\n{plan_list(election, recount)}"
+  }
+
+  "{reported_result(election)}\n{heading}\n{tables}"
+}
+
+fn plan_calls(election: Election, recount: Recount) -> Text {
+  var rows: List<List<Text>> = [["Call", "Precincts", "Contest"]]
+  for at, call in recount.calls {
+    rows.push(["{at + 1}", call.figure.with_commas(), contest_name(election, call.contest)])
+  }
+
+  unicode.format_table(rows, [:right, :right])
+}
+
+fn plan_list(election: Election, recount: Recount) -> Text {
+  if recount.listings.is_empty() { return "No recount is needed.\n" }
+  var rows: List<List<Text>> = [["Precinct", "Votes", "Call"]], total = 0
+  for listing in recount.listings {
+    votes = election.counts.columns.sum(column => column.at(listing.precinct).count())
+    rows.push([
+      election.counts.names.at(listing.precinct),
+      votes.with_commas(),
+      "{listing.call + 1}",
+    ])
+    total += votes
+  }
+
+  precincts = counted(recount.listings.size, "precinct")
+  "Recount {precincts}, with {counted(total, "vote")} ({share(total, election.totals.sum())}).\n"
+    + unicode.format_table(rows, [:left, :right, :right])
 }
 
 fn close_calls(tally: Tally) -> List<CloseCall> {
@@ -113,10 +152,10 @@ fn fragile_seats(election: Election, tally: Tally, calls: [CloseCall]) -> Text {
 
 // Returns a title, and a line with the margin, which goes both ways if it's between two seats.
 fn describe_contest(election: Election, contest: Contest) -> Text {
+  title = contest_name(election, contest)
   margin = contests.margin(election, contest)
   match contest {
     :ratio(defender, challenger) => {
-      title = "{seat_name(election, defender)} against {seat_name(election, challenger)}"
       name = party_name(election, challenger.party)
       loss = contests.votes_to_fall_behind(election.rules, election.totals, defender, challenger)
       other_way = "if {party_name(election, defender.party)} lost {counted(loss, "vote")}"
@@ -130,7 +169,7 @@ fn describe_contest(election: Election, contest: Contest) -> Text {
         "qualify with {counted(margin, "more vote")}"
       }
 
-      "{name} and {its_threshold(election, party)}\n{name} would {turn}.\n"
+      "{title}\n{name} would {turn}.\n"
     }
   }
 }
@@ -261,6 +300,14 @@ fn party_name(election: Election, party: Size) -> Text {
 
 fn seat_name(election: Election, seat: Seat) -> Text {
   "{party_name(election, seat.party)} seat {seat.held + 1}"
+}
+
+fn contest_name(election: Election, contest: Contest) -> Text {
+  match contest {
+    :ratio(defender, challenger) =>
+      "{seat_name(election, defender)} against {seat_name(election, challenger)}"
+    :threshold(party) => "{party_name(election, party)} and {its_threshold(election, party)}"
+  }
 }
 
 fn holder_name(election: Election, holder: Holder) -> Text {
