@@ -3,6 +3,7 @@ import parallel
 import ./allocation { Outcome }
 import ./changes { Contest, Seat }
 import ./ranking { fewest_to_turn }
+import ./rules { Votes }
 import ./swings { Limits, swing_to_turn }
 
 // `figure` is the fewest precincts whose errors can turn the contest.
@@ -21,6 +22,13 @@ pub fn shown(limits: Limits, most_wrong: Int) -> List<Call> {
 fn call_of(limits: Limits, contest: Contest) -> Call? {
   precincts = try fewest_to_turn(limits.swings(contest), swing_to_turn(limits.election, contest))
   Call { contest, figure: precincts.size }
+}
+
+// Returns counts that turn the call, as `votes[party][precinct]`.
+pub fn example(limits: Limits, call: Call) -> List<List<Votes>> {
+  needed = swing_to_turn(limits.election, call.contest)
+  precincts = fewest_to_turn(limits.swings(call.contest), needed) else panic("a call can turn")
+  limits.leaning(call.contest, precincts)
 }
 
 // Lists them by the first party, with its threshold first, and then by the second party.

@@ -2,6 +2,7 @@
 import cli
 import io
 import system
+import ./calls
 import ./counts { Counts, ErrorRate, Invalid }
 import ./miscounts { Miscounts }
 import ./quick_counts
@@ -19,7 +20,7 @@ data Options {
   trials: TrialNumber = 10_000,  // how many trials to run
   seed: Int = 1,                 // the same seed gives the same trials
   precincts: AtLeastOne = 5,     // how many precincts to list for each close call
-  replay: TrialNumber?,          // print this trial's counts as CSV, in place of the report
+  replay: TrialNumber?,          // print this trial's counts as CSV, or with --plan this call's
   plan: AtLeastOne?,             // run no trials, and plan a recount against errors in K precincts
 }
 
@@ -45,10 +46,18 @@ fn load(options: Options) -> Election {
   Election.new(reported, rules)
 }
 
+data NoSuchCall { number: Int }
+
+fn run_plan(election: Election, most_wrong: AtLeastOne, replay: Int?) -> Text {
+  limits = Limits.new(election)
+  number = replay else return report.write_plan(election, Recount.new(limits, most_wrong))
+  shown = calls.shown(limits, most_wrong)
+  call = shown.get(number - 1) else fail NoSuchCall { number }
+  election.counts.csv_with(calls.example(limits, call))
+}
+
 fn run(election: Election, options: Options) -> Text {
-  if options.plan is some(most_wrong) {
-    return report.write_plan(election, Recount.new(Limits.new(election), most_wrong))
-  }
+  if options.plan is some(most_wrong) { return run_plan(election, most_wrong, options.replay) }
 
   miscounts = Miscounts.new(election.counts, options.seed)
   if options.replay is some(number) { return election.counts.csv_with(miscounts.votes(number)) }
@@ -66,7 +75,10 @@ fn main() -> u8 {
     }
   }
 
-  output = run(election, options)
+  output = run(election, options) catch e {
+    return io.report(2, "seatstress: --replay: this plan has no call {e.number}")
+  }
+
   io.with_stdout(add => add(output)) catch e {
     return io.report(3, "seatstress: output was lost: {e}")
   }

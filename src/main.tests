@@ -764,6 +764,15 @@ test "a plan guards against a party that could qualify" with scenarios {
       East      3,650     1
 
       """
+    expect output_of("--error 2 --plan 2 --replay 1") == """
+      precinct,Red,Blue,Green
+      North,500,300,100
+      East,1960,1568,51
+      South,980,784,133
+      West,900,700,100
+      Hill,882,793,113
+
+      """
   })
 }
 
@@ -784,5 +793,27 @@ test "--plan takes any whole number from 1 up" with scenarios {
       run = run_command("rules.json counts.csv --error 1 --plan {wrong}")
       expect run.exit_code == 2 and run.stdout == "" and run.stderr.contains("--plan")
     }
+  })
+}
+
+test "a plan's example between seats moves only those two parties, and turns the seat"
+    with scenarios {
+  with_files(example_rules, example_counts, () => {
+    replay = output_of("--error 0.5 --plan 2 --replay 1 --trials 7 --seed 9")
+    expect replay.contains("\nDocks,2210,870,330,214,61\nFerry Island,187,240,75,31,1486\n")
+    write_file("counts.csv", replay)
+    expect output_of("--error 0 --plan 1").contains("\nIslanders   1,793   4.85%      1\n")
+  })
+}
+
+test "only a call that the plan shows can be replayed" with scenarios {
+  rows = "precinct,Red,Blue\nNorth,150,150\nEast,200,180\nSouth,100,100\nWest,170,160\n"
+  with_files(`{"seats": 3, "divisors": "dhondt"}`, rows, () => {
+    expect run_command("rules.json counts.csv --error 4 --plan 1 --replay 2")
+      == refusal(2, "--replay: this plan has no call 2")
+    expect run_command("rules.json counts.csv --error 0 --plan 1 --replay 1")
+      == refusal(2, "--replay: this plan has no call 1")
+    zero = run_command("rules.json counts.csv --error 4 --plan 1 --replay 0")
+    expect zero.exit_code == 2 and zero.stderr.contains("--replay")
   })
 }

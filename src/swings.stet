@@ -6,7 +6,7 @@ import ./changes { Contest, Seat }
 import ./column { Column }
 import ./contests { wins_tie }
 import ./miscounts { largest_error }
-import ./rules { million }
+import ./rules { Votes, million }
 import ./stress { Election }
 
 // The most that each count can be off by, as `by_party[party][precinct]`, and each precinct's sum.
@@ -51,6 +51,28 @@ pub fn Limits.swings(self, contest: Contest) -> List<Int> {
         (million - share) * own[precinct] + share * (@of_all[precinct] - own[precinct])
       })
     }
+  }
+}
+
+// Returns the counts as `votes[party][precinct]`, if these precincts lean against the contest by
+// their full limits.
+pub fn Limits.leaning(self, contest: Contest, precincts: [Int]) -> List<List<Votes>> {
+  var leans = List.filled(@election.counts.names.size, false)
+  for precinct in precincts { leans[precinct] = true }
+  List.filled_by(@by_party.size, party => {
+    (column, way) = (@election.counts.columns[party], direction(@election, contest, party))
+    List.filled_by(leans.size, precinct => {
+      error = if leans[precinct] { way * @by_party[party][precinct] } else { 0 }
+      Votes(column.at(precinct).count() + error)
+    })
+  })
+}
+
+// Which way a party's counts move to turn the contest: 1 for up, -1 for down, or 0 if they stay.
+fn direction(election: Election, contest: Contest, party: Size) -> Int {
+  match contest {
+    :ratio(defender, challenger) => Int(party == challenger.party) - Int(party == defender.party)
+    :threshold(own) => if (party == own) == election.outcome.is_qualified[own] { -1 } else { 1 }
   }
 }
 

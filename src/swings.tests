@@ -57,3 +57,15 @@ test "the largest swing fits" {
   election = election_of("A,1,1999999999,0,100", rules)
   expect Limits.new(election).swings(red_against_blue) == [4_000_000_000_000_000_000 - 1]
 }
+
+test "counts lean by their full limits, and only in the chosen precincts" {
+  election = election_of("A,200,100,30,\nB,10,10,10,", with_green_threshold(each(50_000, 200_000)))
+  limits = Limits.new(election)
+  expect limits.leaning(red_against_blue, [0]) == [[180, 10], [110, 10], [30, 10]]
+  expect limits.leaning(:threshold(2), [1])
+    == if election.outcome.is_qualified[2] {
+      [[200, 11], [100, 11], [30, 9]]
+    } else {
+      [[200, 9], [100, 9], [30, 11]]
+    }
+}
