@@ -1,9 +1,11 @@
 #!/usr/bin/env python3
 # Runs the built program, $PROGRAM, on a national election with the default 10,000 trials: 100,000
-# precincts, 20 parties and 630 seats. The last party is put just above its threshold.
+# precincts, 20 parties and 630 seats. The last party is put just above its threshold. Then it
+# plans a recount of that election.
 import json
 import os
 import random
+import re
 import subprocess
 import time
 
@@ -25,3 +27,19 @@ print(f"10,000 trials took {time.monotonic() - start:.1f} s")
 
 assert "P20 and its 5% threshold\nP20 would drop out if it lost 1 vote.\n" in report, report
 assert "P20 seat 1 -> " in report and "Example: trial " in report, report
+
+# At 50% nearly every call can turn, and a plan against errors in all precincts shows them all.
+for error, most_wrong in [("1", "100"), ("50", "100000")]:
+    start = time.monotonic()
+    options = [*command[:-1], error, "--plan", most_wrong]
+    plan = subprocess.check_output(options, text=True)
+    replay = subprocess.check_output([*options, "--replay", "1"], text=True)
+    took = time.monotonic() - start
+    print(f"A plan against {most_wrong} precincts and its example took {took:.1f} s")
+
+    assert re.search(r"^ +\d+ +1  P20 and its 5% threshold$", plan, re.M), plan[:4000]
+    listed = re.findall(r"^Precinct (\d+) ", plan, re.M)
+    assert f"Recount {len(set(listed)):,} precincts, " in plan and len(set(listed)) == len(listed) > 99_000
+    with open("counts.csv") as file:
+        assert len(set(replay.splitlines()) - set(file.read().splitlines())) == 1
+    assert took < 30, "a national plan should take seconds at most"
