@@ -1,39 +1,100 @@
 // Chooses precincts by their swings in one contest. `swings` has an item for each precinct, and the
 // contest turns once they add up to `needed`.
+part proofs/ranking
+
+pub type Swing = Int where it >= 0
+
+// Claims write a set of precincts as a mark for each. Any past the end are unmarked.
+pub spec fn is_marked(marks: [Bool], precinct: Int) -> Bool { marks.get(precinct) else false }
+
+pub spec fn marks_for(size: Int, precincts: [Int]) -> [Bool] {
+  opaque
+
+  claim result.size == max(size, 0)
+  claim every precinct in 0..size { result[precinct] == precincts.has(precinct) }
+
+  range_list(0, size).map(precinct => precincts.has(precinct))
+}
+
+// The sum of the marked precincts' amounts.
+pub spec fn sum_in(amounts: [Int], marks: [Bool]) -> Int {
+  opaque
+
+  range_list(0, amounts.size).sum(precinct => amount_if(amounts, marks, precinct))
+}
+
+// No `most_wrong` precincts, apart from the listed ones, can turn the contest.
+pub spec fn falls_short(swings: [Int], needed: Int, most_wrong: Int, is_listed: [Bool]) -> Bool {
+  opaque
+
+  every is_wrong: [Bool] {
+    if is_choice(is_wrong, swings.size, most_wrong, is_listed) { sum_in(swings, is_wrong) < needed }
+  }
+}
+
+pub spec fn is_choice(is_wrong: [Bool], size: Int, most_wrong: Int, is_listed: [Bool]) -> Bool {
+  is_wrong.size == size
+    and is_wrong.count(wrong => wrong) <= most_wrong
+    and every precinct in 0..size { not (is_wrong[precinct] and is_marked(is_listed, precinct)) }
+}
 
 // Orders the precincts by swing, largest first. Those with equal swings stay in order.
-fn ranked(swings: [Int], take precincts: List<Int>) -> List<Int> {
+fn ranked(swings: [Swing], take precincts: List<Int>) -> List<Int> {
+  proved require every precinct in precincts { 0 <= precinct < swings.size }
+  claim is_permutation(result, old precincts) and is_ranked(swings, result)
+
   precincts.sort_by_int(precinct => -swings[precinct])
+  prove every precinct in precincts { 0 <= precinct < swings.size }
+  prove every later in 0..precincts.size {
+    every earlier in 0..later { swings[precincts[earlier]] >= swings[precincts[later]] }
+  }
+
   precincts
 }
 
 // Returns the fewest precincts that turn the contest, in order of rank, or none if all can't.
-pub fn fewest_to_turn(swings: [Int], needed: Int) -> List<Int>? {
+pub fn fewest_to_turn(swings: [Swing], needed: Int) -> List<Int>? {
+  claim (result is none) == (swings.sum() < needed)
+  claim if result is some(chosen) {
+    sum_in(swings, marks_for(swings.size, chosen)) >= needed
+      and falls_short(swings, needed, chosen.size - 1, [])
+  }
+
   if swings.sum() < needed { return none }
   var precincts = ranked(swings, List.filled_by(swings.size, precinct => precinct))
   var taken = 0, reach = 0
   while reach < needed {
+    invariant 0 <= taken <= precincts.size and reach == sum_of(swings, precincts[..taken])
+    invariant taken == 0 or sum_of(swings, precincts[..taken - 1]) < needed
+
     reach += swings[precincts[taken]]
     taken += 1
   }
 
+  prove is_permutation(precincts, range_list(0, swings.size))
+  proof are_fewest(swings, needed, precincts, taken)
   precincts.truncate(taken)
   precincts
 }
 
 // Returns the highest-ranked precincts that have to be listed as well, so that no `most_wrong` of
 // those left can turn the contest.
-pub fn more_to_list(swings: [Int], needed: Int, most_wrong: Int, is_listed: [Bool]) -> List<Int> {
+pub fn more_to_list(swings: [Swing], needed: Int, most_wrong: Int, is_listed: [Bool]) -> List<Int> {
   require needed > 0, most_wrong > 0, is_listed.size == swings.size
+  claim falls_short(swings, needed, most_wrong, with_marks(is_listed, result))
 
   unlisted =
     List.filled_by(swings.size, precinct => precinct).filter(precinct => not is_listed[precinct])
+  prove unlisted == unlisted_in(is_listed)
   var precincts = ranked(swings, unlisted)
 
   // The worst that's left is the next `most_wrong` precincts, from `taken` up to `end`.
   var taken = 0, end = min(most_wrong, precincts.size)
   var reach = precincts[..end].sum(precinct => swings[precinct])
   while reach >= needed {
+    invariant 0 <= taken <= end and end == min(taken + most_wrong, precincts.size)
+    invariant reach == sum_of(swings, precincts[taken..end])
+
     reach -= swings[precincts[taken]]
     taken += 1
     if end < precincts.size {
@@ -42,6 +103,18 @@ pub fn more_to_list(swings: [Int], needed: Int, most_wrong: Int, is_listed: [Boo
     }
   }
 
+  proof rest_falls_short(swings, needed, most_wrong, is_listed, precincts, taken)
   precincts.truncate(taken)
   precincts
+}
+
+pub spec fn with_marks(marks: [Bool], precincts: [Int]) -> [Bool] {
+  opaque
+
+  claim result.size == marks.size
+  claim every precinct in 0..marks.size {
+    result[precinct] == (marks[precinct] or precincts.has(precinct))
+  }
+
+  range_list(0, marks.size).map(precinct => is_marked(marks, precinct) or precincts.has(precinct))
 }

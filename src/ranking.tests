@@ -11,7 +11,8 @@ test "swings are ranked exactly, even where floats would be equal" {
 }
 
 test "precincts are listed for as long as enough of the rest can turn the contest" {
-  (swings, none_listed) = ([3, 9, 0, 5, 3], [false; 5])
+  swings: List<Swing> = [3, 9, 0, 5, 3]
+  none_listed = [false; 5]
   expect more_to_list(swings, 15, 2, none_listed) == []
   expect more_to_list(swings, 14, 2, none_listed) == [1]
   expect more_to_list(swings, 7, 2, none_listed) == [1, 3]

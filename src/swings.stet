@@ -6,6 +6,7 @@ import ./changes { Contest, Seat }
 import ./column { Column }
 import ./contests { wins_tie }
 import ./miscounts { largest_error }
+import ./ranking { Swing }
 import ./rules { Votes, million }
 import ./stress { Election }
 
@@ -34,7 +35,7 @@ fn limits_in(column: Column) -> List<Int> {
 }
 
 // Returns how far each precinct pushes the contest, if its counts lean by their full limits.
-pub fn Limits.swings(self, contest: Contest) -> List<Int> {
+pub fn Limits.swings(self, contest: Contest) -> List<Swing> {
   rules = @election.rules
   match contest {
     :ratio(defender, challenger) => {

@@ -1,0 +1,118 @@
+// Why no choice of precincts swings more than as many of the highest-ranked ones.
+part of ranking
+
+spec fn amount_at(amounts: [Int], precinct: Int) -> Int { amounts.get(precinct) else 0 }
+
+spec fn amount_if(amounts: [Int], marks: [Bool], precinct: Int) -> Int {
+  if is_marked(marks, precinct) { amount_at(amounts, precinct) } else { 0 }
+}
+
+spec fn sum_of(swings: [Swing], precincts: [Int]) -> Int {
+  precincts.sum(precinct => amount_at(swings, precinct))
+}
+
+spec fn marked_sum(swings: [Swing], marks: [Bool], precincts: [Int]) -> Int {
+  precincts.sum(precinct => amount_if(swings, marks, precinct))
+}
+
+spec fn marked_count(marks: [Bool], precincts: [Int]) -> Int {
+  precincts.count(precinct => is_marked(marks, precinct))
+}
+
+spec fn is_ranked(swings: [Swing], precincts: [Int]) -> Bool {
+  every later in 0..precincts.size {
+    every earlier in 0..later {
+      amount_at(swings, precincts[earlier]) >= amount_at(swings, precincts[later])
+    }
+  }
+}
+
+spec fn unlisted_in(is_listed: [Bool]) -> [Int] {
+  range_list(0, is_listed.size).filter(precinct => not is_marked(is_listed, precinct))
+}
+
+proof fn leaders_swing_most(swings: [Swing], is_wrong: [Bool], precincts: [Int], leaders: Int) {
+  require is_ranked(swings, precincts)
+  require marked_count(is_wrong, precincts) <= leaders <= precincts.size
+  claim marked_sum(swings, is_wrong, precincts) <= sum_of(swings, precincts[..leaders])
+  decreases precincts.size
+
+  if leaders < precincts.size {
+    spec last = precincts.size - 1
+    spec fewer = leaders - Int(is_marked(is_wrong, precincts[last]))
+    leaders_swing_most(swings, is_wrong, precincts[..last], fewer)
+  }
+}
+
+proof fn counts_marks(marks: [Bool], size: Int) {
+  require 0 <= size <= marks.size
+  claim marked_count(marks, range_list(0, size)) == marks[..size].count(mark => mark)
+}
+
+// Each precinct makes one mark at most.
+pub proof fn marks_are_few(size: Int, precincts: [Int]) {
+  require size >= 0
+  claim marks_for(size, precincts).count(mark => mark) <= precincts.size
+  decreases precincts.size
+
+  if precincts.last() is some(last) {
+    spec earlier = precincts[..precincts.size - 1]
+    marks_are_few(size, earlier)
+    prove marks_for(size, precincts)
+      == if 0 <= last < size {
+        marks_for(size, earlier).with_item_at(last, true)
+      } else {
+        marks_for(size, earlier)
+      }
+  }
+}
+
+proof fn are_fewest(swings: [Swing], needed: Int, precincts: [Int], taken: Int) {
+  require is_permutation(precincts, range_list(0, swings.size)), is_ranked(swings, precincts)
+  require 0 <= taken <= precincts.size
+  require sum_of(swings, precincts[..taken]) >= needed
+  require taken == 0 or sum_of(swings, precincts[..taken - 1]) < needed
+  claim sum_in(swings, marks_for(swings.size, precincts[..taken])) >= needed
+  claim falls_short(swings, needed, taken - 1, [])
+
+  spec marks = marks_for(swings.size, precincts[..taken])
+  prove sum_in(swings, marks) == marked_sum(swings, marks, precincts)
+  prove marked_sum(swings, marks, precincts[..taken]) == sum_of(swings, precincts[..taken])
+  prove marked_sum(swings, marks, precincts[taken..]) >= 0
+  prove every is_wrong: [Bool] {
+    if is_choice(is_wrong, swings.size, taken - 1, []) { sum_in(swings, is_wrong) < needed }
+  } by {
+    counts_marks(is_wrong, swings.size)
+    prove sum_in(swings, is_wrong) == marked_sum(swings, is_wrong, precincts)
+    leaders_swing_most(swings, is_wrong, precincts, taken - 1)
+  }
+}
+
+proof fn rest_falls_short(
+  swings: [Swing],
+  needed: Int,
+  most_wrong: Int,
+  is_listed: [Bool],
+  precincts: [Int],
+  taken: Int,
+) {
+  require is_listed.size == swings.size, most_wrong > 0, 0 <= taken <= precincts.size
+  require is_permutation(precincts, unlisted_in(is_listed)), is_ranked(swings, precincts)
+  require sum_of(swings, precincts[taken..min(taken + most_wrong, precincts.size)]) < needed
+  claim falls_short(swings, needed, most_wrong, with_marks(is_listed, precincts[..taken]))
+
+  spec rest = precincts[taken..]
+  prove every is_wrong: [Bool] {
+    if is_choice(is_wrong, swings.size, most_wrong, with_marks(is_listed, precincts[..taken])) {
+      sum_in(swings, is_wrong) < needed
+    }
+  } by {
+    counts_marks(is_wrong, swings.size)
+    prove sum_in(swings, is_wrong) == marked_sum(swings, is_wrong, unlisted_in(is_listed))
+    prove marked_count(is_wrong, unlisted_in(is_listed)) <= most_wrong
+    prove marked_count(is_wrong, precincts) <= most_wrong
+    prove marked_sum(swings, is_wrong, precincts[..taken]) == 0
+    prove sum_in(swings, is_wrong) == marked_sum(swings, is_wrong, rest)
+    leaders_swing_most(swings, is_wrong, rest, min(most_wrong, rest.size))
+  }
+}
