@@ -116,3 +116,28 @@ proof fn rest_falls_short(
     leaders_swing_most(swings, is_wrong, rest, min(most_wrong, rest.size))
   }
 }
+
+pub proof fn sums_by_last(amounts: [Int], marks: [Bool]) {
+  spec last = amounts.size - 1
+  claim sum_in(amounts, marks)
+    == if last < 0 {
+      0
+    } else {
+      sum_in(amounts[..last], marks) + if is_marked(marks, last) { amounts[last] } else { 0 }
+    }
+}
+
+pub proof fn sums_combine(both: [Int], a: Int, first: [Int], b: Int, second: [Int], marks: [Bool]) {
+  require first.size == both.size, second.size == both.size
+  require every at in 0..both.size { both[at] == a * first[at] + b * second[at] }
+  claim sum_in(both, marks) == a * sum_in(first, marks) + b * sum_in(second, marks)
+  decreases both.size
+
+  sums_by_last(both, marks)
+  sums_by_last(first, marks)
+  sums_by_last(second, marks)
+  if both.size > 0 {
+    spec last = both.size - 1
+    sums_combine(both[..last], a, first[..last], b, second[..last], marks)
+  }
+}
