@@ -1,18 +1,48 @@
 // The calls of a recount plan. While none of them turns, every seat and tie stays as it is.
+part proofs/calls
+
 import parallel
 import ./allocation { Outcome }
 import ./changes { Contest, Seat }
-import ./ranking { fewest_to_turn }
+import ./ranking { falls_short, fewest_to_turn, marks_for, sum_in }
 import ./rules { Votes }
-import ./swings { Limits, swing_to_turn }
+import ./stress { Election }
+import ./swings {
+  Limits, exact_swing_to_turn, is_contest, is_within_limits, swing_to_turn, totals_of, turns,
+  wrong_precincts,
+}
 
 // `figure` is the fewest precincts whose errors can turn the contest.
 pub data Call { contest: Contest, figure: Size }
 
+// No errors within the limits turn the call in fewer precincts than its figure.
+pub spec fn takes_its_figure(election: Election, call: Call) -> Bool {
+  opaque
+
+  counts = election.counts
+  is_contest(election, call.contest) and every votes: [List<Votes>] {
+    if is_within_limits(counts, votes) and turns(election, call.contest, totals_of(counts, votes)) {
+      wrong_precincts(counts, votes).count(wrong => wrong) >= call.figure
+    }
+  }
+}
+
 // Returns the calls that errors in `most_wrong` precincts can turn, or else the closest one alone.
 pub fn shown(limits: Limits, most_wrong: Int) -> List<Call> {
+  claim every call in result {
+    takes_its_figure(limits.election, call) and has_figure(limits, call)
+  }
+
   var calls =
     parallel.map(contests_of(limits), contest => call_of(limits, contest)).filter_map(call => call)
+  prove every call in calls {
+    is_contest(limits.election, call.contest) and has_figure(limits, call)
+  }
+
+  prove every call in calls { takes_its_figure(limits.election, call) } by {
+    figure_is_least(limits, call)
+  }
+
   calls.sort_by_int(call => call.figure)
   calls.truncate(max(calls.count(call => call.figure <= most_wrong), 1))
   calls
@@ -20,21 +50,40 @@ pub fn shown(limits: Limits, most_wrong: Int) -> List<Call> {
 
 // Returns none if nothing can turn the contest.
 fn call_of(limits: Limits, contest: Contest) -> Call? {
+  claim match result {
+    some(call) => call.contest == contest and has_figure(limits, call)
+    none => is_safe(limits, contest)
+  }
+
   precincts = try fewest_to_turn(limits.swings(contest), swing_to_turn(limits.election, contest))
+  proof finds_figure(limits, contest, precincts)
   Call { contest, figure: precincts.size }
 }
 
 // Returns counts that turn the call, as `votes[party][precinct]`.
 pub fn example(limits: Limits, call: Call) -> List<List<Votes>> {
+  proved require is_contest(limits.election, call.contest), has_figure(limits, call)
+
+  // It turns the call, with errors within the limits in as many precincts as the figure.
+  spec counts = limits.election.counts
+  claim is_within_limits(counts, result)
+    and turns(limits.election, call.contest, totals_of(counts, result))
+    and wrong_precincts(counts, result).count(wrong => wrong) == call.figure
+
   needed = swing_to_turn(limits.election, call.contest)
   precincts = fewest_to_turn(limits.swings(call.contest), needed) else panic("a call can turn")
-  limits.leaning(call.contest, precincts)
+  votes = limits.leaning(call.contest, precincts)
+  proof example_turns(limits, call, precincts, votes)
+  votes
 }
 
 // Lists them by the first party, with its threshold first, and then by the second party.
 fn contests_of(limits: Limits) -> List<Contest> {
+  claim every contest in result { is_contest(limits.election, contest) }
+
   outcome = limits.election.outcome
   var contests = List<Contest>()
+  proof allocation.allocation_is_ranked(limits.election.rules, limits.election.totals, outcome)
   for party in 0..outcome.won.size {
     if last_seat(outcome, party) is some(last) {
       contests.push(:threshold(party))
