@@ -33,6 +33,17 @@ pub fn shown(limits: Limits, most_wrong: Int) -> List<Call> {
     takes_its_figure(limits.election, call) and has_figure(limits, call)
   }
 
+  // A call is only left out if that many precincts can't turn it.
+  claim every contest: Contest {
+    if is_call(limits, contest) and not holds(limits, contest, most_wrong, []) {
+      any call in result { call.contest == contest }
+    }
+  }
+
+  claim every contest: Contest {
+    if result.is_empty() and is_call(limits, contest) { is_safe(limits, contest) }
+  }
+
   var calls =
     parallel.map(contests_of(limits), contest => call_of(limits, contest)).filter_map(call => call)
   prove every call in calls {
@@ -44,7 +55,15 @@ pub fn shown(limits: Limits, most_wrong: Int) -> List<Call> {
   }
 
   calls.sort_by_int(call => call.figure)
+  spec all = calls
+  prove every contest: Contest {
+    if is_call(limits, contest) and not is_safe(limits, contest) {
+      any call in all { call.contest == contest }
+    }
+  }
+
   calls.truncate(max(calls.count(call => call.figure <= most_wrong), 1))
+  proof keeps_near_calls(limits, most_wrong, all, calls.size)
   calls
 }
 
@@ -79,15 +98,24 @@ pub fn example(limits: Limits, call: Call) -> List<List<Votes>> {
 
 // Lists them by the first party, with its threshold first, and then by the second party.
 fn contests_of(limits: Limits) -> List<Contest> {
-  claim every contest in result { is_contest(limits.election, contest) }
+  claim every contest: Contest { result.has(contest) == is_call(limits, contest) }
 
   outcome = limits.election.outcome
   var contests = List<Contest>()
   proof allocation.allocation_is_ranked(limits.election.rules, limits.election.totals, outcome)
   for party in 0..outcome.won.size {
+    invariant every contest: Contest {
+      contests.has(contest) == (is_call(limits, contest) and first_party(contest) < party)
+    }
+
     if last_seat(outcome, party) is some(last) {
       contests.push(:threshold(party))
       for rival, held in outcome.won {
+        invariant every contest: Contest {
+          contests.has(contest)
+            == (is_call(limits, contest) and comes_before(contest, party, rival))
+        }
+
         if rival != party and outcome.is_qualified[rival] {
           contests.push(:ratio(last, Seat { party: rival, held }))
         }
@@ -109,9 +137,18 @@ fn last_seat(outcome: Outcome, party: Size) -> Seat? {
 // Says whether an unqualified party's first seat could catch any last seat, with errors in all
 // precincts. A party with no votes can't gain any.
 fn could_take_a_seat(limits: Limits, party: Size) -> Bool {
+  proved require limits.election.outcome.won.get(party) == 0,
+    limits.election.outcome.is_tied.get(party) == false
+  claim result == may_catch_up(limits, party)
+
   election = limits.election
+  proof allocation.allocation_is_ranked(election.rules, election.totals, election.outcome)
   if election.totals[party] == 0 { return false }
   for holder in 0..election.totals.size {
+    invariant every last: Seat {
+      if last.party < holder { not may_catch(limits, last, party) }
+    }
+
     last = last_seat(election.outcome, holder) else continue
     contest = Contest.ratio(last, Seat { party, held: 0 })
     if limits.swings(contest).sum() >= swing_to_turn(election, contest) { return true }

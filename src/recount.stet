@@ -1,7 +1,16 @@
 // One list of precincts to recount, against errors that lean one way.
-import ./calls { Call }
-import ./ranking { more_to_list }
-import ./swings { Limits, swing_to_turn }
+part proofs/recount
+
+import ./allocation { Outcome, is_ahead, is_allocation, takes_part }
+import ./calls { Call, has_last_seat, holds, is_call, takes_its_figure }
+import ./changes { Contest, Seat, has_same_seats }
+import ./ranking { more_to_list, with_marks }
+import ./ratios { rank }
+import ./rules { Votes }
+import ./stress { Election }
+import ./swings {
+  Limits, is_contest, is_within_limits, is_wrong, swing_to_turn, totals_of, turns, wrong_precincts,
+}
 
 // A precinct, and the position of the call that put it on the list.
 pub data Listing { precinct: Size, call: Size }
@@ -9,18 +18,68 @@ pub data Listing { precinct: Size, call: Size }
 // It guards against errors in any `most_wrong` precincts.
 pub data Recount { most_wrong: Int, calls: List<Call>, listings: List<Listing> }
 
+// These counts could be the true ones, after the recount has confirmed the listed precincts.
+pub spec fn Recount.allows(self, election: Election, votes: [List<Votes>]) -> Bool {
+  is_within_limits(election.counts, votes)
+    and wrong_precincts(election.counts, votes).count(wrong => wrong) <= @most_wrong
+    and every listing in @listings { not is_wrong(election.counts, votes, listing.precinct) }
+}
+
+// Allocating these counts gives each party the seats that were reported, and leaves the same tie.
+pub spec fn has_reported_seats(election: Election, votes: [List<Votes>]) -> Bool {
+  opaque
+
+  is_within_limits(election.counts, votes) and every outcome: Outcome {
+    if is_allocation(election.rules, totals_of(election.counts, votes), outcome) {
+      has_same_seats(election.outcome, outcome)
+    }
+  }
+}
+
 pub fn Recount.new(limits: Limits, most_wrong: Int) -> Recount {
   require most_wrong > 0
+  spec election = limits.election
+  claim result.most_wrong == most_wrong
+  claim every call in result.calls { takes_its_figure(election, call) }
+
+  // No errors that the recount could miss change a seat, or make or break a tie.
+  claim every votes: [List<Votes>] {
+    if result.allows(election, votes) { has_reported_seats(election, votes) }
+  }
+
+  // If there are no calls, nor do errors in any number of precincts.
+  claim every votes: [List<Votes>] {
+    if result.calls.is_empty() and is_within_limits(election.counts, votes) {
+      has_reported_seats(election, votes)
+    }
+  }
 
   shown = calls.shown(limits, most_wrong)
   var listings = List<Listing>(), is_listed = List.filled(limits.election.counts.names.size, false)
   for at, call in shown {
+    invariant is_listed.size == election.counts.names.size and marks_listings(listings, is_listed)
+    invariant every done in 0..at { holds(limits, shown[done].contest, most_wrong, is_listed) }
+
     needed = swing_to_turn(limits.election, call.contest)
-    for precinct in more_to_list(limits.swings(call.contest), needed, most_wrong, is_listed) {
+    more = more_to_list(limits.swings(call.contest), needed, most_wrong, is_listed)
+    spec before = is_listed
+    for added, precinct in more {
+      invariant is_listed == with_marks(before, more[..added])
+        and marks_listings(listings, is_listed)
+
       listings.push(Listing { precinct, call: at })
       is_listed[precinct] = true
     }
+
+    prove is_listed == with_marks(before, more)
+    prove holds(limits, call.contest, most_wrong, is_listed)
+    prove every done in 0..at { holds(limits, shown[done].contest, most_wrong, is_listed) } by {
+      calls.still_holds(limits, shown[done].contest, most_wrong, before, most_wrong, is_listed)
+    }
   }
 
-  Recount { most_wrong, calls: shown, listings }
+  recount = Recount { most_wrong, calls: shown, listings }
+  proof keeps_seats(limits, recount, is_listed)
+  proof if recount.calls.is_empty() { needs_no_recount(limits) }
+  recount
 }

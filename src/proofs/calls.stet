@@ -111,3 +111,94 @@ proof fn example_turns(limits: Limits, call: Call, precincts: [Int], votes: [Lis
   swings.leaning_turns(limits, call.contest, marks, votes)
   figure_is_least(limits, call)
 }
+
+pub spec fn has_last_seat(outcome: Outcome, party: Int) -> Bool {
+  (outcome.won.get(party) else 0) > 0 or ranking.is_marked(outcome.is_tied, party)
+}
+
+pub spec fn may_catch(limits: Limits, last: Seat, party: Size) -> Bool {
+  contest = Contest.ratio(last, Seat { party, held: 0 })
+  is_contest(limits.election, contest) and not is_safe(limits, contest)
+}
+
+pub spec fn may_catch_up(limits: Limits, party: Size) -> Bool {
+  opaque
+
+  any last: Seat { may_catch(limits, last, party) }
+}
+
+// The contest is one of a plan's calls, unless nothing can turn it.
+pub spec fn is_call(limits: Limits, contest: Contest) -> Bool {
+  outcome = limits.election.outcome
+  is_contest(limits.election, contest) and match contest {
+    :ratio(_, next) => ranking.is_marked(outcome.is_qualified, next.party)
+    :threshold(party) => has_last_seat(outcome, party)
+      or (not ranking.is_marked(outcome.is_qualified, party) and may_catch_up(limits, party))
+  }
+}
+
+spec fn first_party(contest: Contest) -> Int {
+  match contest {
+    :ratio(last, _) => last.party
+    :threshold(party) => party
+  }
+}
+
+spec fn comes_before(contest: Contest, party: Int, rival: Int) -> Bool {
+  match contest {
+    :ratio(last, next) => last.party < party or (last.party == party and next.party < rival)
+    :threshold(own) => own <= party
+  }
+}
+
+pub proof fn safe_holds(limits: Limits, contest: Contest, most_wrong: Int, is_listed: [Bool]) {
+  require is_contest(limits.election, contest), is_safe(limits, contest)
+  claim holds(limits, contest, most_wrong, is_listed)
+
+  spec amounts = limits.exact_swings(contest)
+  swings.no_swing_is_negative(limits, contest)
+  prove every marks: [Bool] { sum_in(amounts, marks) <= amounts.sum() } by {
+    ranking.sums_to_at_most_all(amounts, marks)
+  }
+}
+
+proof fn near_calls_lead(calls: [Call], most_wrong: Int, at: Int) {
+  require every later in 0..calls.size {
+    every earlier in 0..later { calls[earlier].figure <= calls[later].figure }
+  }
+
+  require 0 <= at < calls.size, calls[at].figure <= most_wrong
+  claim at < calls.count(call => call.figure <= most_wrong)
+
+  prove calls[..at + 1].count(call => call.figure <= most_wrong) == at + 1
+}
+
+proof fn keeps_near_calls(limits: Limits, most_wrong: Int, calls: [Call], kept: Int) {
+  require every call in calls { has_figure(limits, call) }
+  require every later in 0..calls.size {
+    every earlier in 0..later { calls[earlier].figure <= calls[later].figure }
+  }
+
+  require calls.count(call => call.figure <= most_wrong) <= kept <= calls.size
+  require every contest: Contest {
+    if is_call(limits, contest) and not is_safe(limits, contest) {
+      any call in calls { call.contest == contest }
+    }
+  }
+
+  claim every contest: Contest {
+    if is_call(limits, contest) and not holds(limits, contest, most_wrong, []) {
+      any call in calls[..kept] { call.contest == contest }
+    }
+  } by {
+    if is_safe(limits, contest) { safe_holds(limits, contest, most_wrong, []) }
+    if calls.find_where(call => call.contest == contest) is some(at) {
+      if calls[at].figure > most_wrong {
+        still_holds(limits, contest, calls[at].figure - 1, [], most_wrong, [])
+      }
+
+      near_calls_lead(calls, most_wrong, at)
+      prove calls[..kept][at].contest == contest
+    }
+  }
+}

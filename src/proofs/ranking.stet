@@ -141,3 +141,12 @@ pub proof fn sums_combine(both: [Int], a: Int, first: [Int], b: Int, second: [In
     sums_combine(both[..last], a, first[..last], b, second[..last], marks)
   }
 }
+
+pub proof fn sums_to_at_most_all(amounts: [Int], marks: [Bool]) {
+  require every amount in amounts { amount >= 0 }
+  claim sum_in(amounts, marks) <= amounts.sum()
+  decreases amounts.size
+
+  sums_by_last(amounts, marks)
+  if amounts.size > 0 { sums_to_at_most_all(amounts[..amounts.size - 1], marks) }
+}

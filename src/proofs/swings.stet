@@ -456,3 +456,25 @@ pub proof fn leaning_turns(limits: Limits, contest: Contest, marks: [Bool], vote
     :threshold(party) => threshold_turns(election, party, reaches, totals)
   }
 }
+
+pub proof fn no_swing_is_negative(limits: Limits, contest: Contest) {
+  require is_contest(limits.election, contest)
+  claim every swing in limits.exact_swings(contest) { swing >= 0 }
+
+  prove every precinct in 0..limits.of_all.size { limits.swing_in(contest, precinct) >= 0 } by {
+    prove every column in limits.by_party { (column.get(precinct) else 0) >= 0 }
+    if contest is :threshold(party) {
+      prove limit_at(limits.by_party, party, precinct) <= limit_of_all(limits.by_party, precinct)
+    }
+  }
+}
+
+pub proof fn no_votes_stay_none(limits: Limits, votes: [List<Votes>], party: Int) {
+  spec counts = limits.election.counts
+
+  require is_within_limits(counts, votes), 0 <= party < votes.size
+
+  claim if limits.election.totals[party] == 0 { totals_of(counts, votes)[party] == 0 }
+
+  totals_stay_in_reach(limits, votes, wrong_precincts(counts, votes))
+}

@@ -1,0 +1,245 @@
+// Why the seats stay as they are while no call turns.
+part of recount
+
+spec fn marks_listings(listings: [Listing], is_listed: [Bool]) -> Bool {
+  every precinct in 0..is_listed.size {
+    if is_listed[precinct] {
+      any listing in listings { listing.precinct == precinct }
+    }
+  }
+}
+
+spec fn last_held(outcome: Outcome, party: Int) -> Int {
+  outcome.won[party] + Int(outcome.is_tied[party]) - 1
+}
+
+// The party with a last seat still takes part, and that seat still stands against the rival's next.
+spec fn stands_against(election: Election, totals: [Votes], party: Int, rival: Int) -> Bool {
+  (rules, outcome) = (election.rules, election.outcome)
+  (last, next) = (last_held(outcome, party), outcome.won[rival])
+  last < rules.divisors.size
+    and next < rules.divisors.size
+    and if outcome.is_tied[party] and outcome.is_tied[rival] {
+      rank(rules, party, totals[party], last) >= rank(rules, rival, totals[rival], next)
+    } else {
+      rank(rules, party, totals[party], last) > rank(rules, rival, totals[rival], next)
+    }
+}
+
+spec fn seats_stand(election: Election, totals: [Votes]) -> Bool {
+  every party in 0..totals.size {
+    if has_last_seat(election.outcome, party) {
+      takes_part(election.rules, totals, party) and every rival in 0..totals.size {
+        if rival != party and takes_part(election.rules, totals, rival) {
+          stands_against(election, totals, party, rival)
+        }
+      }
+    }
+  }
+}
+
+// Then the reported seats and ties are an allocation of the new totals, and there's only one.
+proof fn standing_seats_stay(election: Election, totals: [Votes], outcome: Outcome) {
+  spec (rules, reported) = (election.rules, election.outcome)
+
+  require totals.size == election.totals.size, is_allocation(rules, totals, outcome)
+  require allocation.is_ranked(rules, election.totals, reported), seats_stand(election, totals)
+
+  claim has_same_seats(reported, outcome)
+
+  allocation.allocation_is_ranked(rules, totals, outcome)
+  allocation.holds_at_most_all(rules, election.totals, reported)
+  spec same = Outcome { ..reported, is_qualified: outcome.is_qualified }
+  prove any party in 0..totals.size { has_last_seat(reported, party) }
+  prove allocation.fills_seats(rules, totals, same)
+  prove every a in 0..totals.size {
+    every b in 0..totals.size {
+      if same.won[a] > 0 and same.is_qualified[b] and same.won[b] < rules.divisors.size {
+        allocation.last_rank(rules, totals, same, a) > allocation.next_rank(rules, totals, same, b)
+      }
+    }
+  } by {
+    if same.won[a] < rules.divisors.size {
+      ratios.ratios_fall(rules, totals[a], same.won[a] - 1, same.won[a])
+    }
+
+    if a != b { prove stands_against(election, totals, a, b) }
+  }
+
+  prove every a in 0..totals.size {
+    every b in 0..totals.size {
+      if same.is_tied[a] and same.is_qualified[b] {
+        allocation.next_rank(rules, totals, same, a) >= allocation.next_rank(rules, totals, same, b)
+          and same.is_tied[b]
+            == (allocation.next_rank(rules, totals, same, a)
+              == allocation.next_rank(rules, totals, same, b))
+      }
+    }
+  } by {
+    if a != b { prove stands_against(election, totals, a, b) }
+    if a != b and same.is_tied[b] { prove stands_against(election, totals, b, a) }
+  }
+
+  allocation.ranked_is_allocation(rules, totals, same)
+  allocation.has_one_allocation(rules, totals, same, outcome)
+}
+
+spec fn no_call_turns(limits: Limits, totals: [Votes]) -> Bool {
+  every contest: Contest {
+    if is_call(limits, contest) and has_divisors(limits.election, contest) {
+      not turns(limits.election, contest, totals)
+    }
+  }
+}
+
+// Every contest's seats do, as `seats_exist` shows.
+spec fn has_divisors(election: Election, contest: Contest) -> Bool {
+  if contest is :ratio(last, next) {
+    max(last.held, next.held) < election.rules.divisors.size
+  } else {
+    true
+  }
+}
+
+proof fn unturned_seat_stands(election: Election, totals: [Votes], last: Seat, next: Seat) {
+  require totals.size == election.totals.size, is_contest(election, :ratio(last, next))
+  require last.held < election.rules.divisors.size, next.held < election.rules.divisors.size
+  require election.rules.parties.size == totals.size, totals[last.party] > 0, totals[next.party] > 0
+  require not turns(election, :ratio(last, next), totals)
+  claim stands_against(election, totals, last.party, next.party)
+
+  allocation.ranks_order_bids(election.rules, totals, last.party, last.held, next.party, next.held)
+  allocation.ranks_order_bids(election.rules, totals, next.party, next.held, last.party, last.held)
+  unfold turns(election, :ratio(last, next), totals)
+}
+
+proof fn stands_against_rival(limits: Limits, votes: [List<Votes>], party: Size, rival: Size) {
+  spec (election, outcome) = (limits.election, limits.election.outcome)
+
+  require is_within_limits(election.counts, votes), party < votes.size, rival < votes.size
+  require allocation.is_ranked(election.rules, election.totals, outcome)
+
+  spec totals = totals_of(election.counts, votes)
+
+  require no_call_turns(limits, totals), party != rival, has_last_seat(outcome, party)
+  require totals[party] > 0, takes_part(election.rules, totals, rival)
+
+  claim stands_against(election, totals, party, rival)
+
+  swings.no_votes_stay_none(limits, votes, rival)
+  allocation.holds_at_most_all(election.rules, election.totals, outcome)
+  spec last = Seat { party, held: last_held(outcome, party) }
+  spec next = Seat { party: rival, held: outcome.won[rival] }
+  spec contest = Contest.ratio(last, next)
+  prove is_contest(election, contest)
+  if outcome.is_qualified[rival] {
+    prove is_call(limits, contest)
+  } else {
+    // The rival has crossed its threshold, so that wasn't a call, and it can't catch any seat.
+    prove turns(election, :threshold(rival), totals)
+    prove not is_call(limits, :threshold(rival))
+    prove not calls.may_catch(limits, last, rival)
+    calls.safe_holds(limits, contest, election.counts.names.size, [])
+    calls.stays_unturned(limits, contest, election.counts.names.size, [], votes)
+  }
+
+  swings.seats_exist(election, last, next)
+  unturned_seat_stands(election, totals, last, next)
+}
+
+proof fn unturned_seats_stand(limits: Limits, votes: [List<Votes>]) {
+  spec election = limits.election
+
+  require is_within_limits(election.counts, votes)
+  require allocation.is_ranked(election.rules, election.totals, election.outcome)
+
+  spec totals = totals_of(election.counts, votes)
+
+  require no_call_turns(limits, totals)
+
+  claim seats_stand(election, totals)
+
+  prove every party in 0..totals.size {
+    if has_last_seat(election.outcome, party) { takes_part(election.rules, totals, party) }
+  } by {
+    prove is_call(limits, :threshold(party))
+    unfold turns(election, :threshold(party), totals)
+  }
+
+  prove every party in 0..totals.size {
+    every rival in 0..totals.size {
+      if has_last_seat(election.outcome, party)
+          and rival != party
+          and takes_part(election.rules, totals, rival) {
+        stands_against(election, totals, party, rival)
+      }
+    }
+  } by {
+    stands_against_rival(limits, votes, party, rival)
+  }
+}
+
+proof fn keeps_seats(limits: Limits, recount: Recount, is_listed: [Bool]) {
+  spec (election, most_wrong) = (limits.election, recount.most_wrong)
+
+  require marks_listings(recount.listings, is_listed)
+  require every call in recount.calls { holds(limits, call.contest, most_wrong, is_listed) }
+  require every contest: Contest {
+    if is_call(limits, contest) and not holds(limits, contest, most_wrong, []) {
+      any call in recount.calls { call.contest == contest }
+    }
+  }
+
+  claim every votes: [List<Votes>] {
+    if recount.allows(election, votes) { has_reported_seats(election, votes) }
+  } by {
+    spec totals = totals_of(election.counts, votes)
+    spec is_wrong_at = wrong_precincts(election.counts, votes)
+    allocation.allocation_is_ranked(election.rules, election.totals, election.outcome)
+    prove ranking.is_choice(is_wrong_at, election.counts.names.size, most_wrong, is_listed)
+    prove every contest: Contest {
+      if is_call(limits, contest) { not turns(election, contest, totals) }
+    } by {
+      if holds(limits, contest, most_wrong, []) {
+        calls.still_holds(limits, contest, most_wrong, [], most_wrong, is_listed)
+      }
+
+      calls.stays_unturned(limits, contest, most_wrong, is_listed, votes)
+    }
+
+    unturned_seats_stand(limits, votes)
+    prove every outcome: Outcome {
+      if is_allocation(election.rules, totals, outcome) {
+        has_same_seats(election.outcome, outcome)
+      }
+    } by {
+      standing_seats_stay(election, totals, outcome)
+    }
+  }
+}
+
+// With no calls, the same empty list would do against errors in all precincts.
+proof fn needs_no_recount(limits: Limits) {
+  spec election = limits.election
+
+  require every contest: Contest {
+    if is_call(limits, contest) { calls.is_safe(limits, contest) }
+  }
+
+  claim every votes: [List<Votes>] {
+    if is_within_limits(election.counts, votes) { has_reported_seats(election, votes) }
+  }
+
+  spec all = election.counts.names.size
+  prove every contest: Contest {
+    if is_call(limits, contest) { holds(limits, contest, all, []) }
+  } by {
+    calls.safe_holds(limits, contest, all, [])
+  }
+
+  spec recount = Recount { most_wrong: all, calls: [], listings: [] }
+  keeps_seats(limits, recount, [])
+  prove every votes: [List<Votes>] {
+    if is_within_limits(election.counts, votes) { recount.allows(election, votes) }
+  }
+}
