@@ -40,15 +40,13 @@ pub fn shown(limits: Limits, most_wrong: Int) -> List<Call> {
     }
   }
 
+  // There are only none if nothing can turn any.
   claim every contest: Contest {
     if result.is_empty() and is_call(limits, contest) { is_safe(limits, contest) }
   }
 
   var calls =
     parallel.map(contests_of(limits), contest => call_of(limits, contest)).filter_map(call => call)
-  prove every call in calls {
-    is_contest(limits.election, call.contest) and has_figure(limits, call)
-  }
 
   prove every call in calls { takes_its_figure(limits.election, call) } by {
     figure_is_least(limits, call)
@@ -56,12 +54,6 @@ pub fn shown(limits: Limits, most_wrong: Int) -> List<Call> {
 
   calls.sort_by_int(call => call.figure)
   spec all = calls
-  prove every contest: Contest {
-    if is_call(limits, contest) and not is_safe(limits, contest) {
-      any call in all { call.contest == contest }
-    }
-  }
-
   calls.truncate(max(calls.count(call => call.figure <= most_wrong), 1))
   proof keeps_near_calls(limits, most_wrong, all, calls.size)
   calls
@@ -142,7 +134,6 @@ fn could_take_a_seat(limits: Limits, party: Size) -> Bool {
   claim result == may_catch_up(limits, party)
 
   election = limits.election
-  proof allocation.allocation_is_ranked(election.rules, election.totals, election.outcome)
   if election.totals[party] == 0 { return false }
   for holder in 0..election.totals.size {
     invariant every last: Seat {

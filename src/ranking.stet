@@ -44,11 +44,6 @@ fn ranked(swings: [Swing], take precincts: List<Int>) -> List<Int> {
   claim is_permutation(result, old precincts) and is_ranked(swings, result)
 
   precincts.sort_by_int(precinct => -swings[precinct])
-  prove every precinct in precincts { 0 <= precinct < swings.size }
-  prove every later in 0..precincts.size {
-    every earlier in 0..later { swings[precincts[earlier]] >= swings[precincts[later]] }
-  }
-
   precincts
 }
 
@@ -71,7 +66,6 @@ pub fn fewest_to_turn(swings: [Swing], needed: Int) -> List<Int>? {
     taken += 1
   }
 
-  prove is_permutation(precincts, range_list(0, swings.size))
   proof are_fewest(swings, needed, precincts, taken)
   precincts.truncate(taken)
   precincts
@@ -85,7 +79,6 @@ pub fn more_to_list(swings: [Swing], needed: Int, most_wrong: Int, is_listed: [B
 
   unlisted =
     List.filled_by(swings.size, precinct => precinct).filter(precinct => not is_listed[precinct])
-  prove unlisted == unlisted_in(is_listed)
   var precincts = ranked(swings, unlisted)
 
   // The worst that's left is the next `most_wrong` precincts, from `taken` up to `end`.

@@ -1,7 +1,7 @@
 // One list of precincts to recount, against errors that lean one way.
 part proofs/recount
 
-import ./allocation { Outcome, is_ahead, is_allocation, takes_part }
+import ./allocation { Outcome, is_allocation, takes_part }
 import ./calls { Call, has_last_seat, holds, is_call, takes_its_figure }
 import ./changes { Contest, Seat, has_same_seats }
 import ./ranking { more_to_list, with_marks }
@@ -57,7 +57,6 @@ pub fn Recount.new(limits: Limits, most_wrong: Int) -> Recount {
   shown = calls.shown(limits, most_wrong)
   var listings = List<Listing>(), is_listed = List.filled(limits.election.counts.names.size, false)
   for at, call in shown {
-    invariant is_listed.size == election.counts.names.size and marks_listings(listings, is_listed)
     invariant every done in 0..at { holds(limits, shown[done].contest, most_wrong, is_listed) }
 
     needed = swing_to_turn(limits.election, call.contest)
@@ -71,8 +70,6 @@ pub fn Recount.new(limits: Limits, most_wrong: Int) -> Recount {
       is_listed[precinct] = true
     }
 
-    prove is_listed == with_marks(before, more)
-    prove holds(limits, call.contest, most_wrong, is_listed)
     prove every done in 0..at { holds(limits, shown[done].contest, most_wrong, is_listed) } by {
       calls.still_holds(limits, shown[done].contest, most_wrong, before, most_wrong, is_listed)
     }

@@ -28,7 +28,6 @@ proof fn finds_figure(limits: Limits, contest: Contest, precincts: [Int]) {
 
   spec swings = limits.exact_swings(contest)
   ranking.marks_are_few(swings.size, precincts)
-  prove ranking.is_choice(marks_for(swings.size, precincts), swings.size, precincts.size, [])
 }
 
 // Fewer errors, or a longer list, can't turn what more couldn't.
@@ -157,9 +156,7 @@ pub proof fn safe_holds(limits: Limits, contest: Contest, most_wrong: Int, is_li
 
   spec amounts = limits.exact_swings(contest)
   swings.no_swing_is_negative(limits, contest)
-  prove every marks: [Bool] { sum_in(amounts, marks) <= amounts.sum() } by {
-    ranking.sums_to_at_most_all(amounts, marks)
-  }
+  prove every marks: [Bool] { sum_in(amounts, marks) <= amounts.sum() }
 }
 
 proof fn near_calls_lead(calls: [Call], most_wrong: Int, at: Int) {
@@ -169,8 +166,6 @@ proof fn near_calls_lead(calls: [Call], most_wrong: Int, at: Int) {
 
   require 0 <= at < calls.size, calls[at].figure <= most_wrong
   claim at < calls.count(call => call.figure <= most_wrong)
-
-  prove calls[..at + 1].count(call => call.figure <= most_wrong) == at + 1
 }
 
 proof fn keeps_near_calls(limits: Limits, most_wrong: Int, calls: [Call], kept: Int) {
@@ -193,12 +188,12 @@ proof fn keeps_near_calls(limits: Limits, most_wrong: Int, calls: [Call], kept: 
   } by {
     if is_safe(limits, contest) { safe_holds(limits, contest, most_wrong, []) }
     if calls.find_where(call => call.contest == contest) is some(at) {
+      // A call whose figure is past `most_wrong` would hold, so this one's isn't.
       if calls[at].figure > most_wrong {
         still_holds(limits, contest, calls[at].figure - 1, [], most_wrong, [])
       }
 
       near_calls_lead(calls, most_wrong, at)
-      prove calls[..kept][at].contest == contest
     }
   }
 }

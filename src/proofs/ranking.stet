@@ -58,12 +58,6 @@ pub proof fn marks_are_few(size: Int, precincts: [Int]) {
   if precincts.last() is some(last) {
     spec earlier = precincts[..precincts.size - 1]
     marks_are_few(size, earlier)
-    prove marks_for(size, precincts)
-      == if 0 <= last < size {
-        marks_for(size, earlier).with_item_at(last, true)
-      } else {
-        marks_for(size, earlier)
-      }
   }
 }
 
@@ -76,13 +70,11 @@ proof fn are_fewest(swings: [Swing], needed: Int, precincts: [Int], taken: Int) 
   claim falls_short(swings, needed, taken - 1, [])
 
   spec marks = marks_for(swings.size, precincts[..taken])
-  prove sum_in(swings, marks) == marked_sum(swings, marks, precincts)
   prove marked_sum(swings, marks, precincts[..taken]) == sum_of(swings, precincts[..taken])
   prove marked_sum(swings, marks, precincts[taken..]) >= 0
   prove every is_wrong: [Bool] {
     if is_choice(is_wrong, swings.size, taken - 1, []) { sum_in(swings, is_wrong) < needed }
   } by {
-    counts_marks(is_wrong, swings.size)
     prove sum_in(swings, is_wrong) == marked_sum(swings, is_wrong, precincts)
     leaders_swing_most(swings, is_wrong, precincts, taken - 1)
   }
@@ -134,19 +126,8 @@ pub proof fn sums_combine(both: [Int], a: Int, first: [Int], b: Int, second: [In
   decreases both.size
 
   sums_by_last(both, marks)
-  sums_by_last(first, marks)
-  sums_by_last(second, marks)
   if both.size > 0 {
     spec last = both.size - 1
     sums_combine(both[..last], a, first[..last], b, second[..last], marks)
   }
-}
-
-pub proof fn sums_to_at_most_all(amounts: [Int], marks: [Bool]) {
-  require every amount in amounts { amount >= 0 }
-  claim sum_in(amounts, marks) <= amounts.sum()
-  decreases amounts.size
-
-  sums_by_last(amounts, marks)
-  if amounts.size > 0 { sums_to_at_most_all(amounts[..amounts.size - 1], marks) }
 }

@@ -47,10 +47,7 @@ proof fn standing_seats_stay(election: Election, totals: [Votes], outcome: Outco
 
   claim has_same_seats(reported, outcome)
 
-  allocation.allocation_is_ranked(rules, totals, outcome)
-  allocation.holds_at_most_all(rules, election.totals, reported)
   spec same = Outcome { ..reported, is_qualified: outcome.is_qualified }
-  prove any party in 0..totals.size { has_last_seat(reported, party) }
   prove allocation.fills_seats(rules, totals, same)
   prove every a in 0..totals.size {
     every b in 0..totals.size {
@@ -110,7 +107,6 @@ proof fn unturned_seat_stands(election: Election, totals: [Votes], last: Seat, n
 
   allocation.ranks_order_bids(election.rules, totals, last.party, last.held, next.party, next.held)
   allocation.ranks_order_bids(election.rules, totals, next.party, next.held, last.party, last.held)
-  unfold turns(election, :ratio(last, next), totals)
 }
 
 proof fn stands_against_rival(limits: Limits, votes: [List<Votes>], party: Size, rival: Size) {
@@ -127,18 +123,13 @@ proof fn stands_against_rival(limits: Limits, votes: [List<Votes>], party: Size,
   claim stands_against(election, totals, party, rival)
 
   swings.no_votes_stay_none(limits, votes, rival)
-  allocation.holds_at_most_all(election.rules, election.totals, outcome)
   spec last = Seat { party, held: last_held(outcome, party) }
   spec next = Seat { party: rival, held: outcome.won[rival] }
   spec contest = Contest.ratio(last, next)
-  prove is_contest(election, contest)
-  if outcome.is_qualified[rival] {
-    prove is_call(limits, contest)
-  } else {
+  if not outcome.is_qualified[rival] {
     // The rival has crossed its threshold, so that wasn't a call, and it can't catch any seat.
     prove turns(election, :threshold(rival), totals)
     prove not is_call(limits, :threshold(rival))
-    prove not calls.may_catch(limits, last, rival)
     calls.safe_holds(limits, contest, election.counts.names.size, [])
     calls.stays_unturned(limits, contest, election.counts.names.size, [], votes)
   }
@@ -163,7 +154,6 @@ proof fn unturned_seats_stand(limits: Limits, votes: [List<Votes>]) {
     if has_last_seat(election.outcome, party) { takes_part(election.rules, totals, party) }
   } by {
     prove is_call(limits, :threshold(party))
-    unfold turns(election, :threshold(party), totals)
   }
 
   prove every party in 0..totals.size {
@@ -200,10 +190,6 @@ proof fn keeps_seats(limits: Limits, recount: Recount, is_listed: [Bool]) {
     prove every contest: Contest {
       if is_call(limits, contest) { not turns(election, contest, totals) }
     } by {
-      if holds(limits, contest, most_wrong, []) {
-        calls.still_holds(limits, contest, most_wrong, [], most_wrong, is_listed)
-      }
-
       calls.stays_unturned(limits, contest, most_wrong, is_listed, votes)
     }
 
@@ -239,7 +225,4 @@ proof fn needs_no_recount(limits: Limits) {
 
   spec recount = Recount { most_wrong: all, calls: [], listings: [] }
   keeps_seats(limits, recount, [])
-  prove every votes: [List<Votes>] {
-    if is_within_limits(election.counts, votes) { recount.allows(election, votes) }
-  }
 }

@@ -117,9 +117,7 @@ proof fn total_fits(counts: Counts, votes: [List<Votes>], party: Int) {
   claim 0 <= votes[party].sum() <= 2 * max_reported_votes
 
   spec entries = counts.columns[party].entries()
-  prove every precinct, kind in entries { votes[party][precinct] <= 2 * kind.count() }
   prove votes[party].sum() <= 2 * entries.sum(kind => kind.count())
-  prove every other in counts.columns { other.total >= 0 }
 }
 
 spec fn Limits.reaches(self, marks: [Bool]) -> [Int] {
@@ -183,7 +181,6 @@ proof fn swings_add_up(limits: Limits, contest: Contest, marks: [Bool]) {
         marks,
       )
       limits_add_up(limits.by_party, limits.of_all, marks)
-      prove limits.reaches(marks).sum() == sum_in(limits.of_all, marks)
     }
   }
 }
@@ -200,10 +197,6 @@ pub proof fn seats_exist(election: Election, last: Seat, next: Seat) {
     not is_ahead(rules, totals, last.party, last.held, next.party, next.held)
       and not is_ahead(rules, totals, next.party, next.held, last.party, last.held)
   }
-
-  unfold allocation.is_allocation(rules, totals, outcome)
-  allocation.holds_at_most_all(rules, totals, outcome)
-  prove outcome.won[last.party] + outcome.won[next.party] <= outcome.won.sum()
 }
 
 spec fn stays_in_reach(reported: [Votes], reaches: [Int], totals: [Votes]) -> Bool {
@@ -252,19 +245,12 @@ proof fn seats_turn(election: Election, last: Seat, next: Seat, reaches: [Int], 
 
   seats_exist(election, last, next)
   level_goes_by_rules(election, election.totals, last, next)
-  level_goes_by_rules(election, election.totals, next, last)
-  if totals[last.party] > 0 or totals[next.party] > 0 {
-    level_goes_by_rules(election, totals, last, next)
-    level_goes_by_rules(election, totals, next, last)
-  }
 
   spec (per_fall, per_rise) = (divisor_of(election, next), divisor_of(election, last))
   prove per_fall * (election.totals[last.party] - totals[last.party])
     <= per_fall * reaches[last.party]
   prove per_rise * (totals[next.party] - election.totals[next.party])
     <= per_rise * reaches[next.party]
-  unfold turns(election, contest, totals)
-  unfold exact_swing_to_turn(election, contest)
 }
 
 // The other parties' totals, all together.
@@ -285,8 +271,6 @@ proof fn others_move(reported: [Votes], reaches: [Int], totals: [Votes], party: 
 
   claim totals.sum() - totals[party]
     == reported.sum() - reported[party] + way * others(reaches, party)
-
-  cases way == 1
 }
 
 proof fn threshold_turns(election: Election, party: Size, reaches: [Int], totals: [Votes]) {
@@ -305,7 +289,6 @@ proof fn threshold_turns(election: Election, party: Size, reaches: [Int], totals
   spec was_in = election.outcome.is_qualified[party]
   allocation.allocation_is_ranked(election.rules, reported, election.outcome)
   others_stay_in_reach(reported, reaches, totals, party)
-  prove 0 <= others(reaches, party) <= reported.sum() - reported[party]
   if moves_by_reach(election, contest, reaches, totals) {
     others_move(reported, reaches, totals, party, if was_in { 1 } else { -1 })
   }
@@ -319,8 +302,6 @@ proof fn threshold_turns(election: Election, party: Size, reaches: [Int], totals
     totals[party],
     totals.sum() - totals[party],
   )
-  unfold turns(election, contest, totals)
-  unfold exact_swing_to_turn(election, contest)
 }
 
 // The same in plain numbers: the party's votes and the rest, their reaches, and what they become.
@@ -463,9 +444,6 @@ pub proof fn no_swing_is_negative(limits: Limits, contest: Contest) {
 
   prove every precinct in 0..limits.of_all.size { limits.swing_in(contest, precinct) >= 0 } by {
     prove every column in limits.by_party { (column.get(precinct) else 0) >= 0 }
-    if contest is :threshold(party) {
-      prove limit_at(limits.by_party, party, precinct) <= limit_of_all(limits.by_party, precinct)
-    }
   }
 }
 
@@ -475,6 +453,4 @@ pub proof fn no_votes_stay_none(limits: Limits, votes: [List<Votes>], party: Int
   require is_within_limits(counts, votes), 0 <= party < votes.size
 
   claim if limits.election.totals[party] == 0 { totals_of(counts, votes)[party] == 0 }
-
-  totals_stay_in_reach(limits, votes, wrong_precincts(counts, votes))
 }
