@@ -39,7 +39,6 @@ None.
 - Shares of votes and of trials are rounded down, so 4.999% never shows as 5.00%.
 - There's no default error rate. A precinct with none is refused, as is a blank count, a repeated precinct, a second `precinct` or `error_percent` column in any case, or an unknown name in the rules.
 - Changing one precinct's counts or rate leaves the other precincts' errors as they were, for the same seed. Reordering rows or columns doesn't.
-- `--plan` runs no trials. `--trials`, `--seed` and `--precincts` have no effect on it, but a value that's out of range is still refused.
+- With `--plan`, a value of `--trials`, `--seed` or `--precincts` that's out of range is still refused.
 - In a plan, a party that errors leave with no votes no longer qualifies, even if its threshold is 0 or no other party has a vote.
-- A plan's example turns its call, which needn't move that call's seat. For one, a party that qualifies may still win nothing.
 - With `--plan`, `--replay` takes the number of a call that's shown for that K. Those numbers have no commas, as a close call's don't.

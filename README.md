@@ -1,6 +1,6 @@
 # seatstress
 
-Reruns a proportional election's seat allocation under thousands of small counting errors, to show auditors where a recount could matter.
+Reruns a proportional election's seat allocation under thousands of small counting errors, to show auditors where a recount could matter. It can also [plan a recount](#planning-a-recount) against errors that lean one way.
 
     stet build -o tmp/seatstress
     tmp/seatstress example/rules.json example/counts.csv --error 0.5 --trials 2000
@@ -32,14 +32,64 @@ Recount from the top of the list. A precinct's *doubt* is the share of that clos
 
 A replay is read like any other file, so this program refuses one whose errors took it past 2 billion votes, or left no party qualified.
 
-`--help` lists the options. The exit code is 0 for a report, 1 for a mistake in a file, 2 for a wrong option or a file that can't be read, 3 if output was lost, and 141 if the pipe that it prints to was closed.
+`--help` lists the options. The exit code is 0 for a report, 1 for a mistake in a file, 2 for a wrong option, a call that a plan doesn't show or a file that can't be read, 3 if output was lost, and 141 if the pipe that it prints to was closed.
+
+## Planning a recount
+Independent errors cancel, so the trials can make a large election look safe. `--plan K` supposes instead that in any K precincts (all, if there are fewer), each count may be off by up to its *limit*, in whichever way does most harm. The limit is the ± above: the count times its error rate, rounded up. A plan runs no trials, so `--trials`, `--seed` and `--precincts` have no effect.
+
+    tmp/seatstress example/rules.json example/counts.csv --error 0.5 --plan 2
+
+That prints [example/plan.txt](example/plan.txt): the reported result, and then this.
+
+    RECOUNT PLAN
+    Against errors in any 2 precincts.
+
+    Call  Precincts  Contest
+       1          1  Red seat 6 against Islanders seat 1
+       2          1  Green and its 5% threshold
+       3          2  Yellow seat 3 against Islanders seat 1
+
+    Recount 9 precincts, with 31,023 votes (84.02%).
+    Precinct       Votes  Call
+    Ferry Island   2,012     1
+    Postal votes   6,595     1
+    Docks          3,685     1
+    University     2,345     2
+    Woodlands      3,886     2
+    Castle Hill    3,178     2
+    Market Square  3,326     2
+    Westfield      3,011     2
+    Abbey Road     2,985     2
+
+Recount the whole list. If that confirms its counts, no errors within the limits in any K other precincts can change a seat, or make or break a tie. Whatever you find, **enter the recounted precincts with their new counts and an `error_percent` of 0, and plan again**, until no recount is needed.
+
+A seat or a tie can only change if one of these *calls* turns. A tied seat counts as both its party's last and its next.
+- Each party's last seat against each other qualified party's next. It turns when the last seat is no longer ahead, by ratio and then by your tie rules, leaving out thresholds. Between two tied seats, it turns when the second is ahead.
+- Each party that has a last seat, and its threshold. It turns when the party no longer qualifies.
+- Each unqualified party and its threshold. It turns when the party qualifies. It's left out if every last seat would stay ahead of that party's first, even with errors in all precincts.
+
+The figure under "Precincts" is the fewest precincts whose errors can turn the call. The plan shows every call with a figure of K or less, lowest first, or else just the closest. If nothing can turn any call, it says that no errors within the limits can change a seat.
+
+Each call ranks the precincts by their *swing*, and then by row. Between seats, that's the sum of the two parties' limits, each over its seat's divisor. For a threshold share t, it's (1 − t) × the party's limit + t × the sum of the others' limits. Each call in turn adds its highest-ranked precincts to the list, until no K that are left can turn it.
+
+To see counts that turn call 1, with errors in just as many precincts as its figure:
+
+    tmp/seatstress example/rules.json example/counts.csv --error 0.5 --plan 2 --replay 1 > tmp/call.csv
+    tmp/seatstress example/rules.json tmp/call.csv --error 0
+
+### What a plan doesn't cover
+- **Errors in more than K of the unlisted precincts, or any error beyond its limit.** A count of 0 has a limit of 0, as does every count at a rate of 0, so votes that were left out or put in the wrong column can easily be beyond it.
+- Precincts that are missing from the file, or in it twice under different spellings.
+- A recount that finds other counts, until you enter them and plan again.
+- How likely any of this is. A plan is about the worst case, and turning a call doesn't always move a seat.
+- The least work. A shorter list, or one with fewer votes, may do as well. If a call's figure is far below K, the list can be nearly every precinct.
 
 ## The counts
 A CSV with a `precinct` column and a column of votes for each party. Leave out totals and spoiled ballots, or they'll be taken for parties. An optional `error_percent` column gives a precinct its own rate in place of `--error`. After a recount, enter the new counts and a rate of 0.
 
 Names are compared as they're spelled, so **a precinct that's repeated in another spelling is counted twice**, even if only its case or a no-break space differs.
 
-In each trial, every count moves up or down by a random whole number. At 0.5%, a count of 1,000 is equally likely to be anything from 995 to 1,005. For a count of 100, that rate is only half a vote, so 99 and 101 are each half as likely as 100. The errors are independent, so **a fault that leans one way in many precincts isn't covered**, and a seat that no trial changes could still be wrong.
+In each trial, every count moves up or down by a random whole number. At 0.5%, a count of 1,000 is equally likely to be anything from 995 to 1,005. For a count of 100, that rate is only half a vote, so 99 and 101 are each half as likely as 100. The errors are independent, so **a fault that leans one way in many precincts isn't covered by the trials**, and a seat that no trial changes could still be wrong. `--plan` is for that.
 
 ## The rules
 A JSON file. Only `seats` and `divisors` are needed.
@@ -65,6 +115,8 @@ Trials run 64 at a time, one in each SIMD lane, on all cores. The same seed give
 | 60 precincts, 11 parties, 45 seats, 3% error | 10 million | 0.10 to 0.25 s, by how close its last seats are | 3 MB |
 
 With only AVX2, they take about three times as long. `slow/loads.py FOLDER PROGRAM...` writes these elections and times builds on them.
+
+A plan for the first election takes 0.1 to 0.3 s and up to 45 MB, whatever K is. Its time grows with the precincts times the square of the parties that qualify. A million precincts with 20 of those, or 100,000 with 100, take 2 to 16 s and up to 400 MB.
 
 Each different outcome takes time that grows with the square of the parties in its tie, so 10,000 trials of a tie between a thousand parties take about a minute.
 
@@ -104,9 +156,14 @@ The claims are beside the code, and their lemmas are in src/proofs/. They're abo
 
 That goes through the sure seats, the plan's ranges, the skipped counts, the jumps, and the lanes' generators, draws and awards.
 
+**The recount plan** (src/recount.stet, src/calls.stet), for all counts that are within the limits:
+- If they differ from the reported ones in at most K precincts, and none of those is on the list, they give the reported seats and the same tie, if any.
+- If the plan has no calls, they give those seats and that tie however many precincts differ.
+- They don't turn a shown call if they differ in fewer precincts than its figure. Its example does turn it, is within the limits, and differs in exactly that many.
+
 ### Where the proofs stop
 - **The proof about the trials supposes one fact about floats, which is only tested.** The lanes draw some errors by a multiply-add of 32-bit floats, and rely on it rounding to the nearest, as IEEE 754 says. The prover doesn't know which float has which bits. See `floats_round_to_nearest` in src/draws.stet.
-- Apart from the header's titles, they start once the files are read, and they end at the tally and the margins. The rest of the reading, the options and the report's text aren't proved.
+- Apart from the header's titles, they start once the files are read, and they end at the tally, the margins and the plan's calls, list and examples. The rest of the reading, the options and the report's text aren't proved.
 - They're about the errors that the generator gives. They don't say that those are random, or have the odds described above.
 - The count of each change takes the pairing of seats, and the close call that's named, from the program's own code.
 - They trust the compiler, including its SIMD code, and that work spread over cores gives a plain loop's result.
@@ -121,7 +178,8 @@ That goes through the sure seats, the plan's ranges, the skipped counts, the jum
 - Which lost seat is paired with which gained one, and which close call it's put down to.
 - Which trial is a change's example, and the order of equally common changes. So it's proved that the tally's numbers are the same on any number of cores, but only tested that the whole report is.
 - The ranking of precincts, the errors that an example says mattered most, and the report's text, including that each close call shows its own figures, in the right order.
+- That a plan's list is no longer than its rule gives, which calls it shows and in what order, which of several precincts with equal swings it takes, and that its text and `--replay` print what was worked out.
 
-The lanes are also compared with the plain code and with a separate model, on generated elections and at the limits. test/recount.py checks the built program's trials, margins, doubts and examples against exact fractions, with the real instructions and threads.
+The lanes are also compared with the plain code and with a separate model, on generated elections and at the limits. test/recount.py checks the built program's trials, margins, doubts and examples against exact fractions, with the real instructions and threads. test/plans.py checks its plans and their examples against a separate model, and on tiny elections against every error within the limits.
 
 The first `stet prove` takes several minutes, much of it to show that the sort in src/changes.stet can't panic.
