@@ -1,7 +1,7 @@
 # Notes
 
 ## Open questions about the spec
-None.
+- What should a plan print if errors in K or fewer sealed precincts can turn a call by themselves? The ticket for `--sealed` doesn't say, and a list could then break rule 11 even if it had every other precinct. So the plan names those calls in place of a list, asks for no recount, and exits 0. A list for the other calls alone would need an exception to rule 11.
 
 ## Rules that must always hold
 1. Every trial fills exactly the available seats, unless no party reaches its threshold. A tied seat counts as filled, and goes to nobody.
@@ -16,6 +16,8 @@ None.
 10. The same files, options and seed give the same trials, fragile seats and examples as they did before margins were given both ways.
 11. If the recount that a plan asks for confirms those counts, no errors within the limits in any K other precincts can change a seat, or make or break a tie.
 12. A call's figure in a plan is exact: its example turns it, and no errors in fewer precincts can.
+13. A sealed precinct is never on a plan's list. It can still be one of the K in rule 11.
+14. Sealing a precinct that wouldn't have been listed leaves the list as it was.
 
 ## Other rules that a user would notice
 - A close call between two seats gives the fewest votes that the challenger would have to gain, and then the fewest that the defender would have to lose, which may be all of them. Each supposes that no other party's total changes.
@@ -42,3 +44,4 @@ None.
 - With `--plan`, a value of `--trials`, `--seed` or `--precincts` that's out of range is still refused.
 - In a plan, a party that errors leave with no votes no longer qualifies, even if its threshold is 0 or no other party has a vote.
 - With `--plan`, `--replay` takes the number of a call that's shown for that K. Those numbers have no commas, as a close call's don't.
+- With `--replay`, a `--sealed` name that no precinct has is still refused. If there are several such names, the first that was given is mentioned.
