@@ -50,7 +50,9 @@ data NoSuchCall { number: Int }
 
 fn run_plan(election: Election, most_wrong: AtLeastOne, replay: Int?) -> Text {
   limits = Limits.new(election)
-  number = replay else return report.write_plan(election, Recount.new(limits, most_wrong))
+  is_sealed = List.filled(election.counts.names.size, false)
+  number =
+    replay else return report.write_plan(election, Recount.new(limits, most_wrong, is_sealed))
   shown = calls.shown(limits, most_wrong)
   call = shown.get(number - 1) else fail NoSuchCall { number }
   election.counts.csv_with(calls.example(limits, call))

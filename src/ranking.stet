@@ -71,34 +71,41 @@ pub fn fewest_to_turn(swings: [Swing], needed: Int) -> List<Int>? {
   precincts
 }
 
-// Returns the highest-ranked precincts that have to be listed as well, so that no `most_wrong` of
-// those left can turn the contest.
-pub fn more_to_list(swings: [Swing], needed: Int, most_wrong: Int, is_listed: [Bool]) -> List<Int> {
-  require needed > 0, most_wrong > 0, is_listed.size == swings.size
-  claim falls_short(swings, needed, most_wrong, with_marks(is_listed, result))
+// Returns the highest-ranked unsealed precincts that have to be listed as well, so that no
+// `most_wrong` of those left can turn the contest, or none if that many sealed ones can.
+pub fn more_to_list(
+  swings: [Swing],
+  needed: Int,
+  most_wrong: Int,
+  is_listed: [Bool],
+  is_sealed: [Bool],
+) -> List<Int>? {
+  require needed > 0, most_wrong > 0, is_listed.size == swings.size, is_sealed.size == swings.size
+  claim if result is some(more) {
+    falls_short(swings, needed, most_wrong, with_marks(is_listed, more))
+  }
 
   unlisted =
     List.filled_by(swings.size, precinct => precinct).filter(precinct => not is_listed[precinct])
-  var precincts = ranked(swings, unlisted)
+  precincts = ranked(swings, unlisted)
 
-  // The worst that's left is the next `most_wrong` precincts, from `taken` up to `end`.
-  var taken = 0, end = min(most_wrong, precincts.size)
+  // The worst that's left is the sealed precincts before `next`, and all from there up to `end`.
+  var more = List<Int>(), next = 0, end = min(most_wrong, precincts.size)
   var reach = precincts[..end].sum(precinct => swings[precinct])
   while reach >= needed {
-    invariant 0 <= taken <= end and end == min(taken + most_wrong, precincts.size)
-    invariant reach == sum_of(swings, precincts[taken..end])
-
-    reach -= swings[precincts[taken]]
-    taken += 1
+    if next == end { return none }
+    precinct = precincts[next]
+    next += 1
+    if is_sealed[precinct] { continue }
+    more.push(precinct)
+    reach -= swings[precinct]
     if end < precincts.size {
       reach += swings[precincts[end]]
       end += 1
     }
   }
 
-  proof rest_falls_short(swings, needed, most_wrong, is_listed, precincts, taken)
-  precincts.truncate(taken)
-  precincts
+  more
 }
 
 pub spec fn with_marks(marks: [Bool], precincts: [Int]) -> [Bool] {

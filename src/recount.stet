@@ -15,14 +15,19 @@ import ./swings {
 // A precinct, and the position of the call that put it on the list.
 pub data Listing { precinct: Size, call: Size }
 
-// It guards against errors in any `most_wrong` precincts.
-pub data Recount { most_wrong: Int, calls: List<Call>, listings: List<Listing> }
+pub type Advice =
+  | list(List<Listing>)
+  | no_list(blocked: List<Size>)  // the positions of the calls that sealed precincts alone can turn
+
+// Its list guards against errors in any `most_wrong` precincts, sealed or not.
+pub data Recount { most_wrong: Int, is_sealed: List<Bool>, calls: List<Call>, advice: Advice }
 
 // These counts could be the true ones, after the recount has confirmed the listed precincts.
 pub spec fn Recount.allows(self, election: Election, votes: [List<Votes>]) -> Bool {
   is_within_limits(election.counts, votes)
     and wrong_precincts(election.counts, votes).count(wrong => wrong) <= @most_wrong
-    and every listing in @listings { not is_wrong(election.counts, votes, listing.precinct) }
+    and @advice is :list(listings)
+    and every listing in listings { not is_wrong(election.counts, votes, listing.precinct) }
 }
 
 // Allocating these counts gives each party the seats that were reported, and leaves the same tie.
@@ -36,8 +41,8 @@ pub spec fn has_reported_seats(election: Election, votes: [List<Votes>]) -> Bool
   }
 }
 
-pub fn Recount.new(limits: Limits, most_wrong: Int) -> Recount {
-  require most_wrong > 0
+pub fn Recount.new(limits: Limits, most_wrong: Int, is_sealed: [Bool]) -> Recount {
+  require most_wrong > 0, is_sealed.size == limits.election.counts.names.size
   spec election = limits.election
   claim result.most_wrong == most_wrong
   claim every call in result.calls { takes_its_figure(election, call) }
@@ -55,28 +60,31 @@ pub fn Recount.new(limits: Limits, most_wrong: Int) -> Recount {
   }
 
   shown = calls.shown(limits, most_wrong)
-  var listings = List<Listing>(), is_listed = List.filled(limits.election.counts.names.size, false)
+  advice = advise(limits, shown, most_wrong, is_sealed)
+  Recount { most_wrong, is_sealed, calls: shown, advice }
+}
+
+fn advise(limits: Limits, shown: [Call], most_wrong: Int, is_sealed: [Bool]) -> Advice {
+  var listings = List<Listing>(), is_listed = List.filled(is_sealed.size, false)
+  var blocked = List<Size>()
   for at, call in shown {
-    invariant every done in 0..at { holds(limits, shown[done].contest, most_wrong, is_listed) }
-
     needed = swing_to_turn(limits.election, call.contest)
-    more = more_to_list(limits.swings(call.contest), needed, most_wrong, is_listed)
-    spec before = is_listed
-    for added, precinct in more {
-      invariant is_listed == with_marks(before, more[..added])
-        and marks_listings(listings, is_listed)
+    more = more_to_list(
+      limits.swings(call.contest),
+      needed,
+      most_wrong,
+      is_listed,
+      is_sealed,
+    ) else {
+      blocked.push(at)
+      continue
+    }
 
+    for precinct in more {
       listings.push(Listing { precinct, call: at })
       is_listed[precinct] = true
     }
-
-    prove every done in 0..at { holds(limits, shown[done].contest, most_wrong, is_listed) } by {
-      calls.still_holds(limits, shown[done].contest, most_wrong, before, most_wrong, is_listed)
-    }
   }
 
-  recount = Recount { most_wrong, calls: shown, listings }
-  proof keeps_seats(limits, recount, is_listed)
-  proof if recount.calls.is_empty() { needs_no_recount(limits) }
-  recount
+  if blocked.is_empty() { :list(listings) } else { :no_list(blocked) }
 }

@@ -7,7 +7,7 @@ import ./changes { Change, Contest, Holder, Seat, tied_bids }
 import ./contests
 import ./counts { Percent }
 import ./miscounts { Miscounts, Trial, largest_error }
-import ./recount { Recount }
+import ./recount { Listing, Recount }
 import ./stress { Election }
 import ./tally { Occurrences, Tally }
 
@@ -37,7 +37,12 @@ pub fn write_plan(election: Election, recount: Recount) -> Text {
   tables = if recount.calls.is_empty() {
     "No errors within the limits can change a seat.\n"
   } else {
-    "{plan_calls(election, recount)}\n{plan_list(election, recount)}"
+    advice = match recount.advice {
+      :list(listings) => plan_list(election, listings)
+      :no_list(blocked) => why_no_list(blocked)
+    }
+
+    "{plan_calls(election, recount)}\n{advice}"
   }
 
   "{reported_result(election)}\n{heading}\n{tables}"
@@ -52,10 +57,10 @@ fn plan_calls(election: Election, recount: Recount) -> Text {
   unicode.format_table(rows, [:right, :right])
 }
 
-fn plan_list(election: Election, recount: Recount) -> Text {
-  if recount.listings.is_empty() { return "No recount is needed.\n" }
+fn plan_list(election: Election, listings: [Listing]) -> Text {
+  if listings.is_empty() { return "No recount is needed.\n" }
   var rows: List<List<Text>> = [["Precinct", "Votes", "Call"]], total = 0
-  for listing in recount.listings {
+  for listing in listings {
     votes = election.counts.columns.sum(column => column.at(listing.precinct).count())
     rows.push([
       election.counts.names.at(listing.precinct),
@@ -65,9 +70,16 @@ fn plan_list(election: Election, recount: Recount) -> Text {
     total += votes
   }
 
-  precincts = counted(recount.listings.size, "precinct")
+  precincts = counted(listings.size, "precinct")
   "Recount {precincts}, with {counted(total, "vote")} ({share(total, election.totals.sum())}).\n"
     + unicode.format_table(rows, [:left, :right, :right])
+}
+
+fn why_no_list(blocked: [Size]) -> Text {
+  noun = if blocked.size == 1 { "call" } else { "calls" }
+  numbers = blocked.map(at => "{at + 1}").join(", ")
+  "Errors in sealed precincts alone can turn {noun} {numbers}.\n"
+    + "Recounting the others can't rule that out, so this plan has no list and confirms nothing.\n"
 }
 
 fn close_calls(tally: Tally) -> List<CloseCall> {

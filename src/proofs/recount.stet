@@ -172,7 +172,7 @@ proof fn unturned_seats_stand(limits: Limits, votes: [List<Votes>]) {
 proof fn keeps_seats(limits: Limits, recount: Recount, is_listed: [Bool]) {
   spec (election, most_wrong) = (limits.election, recount.most_wrong)
 
-  require marks_listings(recount.listings, is_listed)
+  require recount.advice is :list(listings) and marks_listings(listings, is_listed)
   require every call in recount.calls { holds(limits, call.contest, most_wrong, is_listed) }
   require every contest: Contest {
     if is_call(limits, contest) and not holds(limits, contest, most_wrong, []) {
@@ -223,6 +223,6 @@ proof fn needs_no_recount(limits: Limits) {
     calls.safe_holds(limits, contest, all, [])
   }
 
-  spec recount = Recount { most_wrong: all, calls: [], listings: [] }
+  spec recount = Recount { most_wrong: all, is_sealed: [], calls: [], advice: :list([]) }
   keeps_seats(limits, recount, [])
 }
