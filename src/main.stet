@@ -22,12 +22,17 @@ data Options {
   precincts: AtLeastOne = 5,     // how many precincts to list for each close call
   replay: TrialNumber?,          // print this trial's counts as CSV, or with --plan this call's
   plan: AtLeastOne?,             // run no trials, and plan a recount against errors in K precincts
-}
+  sealed: List<cli.AnyText>,     // with --plan, a precinct that can't be recounted
+} where sealed.is_empty() or plan is not none, "--sealed needs --plan"
 
 type AtLeastOne = Int where it >= 1
 
 Options is cli.Cli {
-  rules as "RULES", counts as "COUNTS", error as "--error PERCENT", plan as "--plan K"
+  rules as "RULES",
+  counts as "COUNTS",
+  error as "--error PERCENT",
+  plan as "--plan K",
+  sealed as "--sealed NAME"
 }
 
 fn read_counts(path: Path, default_rate: ErrorRate?) -> Counts {
@@ -47,19 +52,32 @@ fn load(options: Options) -> Election {
 }
 
 data NoSuchCall { number: Int }
+data NoSuchPrecinct { name: Text }
 
-fn run_plan(election: Election, most_wrong: AtLeastOne, replay: Int?) -> Text {
+// Says for each precinct whether it has one of these names.
+fn mark_sealed(reported: Counts, sealed: [cli.AnyText]) -> List<Bool> {
+  var is_sealed = List.filled(reported.names.size, false)
+  if sealed.is_empty() { return is_sealed }
+  for name, position in reported.names.find_all(sealed.map(name => Text(name.text().trim()))) {
+    precinct = position else fail NoSuchPrecinct { name }
+    is_sealed[precinct] = true
+  }
+
+  is_sealed
+}
+
+fn run_plan(election: Election, most_wrong: AtLeastOne, options: Options) -> Text {
+  is_sealed = mark_sealed(election.counts, options.sealed)
   limits = Limits.new(election)
-  is_sealed = List.filled(election.counts.names.size, false)
-  number =
-    replay else return report.write_plan(election, Recount.new(limits, most_wrong, is_sealed))
+  number = options.replay
+    else return report.write_plan(election, Recount.new(limits, most_wrong, is_sealed))
   shown = calls.shown(limits, most_wrong)
   call = shown.get(number - 1) else fail NoSuchCall { number }
   election.counts.csv_with(calls.example(limits, call))
 }
 
 fn run(election: Election, options: Options) -> Text {
-  if options.plan is some(most_wrong) { return run_plan(election, most_wrong, options.replay) }
+  if options.plan is some(most_wrong) { return run_plan(election, most_wrong, options) }
 
   miscounts = Miscounts.new(election.counts, options.seed)
   if options.replay is some(number) { return election.counts.csv_with(miscounts.votes(number)) }
@@ -78,7 +96,13 @@ fn main() -> u8 {
   }
 
   output = run(election, options) catch e {
-    return io.report(2, "seatstress: --replay: this plan has no call {e.number}")
+    return match e {
+      NoSuchCall(call) => io.report(2, "seatstress: --replay: this plan has no call {call.number}")
+      NoSuchPrecinct(precinct) => {
+        message = "no precinct is named \"{precinct.name}\""
+        io.report(2, "seatstress: --sealed: {system.unquoted_line(message)}")
+      }
+    }
   }
 
   io.with_stdout(add => add(output)) catch e {

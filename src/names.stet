@@ -60,6 +60,18 @@ pub inline fn Names.each(self, visit: fn(Str)) {
   for page in @pages { each_in_page(page, name => visit(as_text(name))) }
 }
 
+// Returns each wanted name's position, or none if it isn't here, in the order that they're wanted.
+pub fn Names.find_all(self, wanted: [Text]) -> Map<Text, Size?> {
+  var positions = Map<Text, Size?>(), position = 0
+  for name in wanted { positions[name] = none }
+  @each(name => {
+    if positions.has(name) { positions[name] = position }
+    position += 1
+  })
+
+  positions
+}
+
 // Only hashes are compared, so on rare occasions this is true of names that are all different.
 pub fn Names.may_repeat(self) -> Bool {
   var slots = List<u32>.filled(@size + @size / 4 + 1, 0), may_repeat = false

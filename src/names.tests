@@ -15,3 +15,11 @@ test "so they do if they share a long start, part of a character, or nothing" {
   different = each(299, 300)
   expect_kept(List.filled_by(300, number => "Ward {number % different}"))
 }
+
+test "a name is only found whole and as it's spelled" {
+  var names = Names.new()
+  for number in 0..300 { names.push("Ward {number}") }
+  found = names.find_all(["Ward 299", "Ward", "Ward 2", "ward 2", "Ward 299"])
+  expect found.keys() == ["Ward 299", "Ward", "Ward 2", "ward 2"]
+  expect found.values() == [299, none, 2, none]
+}

@@ -33,7 +33,13 @@ pub fn write(election: Election, miscounts: Miscounts, tally: Tally, max_precinc
 }
 
 pub fn write_plan(election: Election, recount: Recount) -> Text {
-  heading = "RECOUNT PLAN\nAgainst errors in any {counted(recount.most_wrong, "precinct")}.\n"
+  var heading = "RECOUNT PLAN\nAgainst errors in any {counted(recount.most_wrong, "precinct")}.\n"
+  for precinct, is_sealed in recount.is_sealed {
+    if is_sealed {
+      heading.add("Sealed: {printf.replace_control_chars(election.counts.names.at(precinct))}\n")
+    }
+  }
+
   tables = if recount.calls.is_empty() {
     "No errors within the limits can change a seat.\n"
   } else {
