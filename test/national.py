@@ -1,7 +1,7 @@
 #!/usr/bin/env python3
 # Runs the built program, $PROGRAM, on a national election with the default 10,000 trials: 100,000
 # precincts, 20 parties and 630 seats. The last party is put just above its threshold. Then it
-# plans a recount of that election.
+# plans a recount of that election, with and without sealed precincts.
 import json
 import os
 import random
@@ -43,3 +43,27 @@ for error, most_wrong in [("1", "100"), ("50", "100000")]:
     with open("counts.csv") as file:
         assert len(set(replay.splitlines()) - set(file.read().splitlines())) == 1
     assert took < 30, "a national plan should take seconds at most"
+
+
+def plan_with_sealed(error, most_wrong, sealed):
+    start = time.monotonic()
+    options = [*command[:-1], error, "--plan", str(most_wrong), *(f"--sealed=Precinct {at}" for at in sealed)]
+    plan = subprocess.check_output(options, text=True)
+    took = time.monotonic() - start
+    print(f"A plan against {most_wrong} precincts, with {len(sealed)} sealed, took {took:.1f} s")
+
+    assert re.findall(r"^Sealed: Precinct (\d+)$", plan, re.M) == sorted(sealed, key=int)
+    assert took < 30, "a national plan should take seconds at most"
+    return plan, re.findall(r"^Precinct (\d+) ", plan, re.M)
+
+
+# One sealed precinct is enough to take the last party below its threshold.
+plan, listed = plan_with_sealed("50", 100_000, listed[:1000])
+assert "Errors in sealed precincts alone can turn calls 1, " in plan and not listed
+
+# With a few seats and no threshold, the margins are wide enough for others to make up for the sealed.
+with open("rules.json", "w") as file:
+    json.dump({"seats": 5, "divisors": "sainte_lague"}, file)
+_, before = plan_with_sealed("50", 20_000, [])
+_, listed = plan_with_sealed("50", 20_000, before[:1000])
+assert len(listed) > len(before) > 1000 and not set(listed) & set(before[:1000])

@@ -146,24 +146,37 @@ class Election:
         return found
 
 
-def check_plan(election, most_wrong):
-    """Returns the calls that are shown, and the precincts that aren't listed."""
+def sealing(precincts):
+    return [word for at in precincts for word in ("--sealed", f"p{at}")]
+
+
+def check_plan(election, most_wrong, sealed=()):
+    """Returns the calls that are shown, each listed precinct's call, and the calls that no list can guard."""
     calls = election.calls()
     shown = [pair for pair in calls if pair[0] <= most_wrong] or calls[:1]
-    listed = {}
+    listed, blocked = {}, []
     for number, (_, call) in enumerate(shown, 1):
         left = [at for at in election.ranking(call) if at not in listed]
-        while election.can_turn(call, left[:most_wrong]):
-            listed[left.pop(0)] = number
+        for at in [at for at in left if at not in sealed]:
+            if election.can_turn(call, left[:most_wrong]):
+                left.remove(at)
+                listed[at] = number
+        if election.can_turn(call, left[:most_wrong]):
+            blocked.append(number)
+    if blocked:
+        listed = {}
 
-    plan = run("--plan", most_wrong).stdout.split("RECOUNT PLAN\n")[1]
+    plan = run("--plan", most_wrong, *sealing(sealed)).stdout.split("RECOUNT PLAN\n")[1]
+    assert re.findall(r"^Sealed: (.*)", plan, re.M) == [f"p{at}" for at in sorted(set(sealed))], plan
     rows = [(str(n), str(figure), election.title(call)) for n, (figure, call) in enumerate(shown, 1)]
     assert re.findall(r"^ +(\d+) +(\d+)  (.*)", plan, re.M) == rows, (vars(election), plan)
     rows = [(f"p{at}", f"{sum(election.rows[at]):,}", str(n)) for at, n in listed.items()]
     assert re.findall(r"^(p\d+) +(\S+) +(\d+)$", plan, re.M) == rows, (vars(election), plan)
     assert ("No errors within" in plan) == (not shown), plan
-    assert ("No recount is needed." in plan) == (bool(shown) and not listed), plan
-    return shown, [at for at in range(len(election.rows)) if at not in listed]
+    assert ("No recount is needed." in plan) == (bool(shown) and not listed and not blocked), plan
+    numbers = [", ".join(map(str, blocked))] if blocked else []
+    assert re.findall(r"alone can turn calls? (.*)\.", plan) == numbers, (vars(election), plan)
+    return shown, listed, blocked
 
 
 def check_examples(election, most_wrong, shown):
@@ -175,7 +188,8 @@ def check_examples(election, most_wrong, shown):
     assert run("--plan", most_wrong, "--replay", len(shown) + 1).returncode == 2
 
 
-def check_every_error(election, most_wrong, shown, unlisted):
+def check_every_error(election, most_wrong, shown, listed):
+    unlisted = [at for at in range(len(election.rows)) if at not in listed]
     for totals in election.possible_totals(unlisted, most_wrong):
         assert election.allocate(totals) == (election.won, election.tied), (vars(election), totals)
     for figure, call in shown:
@@ -183,20 +197,47 @@ def check_every_error(election, most_wrong, shown, unlisted):
             assert not election.turns(call, totals), (vars(election), call, totals)
 
 
-rng, seen = random.Random(1), Counter()
+def check_sealing(election, most_wrong, sealed, is_tiny):
+    """Returns the list, or None if there's none."""
+    shown, listed, blocked = check_plan(election, most_wrong, sealed)
+    if is_tiny:
+        possible = election.possible_totals(sealed, most_wrong)
+        for number, (_, call) in enumerate(shown, 1):
+            can_turn = any(election.turns(call, totals) for totals in possible)
+            assert can_turn == (number in blocked), (vars(election), sealed, call)
+    if blocked:
+        return None
+    if is_tiny:
+        check_every_error(election, most_wrong, shown, listed)
+
+    unlisted = [at for at in range(len(election.rows)) if at not in listed]
+    _, again, blocked = check_plan(election, most_wrong, unlisted)
+    assert list(again.items()) == list(listed.items()) and not blocked, (vars(election), sealed)
+    return listed
+
+
+rng, seals, seen = random.Random(1), random.Random(2), Counter()
 for is_tiny in [True, False] * 700:
     election, most_wrong = Election(rng, is_tiny), rng.choice([1, 1, 2, 3, 10])
     if not election.won | election.tied:
         continue
     election.save()
-    shown, unlisted = check_plan(election, most_wrong)
+    shown, listed, blocked = check_plan(election, most_wrong)
+    assert not blocked, vars(election)
     check_examples(election, most_wrong, shown)
     if is_tiny:
-        check_every_error(election, most_wrong, shown, unlisted)
+        check_every_error(election, most_wrong, shown, listed)
+
+    precincts = range(len(election.rows))
+    for size in [1, seals.randint(1, len(precincts))]:
+        sealed_list = check_sealing(election, most_wrong, seals.sample(precincts, size), is_tiny)
+        seen["sealing leaves no list"] += sealed_list is None
+        seen["sealing changes a list"] += sealed_list not in (None, listed)
+        seen["sealing keeps a list"] += bool(listed) and sealed_list == listed
 
     seen["no calls"] += not shown
     seen["a call beyond the plan"] += any(figure > most_wrong for figure, _ in shown)
     seen["a tie"] += any(call.last in election.tied for _, call in shown)
     seen["an unqualified party"] += any(not election.qualifies(call.party, election.totals) for _, call in shown)
-    seen["an unlisted precinct that can err"] += any(any(election.limits[at]) for at in unlisted)
+    seen["an unlisted precinct that can err"] += any(any(election.limits[at]) for at in precincts if at not in listed)
 assert min(seen.values()) >= 30, f"too few of some kind of plan: {seen}"
