@@ -83,6 +83,11 @@ pub fn more_to_list(
   require needed > 0, most_wrong > 0, is_listed.size == swings.size, is_sealed.size == swings.size
   claim if result is some(more) {
     falls_short(swings, needed, most_wrong, with_marks(is_listed, more))
+      and every precinct in more { not is_marked(is_sealed, precinct) }
+  }
+
+  claim if result is none {
+    not falls_short(swings, needed, most_wrong, all_but(is_sealed))
   }
 
   unlisted =
@@ -93,7 +98,17 @@ pub fn more_to_list(
   var more = List<Int>(), next = 0, end = min(most_wrong, precincts.size)
   var reach = precincts[..end].sum(precinct => swings[precinct])
   while reach >= needed {
-    if next == end { return none }
+    invariant 0 <= next <= end and end == min(more.size + most_wrong, precincts.size)
+    invariant more == unmarked_in(is_sealed, precincts[..next])
+    invariant reach
+      == sum_of(swings, marked_in(is_sealed, precincts[..next]))
+        + sum_of(swings, precincts[next..end])
+
+    if next == end {
+      proof sealed_are_enough(swings, needed, most_wrong, is_listed, is_sealed, precincts, next)
+      return none
+    }
+
     precinct = precincts[next]
     next += 1
     if is_sealed[precinct] { continue }
@@ -105,8 +120,15 @@ pub fn more_to_list(
     }
   }
 
+  proof splits_by_seal(swings, is_sealed, precincts, next)
+  spec rest = marked_in(is_sealed, precincts[..next]) + precincts[next..]
+  prove rest[..min(most_wrong, rest.size)]
+    == marked_in(is_sealed, precincts[..next]) + precincts[next..end]
+  proof rest_falls_short(swings, needed, most_wrong, is_listed, more, rest)
   more
 }
+
+pub spec fn all_but(marks: [Bool]) -> [Bool] { marks.map(mark => not mark) }
 
 pub spec fn with_marks(marks: [Bool], precincts: [Int]) -> [Bool] {
   opaque

@@ -4,7 +4,7 @@ part proofs/recount
 import ./allocation { Outcome, is_allocation, takes_part }
 import ./calls { Call, has_last_seat, holds, is_call, takes_its_figure }
 import ./changes { Contest, Seat, has_same_seats }
-import ./ranking { more_to_list, with_marks }
+import ./ranking { all_but, is_marked, more_to_list, with_marks }
 import ./ratios { rank }
 import ./rules { Votes }
 import ./stress { Election }
@@ -41,6 +41,27 @@ pub spec fn has_reported_seats(election: Election, votes: [List<Votes>]) -> Bool
   }
 }
 
+// Some errors within the limits turn the contest, and are in at most `most_wrong` precincts, all
+// sealed.
+pub spec fn sealed_can_turn(
+  election: Election,
+  contest: Contest,
+  most_wrong: Int,
+  is_sealed: [Bool],
+) -> Bool {
+  opaque
+
+  counts = election.counts
+  any votes: [List<Votes>] {
+    is_within_limits(counts, votes)
+      and turns(election, contest, totals_of(counts, votes))
+      and wrong_precincts(counts, votes).count(wrong => wrong) <= most_wrong
+      and every precinct, wrong in wrong_precincts(counts, votes) {
+        not wrong or is_marked(is_sealed, precinct)
+      }
+  }
+}
+
 pub fn Recount.new(limits: Limits, most_wrong: Int, is_sealed: [Bool]) -> Recount {
   require most_wrong > 0, is_sealed.size == limits.election.counts.names.size
   spec election = limits.election
@@ -59,15 +80,49 @@ pub fn Recount.new(limits: Limits, most_wrong: Int, is_sealed: [Bool]) -> Recoun
     }
   }
 
+  // A sealed precinct is never listed, and there's a list unless sealed ones alone can turn a call.
+  claim match result.advice {
+    :list(listings) => every listing in listings { not is_marked(is_sealed, listing.precinct) }
+    :no_list(blocked) => is_sealed.has(true) and not blocked.is_empty() and every at in blocked {
+      at < result.calls.size
+        and sealed_can_turn(election, result.calls[at].contest, most_wrong, is_sealed)
+    }
+  }
+
   shown = calls.shown(limits, most_wrong)
   advice = advise(limits, shown, most_wrong, is_sealed)
-  Recount { most_wrong, is_sealed, calls: shown, advice }
+  recount = Recount { most_wrong, is_sealed, calls: shown, advice }
+  proof if recount.advice is :list(listings) {
+    keeps_seats(limits, recount, marks_of(is_sealed.size, listings))
+  }
+
+  proof if recount.calls.is_empty() { needs_no_recount(limits) }
+  recount
 }
 
 fn advise(limits: Limits, shown: [Call], most_wrong: Int, is_sealed: [Bool]) -> Advice {
+  proved require is_sealed.size == limits.election.counts.names.size
+  proved require every call in shown { is_contest(limits.election, call.contest) }
+  claim if result is :list(listings) {
+    every call in shown {
+      holds(limits, call.contest, most_wrong, marks_of(is_sealed.size, listings))
+    } and every listing in listings { not is_marked(is_sealed, listing.precinct) }
+  }
+
+  claim if result is :no_list(blocked) {
+    not blocked.is_empty() and are_blocked(limits.election, shown, most_wrong, is_sealed, blocked)
+  }
+
   var listings = List<Listing>(), is_listed = List.filled(is_sealed.size, false)
   var blocked = List<Size>()
   for at, call in shown {
+    invariant is_listed == marks_of(is_sealed.size, listings)
+    invariant every listing in listings { not is_marked(is_sealed, listing.precinct) }
+    invariant are_blocked(limits.election, shown, most_wrong, is_sealed, blocked)
+    invariant every done in 0..at {
+      if blocked.is_empty() { holds(limits, shown[done].contest, most_wrong, is_listed) }
+    }
+
     needed = swing_to_turn(limits.election, call.contest)
     more = more_to_list(
       limits.swings(call.contest),
@@ -76,13 +131,25 @@ fn advise(limits: Limits, shown: [Call], most_wrong: Int, is_sealed: [Bool]) -> 
       is_listed,
       is_sealed,
     ) else {
+      proof sealed_errors_turn(limits, call.contest, most_wrong, is_sealed)
       blocked.push(at)
       continue
     }
 
-    for precinct in more {
+    spec before = is_listed
+    for added, precinct in more {
+      invariant is_listed == with_marks(before, more[..added])
+      invariant is_listed == marks_of(is_sealed.size, listings)
+      invariant every listing in listings { not is_marked(is_sealed, listing.precinct) }
+
       listings.push(Listing { precinct, call: at })
       is_listed[precinct] = true
+    }
+
+    prove every done in 0..at {
+      if blocked.is_empty() { holds(limits, shown[done].contest, most_wrong, is_listed) }
+    } by {
+      calls.still_holds(limits, shown[done].contest, most_wrong, before, most_wrong, is_listed)
     }
   }
 

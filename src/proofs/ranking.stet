@@ -31,6 +31,14 @@ spec fn unlisted_in(is_listed: [Bool]) -> [Int] {
   range_list(0, is_listed.size).filter(precinct => not is_marked(is_listed, precinct))
 }
 
+spec fn marked_in(marks: [Bool], precincts: [Int]) -> [Int] {
+  precincts.filter(precinct => is_marked(marks, precinct))
+}
+
+spec fn unmarked_in(marks: [Bool], precincts: [Int]) -> [Int] {
+  precincts.filter(precinct => not is_marked(marks, precinct))
+}
+
 proof fn leaders_swing_most(swings: [Swing], is_wrong: [Bool], precincts: [Int], leaders: Int) {
   require is_ranked(swings, precincts)
   require marked_count(is_wrong, precincts) <= leaders <= precincts.size
@@ -80,22 +88,76 @@ proof fn are_fewest(swings: [Swing], needed: Int, precincts: [Int], taken: Int) 
   }
 }
 
+// Taking the unsealed precincts out of the first `next` leaves the rest in order.
+proof fn splits_by_seal(swings: [Swing], is_sealed: [Bool], precincts: [Int], next: Int) {
+  require 0 <= next <= precincts.size, is_ranked(swings, precincts)
+
+  spec rest = marked_in(is_sealed, precincts[..next]) + precincts[next..]
+  claim is_permutation(unmarked_in(is_sealed, precincts[..next]) + rest, precincts)
+  claim is_ranked(swings, rest)
+
+  decreases next
+
+  if next > 0 {
+    splits_by_seal(swings, is_sealed, precincts, next - 1)
+    spec passed = marked_in(is_sealed, precincts[..next - 1])
+    spec before = passed + precincts[next - 1..]
+    if is_marked(is_sealed, precincts[next - 1]) {
+      prove rest == before
+    } else {
+      prove rest == before.without(passed.size)
+    }
+  }
+}
+
+proof fn sealed_are_enough(
+  swings: [Swing],
+  needed: Int,
+  most_wrong: Int,
+  is_listed: [Bool],
+  is_sealed: [Bool],
+  precincts: [Int],
+  next: Int,
+) {
+  require is_listed.size == swings.size, is_sealed.size == swings.size, 0 <= next <= precincts.size
+  require is_permutation(precincts, unlisted_in(is_listed))
+
+  spec passed = marked_in(is_sealed, precincts[..next])
+
+  require passed.size <= most_wrong, sum_of(swings, passed) >= needed
+
+  claim not falls_short(swings, needed, most_wrong, all_but(is_sealed))
+
+  spec marks = marks_for(swings.size, passed)
+  marks_are_few(swings.size, passed)
+  prove is_choice(marks, swings.size, most_wrong, all_but(is_sealed))
+  prove sum_in(swings, marks) >= marked_sum(swings, marks, unlisted_in(is_listed))
+  prove marked_sum(swings, marks, unlisted_in(is_listed)) == marked_sum(swings, marks, precincts)
+  prove every precinct in precincts[..next] {
+    is_marked(marks, precinct) == is_marked(is_sealed, precinct)
+  }
+
+  prove marked_sum(swings, marks, precincts[..next]) == sum_of(swings, passed)
+  prove marked_sum(swings, marks, precincts[next..]) >= 0
+  prove sum_in(swings, marks) >= needed
+}
+
 proof fn rest_falls_short(
   swings: [Swing],
   needed: Int,
   most_wrong: Int,
   is_listed: [Bool],
-  precincts: [Int],
-  taken: Int,
+  more: [Int],
+  rest: [Int],
 ) {
-  require is_listed.size == swings.size, most_wrong > 0, 0 <= taken <= precincts.size
-  require is_permutation(precincts, unlisted_in(is_listed)), is_ranked(swings, precincts)
-  require sum_of(swings, precincts[taken..min(taken + most_wrong, precincts.size)]) < needed
-  claim falls_short(swings, needed, most_wrong, with_marks(is_listed, precincts[..taken]))
+  require is_listed.size == swings.size, most_wrong > 0
+  require is_permutation(more + rest, unlisted_in(is_listed)), is_ranked(swings, rest)
+  require sum_of(swings, rest[..min(most_wrong, rest.size)]) < needed
+  claim falls_short(swings, needed, most_wrong, with_marks(is_listed, more))
 
-  spec rest = precincts[taken..]
+  spec precincts = more + rest
   prove every is_wrong: [Bool] {
-    if is_choice(is_wrong, swings.size, most_wrong, with_marks(is_listed, precincts[..taken])) {
+    if is_choice(is_wrong, swings.size, most_wrong, with_marks(is_listed, more)) {
       sum_in(swings, is_wrong) < needed
     }
   } by {
@@ -103,7 +165,7 @@ proof fn rest_falls_short(
     prove sum_in(swings, is_wrong) == marked_sum(swings, is_wrong, unlisted_in(is_listed))
     prove marked_count(is_wrong, unlisted_in(is_listed)) <= most_wrong
     prove marked_count(is_wrong, precincts) <= most_wrong
-    prove marked_sum(swings, is_wrong, precincts[..taken]) == 0
+    prove marked_sum(swings, is_wrong, more) == 0
     prove sum_in(swings, is_wrong) == marked_sum(swings, is_wrong, rest)
     leaders_swing_most(swings, is_wrong, rest, min(most_wrong, rest.size))
   }

@@ -9,6 +9,12 @@ spec fn marks_listings(listings: [Listing], is_listed: [Bool]) -> Bool {
   }
 }
 
+spec fn marks_of(size: Int, listings: [Listing]) -> [Bool] {
+  claim marks_listings(listings, result)
+
+  ranking.marks_for(size, listings.map(listing => Int(listing.precinct)))
+}
+
 spec fn last_held(outcome: Outcome, party: Int) -> Int {
   outcome.won[party] + Int(outcome.is_tied[party]) - 1
 }
@@ -225,4 +231,39 @@ proof fn needs_no_recount(limits: Limits) {
 
   spec recount = Recount { most_wrong: all, is_sealed: [], calls: [], advice: :list([]) }
   keeps_seats(limits, recount, [])
+}
+
+spec fn are_blocked(
+  election: Election,
+  shown: [Call],
+  most_wrong: Int,
+  is_sealed: [Bool],
+  blocked: [Size],
+) -> Bool {
+  every at in blocked {
+    is_sealed.has(true)
+      and at < shown.size
+      and sealed_can_turn(election, shown[at].contest, most_wrong, is_sealed)
+  }
+}
+
+// If sealed precincts' swings are enough, then leaning them by their full limits turns the contest.
+proof fn sealed_errors_turn(limits: Limits, contest: Contest, most_wrong: Int, is_sealed: [Bool]) {
+  spec (amounts, needed) =
+    (limits.exact_swings(contest), swings.exact_swing_to_turn(limits.election, contest))
+
+  require is_contest(limits.election, contest), is_sealed.size == amounts.size, needed > 0
+  require not holds(limits, contest, most_wrong, all_but(is_sealed))
+
+  claim is_sealed.has(true) and sealed_can_turn(limits.election, contest, most_wrong, is_sealed)
+
+  prove every marks: [Bool] {
+    if ranking.is_choice(marks, amounts.size, most_wrong, all_but(is_sealed))
+        and ranking.sum_in(amounts, marks) >= needed {
+      is_sealed.has(true) and sealed_can_turn(limits.election, contest, most_wrong, is_sealed)
+    }
+  } by {
+    prove marks.has(true)
+    swings.leaning_turns(limits, contest, marks, limits.exact_leaning(contest, marks))
+  }
 }

@@ -112,6 +112,36 @@ pub spec fn Limits.is_leaning(self, contest: Contest, marks: [Bool], votes: [Lis
   }
 }
 
+// Such counts always exist.
+pub spec fn Limits.exact_leaning(self, contest: Contest, marks: [Bool]) -> [List<Votes>] {
+  opaque
+
+  claim @is_leaning(contest, marks, result)
+
+  range_list(0, @by_party.size).map(party => {
+    leaning_column(
+      @election.counts.columns[party].entries(),
+      @by_party[party],
+      way_of(@election, contest, party),
+      marks,
+    )
+  })
+}
+
+spec fn leaning_column(entries: [Kind], limits: [Int], way: Int, marks: [Bool]) -> List<Votes> {
+  opaque
+
+  require are_limits(entries, limits), -1 <= way <= 1
+  claim leans_by(entries, limits, way, marks, result)
+
+  range_list(0, entries.size).map(precinct => {
+    Votes(
+      entries[precinct].count()
+        + if is_marked(marks, precinct) { way * limits[precinct] } else { 0 }
+    )
+  })
+}
+
 proof fn total_fits(counts: Counts, votes: [List<Votes>], party: Int) {
   require is_within_limits(counts, votes), 0 <= party < votes.size
   claim 0 <= votes[party].sum() <= 2 * max_reported_votes
@@ -415,6 +445,7 @@ pub proof fn leaning_turns(limits: Limits, contest: Contest, marks: [Bool], vote
 
   claim is_within_limits(counts, votes) and turns(election, contest, totals_of(counts, votes))
   claim wrong_precincts(counts, votes).count(wrong => wrong) <= marks.count(mark => mark)
+  claim every precinct, wrong in wrong_precincts(counts, votes) { not wrong or marks[precinct] }
 
   prove is_within_limits(counts, votes)
   prove every precinct in 0..marks.size {
