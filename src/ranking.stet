@@ -42,6 +42,7 @@ pub spec fn is_choice(is_wrong: [Bool], size: Int, most_wrong: Int, is_listed: [
 fn ranked(swings: [Swing], take precincts: List<Int>) -> List<Int> {
   proved require every precinct in precincts { 0 <= precinct < swings.size }
   claim is_permutation(result, old precincts) and is_ranked(swings, result)
+  claim if (old precincts).sorted((a, b) => a < b) { is_in_rank_order(swings, result) }
 
   precincts.sort_by_int(precinct => -swings[precinct])
   precincts
@@ -90,9 +91,16 @@ pub fn more_to_list(
     not falls_short(swings, needed, most_wrong, all_but(is_sealed))
   }
 
+  claim result == additions(swings, needed, most_wrong, is_listed, is_sealed)
+
   unlisted =
     List.filled_by(swings.size, precinct => precinct).filter(precinct => not is_listed[precinct])
+  prove unlisted == unlisted_in(is_listed)
+  prove unlisted.sorted((a, b) => a < b)
   precincts = ranked(swings, unlisted)
+  spec walk = Walk { swings, needed, most_wrong, precincts }
+  proof has_one_rank_order(swings, precincts, unlisted_in(is_listed))
+  prove walk == walk_of(swings, needed, most_wrong, is_listed)
 
   // The worst that's left is the sealed precincts before `next`, and all from there up to `end`.
   var more = List<Int>(), next = 0, end = min(most_wrong, precincts.size)
@@ -100,12 +108,15 @@ pub fn more_to_list(
   while reach >= needed {
     invariant 0 <= next <= end and end == min(more.size + most_wrong, precincts.size)
     invariant more == unmarked_in(is_sealed, precincts[..next])
+    invariant more.size + marked_in(is_sealed, precincts[..next]).size == next
+    invariant more == walk.picks(is_sealed, next) and reach == walk.reach_after(more)
     invariant reach
       == sum_of(swings, marked_in(is_sealed, precincts[..next]))
         + sum_of(swings, precincts[next..end])
 
     if next == end {
       proof sealed_are_enough(swings, needed, most_wrong, is_listed, is_sealed, precincts, next)
+      proof walk_ends(walk, is_sealed, next, precincts.size)
       return none
     }
 
@@ -125,6 +136,7 @@ pub fn more_to_list(
   prove rest[..min(most_wrong, rest.size)]
     == marked_in(is_sealed, precincts[..next]) + precincts[next..end]
   proof rest_falls_short(swings, needed, most_wrong, is_listed, more, rest)
+  proof walk_ends(walk, is_sealed, next, precincts.size)
   more
 }
 

@@ -4,7 +4,7 @@ part proofs/recount
 import ./allocation { Outcome, is_allocation, takes_part }
 import ./calls { Call, has_last_seat, holds, is_call, takes_its_figure }
 import ./changes { Contest, Seat, has_same_seats }
-import ./ranking { all_but, is_marked, more_to_list, with_marks }
+import ./ranking { all_but, has_marks_of, is_marked, more_to_list, with_marks }
 import ./ratios { rank }
 import ./rules { Votes }
 import ./stress { Election }
@@ -89,6 +89,10 @@ pub fn Recount.new(limits: Limits, most_wrong: Int, is_sealed: [Bool]) -> Recoun
     }
   }
 
+  claim result.advice.has_list(
+    list_for(limits, calls.shown(limits, most_wrong), most_wrong, is_sealed)
+  )
+
   shown = calls.shown(limits, most_wrong)
   advice = advise(limits, shown, most_wrong, is_sealed)
   recount = Recount { most_wrong, is_sealed, calls: shown, advice }
@@ -98,6 +102,26 @@ pub fn Recount.new(limits: Limits, most_wrong: Int, is_sealed: [Bool]) -> Recoun
 
   proof if recount.calls.is_empty() { needs_no_recount(limits) }
   recount
+}
+
+// Sealing more precincts leaves the list as it was, so long as none of them was on it.
+pub proof fn sealing_unlisted_keeps_list(
+  limits: Limits,
+  most_wrong: Int,
+  is_sealed: [Bool],
+  wider: [Bool],
+) {
+  require most_wrong > 0, is_sealed.size == limits.election.counts.names.size
+  require wider.size == is_sealed.size, has_marks_of(wider, is_sealed)
+  claim if Recount.new(limits, most_wrong, is_sealed) returns before
+      and Recount.new(limits, most_wrong, wider) returns after {
+    if before.advice is :list(listings)
+        and every listing in listings { not is_marked(wider, listing.precinct) } {
+      after.advice == before.advice
+    }
+  }
+
+  list_stays(limits, calls.shown(limits, most_wrong), most_wrong, is_sealed, wider)
 }
 
 fn advise(limits: Limits, shown: [Call], most_wrong: Int, is_sealed: [Bool]) -> Advice {
@@ -113,11 +137,15 @@ fn advise(limits: Limits, shown: [Call], most_wrong: Int, is_sealed: [Bool]) -> 
     not blocked.is_empty() and are_blocked(limits.election, shown, most_wrong, is_sealed, blocked)
   }
 
+  claim result.has_list(list_for(limits, shown, most_wrong, is_sealed))
+
   var listings = List<Listing>(), is_listed = List.filled(is_sealed.size, false)
   var blocked = List<Size>()
   for at, call in shown {
     invariant is_listed == marks_of(is_sealed.size, listings)
     invariant every listing in listings { not is_marked(is_sealed, listing.precinct) }
+    invariant list_for(limits, shown[..at], most_wrong, is_sealed)
+      == if blocked.is_empty() { some(listings) } else { none }
     invariant are_blocked(limits.election, shown, most_wrong, is_sealed, blocked)
     invariant every done in 0..at {
       if blocked.is_empty() { holds(limits, shown[done].contest, most_wrong, is_listed) }
@@ -136,9 +164,10 @@ fn advise(limits: Limits, shown: [Call], most_wrong: Int, is_sealed: [Bool]) -> 
       continue
     }
 
-    spec before = is_listed
+    spec (before, earlier) = (is_listed, listings)
     for added, precinct in more {
       invariant is_listed == with_marks(before, more[..added])
+      invariant listings == earlier + listings_of(more[..added], at)
       invariant is_listed == marks_of(is_sealed.size, listings)
       invariant every listing in listings { not is_marked(is_sealed, listing.precinct) }
 

@@ -7,7 +7,7 @@ spec fn amount_if(amounts: [Int], marks: [Bool], precinct: Int) -> Int {
   if is_marked(marks, precinct) { amount_at(amounts, precinct) } else { 0 }
 }
 
-spec fn sum_of(swings: [Swing], precincts: [Int]) -> Int {
+spec fn sum_of(swings: [Int], precincts: [Int]) -> Int {
   precincts.sum(precinct => amount_at(swings, precinct))
 }
 
@@ -25,6 +25,36 @@ spec fn is_ranked(swings: [Swing], precincts: [Int]) -> Bool {
       amount_at(swings, precincts[earlier]) >= amount_at(swings, precincts[later])
     }
   }
+}
+
+spec fn outranks(swings: [Int], a: Int, b: Int) -> Bool {
+  amount_at(swings, a) > amount_at(swings, b)
+    or (amount_at(swings, a) == amount_at(swings, b) and a < b)
+}
+
+spec fn is_in_rank_order(swings: [Int], precincts: [Int]) -> Bool {
+  every later in 0..precincts.size {
+    every earlier in 0..later { not outranks(swings, precincts[later], precincts[earlier]) }
+  }
+}
+
+spec fn in_rank_order(swings: [Int], precincts: [Int]) -> [Int] {
+  opaque
+
+  claim is_permutation(result, precincts) and is_in_rank_order(swings, result)
+  decreases precincts.size
+
+  last = precincts.last() else return []
+  others = in_rank_order(swings, precincts[..precincts.size - 1])
+  place = others.find_where(other => outranks(swings, last, other)) else others.size
+  others[..place] + [last] + others[place..]
+}
+
+proof fn has_one_rank_order(swings: [Int], sorted: [Int], precincts: [Int]) {
+  require is_permutation(sorted, precincts), is_in_rank_order(swings, sorted)
+  claim sorted == in_rank_order(swings, precincts)
+
+  permutation_sorted(sorted, in_rank_order(swings, precincts), (a, b) => outranks(swings, a, b))
 }
 
 spec fn unlisted_in(is_listed: [Bool]) -> [Int] {
@@ -192,4 +222,90 @@ pub proof fn sums_combine(both: [Int], a: Int, first: [Int], b: Int, second: [In
     spec last = both.size - 1
     sums_combine(both[..last], a, first[..last], b, second[..last], marks)
   }
+}
+
+// One call's way down its ranking, which is the same whatever is sealed.
+spec data Walk { swings: List<Int>, needed: Int, most_wrong: Int, precincts: List<Int> }
+
+spec fn walk_of(swings: [Int], needed: Int, most_wrong: Int, is_listed: [Bool]) -> Walk {
+  Walk { swings, needed, most_wrong, precincts: in_rank_order(swings, unlisted_in(is_listed)) }
+}
+
+spec fn Walk.reach_after(self, more: [Int]) -> Int {
+  end = max(min(more.size + @most_wrong, @precincts.size), 0)
+  sum_of(@swings, @precincts[..end]) - sum_of(@swings, more)
+}
+
+// The precincts that it lists, out of the first `next`.
+spec fn Walk.picks(self, is_sealed: [Bool], next: Int) -> [Int] {
+  decreases next
+
+  if next <= 0 or next > @precincts.size { return [] }
+  (more, precinct) = (@picks(is_sealed, next - 1), @precincts[next - 1])
+  if @has_ended(more, next - 1) or is_marked(is_sealed, precinct) {
+    more
+  } else {
+    more + [precinct]
+  }
+}
+
+spec fn Walk.has_ended(self, more: [Int], next: Int) -> Bool {
+  @reach_after(more) < @needed or next >= min(more.size + @most_wrong, @precincts.size)
+}
+
+// What `more_to_list` returns.
+pub spec fn additions(
+  swings: [Int],
+  needed: Int,
+  most_wrong: Int,
+  is_listed: [Bool],
+  is_sealed: [Bool],
+) -> [Int]? {
+  opaque
+
+  walk = walk_of(swings, needed, most_wrong, is_listed)
+  more = walk.picks(is_sealed, walk.precincts.size)
+  if walk.reach_after(more) < needed { more } else { none }
+}
+
+proof fn walk_ends(walk: Walk, is_sealed: [Bool], next: Int, later: Int) {
+  require 0 <= next <= later <= walk.precincts.size,
+    walk.has_ended(walk.picks(is_sealed, next), next)
+  claim walk.picks(is_sealed, later) == walk.picks(is_sealed, next)
+  decreases later
+
+  if later > next { walk_ends(walk, is_sealed, next, later - 1) }
+}
+
+pub spec fn has_marks_of(wider: [Bool], marks: [Bool]) -> Bool {
+  every precinct, mark in marks { not mark or is_marked(wider, precinct) }
+}
+
+proof fn picks_stay(walk: Walk, is_sealed: [Bool], wider: [Bool], next: Int) {
+  require has_marks_of(wider, is_sealed), 0 <= next <= walk.precincts.size
+  require every precinct in walk.picks(is_sealed, next) { not is_marked(wider, precinct) }
+  claim walk.picks(wider, next) == walk.picks(is_sealed, next)
+  decreases next
+
+  if next > 0 { picks_stay(walk, is_sealed, wider, next - 1) }
+}
+
+pub proof fn additions_stay(
+  swings: [Int],
+  needed: Int,
+  most_wrong: Int,
+  is_listed: [Bool],
+  is_sealed: [Bool],
+  wider: [Bool],
+) {
+  require has_marks_of(wider, is_sealed)
+
+  spec before = additions(swings, needed, most_wrong, is_listed, is_sealed)
+
+  require before is some(more) and every precinct in more { not is_marked(wider, precinct) }
+
+  claim additions(swings, needed, most_wrong, is_listed, wider) == before
+
+  spec walk = walk_of(swings, needed, most_wrong, is_listed)
+  picks_stay(walk, is_sealed, wider, walk.precincts.size)
 }

@@ -267,3 +267,71 @@ proof fn sealed_errors_turn(limits: Limits, contest: Contest, most_wrong: Int, i
     swings.leaning_turns(limits, contest, marks, limits.exact_leaning(contest, marks))
   }
 }
+
+spec fn listings_of(precincts: [Int], call: Int) -> [Listing] {
+  precincts.map(precinct => Listing {
+    precinct: Size.of(precinct) else 0,
+    call: Size.of(call) else 0,
+  })
+}
+
+// The list that these calls make, so that two plans can be compared a call at a time.
+pub spec fn list_for(
+  limits: Limits,
+  shown: [Call],
+  most_wrong: Int,
+  is_sealed: [Bool],
+) -> [Listing]? {
+  decreases shown.size
+
+  call = shown.last() else return some([])
+  earlier = try list_for(limits, shown[..shown.size - 1], most_wrong, is_sealed)
+  is_listed = marks_of(limits.election.counts.names.size, earlier)
+  needed = swings.exact_swing_to_turn(limits.election, call.contest)
+  more = try ranking.additions(
+    limits.exact_swings(call.contest),
+    needed,
+    most_wrong,
+    is_listed,
+    is_sealed,
+  )
+  earlier + listings_of(more, shown.size - 1)
+}
+
+pub spec fn Advice.has_list(self, expected: [Listing]?) -> Bool {
+  if self is :list(listings) { expected == some(listings) } else { expected is none }
+}
+
+proof fn list_stays(
+  limits: Limits,
+  shown: [Call],
+  most_wrong: Int,
+  is_sealed: [Bool],
+  wider: [Bool],
+) {
+  require has_marks_of(wider, is_sealed)
+
+  spec before = list_for(limits, shown, most_wrong, is_sealed)
+  spec is_untouched = before is some(listings)
+    and every listing in listings { not is_marked(wider, listing.precinct) }
+  claim if is_untouched { list_for(limits, shown, most_wrong, wider) == before }
+
+  decreases shown.size
+
+  if is_untouched and shown.last() is some(call) {
+    spec others = shown[..shown.size - 1]
+    list_stays(limits, others, most_wrong, is_sealed, wider)
+    if list_for(limits, others, most_wrong, is_sealed) is some(earlier) {
+      spec is_listed = marks_of(limits.election.counts.names.size, earlier)
+      spec needed = swings.exact_swing_to_turn(limits.election, call.contest)
+      ranking.additions_stay(
+        limits.exact_swings(call.contest),
+        needed,
+        most_wrong,
+        is_listed,
+        is_sealed,
+        wider,
+      )
+    }
+  }
+}
