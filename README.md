@@ -32,7 +32,7 @@ Recount from the top of the list. A precinct's *doubt* is the share of that clos
 
 A replay is read like any other file, so this program refuses one whose errors took it past 2 billion votes, or left no party qualified.
 
-`--help` lists the options. The exit code is 0 for a report, 1 for a mistake in a file, 2 for a wrong option, a call that a plan doesn't show or a file that can't be read, 3 if output was lost, and 141 if the pipe that it prints to was closed.
+`--help` lists the options. The exit code is 0 for a report, 1 for a mistake in a file, 2 for a wrong option, a call that a plan doesn't show, a `--sealed` name that no precinct has or a file that can't be read, 3 if output was lost, and 141 if the pipe that it prints to was closed.
 
 ## Planning a recount
 Independent errors cancel, so the trials can make a large election look safe. `--plan K` supposes instead that in any K precincts (all, if there are fewer), each count may be off by up to its *limit*, in whichever way does most harm. The limit is the ± above: the count times its error rate, rounded up. A plan runs no trials, so `--trials`, `--seed` and `--precincts` have no effect.
@@ -77,6 +77,20 @@ To see counts that turn call 1, with errors in just as many precincts as its fig
     tmp/seatstress example/rules.json example/counts.csv --error 0.5 --plan 2 --replay 1 > tmp/call.csv
     tmp/seatstress example/rules.json tmp/call.csv --error 0
 
+### Sealed precincts
+If a precinct can't be recounted, add `--sealed NAME` to `--plan`, once for each. NAME is its whole name, even if that has a comma, spelled as in the counts apart from spaces at either end.
+
+    tmp/seatstress example/rules.json example/counts.csv --error 0.5 --plan 2 --sealed University
+
+The plan names each one under its heading, as in `Sealed: University`, in the order of the counts' rows. A call passes over a sealed precinct and adds its next highest-ranked instead. The sealed one can still be among the K that are wrong, so it may take several others to make up for it. Sealing a precinct that wasn't listed leaves the list as it was. The calls, their figures and `--replay` don't change.
+
+**If errors in K or fewer sealed precincts can turn a call by themselves, the plan has no list,** since recounting every other precinct would still leave that call in doubt. With `--sealed "Ferry Island"`, the example's plan ends like this, and the exit code is still 0:
+
+    Errors in sealed precincts alone can turn call 1.
+    Recounting the others can't rule that out, so this plan has no list and confirms nothing.
+
+You can then try a smaller K, or give the sealed precincts an `error_percent` of 0. That plan takes their counts on trust, and says nothing about errors in them.
+
 ### What a plan doesn't cover
 - **Errors in more than K of the unlisted precincts, or any error beyond its limit.** A count of 0 has a limit of 0, as does every count at a rate of 0, so votes that were left out or put in the wrong column can easily be beyond it.
 - Precincts that are missing from the file, or in it twice under different spellings.
@@ -116,7 +130,7 @@ Trials run 64 at a time, one in each SIMD lane, on all cores. The same seed give
 
 With only AVX2, they take about three times as long. `slow/loads.py FOLDER PROGRAM...` writes these elections and times builds on them.
 
-A plan for the first election takes 0.1 to 0.3 s and up to 45 MB, whatever K is. Its time grows with the precincts times the square of the parties that qualify. A million precincts with 20 of those, or 100,000 with 100, take 2 to 16 s and up to 400 MB.
+A plan for the first election takes 0.1 to 0.3 s and up to 45 MB, whatever K is, and a thousand sealed precincts don't change that. Its time grows with the precincts times the square of the parties that qualify. A million precincts with 20 of those, or 100,000 with 100, take 2 to 16 s and up to 400 MB.
 
 Each different outcome takes time that grows with the square of the parties in its tie, so 10,000 trials of a tie between a thousand parties take about a minute.
 
@@ -157,9 +171,14 @@ The claims are beside the code, and their lemmas are in src/proofs/. They're abo
 That goes through the sure seats, the plan's ranges, the skipped counts, the jumps, and the lanes' generators, draws and awards.
 
 **The recount plan** (src/recount.stet, src/calls.stet), for all counts that are within the limits:
-- If they differ from the reported ones in at most K precincts, and none of those is on the list, they give the reported seats and the same tie, if any.
+- If the plan has a list or needs no recount, and they differ from the reported ones in at most K precincts, sealed or not, and none of those is on the list, they give the reported seats and the same tie, if any.
 - If the plan has no calls, they give those seats and that tie however many precincts differ.
 - They don't turn a shown call if they differ in fewer precincts than its figure. Its example does turn it, is within the limits, and differs in exactly that many.
+
+**Sealed precincts** (src/recount.stet), once their names have been matched to rows:
+- A sealed precinct is never on the list.
+- Sealing more precincts leaves a list as it was, if none of them was on it.
+- A plan only says that sealed precincts alone can turn a call if errors within the limits in at most K of them do. Nothing else makes it withhold its list.
 
 ### Where the proofs stop
 - **The proof about the trials supposes one fact about floats, which is only tested.** The lanes draw some errors by a multiply-add of 32-bit floats, and rely on it rounding to the nearest, as IEEE 754 says. The prover doesn't know which float has which bits. See `floats_round_to_nearest` in src/draws.stet.
@@ -174,6 +193,7 @@ That goes through the sure seats, the plan's ranges, the skipped counts, the jum
 
 ## What's only tested
 - Reading the options, the counts and the rules, storing the precincts' names, and writing a replayed trial as CSV.
+- Matching `--sealed` names to rows, and the `Sealed:` lines. That sealing leaves the calls and `--replay` as they were, and that a plan with no list names every call that sealed precincts can turn.
 - The odds of each error.
 - Which lost seat is paired with which gained one, and which close call it's put down to.
 - Which trial is a change's example, and the order of equally common changes. So it's proved that the tally's numbers are the same on any number of cores, but only tested that the whole report is.
