@@ -60,6 +60,7 @@ pub fn fewest_to_turn(swings: [Swing], needed: Int) -> List<Int>? {
   var precincts = ranked(swings, List.filled_by(swings.size, precinct => precinct))
   var taken = 0, reach = 0
   while reach < needed {
+    // Each precinct is only taken because those before it fell short.
     invariant 0 <= taken <= precincts.size and reach == sum_of(swings, precincts[..taken])
     invariant taken == 0 or sum_of(swings, precincts[..taken - 1]) < needed
 
