@@ -23,7 +23,7 @@ data Options {
   replay: TrialNumber?,          // print this trial's counts as CSV, or with --plan this call's
   plan: AtLeastOne?,             // run no trials, and plan a recount against errors in K precincts
   sealed: List<cli.AnyText>,     // with --plan, a precinct that can't be recounted
-} where sealed.is_empty() or plan is not none, "--sealed needs --plan"
+}
 
 type AtLeastOne = Int where it >= 1
 
@@ -88,6 +88,10 @@ fn run(election: Election, options: Options) -> Text {
 
 fn main() -> u8 {
   options = cli.read<Options>("seatstress") catch e { return cli.report(e) }
+  if options.plan is none and not options.sealed.is_empty() {
+    return cli.report(cli.invalid("seatstress", "--sealed needs --plan"))
+  }
+
   election = load(options) catch e {
     return match e {
       Invalid(invalid) => io.report(1, "seatstress: {system.unquoted_line(invalid.message)}")
