@@ -142,19 +142,19 @@ Work that can't change a trial's result is left out, and no result is approximat
 ## What's proved
 The claims are beside the code, and their lemmas are in src/proofs/. They're about runs that finish: they don't say that the program never stops with an error, or runs out of memory.
 
-**The allocation** (src/allocation.stet), for the reported result and every example:
+**The allocation** (src/allocation.stet), for the reported result and every trial that's shown as an example:
 - The seats that are won and those that are tied add up to exactly the seats available, unless no party qualifies.
 - A party qualifies just when it has a vote and reaches its threshold. Any other gets no seat, and is in no tie.
 - Each party's last seat has a strictly better claim than any qualified party's next, by ratio and then by your tie rules. So no tie is settled for you.
-- A reported tie names just the parties that are level at the front of the line, and they outnumber the seats that are left.
+- A reported tie names just the parties that are level for the next seat, and they outnumber the seats that are left.
 - Only one outcome keeps all of these rules.
-- The reported result is that of the counts and rules that were read. Those are refused just when no party qualifies.
+- The reported result is that of the counts and rules that were read. Once they've been read without a mistake, they're refused just when no party qualifies.
 
 **The counts** (src/counts.stet, src/miscounts.stet):
 - A column of the CSV is a party's just when its title isn't `precinct` or `error_percent`, in any case.
-- The packed columns hold exactly the counts and rates that were added to them, in order, and each party's total is their sum.
+- The counts and rates that were read are stored exactly and in order, and each party's total is the sum of its counts.
 - No error takes a count below zero, or moves it by more than the count times its error rate, rounded up to a whole vote.
-- A trial's counts depend only on the reported ones, their rates, the seed and the trial's number. Examples and `--replay` work out those same counts.
+- A trial's counts depend only on the reported ones, their order and rates, the seed and the trial's number. `--replay` works out those same counts, and an example their totals.
 - If every rate is 0, every trial has the original result.
 
 **The changes** (src/changes.stet): between two allocations, a seat is listed as lost or gained just when it was. Listing them can't panic, so long as some party qualified in the reported result.
@@ -163,32 +163,31 @@ The claims are beside the code, and their lemmas are in src/proofs/. They're abo
 - The challenger's gain and the defender's loss are each enough to put the challenger ahead, by ratio and then by your tie rules, and no fewer votes are. The loss is never more than the defender has.
 - A threshold's margin is the fewest votes that take the party across it.
 
-**The trials** (`run` in src/stress.stet): each number in the tally is what you'd get by drawing every count of every trial and allocating each one the plain way. That covers the number of trials, of those with a change or a tie, and of those with each lost seat and each change. So:
-- Every trial is counted exactly once, even one that strays from the first plan and is run again.
+**The trials** (`run` in src/stress.stet): the *tally* is the number of trials, of those with a change or a tie, and of those with each lost seat and each change. Despite the shortcuts under [Speed](#speed), each number is what you'd get by drawing every count of every trial and allocating each one the plain way. So:
+- Every trial is counted exactly once.
 - Every trial's outcome keeps the allocation's rules.
 - No seat looks safe if any trial takes it away.
 
-That goes through the sure seats, the plan's ranges, the skipped counts, the jumps, and the lanes' generators, draws and awards.
-
-**The recount plan** (src/recount.stet, src/calls.stet), for all counts that are within the limits:
-- If the plan has a list or needs no recount, and they differ from the reported ones in at most K precincts, sealed or not, and none of those is on the list, they give the reported seats and the same tie, if any.
-- If the plan has no calls, they give those seats and that tie however many precincts differ.
-- They don't turn a shown call if they differ in fewer precincts than its figure. Its example does turn it, is within the limits, and differs in exactly that many.
+**The recount plan** (src/recount.stet, src/calls.stet), for errors within the limits:
+- If the plan has a list or says that no recount is needed, no errors in K or fewer unlisted precincts, sealed or not, can change a seat, or make or break a tie.
+- If the plan has no calls, that holds for errors in any number of precincts.
+- No errors in fewer precincts than a shown call's figure can turn it. The counts that `--replay` works out do turn it, with errors within the limits in exactly that many.
 
 **Sealed precincts** (src/recount.stet), once their names have been matched to rows:
 - A sealed precinct is never on the list.
 - Sealing more precincts leaves a list as it was, if none of them was on it.
-- A plan only says that sealed precincts alone can turn a call if errors within the limits in at most K of them do. Nothing else makes it withhold its list.
+- A plan only withholds its list if errors within the limits, in K or fewer sealed precincts, really can turn each call that it names as the reason.
 
 ### Where the proofs stop
 - **The proof about the trials supposes one fact about floats, which is only tested.** The lanes draw some errors by a multiply-add of 32-bit floats, and rely on it rounding to the nearest, as IEEE 754 says. The prover doesn't know which float has which bits. See `floats_round_to_nearest` in src/draws.stet.
-- Apart from the header's titles, they start once the files are read, and they end at the tally, the margins and the plan's calls, list and examples. The rest of the reading, the options and the report's text aren't proved.
+- **The proofs are about your counts and rules as they were read.** It's only tested that each cell goes to the right party or rate, that `"dhondt"`, `"sainte_lague"` and `first_divisor` give the right divisors, and that each party gets its own threshold and place in `tie_order`.
+- They end at the tally, the margins and the plan's calls, list and examples. What's printed isn't proved.
 - They're about the errors that the generator gives. They don't say that those are random, or have the odds described above.
 - The count of each change takes the pairing of seats, and the close call that's named, from the program's own code.
 - They trust the compiler, including its SIMD code, and that work spread over cores gives a plain loop's result.
 
 ## What's checked on every run
-- Each example is worked out again by the plain code, and the program stops if that doesn't find the same change.
+- Each trial that's shown as an example is worked out again by the plain code, and the program stops if that doesn't find the same change.
 - Each outcome that's tallied is checked to account for every seat.
 
 ## What's only tested
@@ -196,7 +195,8 @@ That goes through the sure seats, the plan's ranges, the skipped counts, the jum
 - Matching `--sealed` names to rows, and the `Sealed:` lines. That sealing leaves the calls and `--replay` as they were, and that a plan with no list names every call that sealed precincts can turn.
 - The odds of each error.
 - Which lost seat is paired with which gained one, and which close call it's put down to.
-- Which trial is a change's example, and the order of equally common changes. So it's proved that the tally's numbers are the same on any number of cores, but only tested that the whole report is.
+- Which trial is a change's example, and the order of equally common changes.
+- That the report is the same on any number of cores.
 - The ranking of precincts, the errors that an example says mattered most, and the report's text, including that each close call shows its own figures, in the right order.
 - That a plan's list is no longer than its rule gives, which calls it shows and in what order, which of several precincts with equal swings it takes, and that its text and `--replay` print what was worked out.
 
