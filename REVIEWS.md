@@ -1,5 +1,35 @@
 # Reviews
 
+## 2027-01-07, second review, at 20a7df4
+**One bug was found, in reading the counts.** None was found in the allocation, the trials or the plans. The first review's gaps, further down, still stand.
+
+### The bug
+**A repeated header is counted as votes, if the parties are known by their list numbers.** Join two exports with `cat`, and run that with the rules `{"seats": 1, "divisors": "dhondt"}` and `--error 1`:
+
+    precinct,13,45
+    North,100,90
+    precinct,13,45
+    South,100,90
+
+- **The right answer** is to refuse line 3 and exit 1, as it does when the parties are A and B. That line is the header again, and nobody cast those votes. The two precincts give list 13 the seat, by 200 to 180.
+- **The program** reports "438 votes, 3 precincts", gives the seat to list 45 by 225 to 213, says "No seat changed in any of them", and exits 0.
+
+It takes a file whose party titles are all whole numbers, with the header in it just twice. A third is refused as a repeated precinct.
+
+### What was tried
+- 9,000 random elections, with each trial replayed and allocated by a separate model. It checked the pairing of seats, each change's count, which trial is its example, the errors that it shows, the ranking of precincts, and each doubt and ±. About 1,500 had 79 to 6,200 precincts, with rates of their own and names of over 255 bytes among them. The name and rate columns were in any place.
+- The same elections on a build without AVX-512, one that keeps every guard, and builds from before margins went both ways (rule 10) and before tuning. The reports matched, but for the margin lines that were changed on purpose.
+- 3,000 elections taken through README.md's round of planning, recounting and planning again, some with sealed precincts. A confirmed list always ended it, and the other precincts kept their errors. 100 trials of each of 60 neighboring seeds were all different.
+- About 100 odd inputs, by file and by pipe: lone CRs, byte-order marks, other encodings, stray quotes, ways to write a number, repeated or null names in the rules, and options at their limits.
+- 90,000 precincts at 100% error, or with all of them listed or in a plan, each in under a second. 100,000 seats for a city's 55,000 votes at 3% took 11 s, for a report of 167 MB.
+
+### More gaps for the owner, worst first
+These use the same rules, and `--error 1 --plan 2` unless they say otherwise.
+
+1. **Two stray quotes swallow the rows between them.** Under `precinct,A,B` and `North,100,90`, write two rows with ditto marks for names: `",10,900` and `",100,90`. That's valid CSV for one precinct with a line break in its name, so 910 votes vanish. A gets B's seat, and "No errors within the limits can change a seat." Should a name with a line break be refused?
+2. **A rate that's written as a fraction is a hundredth of what was meant, and no report says which rates it used.** With two rows of `1000,970` and an `error_percent` of 2, the plan lists a precinct. With 0.02, which is how a spreadsheet stores 2%, "No errors within the limits can change a seat." A second `--error` also replaces the first without a word. Should a report give its lowest and highest rate?
+3. **A name that's copied from a plan may not work with `--sealed`.** With `North,100,98` and `South,100,98`, end North with the invisible mark U+200F, which is common in Hebrew and Arabic text. The list leaves the mark out, and `--sealed North` exits 2, as no precinct has that name. Should such marks be ignored when names are compared?
+
 ## 2027-01-07, at 8f16895
 **No bug was found.** The gaps below can still mislead an auditor, and are for the owner to decide.
 
