@@ -1055,3 +1055,26 @@ test "a sealed name stays on its line, and sends no control characters" with sce
     expect plan.lines().any(line => line.starts_with("Sealed: Qu") and line.ends_with("ay"))
   })
 }
+
+fn expect_refused(counts: Str, problem: Str) {
+  with_files(one_seat, counts, () => {
+    for options in ["", "--replay 1", "--plan 2", "--plan 2 --replay 1"] {
+      expect run_command("rules.json counts.csv --error 1 {options}")
+        == refusal(1, "counts.csv: {problem}")
+    }
+  })
+}
+
+test "a row of totals is refused" with scenarios {
+  expect_refused(
+    "precinct,A,B\nNorth,100,98\nSouth,100,98\nTotal,200,196\n",
+    `line 4: the precinct "Total" looks like a total: remove it, or rename it if it's real`,
+  )
+}
+
+test "a column of totals is refused" with scenarios {
+  expect_refused(
+    "precinct,TOTAL_votes,A,B\nNorth,198,100,98\nSouth,198,100,98\n",
+    `the party "TOTAL_votes" looks like a total: remove it, or rename it if it's real`,
+  )
+}
