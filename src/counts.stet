@@ -3,6 +3,7 @@ import csv
 import ./column { Column, Kind }
 import ./names { Names }
 import ./rules { Votes, max_reported_votes }
+import ./slips
 
 // A Percent's units are millionths.
 pub type Percent = Decimal(4)
@@ -29,6 +30,7 @@ const name_column = "precinct"
 const rate_column = "error_percent"
 
 pub fn Counts.new(take parties: List<Text>) -> Counts {
+  proved require every party in parties { not slips.is_total(party) }
   claim result.parties == parties and result.columns.size == parties.size and result.names.size == 0
 
   Counts { columns: parties.map(_ => Column.new()), names: Names.new(), parties }
@@ -37,6 +39,7 @@ pub fn Counts.new(take parties: List<Text>) -> Counts {
 // Returns false, and adds nothing, if there would be too many votes in all.
 pub fn Counts.add(edit self, name: Str, votes: [Count], rate: ErrorRate) -> Bool {
   require votes.size == @columns.size
+  proved require not slips.is_total(name)
   claim result == (old @total + votes.sum() <= max_reported_votes)
   claim @parties == old @parties and @columns.size == old @columns.size
 

@@ -1,0 +1,12 @@
+// Names that show that a row or a column of the counts has no votes of its own.
+
+const total_words: List<Text> = ["total", "totals", "subtotal"]
+
+pub fn is_total(name: Str) -> Bool {
+  words(name).any(word => total_words.any(total => word.equals_no_case_ascii(total)))
+}
+
+// Characters outside ASCII are part of a word, so "Totalán" is one word.
+const between_words = ascii_set_where(byte => not byte.is_letter())
+
+fn words(name: Str) -> List<Str> { name.split_in(between_words) }

@@ -1,0 +1,114 @@
+// These tests draw counts with and without each slip, and give them to both readers.
+import csv
+import io
+import random { Rng }
+import system { FakeDisk }
+import ./counts { Counts }
+import ./quick_counts
+import ./rules { Votes }
+
+with Fs, Disk, FileInfo, FileControl = FakeDisk.new()
+
+// The quick reader may give up, but otherwise has to agree with the plain one.
+fn read_both_ways(text: Str) -> Counts {
+  io.save("counts.csv", text) catch _ { panic("the fake disk has room") }
+  quick = quick_counts.read("counts.csv", 1)
+  plain = counts.parse(text, 1) catch e {
+    expect quick is none
+    fail e
+  }
+
+  expect quick is none or quick == plain
+  plain
+}
+
+fn problem(text: Str) -> Text {
+  _ = read_both_ways(text) catch e { return e.message }
+  "none"
+}
+
+// Counts in which each party has 10 votes in each precinct.
+data Sheet { parties: List<Text>, precincts: List<Text>, name_column: Size }
+
+fn draw_sheet(edit rng: Rng) -> Sheet {
+  parties = List.filled_by(rng.between(1, 3), party => "{party + 1}")
+  precincts = List.filled_by(rng.between(1, 4), precinct => "Ward {precinct}")
+  Sheet { name_column: rng.below(parties.size + 1), parties, precincts }
+}
+
+fn Sheet.text(self) -> Text {
+  var writer = csv.Writer.for_programs(',', line_ending: :lf)
+  writer.write_row(@row("precinct", @parties))
+  for name in @precincts { writer.write_row(@row(name, @parties.map(_ => "10"))) }
+  writer.take_text()
+}
+
+fn Sheet.row(self, name: Str, take cells: List<Text>) -> List<Text> {
+  cells.insert(@name_column, name)
+  cells
+}
+
+// Its names are kept as they're spelled, and so they are when its replay is read back.
+fn expect_accepted(sheet: Sheet) {
+  reported = read_both_ways(sheet.text())
+  votes = sheet.parties.map(_ => sheet.precincts.map(_ => Votes(9)))
+  for found in [reported, read_both_ways(reported.csv_with(votes))] {
+    expect found.parties == sheet.parties.map(title => Text(title.trim()))
+    expect List.filled_by(found.names.size, row => found.names.at(row))
+      == sheet.precincts.map(name => Text(name.trim()))
+  }
+}
+
+// Puts the name in any row. With no `refusal`, it has to be accepted.
+fn expect_precinct(edit rng: Rng, name: Str, refusal: Str?) {
+  var sheet = draw_sheet(edit rng)
+  row = rng.below(sheet.precincts.size + 1)
+  sheet.precincts.insert(row, name)
+  reason = refusal else return expect_accepted(sheet)
+  found = problem(sheet.text())
+  expect found.starts_with("line {row + 2}: ") and found.contains(reason)
+}
+
+// Puts the title over any column. With no `refusal`, it has to be accepted.
+fn expect_party(edit rng: Rng, title: Str, refusal: Str?) {
+  var sheet = draw_sheet(edit rng)
+  sheet.parties.insert(rng.below(sheet.parties.size + 1), title)
+  reason = refusal else return expect_accepted(sheet)
+  expect problem(sheet.text()).starts_with("the party \"{title.trim()}\" {reason}")
+}
+
+fn one_of(edit rng: Rng, texts: [Text]) -> Text { texts[rng.below(texts.size)] }
+
+fn in_any_case(edit rng: Rng, text: Str) -> Text {
+  bytes = text.bytes.map(byte => if rng.chance(0.5) { byte.upper_ascii() } else { byte })
+  bytes.into_text() else panic("only ASCII was changed")
+}
+
+// Puts the word among some others. They're parted by any ASCII but letters and line breaks.
+fn name_with(edit rng: Rng, word: Str, others: [Text]) -> Text {
+  gaps = List
+    .filled_by(128, byte => u8(byte))
+    .filter(byte => byte is not 'a'..='z' | 'A'..='Z' | '\n' | '\r')
+    .map(byte => "{Char(byte)}")
+  var name = Text(word)
+  for _ in 0..rng.below(4) {
+    (gap, other) = (one_of(edit rng, gaps), one_of(edit rng, others))
+    name = if rng.chance(0.5) { name + gap + other } else { other + gap + name }
+  }
+
+  in_any_case(edit rng, name)
+}
+
+test "a total is refused in any row or column, and a name that's only like one isn't" (seed: Int) {
+  var rng = random.new(seed)
+  alike: List<Text> = ["totalán", "étotal", "teetotal", "subtotals", "totally", "to tal", "tota"]
+  for word in ["total", "totals", "subtotal"] {
+    name = name_with(edit rng, word, alike + [""])
+    expect_precinct(edit rng, name, "looks like a total")
+    expect_party(edit rng, name, "looks like a total")
+  }
+
+  name = name_with(edit rng, one_of(edit rng, alike), alike + [""])
+  expect_precinct(edit rng, name, none)
+  expect_party(edit rng, name, none)
+}
