@@ -18,6 +18,8 @@
 12. A call's figure in a plan is exact: its example turns it, and no errors in fewer precincts can.
 13. A sealed precinct is never on a plan's list. It can still be one of the K in rule 11.
 14. Sealing a precinct that wouldn't have been listed leaves the list as it was.
+15. Counts with a slip that README.md lists under "The counts" are refused, in whichever row or column it is, from a file or a pipe, for trials, plans and replays alike.
+16. A replay that's read back is never refused for one of those slips.
 
 ## Other rules that a user would notice
 - A close call between two seats gives the fewest votes that the challenger would have to gain, and then the fewest that the defender would have to lose, which may be all of them. Each supposes that no other party's total changes.

@@ -28,6 +28,7 @@ pub data Invalid { message: Text }
 
 const name_column = "precinct"
 const rate_column = "error_percent"
+const like_a_total = "looks like a total: remove it, or rename it if it's real"
 
 pub fn Counts.new(take parties: List<Text>) -> Counts {
   proved require every party in parties { not slips.is_total(party) }
@@ -137,6 +138,12 @@ pub fn read_header(edit reader: csv.Reader) -> Columns {
     }
   }
 
+  claim if succeeds {
+    every column in result.parties {
+      0 <= column < reader.names.size and not slips.is_total(reader.names[column])
+    }
+  }
+
   reader.rename_columns(name => name.trim())
   header = reader.names
   name = header.find_where(title => title.equals_no_case_ascii(name_column))
@@ -150,6 +157,10 @@ pub fn read_header(edit reader: csv.Reader) -> Columns {
       fail Invalid { message: "the header has two \"{title.lower_ascii()}\" columns" }
     }
 
+    if slips.is_total(title) {
+      fail Invalid { message: "the party \"{title}\" {like_a_total}" }
+    }
+
     parties.push(column)
   }
 
@@ -158,8 +169,7 @@ pub fn read_header(edit reader: csv.Reader) -> Columns {
 }
 
 fn read_precinct(reader: csv.Reader, columns: Columns, default_rate: ErrorRate?) -> Precinct {
-  name = reader.row[columns.name].trim()
-  if name.is_empty() { fail invalid_row(reader, "the precinct has no name") }
+  name = read_name(reader.row[columns.name]) catch e { fail invalid_row(reader, e.message) }
   votes = columns.parties.map(column => read_count(reader, column))
   own_rate = if columns.rate is some(column) { reader.row[column].trim() } else { "" }
   error_rate = if own_rate.is_empty() {
@@ -170,6 +180,17 @@ fn read_precinct(reader: csv.Reader, columns: Columns, default_rate: ErrorRate?)
   }
 
   Precinct { name, votes, error_rate }
+}
+
+// Returns the name in a row's precinct cell.
+pub fn read_name(cell: Str) -> Str {
+  name = cell.trim()
+  if name.is_empty() { fail Invalid { message: "the precinct has no name" } }
+  if slips.is_total(name) {
+    fail Invalid { message: "the precinct \"{name}\" {like_a_total}" }
+  }
+
+  name
 }
 
 fn read_count(reader: csv.Reader, column: Int) -> Count {

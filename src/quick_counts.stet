@@ -70,7 +70,7 @@ type Rows {
   default_rate: ErrorRate?,
 
   // These are the current row's, and are kept here to be reused.
-  name: Text = "",
+  name_cell: Text = "",
   votes: List<Count> = [],
 }
 
@@ -91,16 +91,16 @@ fn Rows.add_line(edit self, line: [u8]) {
   }
 
   rate = row.rate else fail GaveUp {}
-  if row.cell_count != @cell_count or @name.is_empty() { fail GaveUp {} }
-  if not @counts.add(@name, @votes, rate) { fail GaveUp {} }
+  if row.cell_count != @cell_count { fail GaveUp {} }
+  if not @counts.add(counts.read_name(@name_cell), @votes, rate) { fail GaveUp {} }
 }
 
 data Row { rate: ErrorRate?, cell_count: Size = 0 }
 
 inline fn Rows.add_cell(edit self, cell: [u8], edit row: Row) {
   if row.cell_count == @columns.name {
-    @name.clear()
-    @name.add(cell.trim().utf8() else fail GaveUp {})
+    @name_cell.clear()
+    @name_cell.add(cell.utf8() else fail GaveUp {})
   } else if row.cell_count != @columns.rate {
     number = cell.parse_digits(10) else cell.trim().parse_digits(10) else fail GaveUp {}
     @votes.push(Count.of(number) else fail GaveUp {})
