@@ -1078,3 +1078,14 @@ test "a column of totals is refused" with scenarios {
     `the party "TOTAL_votes" looks like a total: remove it, or rename it if it's real`,
   )
 }
+
+test "a repeated header is refused, even if its parties go by numbers" with scenarios {
+  rows = each(
+    "precinct,13,45\nNorth,100,90\nprecinct,13,45\nSouth,100,90\n",
+    "\u{feff}Precinct,13,45\r\nNorth,100,90\r\n\u{feff}Precinct,13,45\r\nSouth,100,90\r\n",
+  )
+  expect_refused(
+    rows,
+    "line 3: this looks like a repeated header: remove it, or rename the precinct if it's real",
+  )
+}
