@@ -40,7 +40,7 @@ pub fn Counts.new(take parties: List<Text>) -> Counts {
 // Returns false, and adds nothing, if there would be too many votes in all.
 pub fn Counts.add(edit self, name: Str, votes: [Count], rate: ErrorRate) -> Bool {
   require votes.size == @columns.size
-  proved require not slips.is_total(name)
+  proved require not slips.is_total(name), not slips.is_header(name)
   claim result == (old @total + votes.sum() <= max_reported_votes)
   claim @parties == old @parties and @columns.size == old @columns.size
 

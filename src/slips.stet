@@ -6,6 +6,11 @@ pub fn is_total(name: Str) -> Bool {
   words(name).any(word => total_words.any(total => word.equals_no_case_ascii(total)))
 }
 
+// An export that was joined to another may still have its byte-order mark.
+pub fn is_header(name: Str) -> Bool {
+  name.trim_prefix("\u{feff}").trim().equals_no_case_ascii("precinct")
+}
+
 // Characters outside ASCII are part of a word, so "Totalán" is one word.
 const between_words = ascii_set_where(byte => not byte.is_letter())
 

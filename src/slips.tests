@@ -28,7 +28,12 @@ fn problem(text: Str) -> Text {
 }
 
 // Counts in which each party has 10 votes in each precinct.
-data Sheet { parties: List<Text>, precincts: List<Text>, name_column: Size }
+data Sheet {
+  parties: List<Text>,
+  precincts: List<Text>,
+  name_column: Size,
+  name_title: Text = "precinct",
+}
 
 fn draw_sheet(edit rng: Rng) -> Sheet {
   parties = List.filled_by(rng.between(1, 3), party => "{party + 1}")
@@ -38,7 +43,7 @@ fn draw_sheet(edit rng: Rng) -> Sheet {
 
 fn Sheet.text(self) -> Text {
   var writer = csv.Writer.for_programs(',', line_ending: :lf)
-  writer.write_row(@row("precinct", @parties))
+  writer.write_row(@row(@name_title, @parties))
   for name in @precincts { writer.write_row(@row(name, @parties.map(_ => "10"))) }
   writer.take_text()
 }
@@ -111,4 +116,29 @@ test "a total is refused in any row or column, and a name that's only like one i
   name = name_with(edit rng, one_of(edit rng, alike), alike + [""])
   expect_precinct(edit rng, name, none)
   expect_party(edit rng, name, none)
+}
+
+// Returns the sheet under any header that's accepted for it.
+fn draw_export(edit rng: Rng, sheet: Sheet) -> Text {
+  name_title = in_any_case(edit rng, one_of(edit rng, ["precinct", " precinct", "precinct\t"]))
+  mark = one_of(edit rng, ["", "\u{feff}"])
+  line_ending = one_of(edit rng, ["\n", "\r\n"])
+  mark + Sheet { ..sheet, name_title }.text().replace("\n", line_ending)
+}
+
+test "two exports that are each accepted are refused where they're joined" (seed: Int) {
+  var rng = random.new(seed)
+  sheet = draw_sheet(edit rng)
+  first = draw_export(edit rng, sheet)
+  second = draw_export(edit rng, Sheet { ..sheet, precincts: ["South"] })
+  expect problem(first) == "none" and problem(second) == "none"
+  expect problem(first + second)
+    .starts_with("line {sheet.precincts.size + 2}: this looks like a repeated header")
+}
+
+test "a name that's only like the header's is accepted" (seed: Int) {
+  var rng = random.new(seed)
+  for name in ["precinct 7", "7 precinct", "precincts", "\u{feff}precinct 7", "\u{feff}north"] {
+    expect_precinct(edit rng, in_any_case(edit rng, name), none)
+  }
 }
