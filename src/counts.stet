@@ -190,6 +190,12 @@ pub fn read_name(cell: Str) -> Str {
     fail Invalid { message: "the precinct \"{name}\" {like_a_total}" }
   }
 
+  if slips.is_header(name) {
+    fail Invalid {
+      message: "this looks like a repeated header: remove it, or rename the precinct if it's real",
+    }
+  }
+
   name
 }
 
