@@ -1089,3 +1089,9 @@ test "a repeated header is refused, even if its parties go by numbers" with scen
     "line 3: this looks like a repeated header: remove it, or rename the precinct if it's real",
   )
 }
+
+const has_line_break = "the precinct's cell has a line break in it: look for a stray quote"
+
+test "two stray quotes can't swallow a row" with scenarios {
+  expect_refused("precinct,A,B\nNorth,100,90\n\",10,900\n\",100,90\n", "line 3: {has_line_break}")
+}
