@@ -142,3 +142,30 @@ test "a name that's only like the header's is accepted" (seed: Int) {
     expect_precinct(edit rng, in_any_case(edit rng, name), none)
   }
 }
+
+test "wherever stray quotes are in the rows, every vote is read or the file is refused" (
+  seed: Int,
+) {
+  var rng = random.new(seed)
+  for _ in 0..30 {
+    sheet = draw_sheet(edit rng)
+    var text = sheet.text()
+    header_size = text.find_or_end('\n') + 1
+    for _ in 0..2 {
+      cell_edges = List
+        .filled_by(text.size, at => at)
+        .filter(at => at >= header_size and (text[at - 1] is ',' | '\n' or text[at] is ',' | '\n'))
+      text.insert(cell_edges[rng.below(cell_edges.size)], "\"")
+    }
+
+    found = read_both_ways(text) catch _ { continue }
+    expect found.totals() == sheet.parties.map(_ => Votes(10 * sheet.precincts.size))
+  }
+}
+
+test "a line break is refused anywhere in a precinct's cell, but not in a title" (seed: Int) {
+  var rng = random.new(seed), name = " Quay "
+  name.insert(rng.below(name.size + 1), one_of(edit rng, ["\n", "\r", "\r\n"]))
+  expect_precinct(edit rng, name, "has a line break")
+  expect_party(edit rng, name, none)
+}
