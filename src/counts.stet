@@ -182,8 +182,15 @@ fn read_precinct(reader: csv.Reader, columns: Columns, default_rate: ErrorRate?)
   Precinct { name, votes, error_rate }
 }
 
+const line_breaks = ascii_set("\n\r")
+
 // Returns the name in a row's precinct cell.
 pub fn read_name(cell: Str) -> Str {
+  // This comes before trimming, since a swallowed row's line break can be at either end.
+  if cell.find_in(line_breaks) is not none {
+    fail Invalid { message: "the precinct's cell has a line break in it: look for a stray quote" }
+  }
+
   name = cell.trim()
   if name.is_empty() { fail Invalid { message: "the precinct has no name" } }
   if slips.is_total(name) {

@@ -1048,7 +1048,7 @@ test "--sealed needs --plan, and one precinct's whole name" with scenarios {
 }
 
 test "a sealed name stays on its line, and sends no control characters" with scenarios {
-  name = "Qu{each("\n", "\r", "\u{1b}")}ay"
+  name = "Qu{each("\u{b}", "\u{c}", "\u{1b}")}ay"
   with_files(one_seat, "precinct,Red,Blue\n\"{name}\",9,1", () => {
     plan = output_of("--error 1 --plan 1 --sealed '{name}'")
     expect not plan.contains(name)
@@ -1094,4 +1094,11 @@ const has_line_break = "the precinct's cell has a line break in it: look for a s
 
 test "two stray quotes can't swallow a row" with scenarios {
   expect_refused("precinct,A,B\nNorth,100,90\n\",10,900\n\",100,90\n", "line 3: {has_line_break}")
+}
+
+test "a line break in a precinct's name is refused at the line where its row begins"
+    with scenarios {
+  name = "Qu{each("\n", "\r")}ay"
+  expect_refused("precinct,Red,Blue\n\"{name}\",9,1", "line 2: {has_line_break}")
+  expect_refused("precinct,\"Red\nList\",Blue\n\n\"{name}\",9,1", "line 4: {has_line_break}")
 }
