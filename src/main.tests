@@ -1102,3 +1102,10 @@ test "a line break in a precinct's name is refused at the line where its row beg
   expect_refused("precinct,Red,Blue\n\"{name}\",9,1", "line 2: {has_line_break}")
   expect_refused("precinct,\"Red\nList\",Blue\n\n\"{name}\",9,1", "line 4: {has_line_break}")
 }
+
+test "a misspelled column of rates is refused" with scenarios {
+  expect_refused(
+    "precinct,A,B,error percent\nNorth,100,95,5\nSouth,100,95,5\n",
+    `the party "error percent" looks like error rates: title it error_percent, or rename it if it's real`,
+  )
+}
