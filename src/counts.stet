@@ -31,7 +31,7 @@ const rate_column = "error_percent"
 const like_a_total = "looks like a total: remove it, or rename it if it's real"
 
 pub fn Counts.new(take parties: List<Text>) -> Counts {
-  proved require every party in parties { not slips.is_total(party) }
+  proved require every party in parties { not slips.is_total(party) and not slips.is_rate(party) }
   claim result.parties == parties and result.columns.size == parties.size and result.names.size == 0
 
   Counts { columns: parties.map(_ => Column.new()), names: Names.new(), parties }

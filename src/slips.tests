@@ -169,3 +169,15 @@ test "a line break is refused anywhere in a precinct's cell, but not in a title"
   expect_precinct(edit rng, name, "has a line break")
   expect_party(edit rng, name, none)
 }
+
+test "rates are refused as a party in any column, and a title that's only alike isn't" (seed: Int) {
+  var rng = random.new(seed)
+  alike: List<Text> = ["terror", "erro", "err or", "éerror", "percenterror", "percent"]
+  for word in ["error", "errors", "errorpercent", "erroré"] {
+    title = name_with(edit rng, word, ["rate", "terror", "é", ""])
+    expect_party(edit rng, title, "looks like error rates")
+    expect_precinct(edit rng, title, none)
+  }
+
+  expect_party(edit rng, name_with(edit rng, one_of(edit rng, alike), alike + [""]), none)
+}
