@@ -108,6 +108,7 @@ Some slips can make a seat look safe, so counts that have one are refused, with 
 | Totals | A precinct or party whose name has the word `total`, `totals` or `subtotal`, in any case. So `Grand Total` and `total_votes` are refused, and `Totalán` isn't |
 | A repeated header | A precinct whose whole name is `precinct`, in any case, with or without a byte-order mark before it. `Precinct 7` is fine |
 | Stray quotes that swallow rows | A row whose precinct cell has a line break (LF or CR), even at either end. A party's title may have one |
+| A misspelled `error_percent` | A party whose name has a word that begins with `error`, in any case. So `ErrorPercent` and `% error` are refused, and `Anti-Terror` isn't |
 
 If such a precinct or party is real, rename it.
 

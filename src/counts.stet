@@ -29,6 +29,7 @@ pub data Invalid { message: Text }
 const name_column = "precinct"
 const rate_column = "error_percent"
 const like_a_total = "looks like a total: remove it, or rename it if it's real"
+const like_rates = "looks like error rates: title it error_percent, or rename it if it's real"
 
 pub fn Counts.new(take parties: List<Text>) -> Counts {
   proved require every party in parties { not slips.is_total(party) and not slips.is_rate(party) }
@@ -140,7 +141,9 @@ pub fn read_header(edit reader: csv.Reader) -> Columns {
 
   claim if succeeds {
     every column in result.parties {
-      0 <= column < reader.names.size and not slips.is_total(reader.names[column])
+      0 <= column < reader.names.size
+        and not slips.is_total(reader.names[column])
+        and not slips.is_rate(reader.names[column])
     }
   }
 
@@ -159,6 +162,10 @@ pub fn read_header(edit reader: csv.Reader) -> Columns {
 
     if slips.is_total(title) {
       fail Invalid { message: "the party \"{title}\" {like_a_total}" }
+    }
+
+    if slips.is_rate(title) {
+      fail Invalid { message: "the party \"{title}\" {like_rates}" }
     }
 
     parties.push(column)
