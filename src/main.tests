@@ -1135,3 +1135,10 @@ test "names that are only like a slip are counted" with scenarios {
       """
   })
 }
+
+test "a precinct that's repeated in another case is refused" with scenarios {
+  expect_refused(
+    "precinct,A,B\nNorth,100,98\nSouth,100,98\nsouth,100,98\n",
+    `line 4: the precinct "south" is listed twice, first as "South"`,
+  )
+}
