@@ -181,3 +181,22 @@ test "rates are refused as a party in any column, and a title that's only alike 
 
   expect_party(edit rng, name_with(edit rng, one_of(edit rng, alike), alike + [""]), none)
 }
+
+test "a precinct is refused just when it repeats an earlier one, in any case" (seed: Int) {
+  var rng = random.new(seed), sheet = draw_sheet(edit rng)
+
+  // Each of these pairs differs by the same bit as A and a do. Some lists fill several pages.
+  var names: List<Text> = ["quay é", "quay É", "quay @", "quay `", "quay ]", "quay }"]
+  for number in 0..each(0, 300) { names.push("zone {number}") }
+  rng.shuffle(edit names)
+  sheet.precincts = names.map(name => in_any_case(edit rng, name))
+  sheet.parties += ["Red", "red"]
+  expect_accepted(sheet)
+
+  first = rng.below(names.size)
+  later = rng.between(first + 1, names.size)
+  repeat = in_any_case(edit rng, names[first])
+  sheet.precincts.insert(later, repeat)
+  expect problem(sheet.text())
+    .starts_with("line {later + 2}: the precinct \"{repeat}\" is listed twice")
+}
