@@ -29,7 +29,7 @@
 - In a trial, each count errs independently, and its limit is rounded up to a whole vote. So at 0.1% a count of 10 is sometimes off by one.
 - A lane may skip seats and counts that can't change its result.
 - A run covers one district. Thresholds are shares of the votes in that run's file.
-- Names are compared as they're spelled, once ASCII spaces are trimmed.
+- ASCII spaces are trimmed from every name. Parties whose names differ only in case are different parties.
 - A repeated header is refused even if it has spaces between its byte-order mark and `precinct`, as a first header may.
 - The limit of 2 billion votes applies to a replay that's read back, as to any file.
 - A party with no votes gets no seat, even with no threshold. A count of 0 stays 0 in every trial.

@@ -109,10 +109,11 @@ Some slips can make a seat look safe, so counts that have one are refused, with 
 | A repeated header | A precinct whose whole name is `precinct`, in any case, with or without a byte-order mark before it. `Precinct 7` is fine |
 | Stray quotes that swallow rows | A row whose precinct cell has a line break (LF or CR), even at either end. A party's title may have one |
 | A misspelled `error_percent` | A party whose name has a word that begins with `error`, in any case. So `ErrorPercent` and `% error` are refused, and `Anti-Terror` isn't |
+| A repeated precinct | The later of two precincts whose names are the same, or differ only in case |
 
-If such a precinct or party is real, rename it.
+If such a precinct or party is real, rename it. Names are printed as they're spelled, and `--sealed` and the rules need that spelling.
 
-Names are compared as they're spelled, so **a precinct that's repeated in another spelling is counted twice**, even if only its case or a no-break space differs.
+These checks go by names alone, and can't catch every such slip. **Totals or rates under another name, such as `Gesamt`, are still taken for votes, and a precinct that's repeated with any other difference in spelling is counted twice.** A no-break space or an invisible mark is enough to make another name or word.
 
 In each trial, every count moves up or down by a random whole number. At 0.5%, a count of 1,000 is equally likely to be anything from 995 to 1,005. For a count of 100, that rate is only half a vote, so 99 and 101 are each half as likely as 100. The errors are independent, so **a fault that leans one way in many precincts isn't covered by the trials**, and a seat that no trial changes could still be wrong. `--plan` is for that.
 

@@ -106,25 +106,31 @@ pub fn parse(text: Str, default_rate: ErrorRate?) -> Counts {
 fn read_rows(text: Str, default_rate: ErrorRate?) -> Counts {
   var reader = csv.named_reader(text, ',')
   columns = read_header(edit reader)
-  var counts = Counts.new(columns.parties.map(column => reader.names[column])), names = Set<Text>()
+  var counts = Counts.new(columns.parties.map(column => reader.names[column]))
+  var positions = Map<Text, Size>()  // by each precinct's name in lowercase
   while reader.next() {
     precinct = read_precinct(reader, columns, default_rate)
-    if names.has(precinct.name) {
-      fail invalid_row(reader, "the precinct \"{precinct.name}\" is listed twice")
+    lowercase = precinct.name.lower_ascii()
+    if positions.get(lowercase) is some(earlier) {
+      fail invalid_row(reader, listed_twice(precinct.name, counts.names.at(earlier)))
     }
 
+    positions[lowercase] = counts.names.size
     if not counts.add(precinct.name, precinct.votes, precinct.error_rate) {
       fail invalid_row(
         reader,
         "there are more than {max_reported_votes.with_commas()} votes in all",
       )
     }
-
-    names.add(precinct.name)
   }
 
-  if names.is_empty() { fail Invalid { message: "there are no precincts" } }
+  if positions.is_empty() { fail Invalid { message: "there are no precincts" } }
   counts
+}
+
+fn listed_twice(name: Str, earlier: Str) -> Text {
+  problem = "the precinct \"{name}\" is listed twice"
+  if name == earlier { problem } else { "{problem}, first as \"{earlier}\"" }
 }
 
 pub data Columns { name: Int, rate: Int?, parties: List<Int> }

@@ -58,7 +58,7 @@ test problem {
 }
 
 test "a precinct that's repeated in another spelling is counted twice" {
-  other = each("mill lane", "Mill\u{a0}Lane", "Mill Lane\u{a0}")
+  other = each("Mill  Lane", "Mill\u{a0}Lane", "Mill Lane\u{a0}")
   expect parse("precinct,Red\nMill Lane,10\n{other},10", 1).totals() == [20]
 }
 
@@ -93,6 +93,9 @@ const odd_names: List<Text> = [
   "\u{feff}é",
   "Mill, \"East\"",
   "two\r\nlines",
+  " \u{feff}precinct",
+  "\u{feff}Total",
+  "\u{feff}error",
 ]
 
 test "whatever is read can be written for a replay, and read back the same" (seed: Int) {

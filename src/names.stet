@@ -72,11 +72,12 @@ pub fn Names.find_all(self, wanted: [Text]) -> Map<Text, Size?> {
   positions
 }
 
-// Only hashes are compared, so on rare occasions this is true of names that are all different.
+// Says whether two names are the same but for the case of A to Z. Only hashes are compared, so on
+// rare occasions this is true of names that are all different.
 pub fn Names.may_repeat(self) -> Bool {
   var slots = List<u32>.filled(@size + @size / 4 + 1, 0), may_repeat = false
   @each(name => {
-    hash = xxh.xxh64(name)
+    hash = xxh.xxh64(name.lower_ascii())
     mark = u32.wrap(hash) | 1
     var slot = Int(hash.mul_high(u64(slots.size)))
     while slots[slot] != 0 and slots[slot] != mark {

@@ -4,7 +4,7 @@ fn expect_kept(pushed: [Text]) {
   names.each(name => visited.push(name))
   expect visited == pushed
   expect List.filled_by(names.size, position => names.at(position)) == pushed
-  expect names.may_repeat() == (Set.of(pushed).size < pushed.size)
+  expect names.may_repeat() == (Set.of(pushed.map(name => name.lower_ascii())).size < pushed.size)
 }
 
 test "names come back as they were pushed" (pushed: List<Text>) { expect_kept(pushed) }
