@@ -75,18 +75,26 @@ pub fn Names.find_all(self, wanted: [Text]) -> Map<Text, Size?> {
 // Says whether two names are the same but for the case of A to Z. Only hashes are compared, so on
 // rare occasions this is true of names that are all different.
 pub fn Names.may_repeat(self) -> Bool {
-  var slots = List<u32>.filled(@size + @size / 4 + 1, 0), may_repeat = false
-  @each(name => {
-    hash = xxh.xxh64(name.lower_ascii())
-    mark = u32.wrap(hash) | 1
-    var slot = Int(hash.mul_high(u64(slots.size)))
-    while slots[slot] != 0 and slots[slot] != mark {
-      slot = if slot + 1 < slots.size { slot + 1 } else { 0 }
+  var slots = List<u32>.filled(@size + @size / 4 + 1, 0)
+  for page in @pages {
+    // Hashing a whole page first lets the lookups wait for memory together.
+    for hash in lowercase_hashes(page) {
+      mark = u32.wrap(hash) | 1
+      var slot = Int(hash.mul_high(u64(slots.size)))
+      while slots[slot] != 0 and slots[slot] != mark {
+        slot = if slot + 1 < slots.size { slot + 1 } else { 0 }
+      }
+
+      if slots[slot] == mark { return true }
+      slots[slot] = mark
     }
+  }
 
-    if slots[slot] == mark { may_repeat = true }
-    slots[slot] = mark
-  })
+  false
+}
 
-  may_repeat
+fn lowercase_hashes(page: [u8]) -> List<u64> {
+  var hashes = List<u64>()
+  each_in_page(page, name => hashes.push(xxh.xxh64(name.lower_ascii())))
+  hashes
 }

@@ -3,7 +3,18 @@
 const total_words: List<Text> = ["total", "totals", "subtotal"]
 
 pub fn is_total(name: Str) -> Bool {
+  if not may_be_total(name) { return false }
   words(name).any(word => total_words.any(total => word.equals_no_case_ascii(total)))
+}
+
+// Each of `total_words` has "tota" in it. Looking for that saves splitting every row's name.
+fn may_be_total(name: [u8]) -> Bool {
+  lowercase_bits: u32 = 0x2020_2020
+  for at in 0..=name.size - 4 {
+    if (name.load_le32(at) | lowercase_bits) == "tota".bytes.load_le32(0) { return true }
+  }
+
+  false
 }
 
 pub fn is_rate(title: Str) -> Bool {
