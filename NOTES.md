@@ -1,7 +1,7 @@
 # Notes
 
 ## Open questions about the spec
-- What should a plan print if errors in K or fewer sealed precincts can turn a call by themselves? The ticket for `--sealed` doesn't say, and a list could then break rule 11 even if it had every other precinct. So the plan names those calls in place of a list, asks for no recount, and exits 0. A list for the other calls alone would need an exception to rule 11.
+None.
 
 ## Rules that must always hold
 1. Every trial fills exactly the available seats, unless no party reaches its threshold. A tied seat counts as filled, and goes to nobody.
@@ -20,6 +20,7 @@
 14. Sealing a precinct that wouldn't have been listed leaves the list as it was.
 15. Counts with a slip that README.md lists under "The counts" are refused, in whichever row or column it is, from a file or a pipe, for trials, plans and replays alike.
 16. A replay that's read back is never refused for one of those slips.
+17. Where errors in K or fewer sealed precincts can turn a call, the plan names those calls, has no list and exits 0. Rule 11 has no exception.
 
 ## Other rules that a user would notice
 - A close call between two seats gives the fewest votes that the challenger would have to gain, and then the fewest that the defender would have to lose, which may be all of them. Each supposes that no other party's total changes.

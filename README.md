@@ -188,7 +188,7 @@ The claims are beside the code, and their lemmas are in src/proofs/. They're abo
 **Sealed precincts** (src/recount.stet), once their names have been matched to rows:
 - A sealed precinct is never on the list.
 - Sealing more precincts leaves a list as it was, if none of them was on it.
-- A plan only withholds its list if errors within the limits, in K or fewer sealed precincts, really can turn each call that it names as the reason.
+- A plan withholds its list just when errors within the limits, in K or fewer sealed precincts, can turn one of its calls. It names just those calls as the reason.
 
 ### Where the proofs stop
 - **The proof about the trials supposes one fact about floats, which is only tested.** The lanes draw some errors by a multiply-add of 32-bit floats, and rely on it rounding to the nearest, as IEEE 754 says. The prover doesn't know which float has which bits. See `floats_round_to_nearest` in src/draws.stet.
@@ -204,7 +204,7 @@ The claims are beside the code, and their lemmas are in src/proofs/. They're abo
 
 ## What's only tested
 - Reading the options, the counts and the rules, storing the precincts' names, and writing a replayed trial as CSV.
-- Matching `--sealed` names to rows, and the `Sealed:` lines. That sealing leaves the calls and `--replay` as they were, and that a plan with no list names every call that sealed precincts can turn.
+- Matching `--sealed` names to rows, and the `Sealed:` lines. That sealing leaves the calls and `--replay` as they were, and that a plan with no list exits 0.
 - The odds of each error.
 - Which lost seat is paired with which gained one, and which close call it's put down to.
 - Which trial is a change's example, and the order of equally common changes.

@@ -89,6 +89,13 @@ pub fn Recount.new(limits: Limits, most_wrong: Int, is_sealed: [Bool]) -> Recoun
     }
   }
 
+  // If they can, there's no list, and each such call is named.
+  claim every at, call in result.calls {
+    if sealed_can_turn(election, call.contest, most_wrong, is_sealed) {
+      result.advice is :no_list(blocked) and blocked.has(at)
+    }
+  }
+
   claim result.advice.has_list(
     list_for(limits, calls.shown(limits, most_wrong), most_wrong, is_sealed)
   )
@@ -137,6 +144,12 @@ fn advise(limits: Limits, shown: [Call], most_wrong: Int, is_sealed: [Bool]) -> 
     not blocked.is_empty() and are_blocked(limits.election, shown, most_wrong, is_sealed, blocked)
   }
 
+  claim every at, call in shown {
+    if sealed_can_turn(limits.election, call.contest, most_wrong, is_sealed) {
+      result is :no_list(blocked) and blocked.has(at)
+    }
+  }
+
   claim result.has_list(list_for(limits, shown, most_wrong, is_sealed))
 
   var listings = List<Listing>(), is_listed = List.filled(is_sealed.size, false)
@@ -149,6 +162,12 @@ fn advise(limits: Limits, shown: [Call], most_wrong: Int, is_sealed: [Bool]) -> 
     invariant are_blocked(limits.election, shown, most_wrong, is_sealed, blocked)
     invariant every done in 0..at {
       if blocked.is_empty() { holds(limits, shown[done].contest, most_wrong, is_listed) }
+    }
+
+    invariant every done in 0..at {
+      if sealed_can_turn(limits.election, shown[done].contest, most_wrong, is_sealed) {
+        blocked.has(done)
+      }
     }
 
     needed = swing_to_turn(limits.election, call.contest)
@@ -175,6 +194,7 @@ fn advise(limits: Limits, shown: [Call], most_wrong: Int, is_sealed: [Bool]) -> 
       is_listed[precinct] = true
     }
 
+    proof sealed_errors_fall_short(limits, call.contest, most_wrong, is_listed, is_sealed)
     prove every done in 0..at {
       if blocked.is_empty() { holds(limits, shown[done].contest, most_wrong, is_listed) }
     } by {

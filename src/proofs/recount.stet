@@ -268,6 +268,36 @@ proof fn sealed_errors_turn(limits: Limits, contest: Contest, most_wrong: Int, i
   }
 }
 
+// A list that has no sealed precinct can only guard a contest that sealed ones can't turn.
+proof fn sealed_errors_fall_short(
+  limits: Limits,
+  contest: Contest,
+  most_wrong: Int,
+  is_listed: [Bool],
+  is_sealed: [Bool],
+) {
+  spec (election, counts) = (limits.election, limits.election.counts)
+
+  require is_contest(election, contest), holds(limits, contest, most_wrong, is_listed)
+  require every precinct, listed in is_listed { not (listed and is_marked(is_sealed, precinct)) }
+
+  claim not sealed_can_turn(election, contest, most_wrong, is_sealed)
+
+  prove every votes: [List<Votes>] {
+    if is_within_limits(counts, votes)
+        and ranking.is_choice(
+          wrong_precincts(counts, votes),
+          counts.names.size,
+          most_wrong,
+          is_listed,
+        ) {
+      not turns(election, contest, totals_of(counts, votes))
+    }
+  } by {
+    calls.stays_unturned(limits, contest, most_wrong, is_listed, votes)
+  }
+}
+
 spec fn listings_of(precincts: [Int], call: Int) -> [Listing] {
   precincts.map(precinct => Listing {
     precinct: Size.of(precinct) else 0,
