@@ -99,7 +99,7 @@ You can then try a smaller K, or give the sealed precincts an `error_percent` of
 - The least work. A shorter list, or one with fewer votes, may do as well. If a call's figure is far below K, the list can be nearly every precinct.
 
 ## The counts
-A CSV with a `precinct` column and a column of votes for each party. Leave out totals, and spoiled ballots, which would be taken for a party's votes. An optional `error_percent` column gives a precinct its own rate in place of `--error`. After a recount, enter the new counts and a rate of 0.
+A CSV with a `precinct` column and a column of votes for each party. Leave out totals and spoiled ballots, since they aren't any party's votes. An optional `error_percent` column gives a precinct its own rate in place of `--error`. After a recount, enter the new counts and a rate of 0.
 
 Some slips can make a seat look safe, so counts that have one are refused, with its line or its column's title. Here *case* is that of the letters A to Z, and a name's *words* are parted by every ASCII character that isn't a letter.
 
@@ -163,7 +163,8 @@ The claims are beside the code, and their lemmas are in src/proofs/. They're abo
 - The reported result is that of the counts and rules that were read. Once they've been read without a mistake, they're refused just when no party qualifies.
 
 **The counts** (src/counts.stet, src/miscounts.stet):
-- A column of the CSV is a party's just when its title isn't `precinct` or `error_percent`, in any case.
+- In a header that's accepted, a column is a party's just when its title isn't `precinct` or `error_percent`, in any case.
+- From a file or a pipe, each party that's counted has passed the checks for totals and rates, and each precinct those for totals and headers. Which names those checks refuse is only tested.
 - The counts and rates that were read are stored exactly and in order, and each party's total is the sum of its counts.
 - No error takes a count below zero, or moves it by more than the count times its error rate, rounded up to a whole vote.
 - A trial's counts depend only on the reported ones, their order and rates, the seed and the trial's number. `--replay` works out those same counts, and an example their totals.
@@ -204,6 +205,7 @@ The claims are beside the code, and their lemmas are in src/proofs/. They're abo
 
 ## What's only tested
 - Reading the options, the counts and the rules, storing the precincts' names, and writing a replayed trial as CSV.
+- Which names are taken for totals, rates or headers, that line breaks and repeated precincts are refused, and that a replay is never refused for one of those slips.
 - Matching `--sealed` names to rows, and the `Sealed:` lines. That sealing leaves the calls and `--replay` as they were, and that a plan with no list exits 0.
 - The odds of each error.
 - Which lost seat is paired with which gained one, and which close call it's put down to.
