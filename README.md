@@ -99,7 +99,7 @@ You can then try a smaller K, or give the sealed precincts an `error_percent` of
 - The least work. A shorter list, or one with fewer votes, may do as well. If a call's figure is far below K, the list can be nearly every precinct.
 
 ## The counts
-A CSV with a `precinct` column and a column of votes for each party. Leave out totals and spoiled ballots, since they aren't any party's votes. An optional `error_percent` column gives a precinct its own rate in place of `--error`. After a recount, enter the new counts and a rate of 0.
+A CSV with a `precinct` column and a column of votes for each party. Leave out totals. Leave out spoiled ballots too, or they'll be taken for a party. An optional `error_percent` column gives a precinct its own rate in place of `--error`. After a recount, enter the new counts and a rate of 0.
 
 Some slips can make a seat look safe, so counts that have one are refused, with its line or its column's title. Here *case* is that of the letters A to Z, and a name's *words* are parted by every ASCII character that isn't a letter.
 
