@@ -148,7 +148,7 @@ Each different outcome takes time that grows with the square of the parties in i
 
 Work that can't change a trial's result is left out, and no result is approximate:
 - src/outlook.stet finds the seats that are sure, and src/lanes.stet awards the rest one by one in each lane.
-- src/plan.stet chooses the counts that have to be drawn, and src/jumps.stet moves past the others. If a threshold is in doubt, every count is drawn.
+- src/schedule.stet chooses the counts that have to be drawn, and src/jumps.stet moves past the others. If a threshold is in doubt, every count is drawn.
 - src/draws.stet draws the errors, which is nearly all of a large election's time.
 
 ## What's proved

@@ -1,7 +1,7 @@
 import random
 import ./counts
 import ./miscounts { Miscounts }
-import ./plan { Plans, every_count }
+import ./schedule { Schedules, every_count }
 import ./samples { SmallRules, uneven_election }
 
 fn expect_plain_totals(text: Str, seed: Int, first_trial: Int) {
@@ -9,8 +9,8 @@ fn expect_plain_totals(text: Str, seed: Int, first_trial: Int) {
   miscounts = Miscounts.new(reported, seed)
   trials =
     List.filled_by(2, batch => batches.filled_by(lane => u32(first_trial + 2 * lane + batch)))
-  plan = every_count(miscounts)
-  var group = Group.new(plan)
+  schedule = every_count(miscounts)
+  var group = Group.new(schedule)
   group.draw(trials)
   for batch in 0..trials.size {
     totals = group.party_totals(batch)
@@ -47,23 +47,28 @@ test "long columns with every size of count get their own trial's errors" {
   expect_plain_totals(text, 1, 1)
 }
 
-test "a trial within a plan's limits is in its outlook, with the totals that it needs" (
+test "a trial within a schedule's tolerances is in its outlook, with the totals that it needs" (
   small: SmallRules,
   seed: Int,
 ) {
   election = uneven_election(small, seed) else return
   miscounts = Miscounts.new(election.counts, seed)
-  plans = Plans.new(election.rules, miscounts, 1.0)
+  schedules = Schedules.new(election.rules, miscounts, 1.0)
   is_safe = each(false, true)
-  plan = if is_safe and plans.fallback is some(fallback) { fallback } else { plans.first }
-  var group = Group.new(plan)
+  schedule = if is_safe and schedules.fallback is some(fallback) {
+    fallback
+  } else {
+    schedules.first
+  }
+
+  var group = Group.new(schedule)
   group.draw([batches.counting_from(1)])
-  if is_safe { expect group.within_limits(0) == batches.every_lane }
-  samples.each_lane(group.within_limits(0), lane => {
+  if is_safe { expect group.within_tolerances(0) == batches.every_lane }
+  samples.each_lane(group.within_tolerances(0), lane => {
     totals = miscounts.trial(lane + 1).totals
-    for party, range in plan.outlook.ranges { expect range.low <= totals[party] <= range.high }
+    for party, range in schedule.outlook.ranges { expect range.low <= totals[party] <= range.high }
     for party, total in group.party_totals(0) {
-      if plan.outlook.needs_total(party) { expect batches.at(total, lane) == totals[party] }
+      if schedule.outlook.needs_total(party) { expect batches.at(total, lane) == totals[party] }
     }
   })
 }

@@ -51,8 +51,8 @@ pub fn small_election(small: SmallRules, votes: SmallVotes, rate: ErrorRate) -> 
   Election.new(counts.parse(text, rate), small.rules()) catch _ { return none }
 }
 
-// Returns an election with enough precincts for a plan to leave some undrawn, or none if no party
-// qualifies.
+// Returns an election with enough precincts for a schedule to leave some undrawn, or none if no
+// party qualifies.
 pub fn uneven_election(small: SmallRules, seed: Int) -> Election? {
   var rng = random.new(seed)
   var text = "precinct," + ["A", "B", "C", "D", "E"][..small.party_count].join(",")

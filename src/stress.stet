@@ -11,7 +11,7 @@ import ./draws { floats_round_to_nearest }
 import ./groups { Group }
 import ./lanes { Awards, Standing, meant_outcome, stands_for }
 import ./miscounts { Generator, Miscounts, trial_totals }
-import ./plan { Plan, Plans }
+import ./schedule { Schedule, Schedules }
 import ./rules { Rules, Votes }
 import ./outlook { Outlook }
 import ./tally { Alike, Event, Tally }
@@ -22,8 +22,8 @@ pub type TrialNumber = Int where 1 <= it <= 1_000_000_000
 // Enough to keep any machine's cores busy.
 const parallel_parts = 64
 
-// How far the first plan expects a total to stray. About one trial in 700 goes further, for each
-// party that's drawn, and is run again.
+// How far the first schedule expects a total to stray. About one trial in 700 goes further, for
+// each party that's drawn, and is run again.
 const usual_deviations = 3.2
 
 // Trials are counted by their outcome, so that each outcome's changes are worked out once. Large
@@ -108,7 +108,7 @@ pub fn run(election: Election, miscounts: Miscounts, trials: TrialNumber) -> Tal
     }
   }
 
-  tally = run_by(Plans.new(election.rules, miscounts, usual_deviations), election, trials)
+  tally = run_by(Schedules.new(election.rules, miscounts, usual_deviations), election, trials)
   proof if floats_round_to_nearest() { misses_nothing(election, miscounts.seed, trials, tally) }
   tally
 }
@@ -133,18 +133,18 @@ pub proof fn exact_counts_change_nothing(election: Election, seed: Int, trial: T
   }
 }
 
-fn run_by(plans: Plans, election: Election, trials: TrialNumber) -> Tally {
-  spec seed = plans.first.seed
-  proved require election.can_use(plans)
+fn run_by(schedules: Schedules, election: Election, trials: TrialNumber) -> Tally {
+  spec seed = schedules.first.seed
+  proved require election.can_use(schedules)
   claim if floats_round_to_nearest() {
     every event: Event {
       result.count(event) == Trials.all.times(election, event, seed, trials)
     }
   }
 
-  var results = run_in_parts(election, plans.first, plans.safe(), :all, trials)
+  var results = run_in_parts(election, schedules.first, schedules.safe(), :all, trials)
   strays = results.strays
-  rerun = run_in_parts(election, plans.safe(), plans.safe(), :listed(strays), strays.size)
+  rerun = run_in_parts(election, schedules.safe(), schedules.safe(), :listed(strays), strays.size)
   results.tally.merge(rerun.tally)
   results.tally.put_in_order()
   results.tally
@@ -163,29 +163,29 @@ simd fn Trials.batch_at(self, start: Int) -> Batch {
   }
 }
 
-// `strays` are the trials that broke a plan's limits, which the tally leaves out.
+// `strays` are the trials that broke a schedule's tolerances, which the tally leaves out.
 data Results { tally: Tally = Tally {}, strays: List<u32> = [] }
 
 // Divides the first `count` of the trials among the cores.
 fn run_in_parts(
   election: Election,
-  plan: Plan,
-  safe: Plan,
+  schedule: Schedule,
+  safe: Schedule,
   trials: Trials,
   count: Size,
 ) -> Results {
-  proved require election.can_use_both(plan, safe)
-  claim result.accounts_for(election, plan, trials, 0, count)
+  proved require election.can_use_both(schedule, safe)
+  claim result.accounts_for(election, schedule, trials, 0, count)
 
   bounds = part_bounds(count)
   parts = parallel.filled_by(
     bounds.size - 1,
-    at => run_part(election, plan, safe, trials, bounds[at], bounds[at + 1]),
+    at => run_part(election, schedule, safe, trials, bounds[at], bounds[at + 1]),
   )
 
   var results = Results {}
   for at, part in parts {
-    invariant results.accounts_for(election, plan, trials, 0, bounds[at])
+    invariant results.accounts_for(election, schedule, trials, 0, bounds[at])
 
     results.tally.merge(part.tally)
     results.strays.extend(part.strays)
@@ -213,21 +213,21 @@ fn part_bounds(count: Size) -> List<Size> {
 // Runs the trials at the positions from `start` up to `end`.
 fn run_part(
   election: Election,
-  plan: Plan,
-  safe: Plan,
+  schedule: Schedule,
+  safe: Schedule,
   trials: Trials,
   start: Size,
   end: Size,
 ) -> Results {
-  proved require election.can_use_both(plan, safe), start <= end
-  claim result.accounts_for(election, plan, trials, start, end)
+  proved require election.can_use_both(schedule, safe), start <= end
+  claim result.accounts_for(election, schedule, trials, start, end)
 
-  var results = run_plan(election, plan, trials, start, end)
+  var results = run_schedule(election, schedule, trials, start, end)
 
   // A few strays wait for those of other parts, so that they don't take a batch to themselves.
   if results.strays.size >= width / 2 {
     strays = replace(edit results.strays, [])
-    results.tally.merge(run_plan(election, safe, :listed(strays), 0, strays.size).tally)
+    results.tally.merge(run_schedule(election, safe, :listed(strays), 0, strays.size).tally)
   }
 
   results
@@ -236,20 +236,26 @@ fn run_part(
 // The trials that have each list of standings, and aren't in a tally yet.
 type Seen = Map<List<Standing>, Alike>
 
-fn run_plan(election: Election, plan: Plan, trials: Trials, start: Size, end: Size) -> Results {
-  proved require election.can_run(plan), start <= end
-  claim result.accounts_for(election, plan, trials, start, end)
+fn run_schedule(
+  election: Election,
+  schedule: Schedule,
+  trials: Trials,
+  start: Size,
+  end: Size,
+) -> Results {
+  proved require election.can_run(schedule), start <= end
+  claim result.accounts_for(election, schedule, trials, start, end)
 
-  var group = Group.new(plan), awards = Awards.new(election.rules, plan.outlook)
+  var group = Group.new(schedule), awards = Awards.new(election.rules, schedule.outlook)
   var numbers = List<Batch>(), standings = List<Standing>(), seen = Seen(), results = Results {}
   group_width = group.best_size() * width
   var done: Int = start
   while done < end {
-    invariant identical(group.plan, plan)
+    invariant identical(group.schedule, schedule)
       and awards.rules == election.rules
-      and awards.outlook == plan.outlook
+      and awards.outlook == schedule.outlook
     invariant start <= done <= end
-    invariant results.accounts_with(seen, election, plan, trials, start, done)
+    invariant results.accounts_with(seen, election, schedule, trials, start, done)
 
     group_start = done
     numbers.clear()
@@ -262,26 +268,28 @@ fn run_plan(election: Election, plan: Plan, trials: Trials, start: Size, end: Si
 
     group.draw(numbers)
     for batch, number in numbers {
-      invariant awards.rules == election.rules and awards.outlook == plan.outlook
+      invariant awards.rules == election.rules and awards.outlook == schedule.outlook
       invariant done == min(group_start + batch * width, end)
-      invariant results.accounts_with(seen, election, plan, trials, start, done)
+      invariant results.accounts_with(seen, election, schedule, trials, start, done)
 
       count = min(end - done, width)
       in_use = batches.first_lanes(count)
-      within = batches.in_both(in_use, group.within_limits(batch))
+      within = batches.in_both(in_use, group.within_tolerances(batch))
       strayed = batches.without(in_use, within)
       add_numbers(number, strayed, edit results.strays)
       awards.allocate(group.party_totals(batch))
       note_standings(awards, number, within, edit standings, edit seen)
-      proof counts_batch(election, awards, plan.seed, trials, done, count, number, within, strayed)
+      proof counts_batch(
+        election, awards, schedule.seed, trials, done, count, number, within, strayed,
+      )
       done += count
-      if seen.size * plan.outlook.contenders.size > most_standings_kept {
-        tally_outcomes(election, plan, edit seen, edit results.tally)
+      if seen.size * schedule.outlook.contenders.size > most_standings_kept {
+        tally_outcomes(election, schedule, edit seen, edit results.tally)
       }
     }
   }
 
-  tally_outcomes(election, plan, edit seen, edit results.tally)
+  tally_outcomes(election, schedule, edit seen, edit results.tally)
   results
 }
 
@@ -364,21 +372,21 @@ inline fn add_alike(standings: [Standing], alike: Alike, edit seen: Seen) {
 }
 
 // Empties `seen` into the tally.
-fn tally_outcomes(election: Election, plan: Plan, edit seen: Seen, edit tally: Tally) {
-  proved require plan.outlook.is_for(election.rules)
+fn tally_outcomes(election: Election, schedule: Schedule, edit seen: Seen, edit tally: Tally) {
+  proved require schedule.outlook.is_for(election.rules)
   claim seen.size == 0
   claim every event: Event {
     tally.count(event)
-      == (old tally).count(event) + waiting(election, plan.outlook, event, old seen)
+      == (old tally).count(event) + waiting(election, schedule.outlook, event, old seen)
   }
 
   for standings, alike in seen {
     invariant every event: Event {
-      tally.count(event) + waiting_in(election, plan.outlook, event, _rest.entry_list())
-        == (old tally).count(event) + waiting(election, plan.outlook, event, seen)
+      tally.count(event) + waiting_in(election, schedule.outlook, event, _rest.entry_list())
+        == (old tally).count(event) + waiting(election, schedule.outlook, event, seen)
     }
 
-    outcome = lanes.outcome_of(election.rules, plan.outlook, standings)
+    outcome = lanes.outcome_of(election.rules, schedule.outlook, standings)
     found = election.changes_in(outcome)
     prove every event: Event {
       event.is_in(outcome, found) == election.shows(event, outcome)

@@ -50,17 +50,17 @@ test "the tally is that of plain trials" (
 test "so it is when counts are left undrawn and many trials stray" (small: SmallRules, seed: Int) {
   election = uneven_election(small, seed) else return
   miscounts = Miscounts.new(election.counts, seed)
-  plans = Plans.new(election.rules, miscounts, each(0.5, usual_deviations))
-  expect_same(run_by(plans, election, 70), plain_run(election, miscounts, 70))
+  schedules = Schedules.new(election.rules, miscounts, each(0.5, usual_deviations))
+  expect_same(run_by(schedules, election, 70), plain_run(election, miscounts, 70))
 }
 
 test "changes keep their order when the first of them are in trials that strayed" {
   rows = List.filled_by(16, name => "{name},500,500,499,475\n").join("")
   election = Election.new(counts.parse("precinct,A,B,C,D\n{rows}", 5), dhondt(4, 1))
   miscounts = Miscounts.new(election.counts, each(1..4))
-  plans = Plans.new(election.rules, miscounts, 0.7)
-  expect plans.fallback is not none
-  expect_same(run_by(plans, election, 200), plain_run(election, miscounts, 200))
+  schedules = Schedules.new(election.rules, miscounts, 0.7)
+  expect schedules.fallback is not none
+  expect_same(run_by(schedules, election, 200), plain_run(election, miscounts, 200))
 }
 
 test "with no errors, every trial gives the original result" (

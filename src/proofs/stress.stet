@@ -1,15 +1,20 @@
 // Keeps the books on the trials. Each is in a tally, among the strays, or waiting in a `Seen`.
 part of stress
 
-spec fn Election.can_run(self, plan: Plan) -> Bool {
-  plan.outlook.is_for(@rules) and identical(plan.counts, @counts)
+spec fn Election.can_run(self, schedule: Schedule) -> Bool {
+  schedule.outlook.is_for(@rules) and identical(schedule.counts, @counts)
 }
 
-spec fn Election.can_use_both(self, plan: Plan, safe: Plan) -> Bool {
-  @can_run(plan) and @can_run(safe) and safe.seed == plan.seed and safe.limits.is_empty()
+spec fn Election.can_use_both(self, schedule: Schedule, safe: Schedule) -> Bool {
+  @can_run(schedule)
+    and @can_run(safe)
+    and safe.seed == schedule.seed
+    and safe.tolerances.is_empty()
 }
 
-spec fn Election.can_use(self, plans: Plans) -> Bool { @can_use_both(plans.first, plans.safe()) }
+spec fn Election.can_use(self, schedules: Schedules) -> Bool {
+  @can_use_both(schedules.first, schedules.safe())
+}
 
 spec fn Trials.number_at(self, at: Int) -> u32 {
   match self {
@@ -47,17 +52,17 @@ spec fn Results.count(self, election: Election, event: Event, seed: Int) -> Int 
 spec fn Results.accounts_for(
   self,
   election: Election,
-  plan: Plan,
+  schedule: Schedule,
   trials: Trials,
   start: Int,
   end: Int,
 ) -> Bool {
-  (not plan.limits.is_empty() or @strays.is_empty())
+  (not schedule.tolerances.is_empty() or @strays.is_empty())
     and if floats_round_to_nearest() {
       every event: Event {
-        @count(election, event, plan.seed)
-          == trials.times(election, event, plan.seed, end)
-            - trials.times(election, event, plan.seed, start)
+        @count(election, event, schedule.seed)
+          == trials.times(election, event, schedule.seed, end)
+            - trials.times(election, event, schedule.seed, start)
       }
     } else {
       true
@@ -69,17 +74,17 @@ spec fn Results.accounts_with(
   self,
   seen: Seen,
   election: Election,
-  plan: Plan,
+  schedule: Schedule,
   trials: Trials,
   start: Int,
   end: Int,
 ) -> Bool {
-  (not plan.limits.is_empty() or @strays.is_empty())
+  (not schedule.tolerances.is_empty() or @strays.is_empty())
     and if floats_round_to_nearest() {
       every event: Event {
-        @count(election, event, plan.seed) + waiting(election, plan.outlook, event, seen)
-          == trials.times(election, event, plan.seed, end)
-            - trials.times(election, event, plan.seed, start)
+        @count(election, event, schedule.seed) + waiting(election, schedule.outlook, event, seen)
+          == trials.times(election, event, schedule.seed, end)
+            - trials.times(election, event, schedule.seed, start)
       }
     } else {
       true
@@ -269,7 +274,7 @@ proof fn counts_lanes_below(
   }
 }
 
-// A batch's first `count` trials are each within the limits or a stray.
+// A batch's first `count` trials are each within the tolerances or a stray.
 proof fn counts_batch(
   election: Election,
   awards: Awards,

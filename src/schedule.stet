@@ -1,13 +1,14 @@
-// Chooses which counts the lanes draw.
+// A schedule says which counts the trials draw.
 //
 // A party whose seats are safe from the worst that its counts could do needn't be drawn at all, and
 // one that's nearly safe only until the counts that are left can't matter. The generators jump over
 // the rest, so the counts that are drawn get the same errors as ever.
 //
 // Far more is safe if the drawn totals stay near the reported ones, as they almost always do. A
-// plan may count on that. It then has limits for each trial to be checked against, and a trial that
-// breaks one has to be run again by a plan with none. So the odds here affect only speed.
-part proofs/plan
+// schedule may count on that. It then has tolerances for each trial to be checked against, and a
+// trial that breaks one has to be run again by a schedule with none. So the odds here affect only
+// speed.
+part proofs/schedule
 
 import ./column { Column, Kind }
 import ./counts { Counts }
@@ -28,80 +29,82 @@ data Portion { precincts: Size, allowance: Int, rest: Int }
 pub data Stage { jump: Jump, party: Size, precincts: Size, draws: Draws }
 
 // The drawn counts and the reported rest have to add up to a total in this range.
-pub data Limit { party: Size, range: Range }
+pub data Tolerance { party: Size, range: Range }
 
-pub type Plan {
+pub type Schedule {
   pub readonly counts: read Counts,
   pub readonly seed: Int,
   pub readonly outlook: Outlook,
   pub readonly stages: List<Stage>,
-  pub readonly limits: List<Limit>,
+  pub readonly tolerances: List<Tolerance>,
   portions: ProofOnly<List<Portion>>,
 }
   claim are_stages(@counts, @stages)
-  claim every limit in @limits {
-    any stage in @stages { stage.party == limit.party }
+  claim every tolerance in @tolerances {
+    any stage in @stages { stage.party == tolerance.party }
   }
   claim are_portions(@counts, @outlook, @portions)
-  claim every party, portion in @portions { is_planned(@counts, @stages, @limits, party, portion) }
+  claim every party, portion in @portions {
+    is_scheduled(@counts, @stages, @tolerances, party, portion)
+  }
 
-// If what a plan draws of a trial is within its limits, then that trial's real totals are in the
-// outlook's ranges, whatever the errors that it skips. And it draws all of each total that's
+// If what a schedule draws of a trial is within its tolerances, then that trial's real totals are
+// in the outlook's ranges, whatever the errors that it skips. And it draws all of each total that's
 // needed.
-pub proof fn covers_trial(plan: Plan, start: Generator) {
-  require plan.allows(start)
-  claim plan.outlook.covers(trial_totals(plan.counts, start))
-  claim every party in 0..plan.counts.columns.size {
-    if plan.outlook.needs_total(party) {
-      any stage in plan.stages {
-        stage.party == party and stage.precincts == plan.counts.names.size
+pub proof fn covers_trial(schedule: Schedule, start: Generator) {
+  require schedule.allows(start)
+  claim schedule.outlook.covers(trial_totals(schedule.counts, start))
+  claim every party in 0..schedule.counts.columns.size {
+    if schedule.outlook.needs_total(party) {
+      any stage in schedule.stages {
+        stage.party == party and stage.precincts == schedule.counts.names.size
       }
     }
   }
 
-  prove every party, range in plan.outlook.ranges {
-    range.low <= trial_totals(plan.counts, start)[party] <= range.high
+  prove every party, range in schedule.outlook.ranges {
+    range.low <= trial_totals(schedule.counts, start)[party] <= range.high
   } by {
-    covers_party(plan, start, party)
+    covers_party(schedule, start, party)
   }
 }
 
-pub spec fn Plan.allows(self, start: Generator) -> Bool {
-  every limit in @limits {
+pub spec fn Schedule.allows(self, start: Generator) -> Bool {
+  every tolerance in @tolerances {
     every stage in @stages {
-      if stage.party == limit.party {
-        limit.range.low
+      if stage.party == tolerance.party {
+        tolerance.range.low
           <= partial_total(@counts, start, stage.party, stage.precincts)
-          <= limit.range.high
+          <= tolerance.range.high
       }
     }
   }
 }
 
-pub spec fn Plan.is_for(self, rules: Rules, miscounts: Miscounts) -> Bool {
+pub spec fn Schedule.is_for(self, rules: Rules, miscounts: Miscounts) -> Bool {
   @outlook.is_for(rules) and identical(@counts, miscounts.counts) and @seed == miscounts.seed
 }
 
-// `first` is for every trial. If it has limits, `fallback` is for the trials that break them.
-pub data Plans { first: Plan, fallback: Plan? }
+// `first` is for every trial. If it has tolerances, `fallback` is for the trials that break them.
+pub data Schedules { first: Schedule, fallback: Schedule? }
 
-pub spec fn Plans.is_for(self, rules: Rules, miscounts: Miscounts) -> Bool {
+pub spec fn Schedules.is_for(self, rules: Rules, miscounts: Miscounts) -> Bool {
   @first.is_for(rules, miscounts)
     and if @fallback is some(fallback) {
-      fallback.is_for(rules, miscounts) and fallback.limits.is_empty()
+      fallback.is_for(rules, miscounts) and fallback.tolerances.is_empty()
     } else {
-      @first.limits.is_empty()
+      @first.tolerances.is_empty()
     }
 }
 
-// Returns the plan that has no limits.
-pub fn Plans.safe(self) -> read Plan {
+// Returns the schedule that has no tolerances.
+pub fn Schedules.safe(self) -> read Schedule {
   if @fallback is some(fallback) { fallback } else { @first }
 }
 
-// The limits allow each total this many standard deviations. They're only used if they save enough
-// to pay for the trials that are run again.
-pub fn Plans.new(rules: Rules, miscounts: Miscounts, deviations: F64) -> Plans {
+// The tolerances allow each total this many standard deviations. They're only used if they save
+// enough to pay for the trials that are run again.
+pub fn Schedules.new(rules: Rules, miscounts: Miscounts, deviations: F64) -> Schedules {
   from miscounts
   require miscounts.counts.names.size > 0
   claim result.is_for(rules, miscounts)
@@ -111,31 +114,31 @@ pub fn Plans.new(rules: Rules, miscounts: Miscounts, deviations: F64) -> Plans {
   safe = Choice.new(rules, counts, errors, none)
   hopeful = Choice.new(rules, counts, errors, deviations)
   if hopeful.work() < 0.95 * safe.work() {
-    Plans { first: Plan.new(miscounts, hopeful), fallback: Plan.new(miscounts, safe) }
+    Schedules { first: Schedule.new(miscounts, hopeful), fallback: Schedule.new(miscounts, safe) }
   } else {
-    Plans { first: Plan.new(miscounts, safe), fallback: none }
+    Schedules { first: Schedule.new(miscounts, safe), fallback: none }
   }
 }
 
-fn Plan.new(miscounts: Miscounts, choice: Choice) -> Plan {
+fn Schedule.new(miscounts: Miscounts, choice: Choice) -> Schedule {
   from miscounts
   proved require choice.is_for(miscounts.counts)
   claim result.outlook == choice.outlook
     and identical(result.counts, miscounts.counts)
     and result.seed == miscounts.seed
-  claim choice.has_limits or result.limits.is_empty()
+  claim choice.has_tolerances or result.tolerances.is_empty()
 
   counts = miscounts.counts
-  var stages = List<Stage>(), limits = List<Limit>(), skipped = 0
+  var stages = List<Stage>(), tolerances = List<Tolerance>(), skipped = 0
   for party, portion in choice.portions {
     invariant are_stages(counts, stages) and every stage in stages { stage.party < party }
     invariant skipped == party * counts.names.size - draws_after(counts, stages, stages.size)
-    invariant every limit in limits {
-      choice.has_limits and any stage in stages { stage.party == limit.party }
+    invariant every tolerance in tolerances {
+      choice.has_tolerances and any stage in stages { stage.party == tolerance.party }
     }
 
     invariant every done in 0..party {
-      is_planned(counts, stages, limits, done, choice.portions[done])
+      is_scheduled(counts, stages, tolerances, done, choice.portions[done])
     }
 
     column = counts.columns[party]
@@ -144,26 +147,26 @@ fn Plan.new(miscounts: Miscounts, choice: Choice) -> Plan {
       draws = Draws.new(column, miscounts.spreads[party])
       stages.push(Stage { jump: Jump.new(skipped), party, precincts: portion.precincts, draws })
       skipped = 0
-      if choice.has_limits {
-        limits.push(Limit { party, range: around(column.total, portion.allowance) })
+      if choice.has_tolerances {
+        tolerances.push(Tolerance { party, range: around(column.total, portion.allowance) })
       }
     }
 
     skipped += counts.names.size - portion.precincts
   }
 
-  Plan {
+  Schedule {
     counts,
     seed: miscounts.seed,
     outlook: choice.outlook,
     stages,
-    limits,
+    tolerances,
     portions: proof_only(choice.portions),
   }
 }
 
 // A portion for each party, and what's sure with those.
-data Choice { portions: List<Portion>, outlook: Outlook, has_limits: Bool }
+data Choice { portions: List<Portion>, outlook: Outlook, has_tolerances: Bool }
 
 fn Choice.new(rules: Rules, counts: Counts, errors: [List<Errors>], deviations: F64?) -> Choice {
   proved require counts.names.size > 0, errors.size == counts.columns.size
@@ -172,7 +175,7 @@ fn Choice.new(rules: Rules, counts: Counts, errors: [List<Errors>], deviations: 
   }
 
   claim result.outlook.is_for(rules) and result.is_for(counts)
-  claim result.has_limits == (deviations is not none)
+  claim result.has_tolerances == (deviations is not none)
 
   totals = counts.totals()
   options = errors.map(so_far => portions_of(so_far, deviations))
@@ -210,14 +213,14 @@ fn Choice.of(
   take portions: List<Portion>,
   deviations: F64?,
 ) -> Choice {
-  claim result.portions == portions and result.has_limits == (deviations is not none)
+  claim result.portions == portions and result.has_tolerances == (deviations is not none)
   claim result.outlook.is_for(rules) and result.outlook.ranges.size == totals.size
   claim every party, total in totals {
     portions[party].has_range(total, result.outlook.ranges[party])
   }
 
   ranges = List.filled_by(totals.size, party => portions[party].range(totals[party]))
-  Choice { portions, outlook: Outlook.new(rules, ranges), has_limits: deviations is not none }
+  Choice { portions, outlook: Outlook.new(rules, ranges), has_tolerances: deviations is not none }
 }
 
 // Estimates a trial's cost, in draws. Comparing two bids takes about two.

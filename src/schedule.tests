@@ -2,25 +2,25 @@ import ./counts
 import ./rules { Party }
 import ./samples { dhondt }
 
-// Returns a plan that draws every count, whether or not it matters.
-pub fn every_count(miscounts: Miscounts) -> Plan {
+// Returns a schedule that draws every count, whether or not it matters.
+pub fn every_count(miscounts: Miscounts) -> Schedule {
   totals = miscounts.counts.totals()
   portions = miscounts.counts.columns.map(column => {
     so_far = errors_so_far(column)
     portions_of(so_far, none)[so_far.size - 1]
   })
 
-  Plan.new(miscounts, Choice.of(dhondt(totals.size, 1), totals, portions, none))
+  Schedule.new(miscounts, Choice.of(dhondt(totals.size, 1), totals, portions, none))
 }
 
 // Returns how many of 64 precincts are drawn for each party that has any, and whether there are
-// limits.
+// tolerances.
 fn drawn(rules: Rules, votes: Str) -> (List<(Size, Size)>, Bool) {
   rows = List.filled_by(64, name => "{name},{votes}\n").join("")
   reported = counts.parse("precinct,A,B,C,D\n{rows}", 5) catch _ { panic("it's valid") }
   miscounts = Miscounts.new(reported, 1)
-  plan = Plans.new(rules, miscounts, 4.0).first
-  (plan.stages.map(stage => (stage.party, stage.precincts)), not plan.limits.is_empty())
+  schedule = Schedules.new(rules, miscounts, 4.0).first
+  (schedule.stages.map(stage => (stage.party, stage.precincts)), not schedule.tolerances.is_empty())
 }
 
 test "a party is drawn as far as its seats are in doubt" {

@@ -1,5 +1,5 @@
-// Why a plan's ranges hold the totals of every trial that keeps its limits.
-part of plan
+// Why a schedule's ranges hold the totals of every trial that keeps its tolerances.
+part of schedule
 
 spec fn Errors.is_for(self, entries: [Kind]) -> Bool {
   @precincts <= entries.size and @largest == largest_errors(entries, @precincts)
@@ -11,17 +11,17 @@ spec fn are_errors(entries: [Kind], so_far: [Errors]) -> Bool {
     and every errors in so_far { errors.is_for(entries) }
 }
 
-spec fn Portion.is_from(self, errors: Errors, all: Errors, has_limits: Bool) -> Bool {
+spec fn Portion.is_from(self, errors: Errors, all: Errors, has_tolerances: Bool) -> Bool {
   @precincts == errors.precincts
     and @rest == all.largest - errors.largest
-    and (@allowance == errors.largest or (has_limits and errors.largest != 0))
+    and (@allowance == errors.largest or (has_tolerances and errors.largest != 0))
 }
 
-// Nothing can exceed its `rest`, or its `allowance` unless a limit will check that.
-spec fn Portion.is_for(self, entries: [Kind], has_limits: Bool) -> Bool {
+// Nothing can exceed its `rest`, or its `allowance` unless a tolerance will check that.
+spec fn Portion.is_for(self, entries: [Kind], has_tolerances: Bool) -> Bool {
   @precincts <= entries.size
     and @rest == largest_errors(entries, entries.size) - largest_errors(entries, @precincts)
-    and (@allowance == largest_errors(entries, @precincts) or (has_limits and @precincts > 0))
+    and (@allowance == largest_errors(entries, @precincts) or (has_tolerances and @precincts > 0))
 }
 
 spec fn Portion.has_range(self, total: Int, range: Range) -> Bool {
@@ -41,7 +41,7 @@ spec fn are_portions(counts: Counts, outlook: Outlook, portions: [Portion]) -> B
 
 spec fn Choice.is_for(self, counts: Counts) -> Bool {
   are_portions(counts, @outlook, @portions) and every party, column in counts.columns {
-    @portions[party].is_for(column.entries(), @has_limits)
+    @portions[party].is_for(column.entries(), @has_tolerances)
   }
 }
 
@@ -65,36 +65,41 @@ pub spec fn are_stages(counts: Counts, stages: [Stage]) -> Bool {
     }
 }
 
-// The portion has its stage, and its limit if it needs one.
-spec fn is_planned(
+// The portion has its stage, and its tolerance if it needs one.
+spec fn is_scheduled(
   counts: Counts,
   stages: [Stage],
-  limits: [Limit],
+  tolerances: [Tolerance],
   party: Int,
   portion: Portion,
 ) -> Bool {
   column = counts.columns.get(party) else return false
-  has_limit = any limit in limits {
-    limit.party == party
-      and limit.range.low == column.total - portion.allowance
-      and limit.range.high == column.total + portion.allowance
+  has_tolerance = any tolerance in tolerances {
+    tolerance.party == party
+      and tolerance.range.low == column.total - portion.allowance
+      and tolerance.range.high == column.total + portion.allowance
   }
 
-  portion.is_for(column.entries(), has_limit)
+  portion.is_for(column.entries(), has_tolerance)
     and (portion.precincts == 0 or any stage in stages {
       stage.party == party and stage.precincts == portion.precincts
     })
 }
 
-proof fn covers_party(plan: Plan, start: Generator, party: Int) {
-  require plan.allows(start), 0 <= party < plan.counts.columns.size
+proof fn covers_party(schedule: Schedule, start: Generator, party: Int) {
+  require schedule.allows(start), 0 <= party < schedule.counts.columns.size
 
-  spec range = plan.outlook.ranges[party]
-  claim range.low <= trial_totals(plan.counts, start)[party] <= range.high
+  spec range = schedule.outlook.ranges[party]
+  claim range.low <= trial_totals(schedule.counts, start)[party] <= range.high
 
-  spec column = plan.counts.columns[party]
-  spec portion = plan.portions[party]
-  spec first = miscounts.party_start(plan.counts, start, party)
+  spec column = schedule.counts.columns[party]
+  spec portion = schedule.portions[party]
+  spec first = miscounts.party_start(schedule.counts, start, party)
   miscounts.errors_are_bounded(column.entries(), first, 0, portion.precincts)
-  miscounts.errors_are_bounded(column.entries(), first, portion.precincts, plan.counts.names.size)
+  miscounts.errors_are_bounded(
+    column.entries(),
+    first,
+    portion.precincts,
+    schedule.counts.names.size,
+  )
 }
