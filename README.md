@@ -181,12 +181,12 @@ The claims are beside the code, and their lemmas are in src/proofs/. They're abo
 - Every trial's outcome keeps the allocation's rules.
 - No seat looks safe if any trial takes it away.
 
-**The recount plan** (src/recount.stet, src/calls.stet), for errors within the limits:
+**The recount plan** (src/plan.stet, src/calls.stet), for errors within the limits:
 - If the plan has a list or says that no recount is needed, no errors in K or fewer unlisted precincts, sealed or not, can change a seat, or make or break a tie.
 - If the plan has no calls, that holds for errors in any number of precincts.
 - No errors in fewer precincts than a shown call's figure can turn it. The counts that `--replay` works out do turn it, with errors within the limits in exactly that many.
 
-**Sealed precincts** (src/recount.stet), once their names have been matched to rows:
+**Sealed precincts** (src/plan.stet), once their names have been matched to rows:
 - A sealed precinct is never on the list.
 - Sealing more precincts leaves a list as it was, if none of them was on it.
 - A plan withholds its list just when errors within the limits, in K or fewer sealed precincts, can turn one of its calls. It names just those calls as the reason.

@@ -50,7 +50,7 @@ test "a draw at the edge of a slot is the plain one" (count: u16, rate: ErrorRat
   expect_plain_edge(Kind.new(count, rate), each(false, true), slot)
 }
 
-test "so it is for whole and half reaches, and at the limits of each way" {
+test "so it is for whole and half reaches, and at the extremes of each way" {
   count: Count = each(0, 1, 37, 50, 100, 101, 150, 204_700, 204_701, 2_000_000_000)
   expect_plain_edge(Kind.new(count, each(0.0001, 1, 100)), each(false, true), each(0, 1, 2, 4093))
 }

@@ -6,7 +6,7 @@ import ./calls
 import ./counts { Counts, ErrorRate, Invalid }
 import ./miscounts { Miscounts }
 import ./quick_counts
-import ./recount { Recount }
+import ./plan { Plan }
 import ./report
 import ./rules_file
 import ./stress { Election, TrialNumber }
@@ -69,8 +69,8 @@ fn mark_sealed(reported: Counts, sealed: [cli.AnyText]) -> List<Bool> {
 fn run_plan(election: Election, most_wrong: AtLeastOne, options: Options) -> Text {
   is_sealed = mark_sealed(election.counts, options.sealed)
   limits = Limits.new(election)
-  number = options.replay
-    else return report.write_plan(election, Recount.new(limits, most_wrong, is_sealed))
+  number =
+    options.replay else return report.write_plan(election, Plan.new(limits, most_wrong, is_sealed))
   shown = calls.shown(limits, most_wrong)
   call = shown.get(number - 1) else fail NoSuchCall { number }
   election.counts.csv_with(calls.example(limits, call))

@@ -117,7 +117,7 @@ test "each failure has its message and exit code" with scenarios {
   })
 }
 
-test "a replay past the limit on votes is printed, but refused when it's read back" with scenarios {
+test "a replay with too many votes is printed, but refused when it's read back" with scenarios {
   with_files(one_seat, "precinct,Large,Small\nNorth,1999999990,1", () => {
     replay = output_of("--error 100 --replay 40")
     expect replay == "precinct,Large,Small\nNorth,3280959208,1\n"

@@ -14,7 +14,7 @@ import ./rules { Votes, max_reported_votes, million }
 pub data Spread { lowest: u32, span: u32, trim: u32, shift: Shift }
 pub type Shift = u32 where it < 32
 
-// Returns the most votes by which a count can be off, which is its reach rounded up.
+// Returns a count's limit: the most votes by which it can be off, which is its reach rounded up.
 pub fn largest_error(count: Count, rate: ErrorRate) -> Int {
   (count * rate.units).ceil_div(million)
 }

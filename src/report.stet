@@ -7,7 +7,7 @@ import ./changes { Change, Contest, Holder, Seat, tied_bids }
 import ./contests
 import ./counts { Percent }
 import ./miscounts { Miscounts, Trial, largest_error }
-import ./recount { Listing, Recount }
+import ./plan { Listing, Plan }
 import ./stress { Election }
 import ./tally { Occurrences, Tally }
 
@@ -32,31 +32,31 @@ pub fn write(election: Election, miscounts: Miscounts, tally: Tally, max_precinc
   sections.join("\n")
 }
 
-pub fn write_plan(election: Election, recount: Recount) -> Text {
-  var heading = "RECOUNT PLAN\nAgainst errors in any {counted(recount.most_wrong, "precinct")}.\n"
-  for precinct, is_sealed in recount.is_sealed {
+pub fn write_plan(election: Election, plan: Plan) -> Text {
+  var heading = "RECOUNT PLAN\nAgainst errors in any {counted(plan.most_wrong, "precinct")}.\n"
+  for precinct, is_sealed in plan.is_sealed {
     if is_sealed {
       heading.add("Sealed: {printf.replace_control_chars(election.counts.names.at(precinct))}\n")
     }
   }
 
-  tables = if recount.calls.is_empty() {
+  tables = if plan.calls.is_empty() {
     "No errors within the limits can change a seat.\n"
   } else {
-    advice = match recount.advice {
+    advice = match plan.advice {
       :list(listings) => plan_list(election, listings)
       :no_list(blocked) => why_no_list(blocked)
     }
 
-    "{plan_calls(election, recount)}\n{advice}"
+    "{plan_calls(election, plan)}\n{advice}"
   }
 
   "{reported_result(election)}\n{heading}\n{tables}"
 }
 
-fn plan_calls(election: Election, recount: Recount) -> Text {
+fn plan_calls(election: Election, plan: Plan) -> Text {
   var rows: List<List<Text>> = [["Call", "Precincts", "Contest"]]
-  for at, call in recount.calls {
+  for at, call in plan.calls {
     rows.push(["{at + 1}", call.figure.with_commas(), contest_name(election, call.contest)])
   }
 

@@ -1,7 +1,7 @@
 // An election's rules, in whole numbers. A party is known by its position in `Rules.parties`.
 import json { Json }
 
-// These limits keep a party's votes within 32 bits even if errors double them, and votes times a
+// These maximums keep a party's votes within 32 bits even if errors double them, and votes times a
 // divisor within an Int.
 pub const max_reported_votes = 2_000_000_000
 pub const max_divisor = 2_000_000_000

@@ -24,7 +24,7 @@ table Method   | step: Int {
   sainte_lague | 2
 }
 
-// A divisor's units are the whole number that the allocation uses. The limit on seats keeps the
+// A divisor's units are the whole number that the allocation uses. The cap on seats keeps the
 // last of Sainte-Laguë's divisors in range.
 type FourPlaces = Decimal(4)
 type WrittenDivisor = FourPlaces where 0 < it <= 200_000

@@ -1,5 +1,5 @@
-// One list of precincts to recount, against errors that lean one way.
-part proofs/recount
+// The plan that `--plan` asks for: which precincts to recount, against errors that lean one way.
+part proofs/plan
 
 import ./allocation { Outcome, is_allocation, takes_part }
 import ./calls { Call, has_last_seat, holds, is_call, takes_its_figure }
@@ -20,10 +20,10 @@ pub type Advice =
   | no_list(blocked: List<Size>)  // the positions of the calls that sealed precincts alone can turn
 
 // Its list guards against errors in any `most_wrong` precincts, sealed or not.
-pub data Recount { most_wrong: Int, is_sealed: List<Bool>, calls: List<Call>, advice: Advice }
+pub data Plan { most_wrong: Int, is_sealed: List<Bool>, calls: List<Call>, advice: Advice }
 
 // These counts could be the true ones, after the recount has confirmed the listed precincts.
-pub spec fn Recount.allows(self, election: Election, votes: [List<Votes>]) -> Bool {
+pub spec fn Plan.allows(self, election: Election, votes: [List<Votes>]) -> Bool {
   is_within_limits(election.counts, votes)
     and wrong_precincts(election.counts, votes).count(wrong => wrong) <= @most_wrong
     and @advice is :list(listings)
@@ -62,7 +62,7 @@ pub spec fn sealed_can_turn(
   }
 }
 
-pub fn Recount.new(limits: Limits, most_wrong: Int, is_sealed: [Bool]) -> Recount {
+pub fn Plan.new(limits: Limits, most_wrong: Int, is_sealed: [Bool]) -> Plan {
   require most_wrong > 0, is_sealed.size == limits.election.counts.names.size
   spec election = limits.election
   claim result.most_wrong == most_wrong
@@ -102,13 +102,13 @@ pub fn Recount.new(limits: Limits, most_wrong: Int, is_sealed: [Bool]) -> Recoun
 
   shown = calls.shown(limits, most_wrong)
   advice = advise(limits, shown, most_wrong, is_sealed)
-  recount = Recount { most_wrong, is_sealed, calls: shown, advice }
-  proof if recount.advice is :list(listings) {
-    keeps_seats(limits, recount, marks_of(is_sealed.size, listings))
+  plan = Plan { most_wrong, is_sealed, calls: shown, advice }
+  proof if plan.advice is :list(listings) {
+    keeps_seats(limits, plan, marks_of(is_sealed.size, listings))
   }
 
-  proof if recount.calls.is_empty() { needs_no_recount(limits) }
-  recount
+  proof if plan.calls.is_empty() { needs_no_recount(limits) }
+  plan
 }
 
 // Sealing more precincts leaves the list as it was, so long as none of them was on it.
@@ -120,8 +120,8 @@ pub proof fn sealing_unlisted_keeps_list(
 ) {
   require most_wrong > 0, is_sealed.size == limits.election.counts.names.size
   require wider.size == is_sealed.size, has_marks_of(wider, is_sealed)
-  claim if Recount.new(limits, most_wrong, is_sealed) returns before
-      and Recount.new(limits, most_wrong, wider) returns after {
+  claim if Plan.new(limits, most_wrong, is_sealed) returns before
+      and Plan.new(limits, most_wrong, wider) returns after {
     if before.advice is :list(listings)
         and every listing in listings { not is_marked(wider, listing.precinct) } {
       after.advice == before.advice

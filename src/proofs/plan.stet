@@ -1,5 +1,5 @@
 // Why the seats stay as they are while no call turns.
-part of recount
+part of plan
 
 spec fn marks_listings(listings: [Listing], is_listed: [Bool]) -> Bool {
   every precinct in 0..is_listed.size {
@@ -175,19 +175,19 @@ proof fn unturned_seats_stand(limits: Limits, votes: [List<Votes>]) {
   }
 }
 
-proof fn keeps_seats(limits: Limits, recount: Recount, is_listed: [Bool]) {
-  spec (election, most_wrong) = (limits.election, recount.most_wrong)
+proof fn keeps_seats(limits: Limits, plan: Plan, is_listed: [Bool]) {
+  spec (election, most_wrong) = (limits.election, plan.most_wrong)
 
-  require recount.advice is :list(listings) and marks_listings(listings, is_listed)
-  require every call in recount.calls { holds(limits, call.contest, most_wrong, is_listed) }
+  require plan.advice is :list(listings) and marks_listings(listings, is_listed)
+  require every call in plan.calls { holds(limits, call.contest, most_wrong, is_listed) }
   require every contest: Contest {
     if is_call(limits, contest) and not holds(limits, contest, most_wrong, []) {
-      any call in recount.calls { call.contest == contest }
+      any call in plan.calls { call.contest == contest }
     }
   }
 
   claim every votes: [List<Votes>] {
-    if recount.allows(election, votes) { has_reported_seats(election, votes) }
+    if plan.allows(election, votes) { has_reported_seats(election, votes) }
   } by {
     spec totals = totals_of(election.counts, votes)
     spec is_wrong_at = wrong_precincts(election.counts, votes)
@@ -229,8 +229,8 @@ proof fn needs_no_recount(limits: Limits) {
     calls.safe_holds(limits, contest, all, [])
   }
 
-  spec recount = Recount { most_wrong: all, is_sealed: [], calls: [], advice: :list([]) }
-  keeps_seats(limits, recount, [])
+  spec plan = Plan { most_wrong: all, is_sealed: [], calls: [], advice: :list([]) }
+  keeps_seats(limits, plan, [])
 }
 
 spec fn are_blocked(
