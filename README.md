@@ -176,7 +176,7 @@ The claims are beside the code, and their lemmas are in src/proofs/. They're abo
 - The challenger's gain and the defender's loss are each enough to put the challenger ahead, by ratio and then by your tie rules, and no fewer votes are. The loss is never more than the defender has.
 - A threshold's margin is the fewest votes that take the party across it.
 
-**The trials** (`run` in src/stress.stet): the *tally* is the number of trials, of those with a change or a tie, and of those with each lost seat and each change. Despite the shortcuts under [Speed](#speed), each number is what you'd get by drawing every count of every trial and allocating each one the plain way. So:
+**The trials** (`run` in src/trials.stet): the *tally* is the number of trials, of those with a change or a tie, and of those with each lost seat and each change. Despite the shortcuts under [Speed](#speed), each number is what you'd get by drawing every count of every trial and allocating each one the plain way. So:
 - Every trial is counted exactly once.
 - Every trial's outcome keeps the allocation's rules.
 - No seat looks safe if any trial takes it away.
@@ -214,6 +214,6 @@ The claims are beside the code, and their lemmas are in src/proofs/. They're abo
 - The ranking of precincts, the errors that an example says mattered most, and the report's text, including that each close call shows its own figures, in the right order.
 - That a plan's list is no longer than its rule gives, which calls it shows and in what order, which of several precincts with equal swings it takes, and that its text and `--replay` print what was worked out.
 
-The lanes are also compared with the plain code and with a separate model, on generated elections and at the limits. test/recount.py checks the built program's trials, margins, doubts and examples against exact fractions, with the real instructions and threads. test/plans.py checks its plans and their examples against a separate model, and on tiny elections against every error within the limits.
+The lanes are also compared with the plain code and with a separate model, on generated elections and at the limits. test/trials.py checks the built program's trials, margins, doubts and examples against exact fractions, with the real instructions and threads. test/plans.py checks its plans and their examples against a separate model, and on tiny elections against every error within the limits.
 
 The first `stet prove` takes several minutes, much of it to show that the sort in src/changes.stet can't panic.

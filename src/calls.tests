@@ -1,7 +1,7 @@
 import ./counts
 import ./rules { Party, Rules }
 import ./samples { dhondt }
-import ./stress { Election }
+import ./trials { Election }
 
 // Each call as "figure: Red 2 v Blue 1", or as "figure: Red" for a threshold.
 fn calls_in(rows: Str, take rules: Rules, most_wrong: Int) -> List<Text> {

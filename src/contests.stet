@@ -8,7 +8,7 @@ import ./changes { Contest, Seat }
 import ./column { Kind, block_size, escape }
 import ./miscounts { Miscounts, Trial, error_variance }
 import ./rules { Rules, Votes, million }
-import ./stress { Election }
+import ./trials { Election }
 
 // Returns the fewest votes that turn the contest, if only one party's total changes. They're added
 // to a challenger or to a party below its threshold, and taken from one that has reached it.

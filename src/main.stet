@@ -9,7 +9,7 @@ import ./quick_counts
 import ./plan { Plan }
 import ./report
 import ./rules_file
-import ./stress { Election, TrialNumber }
+import ./trials { Election, TrialNumber }
 import ./swings { Limits }
 
 // Reruns a seat allocation under small counting errors, to show where a recount could matter.
@@ -82,7 +82,7 @@ fn run(election: Election, options: Options) -> Text {
   miscounts = Miscounts.new(election.counts, options.seed)
   if options.replay is some(number) { return election.counts.csv_with(miscounts.votes(number)) }
 
-  tally = stress.run(election, miscounts, options.trials)
+  tally = trials.run(election, miscounts, options.trials)
   report.write(election, miscounts, tally, options.precincts)
 }
 

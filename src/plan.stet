@@ -7,7 +7,7 @@ import ./changes { Contest, Seat, has_same_seats }
 import ./ranking { all_but, has_marks_of, is_marked, more_to_list, with_marks }
 import ./ratios { rank }
 import ./rules { Votes }
-import ./stress { Election }
+import ./trials { Election }
 import ./swings {
   Limits, is_contest, is_within_limits, is_wrong, swing_to_turn, totals_of, turns, wrong_precincts,
 }

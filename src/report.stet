@@ -8,7 +8,7 @@ import ./contests
 import ./counts { Percent }
 import ./miscounts { Miscounts, Trial, largest_error }
 import ./plan { Listing, Plan }
-import ./stress { Election }
+import ./trials { Election }
 import ./tally { Occurrences, Tally }
 
 const errors_per_example = 3

@@ -37,7 +37,7 @@ test "a margin is given both ways, with commas, and the challenger's gain first"
 test "every change is listed, with an example" (small: SmallRules, votes: SmallVotes, seed: Int) {
   election = small_election(small, votes, 40) else return
   miscounts = Miscounts.new(election.counts, seed)
-  tally = stress.run(election, miscounts, 32)
+  tally = trials.run(election, miscounts, 32)
   lines = write(election, miscounts, tally, 1).lines().map(line => Text(line))
   for change, occurrences in tally.by_change {
     (from, to) = (holder_name(election, change.from), holder_name(election, change.to))

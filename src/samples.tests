@@ -4,7 +4,7 @@ import ./allocation { Outcome }
 import ./batches
 import ./counts { ErrorRate }
 import ./rules { Divisor, Party, Rules, TieRule, Votes }
-import ./stress { Election }
+import ./trials { Election }
 
 // D'Hondt's divisors, with no thresholds and no tie rules.
 pub fn dhondt(parties: Size, seats: Size) -> Rules {

@@ -12,7 +12,7 @@ import ./counts { Counts }
 import ./miscounts { largest_error }
 import ./ranking { Swing, is_marked, marks_for, sum_in }
 import ./rules { Votes, max_reported_votes, million }
-import ./stress { Election }
+import ./trials { Election }
 
 // The claims about a plan are about any counts like these, given as `votes[party][precinct]`. None
 // is further from the reported one than its error rate allows, rounded up to a whole vote.

@@ -1,5 +1,5 @@
 // Runs the trials on all cores, and tallies what changed.
-part proofs/stress
+part proofs/trials
 
 import masks
 import parallel

@@ -1,5 +1,5 @@
 // Keeps the books on the trials. Each is in a tally, among the strays, or waiting in a `Seen`.
-part of stress
+part of trials
 
 spec fn Election.can_run(self, schedule: Schedule) -> Bool {
   schedule.outlook.is_for(@rules) and identical(schedule.counts, @counts)
