@@ -1,0 +1,22 @@
+// Runs the real main on a simulated machine, for main.tests and the tests in this folder.
+import server/scenarios { CommandResult, run_command, write_file }
+import ../main
+
+pub fn with_files(rules: [u8], counts: [u8], scene: fn()) {
+  scenarios.run(main.main, autostart: false, () => {
+    write_file("rules.json", rules)
+    write_file("counts.csv", counts)
+    scene()
+  })
+}
+
+// Returns what a successful run prints.
+pub fn output_of(options: Str) -> Text {
+  run = run_command("rules.json counts.csv {options}")
+  expect run.exit_code == 0 and run.stderr == ""
+  run.stdout
+}
+
+pub fn refusal(exit_code: u8, message: Str) -> CommandResult {
+  CommandResult { exit_code, stderr: "seatstress: {message}\n" }
+}

@@ -1,0 +1,197 @@
+// `--plan`, and replaying one of its calls.
+import server/scenarios { run_command, write_file }
+import ./helpers { output_of, refusal, with_files }
+import ./inputs {
+  example_counts, example_rules, four_precincts, green_cannot_win_counts, green_cannot_win_rules,
+  green_could_win_counts, green_could_win_rules, one_seat, red_wins_ties, three_seats,
+}
+
+const example_plan: [u8] = embed "../../example/plan.txt"
+
+test "the example gives its plan" with scenarios {
+  with_files(example_rules, example_counts, () => {
+    expect output_of("--error 0.5 --plan 2").bytes == example_plan
+  })
+}
+
+test "a plan shows its closest call even if no recount is needed" with scenarios {
+  with_files(three_seats, four_precincts, () => {
+    expect output_of("--error 4 --plan 1") == """
+      REPORTED RESULT
+      3 seats, 1,210 votes, 4 precincts
+
+      Party  Votes   Share  Seats
+      Red      620  51.23%      2
+      Blue     590  48.76%      1
+
+      RECOUNT PLAN
+      Against errors in any 1 precinct.
+
+      Call  Precincts  Contest
+         1          2  Red seat 2 against Blue seat 2
+
+      No recount is needed.
+
+      """
+  })
+}
+
+test "a plan goes by the tie rules, and not by the trials' options" with scenarios {
+  with_files(red_wins_ties, four_precincts, () => {
+    expect output_of("--error 4 --plan 3 --trials 7 --seed 9 --precincts 1") == """
+      REPORTED RESULT
+      3 seats, 1,210 votes, 4 precincts
+
+      Party  Votes   Share  Seats
+      Red      620  51.23%      2
+      Blue     590  48.76%      1
+
+      RECOUNT PLAN
+      Against errors in any 3 precincts.
+
+      Call  Precincts  Contest
+         1          3  Red seat 2 against Blue seat 2
+
+      Recount 2 precincts, with 710 votes (58.67%).
+      Precinct  Votes  Call
+      East        380     1
+      West        330     1
+
+      """
+  })
+}
+
+test "a plan has no calls if the party that could qualify would win nothing" with scenarios {
+  with_files(green_cannot_win_rules, green_cannot_win_counts, () => {
+    expect output_of("--error 5 --plan 5") == """
+      REPORTED RESULT
+      2 seats, 1,000 votes, 2 precincts
+
+      Party  Votes   Share  Seats
+      Red      500  50.00%      1
+      Blue     402  40.20%      1
+      Green     98   9.80%      0  below its 10% threshold
+
+      RECOUNT PLAN
+      Against errors in any 5 precincts.
+
+      No errors within the limits can change a seat.
+
+      """
+  })
+}
+
+test "a plan guards a reported tie from both sides" with scenarios {
+  rules = `{"seats": 2, "divisors": "dhondt"}`
+  rows = """
+    precinct,Red,Blue,Green,error_percent
+    North,40,20,5,
+    East,100,30,5,0
+    South,0,0,10,
+    West,20,30,0,
+    Hill,40,20,0,
+    """
+  with_files(rules, rows, () => {
+    expect output_of("--error 10 --plan 1") == """
+      REPORTED RESULT
+      2 seats, 320 votes, 5 precincts
+
+      Party  Votes   Share  Seats
+      Red      200  62.50%      1  tied for one more
+      Blue     100  31.25%      0  tied for one more
+      Green     20   6.25%      0
+
+      Unsettled tie: the rules can't decide between Red and Blue for 1 seat.
+
+      RECOUNT PLAN
+      Against errors in any 1 precinct.
+
+      Call  Precincts  Contest
+         1          1  Red seat 2 against Blue seat 1
+         2          1  Blue seat 1 against Red seat 2
+
+      Recount 3 precincts, with 175 votes (54.68%).
+      Precinct  Votes  Call
+      North        65     1
+      West         50     1
+      Hill         60     1
+
+      """
+  })
+}
+
+test "a plan guards against a party that could qualify" with scenarios {
+  with_files(green_could_win_rules, green_could_win_counts, () => {
+    expect output_of("--error 2 --plan 3") == """
+      REPORTED RESULT
+      20 seats, 10,000 votes, 5 precincts
+
+      Party  Votes   Share  Seats
+      Red    5,300  53.00%     11
+      Blue   4,210  42.10%      9
+      Green    490   4.90%      0  below its 5% threshold
+
+      RECOUNT PLAN
+      Against errors in any 3 precincts.
+
+      Call  Precincts  Contest
+         1          3  Green and its 5% threshold
+
+      Recount 3 precincts, with 7,400 votes (74.00%).
+      Precinct  Votes  Call
+      South     1,930     1
+      Hill      1,820     1
+      East      3,650     1
+
+      """
+    expect output_of("--error 2 --plan 2 --replay 1") == """
+      precinct,Red,Blue,Green
+      North,500,300,100
+      East,1960,1568,51
+      South,980,784,133
+      West,900,700,100
+      Hill,882,793,113
+
+      """
+  })
+}
+
+test "a recounted precinct with a rate of 0 is left out of the next plan" with scenarios {
+  rows = "North,150,150,\nEast,200,180,0\nSouth,100,100,\nWest,170,160,0\n"
+  with_files(red_wins_ties, "precinct,Red,Blue,error_percent\n{rows}", () => {
+    expect output_of("--error 4 --plan 3")
+      .ends_with("\n\nNo errors within the limits can change a seat.\n")
+  })
+}
+
+test "--plan takes any whole number from 1 up" with scenarios {
+  with_files(one_seat, "precinct,Red,Blue\nQuay,8,7", () => {
+    expect output_of("--error 1 --plan {Int.max_value()}")
+      .contains("Against errors in any 9,223,372,036,854,775,807 precincts.\n")
+    for wrong in ["0", "-1", "1.5", "all"] {
+      run = run_command("rules.json counts.csv --error 1 --plan {wrong}")
+      expect run.exit_code == 2 and run.stdout == "" and run.stderr.contains("--plan")
+    }
+  })
+}
+
+test "a plan's example between seats moves only those two parties, and turns the seat"
+    with scenarios {
+  with_files(example_rules, example_counts, () => {
+    replay = output_of("--error 0.5 --plan 2 --replay 1 --trials 7 --seed 9")
+    expect replay.contains("\nDocks,2210,870,330,214,61\nFerry Island,187,240,75,31,1486\n")
+    write_file("counts.csv", replay)
+    expect output_of("--error 0 --plan 1").contains("\nIslanders   1,793   4.85%      1\n")
+  })
+}
+
+test "only a call that the plan shows can be replayed" with scenarios {
+  with_files(three_seats, four_precincts, () => {
+    expect run_command("rules.json counts.csv --error 4 --plan 1 --replay 2")
+      == refusal(2, "--replay: this plan has no call 2")
+    expect run_command("rules.json counts.csv --error 0 --plan 1 --replay 1")
+      == refusal(2, "--replay: this plan has no call 1")
+    zero = run_command("rules.json counts.csv --error 4 --plan 1 --replay 0")
+    expect zero.exit_code == 2 and zero.stderr.contains("--replay")
+  })
+}
