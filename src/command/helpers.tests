@@ -20,3 +20,11 @@ pub fn output_of(options: Str) -> Text {
 pub fn refusal(exit_code: u8, message: Str) -> CommandResult {
   CommandResult { exit_code, stderr: "seatstress: {message}\n" }
 }
+
+const saved_reports = embed "reports/"
+
+// Returns a file in reports/. A test first expects the lines that it's about, and then all of this.
+pub fn saved_report(name: Str) -> Text {
+  (_, bytes) = saved_reports.first_where(file => file.0 == name) else panic("it's in reports/")
+  bytes.utf8() else panic("it's text")
+}
