@@ -28,3 +28,9 @@ pub fn saved_report(name: Str) -> Text {
   (_, bytes) = saved_reports.first_where(file => file.0 == name) else panic("it's in reports/")
   bytes.utf8() else panic("it's text")
 }
+
+// Returns the names on a plan's list, which follows a line of totals and a line of titles.
+pub fn listed_in(plan: Str) -> List<Text> {
+  list = plan.cut_text("\nRecount ").1 else panic("the plan has a list")
+  list.lines()[2..].map(row => Text(row.cut_text("  ").0))
+}

@@ -1,6 +1,6 @@
 // `--plan`, and replaying one of its calls.
 import server/scenarios { run_command, write_file }
-import ./helpers { output_of, refusal, with_files }
+import ./helpers { listed_in, output_of, refusal, saved_report, with_files }
 import ./inputs {
   example_counts, example_rules, four_precincts, green_cannot_win_counts, green_cannot_win_rules,
   green_could_win_counts, green_could_win_rules, one_seat, red_wins_ties, three_seats,
@@ -16,68 +16,26 @@ test "the example gives its plan" with scenarios {
 
 test "a plan shows its closest call even if no recount is needed" with scenarios {
   with_files(three_seats, four_precincts, () => {
-    expect output_of("--error 4 --plan 1") == """
-      REPORTED RESULT
-      3 seats, 1,210 votes, 4 precincts
-
-      Party  Votes   Share  Seats
-      Red      620  51.23%      2
-      Blue     590  48.76%      1
-
-      RECOUNT PLAN
-      Against errors in any 1 precinct.
-
-      Call  Precincts  Contest
-         1          2  Red seat 2 against Blue seat 2
-
-      No recount is needed.
-
-      """
+    plan = output_of("--error 4 --plan 1")
+    expect plan.contains("2  Red seat 2 against Blue seat 2\n\nNo recount is needed.")
+    expect plan == saved_report("plan_needs_no_recount.txt")
   })
 }
 
 test "a plan goes by the tie rules, and not by the trials' options" with scenarios {
   with_files(red_wins_ties, four_precincts, () => {
-    expect output_of("--error 4 --plan 3 --trials 7 --seed 9 --precincts 1") == """
-      REPORTED RESULT
-      3 seats, 1,210 votes, 4 precincts
-
-      Party  Votes   Share  Seats
-      Red      620  51.23%      2
-      Blue     590  48.76%      1
-
-      RECOUNT PLAN
-      Against errors in any 3 precincts.
-
-      Call  Precincts  Contest
-         1          3  Red seat 2 against Blue seat 2
-
-      Recount 2 precincts, with 710 votes (58.67%).
-      Precinct  Votes  Call
-      East        380     1
-      West        330     1
-
-      """
+    plan = output_of("--error 4 --plan 3 --trials 7 --seed 9 --precincts 1")
+    expect plan.contains("3  Red seat 2 against Blue seat 2")
+    expect listed_in(plan) == ["East", "West"]
+    expect plan == saved_report("plan_with_tie_order.txt")
   })
 }
 
 test "a plan has no calls if the party that could qualify would win nothing" with scenarios {
   with_files(green_cannot_win_rules, green_cannot_win_counts, () => {
-    expect output_of("--error 5 --plan 5") == """
-      REPORTED RESULT
-      2 seats, 1,000 votes, 2 precincts
-
-      Party  Votes   Share  Seats
-      Red      500  50.00%      1
-      Blue     402  40.20%      1
-      Green     98   9.80%      0  below its 10% threshold
-
-      RECOUNT PLAN
-      Against errors in any 5 precincts.
-
-      No errors within the limits can change a seat.
-
-      """
+    plan = output_of("--error 5 --plan 5")
+    expect plan.contains("No errors within the limits can change a seat.")
+    expect plan == saved_report("plan_with_no_calls.txt")
   })
 }
 
@@ -92,58 +50,19 @@ test "a plan guards a reported tie from both sides" with scenarios {
     Hill,40,20,0,
     """
   with_files(rules, rows, () => {
-    expect output_of("--error 10 --plan 1") == """
-      REPORTED RESULT
-      2 seats, 320 votes, 5 precincts
-
-      Party  Votes   Share  Seats
-      Red      200  62.50%      1  tied for one more
-      Blue     100  31.25%      0  tied for one more
-      Green     20   6.25%      0
-
-      Unsettled tie: the rules can't decide between Red and Blue for 1 seat.
-
-      RECOUNT PLAN
-      Against errors in any 1 precinct.
-
-      Call  Precincts  Contest
-         1          1  Red seat 2 against Blue seat 1
-         2          1  Blue seat 1 against Red seat 2
-
-      Recount 3 precincts, with 175 votes (54.68%).
-      Precinct  Votes  Call
-      North        65     1
-      West         50     1
-      Hill         60     1
-
-      """
+    plan = output_of("--error 10 --plan 1")
+    expect plan.contains("1  Red seat 2 against Blue seat 1")
+    expect plan.contains("1  Blue seat 1 against Red seat 2")
+    expect plan == saved_report("plan_for_tie.txt")
   })
 }
 
 test "a plan guards against a party that could qualify" with scenarios {
   with_files(green_could_win_rules, green_could_win_counts, () => {
-    expect output_of("--error 2 --plan 3") == """
-      REPORTED RESULT
-      20 seats, 10,000 votes, 5 precincts
-
-      Party  Votes   Share  Seats
-      Red    5,300  53.00%     11
-      Blue   4,210  42.10%      9
-      Green    490   4.90%      0  below its 5% threshold
-
-      RECOUNT PLAN
-      Against errors in any 3 precincts.
-
-      Call  Precincts  Contest
-         1          3  Green and its 5% threshold
-
-      Recount 3 precincts, with 7,400 votes (74.00%).
-      Precinct  Votes  Call
-      South     1,930     1
-      Hill      1,820     1
-      East      3,650     1
-
-      """
+    plan = output_of("--error 2 --plan 3")
+    expect plan.contains("3  Green and its 5% threshold")
+    expect listed_in(plan) == ["South", "Hill", "East"]
+    expect plan == saved_report("plan_for_threshold.txt")
     expect output_of("--error 2 --plan 2 --replay 1") == """
       precinct,Red,Blue,Green
       North,500,300,100

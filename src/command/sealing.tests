@@ -1,6 +1,6 @@
 // Plans with `--sealed` precincts.
 import server/scenarios { run_command }
-import ./helpers { output_of, refusal, with_files }
+import ./helpers { listed_in, output_of, refusal, saved_report, with_files }
 import ./inputs {
   example_counts, example_rules, four_precincts, green_cannot_win_counts, green_cannot_win_rules,
   green_could_win_counts, green_could_win_rules, one_seat, red_wins_ties,
@@ -8,66 +8,17 @@ import ./inputs {
 
 test "each call passes over a sealed precinct" with scenarios {
   with_files(example_rules, example_counts, () => {
-    expect output_of("--error 0.5 --plan 2 --sealed University") == """
-      REPORTED RESULT
-      15 seats, 36,919 votes, 11 precincts
-
-      Party       Votes   Share  Seats
-      Red        14,060  38.08%      6
-      Blue       12,802  34.67%      5
-      Yellow      6,423  17.39%      3
-      Green       1,849   5.00%      1
-      Islanders   1,785   4.83%      0
-
-      RECOUNT PLAN
-      Against errors in any 2 precincts.
-      Sealed: University
-
-      Call  Precincts  Contest
-         1          1  Red seat 6 against Islanders seat 1
-         2          1  Green and its 5% threshold
-         3          2  Yellow seat 3 against Islanders seat 1
-
-      Recount 9 precincts, with 31,145 votes (84.36%).
-      Precinct       Votes  Call
-      Ferry Island   2,012     1
-      Postal votes   6,595     1
-      Docks          3,685     1
-      Woodlands      3,886     2
-      Castle Hill    3,178     2
-      Market Square  3,326     2
-      Westfield      3,011     2
-      Abbey Road     2,985     2
-      Mill Lane      2,467     2
-
-      """
+    plan = output_of("--error 0.5 --plan 2 --sealed University")
+    expect listed_in(plan).has("Mill Lane") and not listed_in(plan).has("University")
+    expect plan == saved_report("sealed_is_passed_over.txt")
   })
 }
 
 test "sealed precincts are named once each, in the order of their rows" with scenarios {
   with_files(red_wins_ties, four_precincts, () => {
-    expect output_of("--error 4 --plan 3 --sealed West --sealed East --sealed ' West '") == """
-      REPORTED RESULT
-      3 seats, 1,210 votes, 4 precincts
-
-      Party  Votes   Share  Seats
-      Red      620  51.23%      2
-      Blue     590  48.76%      1
-
-      RECOUNT PLAN
-      Against errors in any 3 precincts.
-      Sealed: East
-      Sealed: West
-
-      Call  Precincts  Contest
-         1          3  Red seat 2 against Blue seat 2
-
-      Recount 2 precincts, with 500 votes (41.32%).
-      Precinct  Votes  Call
-      North       300     1
-      South       200     1
-
-      """
+    plan = output_of("--error 4 --plan 3 --sealed West --sealed East --sealed ' West '")
+    expect plan.contains("precincts.\nSealed: East\nSealed: West\n\n")
+    expect plan == saved_report("sealed_in_row_order.txt")
   })
 }
 
@@ -81,56 +32,18 @@ test "it can take several precincts to make up for a sealed one" with scenarios 
     Hill,75,75
     """
   with_files(red_wins_ties, rows, () => {
-    expect output_of("--error 4 --plan 2 --sealed 'Town Hall, Room 2'") == """
-      REPORTED RESULT
-      3 seats, 1,370 votes, 5 precincts
-
-      Party  Votes   Share  Seats
-      Red      700  51.09%      2
-      Blue     670  48.90%      1
-
-      RECOUNT PLAN
-      Against errors in any 2 precincts.
-      Sealed: Town Hall, Room 2
-
-      Call  Precincts  Contest
-         1          2  Red seat 2 against Blue seat 2
-
-      Recount 3 precincts, with 620 votes (45.25%).
-      Precinct  Votes  Call
-      North       226     1
-      South       194     1
-      West        200     1
-
-      """
+    plan = output_of("--error 4 --plan 2 --sealed 'Town Hall, Room 2'")
+    expect listed_in(plan) == ["North", "South", "West"]
+    expect plan == saved_report("sealed_takes_several.txt")
   })
 }
 
-test "sealing changes a threshold's list, but not its example" with scenarios {
+test "sealing an unlisted precinct keeps the list, and sealing any keeps the example"
+    with scenarios {
   with_files(green_could_win_rules, green_could_win_counts, () => {
-    expect output_of("--error 2 --plan 3 --sealed North") == """
-      REPORTED RESULT
-      20 seats, 10,000 votes, 5 precincts
-
-      Party  Votes   Share  Seats
-      Red    5,300  53.00%     11
-      Blue   4,210  42.10%      9
-      Green    490   4.90%      0  below its 5% threshold
-
-      RECOUNT PLAN
-      Against errors in any 3 precincts.
-      Sealed: North
-
-      Call  Precincts  Contest
-         1          3  Green and its 5% threshold
-
-      Recount 3 precincts, with 7,400 votes (74.00%).
-      Precinct  Votes  Call
-      South     1,930     1
-      Hill      1,820     1
-      East      3,650     1
-
-      """
+    plan = output_of("--error 2 --plan 3 --sealed North")
+    expect listed_in(plan) == ["South", "Hill", "East"]
+    expect plan == saved_report("sealed_was_not_listed.txt")
     expect output_of("--error 2 --plan 3 --sealed South --replay 1") == """
       precinct,Red,Blue,Green
       North,500,300,100
@@ -145,22 +58,9 @@ test "sealing changes a threshold's list, but not its example" with scenarios {
 
 test "a plan with no calls still names its sealed precincts" with scenarios {
   with_files(green_cannot_win_rules, green_cannot_win_counts, () => {
-    expect output_of("--error 5 --plan 5 --sealed South") == """
-      REPORTED RESULT
-      2 seats, 1,000 votes, 2 precincts
-
-      Party  Votes   Share  Seats
-      Red      500  50.00%      1
-      Blue     402  40.20%      1
-      Green     98   9.80%      0  below its 10% threshold
-
-      RECOUNT PLAN
-      Against errors in any 5 precincts.
-      Sealed: South
-
-      No errors within the limits can change a seat.
-
-      """
+    plan = output_of("--error 5 --plan 5 --sealed South")
+    expect plan.contains("Sealed: South\n\nNo errors within the limits can change a seat.")
+    expect plan == saved_report("sealed_with_no_calls.txt")
   })
 }
 

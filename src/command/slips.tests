@@ -1,6 +1,6 @@
 // Counts with a slip are refused, for trials, plans and replays alike.
 import server/scenarios { run_command }
-import ./helpers { output_of, refusal, with_files }
+import ./helpers { output_of, refusal, saved_report, with_files }
 import ./inputs { one_seat }
 
 fn expect_refused(counts: Str, problem: Str) {
@@ -68,24 +68,8 @@ test "names that are only like a slip are counted" with scenarios {
   rows = "precinct,Anti-Terror,Teetotal,Error_Percent\n"
     + "Totalán,100,98,\nPrecinct 7,100,98,1\n\"Error Hill, \"\"B\"\"\",100,98,\n"
   with_files(one_seat, rows, () => {
-    expect output_of("--error 1 --plan 3") == """
-      REPORTED RESULT
-      1 seat, 594 votes, 3 precincts
-
-      Party        Votes   Share  Seats
-      Anti-Terror    300  50.50%      1
-      Teetotal       294  49.49%      0
-
-      RECOUNT PLAN
-      Against errors in any 3 precincts.
-
-      Call  Precincts  Contest
-         1          3  Anti-Terror seat 1 against Teetotal seat 1
-
-      Recount 1 precinct, with 198 votes (33.33%).
-      Precinct  Votes  Call
-      Totalán     198     1
-
-      """
+    plan = output_of("--error 1 --plan 3")
+    expect plan.contains("1 seat, 594 votes, 3 precincts")
+    expect plan == saved_report("names_like_slips.txt")
   })
 }
