@@ -1,7 +1,7 @@
 // The command's options and exit codes. Its other tests are in command/, by subject.
 import server/scenarios { run_command, start_command, write_file }
 import ./command/helpers { output_of, refusal, with_files }
-import ./command/inputs { example_counts, example_rules, one_seat }
+import ./command/inputs { example_counts, example_rules, one_seat, two_seats }
 
 test "--seed chooses the errors, for the trials and for a replay" with scenarios {
   with_files(example_rules, example_counts, () => {
@@ -36,6 +36,21 @@ test "each failure has its message and exit code" with scenarios {
     expect run_command("rules.json counts.csv --error 101").exit_code == 2
     expect run_command("rules.json counts.csv --error 1 --trials 0").exit_code == 2
     expect run_command("--help").stdout.contains("usage")
+  })
+}
+
+test "--error is needed if even one precinct has no rate of its own" with scenarios {
+  with_files(two_seats, "precinct,Red,Blue,error_percent\nNorth,200,100,1\nSouth,50,60,\n", () => {
+    expect run_command("rules.json counts.csv")
+      == refusal(1, "counts.csv: line 3: no error rate: give --error, or an error_percent")
+  })
+}
+
+test "the rules have to spell a party as the counts do" with scenarios {
+  rules = `{"seats": 2, "divisors": "dhondt", "tie_order": ["Red", "blue"]}`
+  with_files(rules, "precinct,Red,Blue\nNorth,200,100\n", () => {
+    expect run_command("rules.json counts.csv --error 1")
+      == refusal(1, `rules.json: tie_order leaves out "Blue"`)
   })
 }
 

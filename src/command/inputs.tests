@@ -4,6 +4,7 @@ pub const example_rules: [u8] = embed "../../example/rules.json"
 pub const example_counts: [u8] = embed "../../example/counts.csv"
 
 pub const one_seat = `{"seats": 1, "divisors": "dhondt"}`
+pub const one_seat_at_40_percent = `{"seats": 1, "divisors": "dhondt", "threshold_percent": 40}`
 pub const two_seats = `{"seats": 2, "divisors": "dhondt"}`
 pub const three_seats = `{"seats": 3, "divisors": "dhondt"}`
 pub const red_wins_ties = `{"seats": 3, "divisors": "dhondt", "tie_order": ["Red", "Blue"]}`

@@ -3,7 +3,8 @@ import server/scenarios { run_command, write_file }
 import ./helpers { listed_in, output_of, refusal, saved_report, with_files }
 import ./inputs {
   example_counts, example_rules, four_precincts, green_cannot_win_counts, green_cannot_win_rules,
-  green_could_win_counts, green_could_win_rules, one_seat, red_wins_ties, three_seats,
+  green_could_win_counts, green_could_win_rules, one_seat, one_seat_at_40_percent, red_wins_ties,
+  three_seats,
 }
 
 const example_plan: [u8] = embed "../../example/plan.txt"
@@ -80,6 +81,13 @@ test "a recounted precinct with a rate of 0 is left out of the next plan" with s
   with_files(red_wins_ties, "precinct,Red,Blue,error_percent\n{rows}", () => {
     expect output_of("--error 4 --plan 3")
       .ends_with("\n\nNo errors within the limits can change a seat.\n")
+  })
+}
+
+test "there's no plan if no party qualifies, even though one could" with scenarios {
+  with_files(one_seat_at_40_percent, "precinct,Red,Blue,Green\nNorth,399,301,300\n", () => {
+    expect run_command("rules.json counts.csv --error 2 --plan 1")
+      == refusal(1, "no party qualifies for a seat, so there's no result to test")
   })
 }
 

@@ -3,7 +3,7 @@ import server/scenarios { run_command }
 import ./helpers { listed_in, output_of, refusal, saved_report, with_files }
 import ./inputs {
   example_counts, example_rules, four_precincts, green_cannot_win_counts, green_cannot_win_rules,
-  green_could_win_counts, green_could_win_rules, one_seat, red_wins_ties,
+  green_could_win_counts, green_could_win_rules, one_seat, red_wins_ties, two_seats,
 }
 
 test "each call passes over a sealed precinct" with scenarios {
@@ -91,6 +91,15 @@ test "a plan has no list if a sealed precinct could change a seat whatever is re
       """
     expect output_of("{options} --sealed 'Postal votes'").contains(" can turn calls 1, 2, 3.\n")
     expect output_of("{options} --replay 1") == output_of("--error 0.5 --plan 2 --replay 1")
+  })
+}
+
+test "a plan with no list names each call that its sealed precinct can turn" with scenarios {
+  rows = "Postal votes,300,148,147\nNorth,60,30,30\nSouth,40,20,20\n"
+  with_files(two_seats, "precinct,Red,Blue,Green\n{rows}", () => {
+    plan = output_of("--error 2 --plan 1 --sealed 'Postal votes'")
+    expect plan.contains("Errors in sealed precincts alone can turn calls 1, 2.")
+    expect plan == saved_report("sealed_blocks_two_calls.txt")
   })
 }
 
