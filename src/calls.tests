@@ -1,20 +1,14 @@
-import ./counts
-import ./rules { Party, Rules }
-import ./samples { dhondt }
-import ./trials { Election }
+import ./rules { Rules }
+import ./samples { dhondt, election_of, with_green_threshold }
 
 // Each call as "figure: Red 2 v Blue 1", or as "figure: Red" for a threshold.
 fn calls_in(rows: Str, take rules: Rules, most_wrong: Int) -> List<Text> {
-  election = Election.new(counts.parse("precinct,Red,Blue,Green,error_percent\n{rows}", 10), rules)
+  election = election_of(rows, rules, rate: 10)
   names = election.counts.parties
   shown(Limits.new(election), most_wrong).map(call => match call.contest {
     :ratio(a, b) => "{call.figure}: {names[a.party]} {a.held + 1} v {names[b.party]} {b.held + 1}"
     :threshold(party) => "{call.figure}: {names[party]}"
   })
-}
-
-fn with_green_at_20_percent(seats: Size) -> Rules {
-  Rules { ..dhondt(3, seats), parties: [Party {}, Party {}, Party { threshold: 200_000 }] }
 }
 
 test "calls with one figure go by the first party, its threshold, and the second party" {
@@ -46,13 +40,13 @@ test "a tied seat is both its party's last and its next" {
 }
 
 test "an unqualified party is left out unless its first seat could catch a last one" {
-  expect calls_in("A,400,0,99,", with_green_at_20_percent(3), 1).is_empty()
-  expect calls_in("A,400,0,99,", with_green_at_20_percent(4), 1) == ["1: Green"]
+  expect calls_in("A,400,0,99,", with_green_threshold(200_000, seats: 3), 1).is_empty()
+  expect calls_in("A,400,0,99,", with_green_threshold(200_000, seats: 4), 1) == ["1: Green"]
 }
 
 test "an unqualified party that could only draw level with a last seat is still a call" {
   // Red's fourth seat can fall to 99, and Green's first can rise to 99.
-  expect calls_in("A,440,0,90,", with_green_at_20_percent(4), 1) == ["1: Green"]
-  expect calls_in("A,440,0,90,", Rules { ..with_green_at_20_percent(4), tie_rule: :more_votes }, 1)
-    .is_empty()
+  rules = with_green_threshold(200_000, seats: 4)
+  expect calls_in("A,440,0,90,", rules, 1) == ["1: Green"]
+  expect calls_in("A,440,0,90,", Rules { ..rules, tie_rule: :more_votes }, 1).is_empty()
 }

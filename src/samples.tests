@@ -2,8 +2,9 @@
 import random
 import ./allocation { Outcome }
 import ./batches
+import ./changes { Contest, Seat }
 import ./counts { ErrorRate }
-import ./rules { Divisor, Party, Rules, TieRule, Votes }
+import ./rules { Divisor, Party, Rules, Threshold, TieRule, Votes }
 import ./trials { Election }
 
 // D'Hondt's divisors, with no thresholds and no tie rules.
@@ -12,6 +13,19 @@ pub fn dhondt(parties: Size, seats: Size) -> Rules {
     parties: List.filled(parties, Party {}),
     divisors: List.filled_by(seats, held => Divisor(held + 1)),
   }
+}
+
+// An election between Red, Blue and Green. Each row has a name, their three counts and an error
+// rate, which is `rate` where it's blank.
+pub fn election_of(rows: Str, take rules: Rules, rate: ErrorRate) -> Election {
+  Election.new(counts.parse("precinct,Red,Blue,Green,error_percent\n{rows}", rate), rules)
+}
+
+// Red's second seat against Blue's first.
+pub const red_against_blue = Contest.ratio(Seat { party: 0, held: 1 }, Seat { party: 1, held: 0 })
+
+pub fn with_green_threshold(threshold: Threshold, seats: Size = 2) -> Rules {
+  Rules { ..dhondt(3, seats), parties: [Party {}, Party {}, Party { threshold }] }
 }
 
 // Generated rules. Their numbers are small, so that ties and thresholds often matter.
