@@ -1,7 +1,7 @@
 // The plain whole-number allocation, for one set of party totals.
 part proofs/allocation
 
-import ./ratios { bid_ratio, priority, rank }
+import ./ratios { rank }
 import ./rules { Divisor, Rules, Votes, qualifies }
 
 // The lists have an item for each party. The parties in `is_tied` have equal bids for the last

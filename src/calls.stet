@@ -4,9 +4,9 @@ part proofs/calls
 import parallel
 import ./allocation { Outcome }
 import ./changes { Contest, Seat }
+import ./election { Election }
 import ./ranking { falls_short, fewest_to_turn, marks_for, sum_in }
 import ./rules { Votes }
-import ./trials { Election }
 import ./swings {
   Limits, exact_swing_to_turn, is_contest, is_within_limits, swing_to_turn, totals_of, turns,
   wrong_precincts,

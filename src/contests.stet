@@ -6,9 +6,9 @@
 import ./allocation { Bid, bid, is_ahead, takes_part }
 import ./changes { Contest, Seat }
 import ./column { Kind, block_size, escape }
+import ./election { Election }
 import ./miscounts { Miscounts, Trial, error_variance }
 import ./rules { Rules, Votes, million }
-import ./trials { Election }
 
 // Returns the fewest votes that turn the contest, if only one party's total changes. They're added
 // to a challenger or to a party below its threshold, and taken from one that has reached it.

@@ -1,6 +1,7 @@
 import ./allocation { allocate }
-import ./changes { Seat }
-import ./rules { Party, Rules, max_divisor }
+import ./column
+import ./miscounts
+import ./rules { Party, max_divisor }
 import ./samples { dhondt, election_of, red_against_blue, with_green_threshold }
 
 test "a challenger's margin takes it past the defender, and not just level" {

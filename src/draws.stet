@@ -6,7 +6,7 @@ part proofs/draws, proofs/marks, proofs/scales
 
 import masks
 import ./batches { Batch, Row, row_width, rows }
-import ./column { Block, Column, block_size, escape }
+import ./column { Block, Column, Kind, block_size, escape }
 import ./generators { Bits, Generators }
 import ./miscounts { Generator, Spread, errors_in }
 

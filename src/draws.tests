@@ -1,7 +1,6 @@
 import random
-import ./miscounts
-import ./column { Kind }
 import ./counts { Count, ErrorRate }
+import ./miscounts
 
 // Returns the first plain bits that give more than this count, or the last bits if none do.
 fn first_bits_above(spread: Spread, drawn: Int) -> Int {

@@ -1,8 +1,8 @@
 import random
-import ./counts
+import ./counts { ErrorRate }
 import ./miscounts { Miscounts }
-import ./schedule { Schedules, every_count }
 import ./samples { SmallRules, uneven_election }
+import ./schedule { Schedules, every_count }
 
 fn expect_plain_totals(text: Str, seed: Int, first_trial: Int) {
   reported = counts.parse(text, none)
@@ -21,7 +21,7 @@ fn expect_plain_totals(text: Str, seed: Int, first_trial: Int) {
   }
 }
 
-data SmallPrecinct { red: u16, blue: u8, rate: counts.ErrorRate }
+data SmallPrecinct { red: u16, blue: u8, rate: ErrorRate }
 type SmallPrecincts = List<SmallPrecinct> where 1 <= it.size <= 20
 type FirstTrial = Int where 1 <= it <= 1_000_000_000
 

@@ -5,7 +5,7 @@
 // hold.
 part proofs/jumps
 
-import ./batches { Batch, Row, row_width, rows, width }
+import ./batches { Row, row_width, rows, width }
 import ./generators { Generators, Words, from_words, plain_in, word_count }
 import ./miscounts { Generator }
 

@@ -3,7 +3,7 @@
 part proofs/lanes, proofs/lane_outcomes
 
 import masks
-import ./allocation { Outcome, is_allocation }
+import ./allocation { Outcome, allocate, is_allocation, takes_part }
 import ./batches { Batch, LaneSet, Row, row_width, rows, width }
 import ./outlook { Outlook, bidding_votes, is_bounded }
 import ./ratios { bid_ratio, bids_above, priority, rank, ratio }
@@ -568,7 +568,7 @@ pub fn outcome_of(rules: Rules, outlook: Outlook, standings: [Standing]) -> Outc
   // It's the plain allocation of any trial that has these standings.
   claim every votes: List<Votes> {
     if stands_for(rules, outlook, standings, votes) {
-      is_allocation(rules, votes, result) and result == allocation.allocate(rules, votes)
+      is_allocation(rules, votes, result) and result == allocate(rules, votes)
     }
   }
 
@@ -583,11 +583,11 @@ pub fn outcome_of(rules: Rules, outlook: Outlook, standings: [Standing]) -> Outc
   proof means_one_outcome(rules, outlook, standings, outcome)
   prove every votes: List<Votes> {
     if stands_for(rules, outlook, standings, votes) {
-      is_allocation(rules, votes, outcome) and outcome == allocation.allocate(rules, votes)
+      is_allocation(rules, votes, outcome) and outcome == allocate(rules, votes)
     }
   } by {
     standings_allocate(rules, outlook, standings, votes, outcome)
-    allocation.has_one_allocation(rules, votes, outcome, allocation.allocate(rules, votes))
+    allocation.has_one_allocation(rules, votes, outcome, allocate(rules, votes))
   }
 
   outcome

@@ -85,6 +85,6 @@ test "each lane agrees with the plain allocation of a large chamber" {
   ranges = List.filled(20, Range { low: 0, high: each(30, 5_000_000) })
   totals = random_totals(7, ranges)
   for lane, outcome in outcomes(rules, ranges, totals) {
-    expect outcome == allocation.allocate(rules, lane_votes(totals, lane))
+    expect outcome == allocate(rules, lane_votes(totals, lane))
   }
 }

@@ -4,13 +4,14 @@ import io
 import system
 import ./calls
 import ./counts { Counts, ErrorRate, Invalid }
+import ./election { Election }
 import ./miscounts { Miscounts }
-import ./quick_counts
 import ./plan { Plan }
+import ./quick_counts
 import ./report
 import ./rules_file
-import ./trials { Election, TrialNumber }
 import ./swings { Limits }
+import ./trials { TrialNumber }
 
 // Reruns a seat allocation under small counting errors, to show where a recount could matter.
 data Options {

@@ -4,10 +4,10 @@ part proofs/plan
 import ./allocation { Outcome, is_allocation, takes_part }
 import ./calls { Call, has_last_seat, holds, is_call, takes_its_figure }
 import ./changes { Contest, Seat, has_same_seats }
+import ./election { Election }
 import ./ranking { all_but, has_marks_of, is_marked, more_to_list, with_marks }
 import ./ratios { rank }
 import ./rules { Votes }
-import ./trials { Election }
 import ./swings {
   Limits, is_contest, is_within_limits, is_wrong, swing_to_turn, totals_of, turns, wrong_precincts,
 }

@@ -1,4 +1,5 @@
 import random
+import ./counts
 
 fn read_in_pieces(text: [u8], size: Size, default_rate: ErrorRate?) -> Counts? {
   var reader = Reader { default_rate }

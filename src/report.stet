@@ -6,9 +6,9 @@ import ./allocation { Outcome, allocate }
 import ./changes { Change, Contest, Holder, Seat, tied_bids }
 import ./contests
 import ./counts { Percent }
+import ./election { Election }
 import ./miscounts { Miscounts, Trial, largest_error }
 import ./plan { Listing, Plan }
-import ./trials { Election }
 import ./tally { Occurrences, Tally }
 
 const errors_per_example = 3

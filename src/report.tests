@@ -1,5 +1,6 @@
 import ./counts
 import ./samples { SmallRules, SmallVotes, dhondt, small_election }
+import ./trials
 
 test share {
   49_999, 1_000_000 => "4.99%"

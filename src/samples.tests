@@ -4,8 +4,8 @@ import ./allocation { Outcome }
 import ./batches
 import ./changes { Contest, Seat }
 import ./counts { ErrorRate }
+import ./election { Election }
 import ./rules { Divisor, Party, Rules, Threshold, TieRule, Votes }
-import ./trials { Election }
 
 // D'Hondt's divisors, with no thresholds and no tie rules.
 pub fn dhondt(parties: Size, seats: Size) -> Rules {

@@ -1,4 +1,5 @@
 import ./counts
+import ./miscounts
 import ./rules { Party }
 import ./samples { dhondt }
 

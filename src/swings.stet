@@ -9,10 +9,10 @@ import ./changes { Contest, Seat }
 import ./column { Column, Kind }
 import ./contests { wins_tie }
 import ./counts { Counts }
+import ./election { Election }
 import ./miscounts { largest_error }
 import ./ranking { Swing, is_marked, marks_for, sum_in }
 import ./rules { Votes, max_reported_votes, million }
-import ./trials { Election }
 
 // The claims about a plan are about any counts like these, given as `votes[party][precinct]`. None
 // is further from the reported one than its error rate allows, rounded up to a whole vote.

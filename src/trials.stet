@@ -3,17 +3,17 @@ part proofs/trials
 
 import masks
 import parallel
-import ./allocation { Outcome, allocate, is_allocation, takes_part }
-import ./changes { Change, Holder, has_same_seats, holds_only_in, repeats_are_together }
-import ./counts { Counts, Invalid }
+import ./allocation { Outcome, is_allocation }
 import ./batches { Batch, LaneSet, width }
+import ./changes { Holder, has_same_seats, holds_only_in }
 import ./draws { floats_round_to_nearest }
+import ./election { Election }
 import ./groups { Group }
 import ./lanes { Awards, Standing, meant_outcome, stands_for }
 import ./miscounts { Generator, Miscounts, trial_totals }
-import ./schedule { Schedule, Schedules }
-import ./rules { Rules, Votes }
 import ./outlook { Outlook }
+import ./rules { Votes }
+import ./schedule { Schedule, Schedules }
 import ./tally { Alike, Event, Tally }
 
 // Trials are numbered from 1.
@@ -30,62 +30,33 @@ const usual_deviations = 3.2
 // errors can give every trial its own, so only about this many standings are kept waiting.
 const most_standings_kept = 10_000
 
-// The election as it was reported. Its seats are all filled.
-pub type Election {
-  pub readonly counts: Counts,
-  pub readonly rules: Rules,
-  pub readonly totals: List<Votes>,
-  pub readonly outcome: Outcome,
-}
-  claim @totals.size == @counts.columns.size
-  claim every party, column in @counts.columns { @totals[party] == column.total }
-  claim is_allocation(@rules, @totals, @outcome) and @outcome.is_qualified.has(true)
-
-pub fn Election.new(take counts: Counts, take rules: Rules) -> Election {
-  require rules.parties.size == counts.columns.size
-
-  // It's the election that was read, which is only refused if no party takes part.
-  claim if succeeds { identical(result.counts, counts) and result.rules == rules }
-  claim succeeds == any party in 0..rules.parties.size { takes_part(rules, counts.totals(), party) }
-
-  totals = counts.totals()
-  outcome = allocate(rules, totals)
-  if not outcome.is_qualified.has(true) {
-    fail Invalid { message: "no party qualifies for a seat, so there's no result to test" }
-  }
-
-  Election { counts, rules, totals, outcome }
-}
-
-pub fn Election.changes_in(self, trial: Outcome) -> List<Change> {
-  changes.between(@rules, @totals, @outcome, trial)
-}
-
 // What it means for a trial with this outcome to count toward an event.
-pub spec fn Election.shows(self, event: Event, outcome: Outcome) -> Bool {
+pub spec fn shows(election: Election, event: Event, outcome: Outcome) -> Bool {
   opaque
 
   match event {
     :trial => true
     :tie => outcome.tied_seats > 0
-    :any_change => not has_same_seats(@outcome, outcome)
-    :loss(holder) => holds_only_in(@outcome, outcome, holder)
-    :change(change) => @changes_in(outcome).has(change)
+    :any_change => not has_same_seats(election.outcome, outcome)
+    :loss(holder) => holds_only_in(election.outcome, outcome, holder)
+    :change(change) => election.changes_in(outcome).has(change)
   }
 }
 
 // The event happens when all of a trial's counts are drawn and allocated the plain way. Only one
 // outcome is an allocation of them, and it's the one that `allocate` returns.
-pub spec fn Election.happens(self, event: Event, seed: Int, trial: Int) -> Bool {
+pub spec fn happens(election: Election, event: Event, seed: Int, trial: Int) -> Bool {
   opaque
 
   every outcome: Outcome {
-    if is_allocation(@rules, @votes_in(seed, trial), outcome) { @shows(event, outcome) }
+    if is_allocation(election.rules, votes_in(election, seed, trial), outcome) {
+      shows(election, event, outcome)
+    }
   }
 }
 
-pub spec fn Election.votes_in(self, seed: Int, trial: Int) -> [Votes] {
-  trial_totals(@counts, Generator.new(seed, trial))
+pub spec fn votes_in(election: Election, seed: Int, trial: Int) -> [Votes] {
+  trial_totals(election.counts, Generator.new(seed, trial))
 }
 
 pub fn run(election: Election, miscounts: Miscounts, trials: TrialNumber) -> Tally {
@@ -95,7 +66,7 @@ pub fn run(election: Election, miscounts: Miscounts, trials: TrialNumber) -> Tal
   claim if floats_round_to_nearest() {
     every event: Event {
       result.count(event)
-        == range_list(1, trials + 1).count(trial => election.happens(event, miscounts.seed, trial))
+        == range_list(1, trials + 1).count(trial => happens(election, event, miscounts.seed, trial))
     }
   }
 
@@ -103,7 +74,7 @@ pub fn run(election: Election, miscounts: Miscounts, trials: TrialNumber) -> Tal
   claim if floats_round_to_nearest() {
     result.trials == trials and every holder: Holder {
       every trial in 1..=trials {
-        if election.happens(:loss(holder), miscounts.seed, trial) { result.by_seat.has(holder) }
+        if happens(election, :loss(holder), miscounts.seed, trial) { result.by_seat.has(holder) }
       }
     }
   }
@@ -120,14 +91,14 @@ pub proof fn exact_counts_change_nothing(election: Election, seed: Int, trial: T
   }
 
   claim every event: Event {
-    election.happens(event, seed, trial) == election.shows(event, election.outcome)
+    happens(election, event, seed, trial) == shows(election, event, election.outcome)
   }
 
-  claim not election.happens(:any_change, seed, trial)
+  claim not happens(election, :any_change, seed, trial)
 
   miscounts.exact_counts_stay(election.counts, Generator.new(seed, trial))
   prove every event: Event {
-    election.happens(event, seed, trial) == election.shows(event, election.outcome)
+    happens(election, event, seed, trial) == shows(election, event, election.outcome)
   } by {
     outcome_decides(election, event, seed, trial, election.outcome)
   }
@@ -135,7 +106,7 @@ pub proof fn exact_counts_change_nothing(election: Election, seed: Int, trial: T
 
 fn run_by(schedules: Schedules, election: Election, trials: TrialNumber) -> Tally {
   spec seed = schedules.first.seed
-  proved require election.can_use(schedules)
+  proved require can_use(election, schedules)
   claim if floats_round_to_nearest() {
     every event: Event {
       result.count(event) == Trials.all.times(election, event, seed, trials)
@@ -174,7 +145,7 @@ fn run_in_parts(
   trials: Trials,
   count: Size,
 ) -> Results {
-  proved require election.can_use_both(schedule, safe)
+  proved require can_use_both(election, schedule, safe)
   claim result.accounts_for(election, schedule, trials, 0, count)
 
   bounds = part_bounds(count)
@@ -219,7 +190,7 @@ fn run_part(
   start: Size,
   end: Size,
 ) -> Results {
-  proved require election.can_use_both(schedule, safe), start <= end
+  proved require can_use_both(election, schedule, safe), start <= end
   claim result.accounts_for(election, schedule, trials, start, end)
 
   var results = run_schedule(election, schedule, trials, start, end)
@@ -243,7 +214,7 @@ fn run_schedule(
   start: Size,
   end: Size,
 ) -> Results {
-  proved require election.can_run(schedule), start <= end
+  proved require can_run(election, schedule), start <= end
   claim result.accounts_for(election, schedule, trials, start, end)
 
   var group = Group.new(schedule), awards = Awards.new(election.rules, schedule.outlook)
@@ -363,7 +334,7 @@ inline fn add_alike(standings: [Standing], alike: Alike, edit seen: Seen) {
       every event: Event {
         waiting(election, outlook, event, seen)
           == waiting(election, outlook, event, old seen)
-            + if election.means(outlook, event, standings) { alike.trials } else { 0 }
+            + if means(election, outlook, event, standings) { alike.trials } else { 0 }
       }
     }
   }
@@ -389,7 +360,7 @@ fn tally_outcomes(election: Election, schedule: Schedule, edit seen: Seen, edit 
     outcome = lanes.outcome_of(election.rules, schedule.outlook, standings)
     found = election.changes_in(outcome)
     prove every event: Event {
-      event.is_in(outcome, found) == election.shows(event, outcome)
+      event.is_in(outcome, found) == shows(election, event, outcome)
     }
 
     tally.add(alike, outcome, found)

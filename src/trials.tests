@@ -1,6 +1,8 @@
-import ./changes { Holder, Seat }
+import ./changes { Seat }
+import ./miscounts
 import ./samples { SmallRules, SmallVotes, dhondt, model_outcome, small_election, uneven_election }
 import ./tally { Example, Occurrences }
+import ./counts
 
 // Runs one trial at a time, allocates it by the model, and counts from the full list of results.
 fn plain_run(election: Election, miscounts: Miscounts, trials: Int) -> Tally {
@@ -80,8 +82,4 @@ test "changes come up as often as the error model says" {
   tally = run(election, Miscounts.new(election.counts, 1), 9000)
   expect 2850 < tally.changed < 3150 and 1880 < tally.tied < 2120
   expect tally.by_seat == Map.of_pairs([(Holder.party(Seat { party: 0, held: 0 }), tally.changed)])
-}
-
-test "counts in which no party qualifies are refused" {
-  expect Election.new(counts.parse("precinct,Red\nA,0", 1), dhondt(1, 1)) fails Invalid { .. }
 }

@@ -29,7 +29,7 @@ proof fn finds_middle(spread: Spread, count: Int, limit: Int) {
   claim largest_error(spread) == limit and is_symmetric(spread)
 }
 
-pub proof fn spreads_are_symmetric(kinds: [column.Kind], spreads: [Spread]) {
+pub proof fn spreads_are_symmetric(kinds: [Kind], spreads: [Spread]) {
   require miscounts.are_spreads(kinds, spreads)
   claim every spread in spreads { is_symmetric(spread) }
 }
@@ -65,7 +65,7 @@ pub spec fn block_errors(spreads: [Spread], block: Block, start: Generator, coun
 }
 
 // Given its kind's spread, `error_of` is the plain code's error.
-proof fn is_plain_error(kind: column.Kind, bits: u32) {
+proof fn is_plain_error(kind: Kind, bits: u32) {
   claim error_of(Spread.new(kind.count(), kind.rate()), bits - (1 << 31))
     == miscounts.drawn_count(kind, bits) - kind.count()
 

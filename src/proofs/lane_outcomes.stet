@@ -749,7 +749,7 @@ spec fn is_merged(
     and has_standings(outlook, standings, outcome, standings.size)
     and outcome.tied_seats == tied_seats_left(rules, outcome.won, outcome.is_tied)
     and every party in 0..votes.size {
-      outcome.is_qualified[party] == allocation.takes_part(rules, votes, party)
+      outcome.is_qualified[party] == takes_part(rules, votes, party)
     }
 }
 
@@ -839,7 +839,7 @@ proof fn standings_allocate(
   is_bounded(outlook, rules, votes)
   spec bids = standing_bids(outlook, standings, bidding_votes(rules, votes))
   prove every party in 0..votes.size {
-    outcome.is_qualified[party] == allocation.takes_part(rules, votes, party)
+    outcome.is_qualified[party] == takes_part(rules, votes, party)
   } by {
     if outlook.contenders.find(party) is some(index) {
       prove standings[index].is_qualified == (bids[index].votes > 0)

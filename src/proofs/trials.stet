@@ -1,19 +1,21 @@
 // Keeps the books on the trials. Each is in a tally, among the strays, or waiting in a `Seen`.
 part of trials
 
-spec fn Election.can_run(self, schedule: Schedule) -> Bool {
-  schedule.outlook.is_for(@rules) and identical(schedule.counts, @counts)
+import ../election
+
+spec fn can_run(election: Election, schedule: Schedule) -> Bool {
+  schedule.outlook.is_for(election.rules) and identical(schedule.counts, election.counts)
 }
 
-spec fn Election.can_use_both(self, schedule: Schedule, safe: Schedule) -> Bool {
-  @can_run(schedule)
-    and @can_run(safe)
+spec fn can_use_both(election: Election, schedule: Schedule, safe: Schedule) -> Bool {
+  can_run(election, schedule)
+    and can_run(election, safe)
     and safe.seed == schedule.seed
     and safe.tolerances.is_empty()
 }
 
-spec fn Election.can_use(self, schedules: Schedules) -> Bool {
-  @can_use_both(schedules.first, schedules.safe())
+spec fn can_use(election: Election, schedules: Schedules) -> Bool {
+  can_use_both(election, schedules.first, schedules.safe())
 }
 
 spec fn Trials.number_at(self, at: Int) -> u32 {
@@ -27,25 +29,25 @@ spec fn Trials.has_batch(self, start: Int, numbers: Batch) -> Bool {
   every lane in 0..width { batches.at(numbers, lane) == @number_at(start + lane) }
 }
 
-spec fn Election.times_in(self, event: Event, seed: Int, numbers: [u32]) -> Int {
-  numbers.count(number => @happens(event, seed, number))
+spec fn times_in(election: Election, event: Event, seed: Int, numbers: [u32]) -> Int {
+  numbers.count(number => happens(election, event, seed, number))
 }
 
 // In how many of the first `end` trials the event happens.
 spec fn Trials.times(self, election: Election, event: Event, seed: Int, end: Int) -> Int {
   claim match self {
     :all => not 0 <= end <= u32.max_value()
-      or result == range_list(1, end + 1).count(trial => election.happens(event, seed, trial))
+      or result == range_list(1, end + 1).count(trial => happens(election, event, seed, trial))
     :listed(numbers) =>
-      not 0 <= end <= numbers.size or result == election.times_in(event, seed, numbers[..end])
+      not 0 <= end <= numbers.size or result == times_in(election, event, seed, numbers[..end])
   }
 
   if end <= 0 { return 0 }
-  @times(election, event, seed, end - 1) + Int(election.happens(event, seed, @number_at(end - 1)))
+  @times(election, event, seed, end - 1) + Int(happens(election, event, seed, @number_at(end - 1)))
 }
 
 spec fn Results.count(self, election: Election, event: Event, seed: Int) -> Int {
-  @tally.count(event) + election.times_in(event, seed, @strays)
+  @tally.count(event) + times_in(election, event, seed, @strays)
 }
 
 // Each of the trials from `start` up to `end` is counted in the tally, or else is a stray.
@@ -91,8 +93,8 @@ spec fn Results.accounts_with(
     }
 }
 
-spec fn Election.means(self, outlook: Outlook, event: Event, standings: [Standing]) -> Bool {
-  @shows(event, meant_outcome(@rules, outlook, standings))
+spec fn means(election: Election, outlook: Outlook, event: Event, standings: [Standing]) -> Bool {
+  shows(election, event, meant_outcome(election.rules, outlook, standings))
 }
 
 spec fn waiting(election: Election, outlook: Outlook, event: Event, seen: Seen) -> Int {
@@ -105,7 +107,7 @@ spec fn waiting_in(
   event: Event,
   entries: [MapEntry<List<Standing>, Alike>],
 ) -> Int {
-  entries.sum(entry => if election.means(outlook, event, entry.key) {
+  entries.sum(entry => if means(election, outlook, event, entry.key) {
     entry.value.trials
   } else {
     0
@@ -136,7 +138,7 @@ spec fn lanes_showing(
 ) -> Int {
   if end <= 0 or end > width { return 0 }
   lanes_showing(election, awards, event, set, end - 1) + Int(
-    has_bit(set, end - 1) and election.means(awards.outlook, event, awards.standings(end - 1))
+    has_bit(set, end - 1) and means(election, awards.outlook, event, awards.standings(end - 1))
   )
 }
 
@@ -171,7 +173,7 @@ proof fn takes_alike(
     every event: Event {
       lanes_showing(election, awards, event, set, width)
         == lanes_showing(election, awards, event, rest, width)
-          + if election.means(awards.outlook, event, standings) {
+          + if means(election, awards.outlook, event, standings) {
             batches.lanes_below(alike, width)
           } else {
             0
@@ -181,8 +183,8 @@ proof fn takes_alike(
 }
 
 // Each lane in the set has the standings of the trial whose number it has.
-spec fn Election.has_outcomes(
-  self,
+spec fn has_outcomes(
+  election: Election,
   awards: Awards,
   seed: Int,
   numbers: Batch,
@@ -191,10 +193,10 @@ spec fn Election.has_outcomes(
   every lane in 0..width {
     if has_bit(set, lane) {
       stands_for(
-        @rules,
+        election.rules,
         awards.outlook,
         awards.standings(lane),
-        @votes_in(seed, batches.at(numbers, lane)),
+        votes_in(election, seed, batches.at(numbers, lane)),
       )
     }
   }
@@ -207,13 +209,13 @@ proof fn outcome_decides(
   trial: Int,
   outcome: Outcome,
 ) {
-  require is_allocation(election.rules, election.votes_in(seed, trial), outcome)
-  claim election.happens(event, seed, trial) == election.shows(event, outcome)
+  require is_allocation(election.rules, votes_in(election, seed, trial), outcome)
+  claim happens(election, event, seed, trial) == shows(election, event, outcome)
 
   prove every other: Outcome {
-    if is_allocation(election.rules, election.votes_in(seed, trial), other) { other == outcome }
+    if is_allocation(election.rules, votes_in(election, seed, trial), other) { other == outcome }
   } by {
-    allocation.has_one_allocation(election.rules, election.votes_in(seed, trial), other, outcome)
+    allocation.has_one_allocation(election.rules, votes_in(election, seed, trial), other, outcome)
   }
 }
 
@@ -231,13 +233,13 @@ proof fn counts_lanes_below(
   end: Int,
 ) {
   require 0 <= start <= 1 << 56, 0 <= count, 0 <= end <= width, trials.has_batch(start, numbers)
-  require election.has_outcomes(awards, seed, numbers, within)
+  require has_outcomes(election, awards, seed, numbers, within)
   require every lane in 0..width {
     Int(lane < count) == Int(has_bit(within, lane)) + Int(has_bit(strayed, lane))
   }
 
   claim lanes_showing(election, awards, event, within, end)
-      + election.times_in(event, seed, numbers_in(numbers, strayed, end))
+      + times_in(election, event, seed, numbers_in(numbers, strayed, end))
     == trials.times(election, event, seed, start + min(end, count))
       - trials.times(election, event, seed, start)
 
@@ -261,7 +263,7 @@ proof fn counts_lanes_below(
         election.rules,
         awards.outlook,
         standings,
-        election.votes_in(seed, trial),
+        votes_in(election, seed, trial),
       )
       outcome_decides(
         election,
@@ -287,7 +289,7 @@ proof fn counts_batch(
   strayed: LaneSet,
 ) {
   require 0 <= count <= width, trials.has_batch(start, numbers)
-  require not floats_round_to_nearest() or election.has_outcomes(awards, seed, numbers, within)
+  require not floats_round_to_nearest() or has_outcomes(election, awards, seed, numbers, within)
   require every lane in 0..width {
     Int(lane < count) == Int(has_bit(within, lane)) + Int(has_bit(strayed, lane))
   }
@@ -297,7 +299,7 @@ proof fn counts_batch(
   claim every event: Event {
     if floats_round_to_nearest() {
       lanes_showing(election, awards, event, within, width)
-          + election.times_in(event, seed, numbers_in(numbers, strayed, width))
+          + times_in(election, event, seed, numbers_in(numbers, strayed, width))
         == trials.times(election, event, seed, start + count)
           - trials.times(election, event, seed, start)
     }
@@ -311,23 +313,23 @@ proof fn counts_batch(
 proof fn misses_nothing(election: Election, seed: Int, trials: TrialNumber, tally: Tally) {
   require every event: Event {
     tally.count(event)
-      == range_list(1, trials + 1).count(trial => election.happens(event, seed, trial))
+      == range_list(1, trials + 1).count(trial => happens(election, event, seed, trial))
   }
 
   claim tally.trials == trials
   claim every holder: Holder {
     every trial in 1..=trials {
-      if election.happens(:loss(holder), seed, trial) { tally.by_seat.has(holder) }
+      if happens(election, :loss(holder), seed, trial) { tally.by_seat.has(holder) }
     }
   }
 
-  prove every trial in 1..=trials { election.happens(:trial, seed, trial) } by {
-    unfold election.happens(:trial, seed, trial)
+  prove every trial in 1..=trials { happens(election, :trial, seed, trial) } by {
+    unfold happens(election, :trial, seed, trial)
   }
 
   prove every holder: Holder {
     every trial in 1..=trials {
-      if election.happens(:loss(holder), seed, trial) { tally.count(:loss(holder)) > 0 }
+      if happens(election, :loss(holder), seed, trial) { tally.count(:loss(holder)) > 0 }
     }
   } by {
     prove range_list(1, trials + 1)[trial - 1] == trial
