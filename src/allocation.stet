@@ -26,6 +26,9 @@ pub fn Outcome.adds_up(self, rules: Rules) -> Bool {
     }
 }
 
+// The seat that a party bids for when it already holds `held` others.
+pub data Seat { party: Size, held: Size }
+
 // A party's bid for one seat: its ratio, and then what settles a tie.
 pub data Bid { votes: Votes, divisor: Divisor, preference: Int, tie_rank: u32 }
 

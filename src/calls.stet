@@ -2,8 +2,8 @@
 part proofs/calls
 
 import parallel
-import ./allocation { Outcome }
-import ./changes { Contest, Seat }
+import ./allocation { Outcome, Seat }
+import ./contests { Contest }
 import ./election { Election }
 import ./ranking { falls_short, fewest_to_turn, marks_for, sum_in }
 import ./rules { Votes }

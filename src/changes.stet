@@ -1,25 +1,14 @@
 // Describes how a trial's outcome differs from the reported one, a seat at a time.
 part proofs/changes
 
-import ./allocation { Outcome, bid }
+import ./allocation { Outcome, Seat, bid }
+import ./contests { Contest }
 import ./rules { Rules, Votes }
-
-// The seat that a party bids for when it already holds `held` others.
-pub data Seat { party: Size, held: Size }
 
 // Where one of the available seats goes. It's left empty if no party qualifies.
 pub type Holder = party(Seat) | tie(List<Seat>) | nobody
 
-// The close call that went the other way in a trial.
-pub type Contest = ratio(defender: Seat, challenger: Seat) | threshold(party: Size)
-
-pub fn Contest.parties(self) -> List<Size> {
-  match self {
-    :ratio(defender, challenger) => [defender.party, challenger.party]
-    :threshold(party) => [party]
-  }
-}
-
+// `contest` is the one that went the other way in the trial.
 pub data Change { from: Holder, to: Holder, contest: Contest }
 
 type Status = out | tied | won

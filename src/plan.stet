@@ -1,9 +1,10 @@
 // The plan that `--plan` asks for: which precincts to recount, against errors that lean one way.
 part proofs/plan
 
-import ./allocation { Outcome, is_allocation, takes_part }
+import ./allocation { Outcome, Seat, is_allocation, takes_part }
 import ./calls { Call, has_last_seat, holds, is_call, takes_its_figure }
-import ./changes { Contest, Seat, has_same_seats }
+import ./changes { has_same_seats }
+import ./contests { Contest }
 import ./election { Election }
 import ./ranking { all_but, has_marks_of, is_marked, more_to_list, with_marks }
 import ./ratios { rank }

@@ -2,13 +2,16 @@
 import parallel
 import printf
 import unicode
-import ./allocation { Outcome, allocate }
-import ./changes { Change, Contest, Holder, Seat, tied_bids }
-import ./contests
+import ./allocation { Outcome, Seat, allocate }
+import ./bearings
+import ./changes { Change, Holder, tied_bids }
+import ./contests { Contest }
 import ./counts { Percent }
 import ./election { Election }
+import ./margins
 import ./miscounts { Miscounts, Trial, largest_error }
 import ./plan { Listing, Plan }
+import ./pushes
 import ./tally { Occurrences, Tally }
 
 const errors_per_example = 3
@@ -171,11 +174,11 @@ fn fragile_seats(election: Election, tally: Tally, calls: [CloseCall]) -> Text {
 // Returns a title, and a line with the margin, which goes both ways if it's between two seats.
 fn describe_contest(election: Election, contest: Contest) -> Text {
   title = contest_name(election, contest)
-  margin = contests.margin(election, contest)
+  margin = margins.margin(election, contest)
   match contest {
     :ratio(defender, challenger) => {
       name = party_name(election, challenger.party)
-      loss = contests.votes_to_fall_behind(election.rules, election.totals, defender, challenger)
+      loss = margins.votes_to_fall_behind(election.rules, election.totals, defender, challenger)
       other_way = "if {party_name(election, defender.party)} lost {counted(loss, "vote")}"
       "{title}\n{name} would be ahead with {counted(margin, "more vote")}, or {other_way}.\n"
     }
@@ -197,8 +200,8 @@ fn precincts_to_recount(election: Election, contest: Contest, max_precincts: Int
   var header: List<Text> = ["Precinct", "Doubt"]
   for party in parties { header.push(party_name(election, party)) }
   var rows: List<List<Text>> = [header]
-  bearings = contests.short_list(election, contest, max_precincts)
-  for bearing in bearings.listed {
+  list = bearings.short_list(election, contest, max_precincts)
+  for bearing in list.listed {
     var row: List<Text> = [election.counts.names.at(bearing.precinct), doubt(bearing.share)]
     for party in parties {
       kind = election.counts.columns[party].at(bearing.precinct)
@@ -211,18 +214,18 @@ fn precincts_to_recount(election: Election, contest: Contest, max_precincts: Int
   }
 
   table = unicode.format_table(rows, [:left, :right, :right, :right])
-  if bearings.others == 0 { return table }
-  others = counted(bearings.others, "more precinct")
-  "{table}The other {others_doubt(election, contest, bearings)} of the doubt is in {others}.\n"
+  if list.others == 0 { return table }
+  others = counted(list.others, "more precinct")
+  "{table}The other {others_doubt(election, contest, list)} of the doubt is in {others}.\n"
 }
 
 // The unlisted shares are added from the largest down. That order only shows if their sum is on the
 // edge between two figures, so only then are they all kept and sorted.
-fn others_doubt(election: Election, contest: Contest, list: contests.ShortList) -> Text {
+fn others_doubt(election: Election, contest: Contest, list: bearings.ShortList) -> Text {
   shown = doubt(list.others_share - list.rounding)
   if shown == doubt(list.others_share + list.rounding) { return shown }
   var sum = 0.0
-  for bearing in contests.bearings(election, contest)[list.listed.size..] { sum += bearing.share }
+  for bearing in bearings.bearings(election, contest)[list.listed.size..] { sum += bearing.share }
   doubt(sum)
 }
 
@@ -296,7 +299,7 @@ fn example(
   }
 
   var errors: List<List<Text>> = [["Precinct", "Party", "Votes"]]
-  for push in contests.largest_pushes(election, contest, miscounts, trial, errors_per_example) {
+  for push in pushes.largest_pushes(election, contest, miscounts, trial, errors_per_example) {
     name = election.counts.names.at(push.precinct)
     errors.push([name, party_name(election, push.party), step(push.reported, push.drawn)])
   }

@@ -20,7 +20,7 @@ test "a share on the edge between two figures is added up in order" {
   election = Election.new(counts.parse("precinct,Red,Blue\n{rows}", 1), dhondt(2, 1))
   contest = Contest.ratio(Seat { party: 0, held: 0 }, Seat { party: 1, held: 0 })
   var in_order = 0.0
-  for bearing in contests.bearings(election, contest)[1..] { in_order += bearing.share }
+  for bearing in bearings.bearings(election, contest)[1..] { in_order += bearing.share }
   expect precincts_to_recount(election, contest, 1)
     .ends_with("The other {doubt(in_order)} of the doubt is in 31 more precincts.\n")
 }
@@ -44,10 +44,10 @@ test "every change is listed, with an example" (small: SmallRules, votes: SmallV
     (from, to) = (holder_name(election, change.from), holder_name(election, change.to))
     expect lines.any(line => line.starts_with("{from} -> {to}, in {occurrences.trials} trial"))
     expect lines.has("Example: trial {occurrences.example.trial}")
-    expect contests.margin(election, change.contest) > 0
-    expect not contests.bearings(election, change.contest).is_empty()
+    expect margins.margin(election, change.contest) > 0
+    expect not bearings.bearings(election, change.contest).is_empty()
     if change.contest is :ratio(defender, challenger) {
-      loss = contests.votes_to_fall_behind(election.rules, election.totals, defender, challenger)
+      loss = margins.votes_to_fall_behind(election.rules, election.totals, defender, challenger)
       expect 0 < loss <= election.totals[defender.party]
     }
   }

@@ -1,8 +1,8 @@
 // Elections for the tests, and a model of the allocation that shares no code with the program.
 import random
-import ./allocation { Outcome }
+import ./allocation { Outcome, Seat }
 import ./batches
-import ./changes { Contest, Seat }
+import ./contests { Contest }
 import ./counts { ErrorRate }
 import ./election { Election }
 import ./rules { Divisor, Party, Rules, Threshold, TieRule, Votes }

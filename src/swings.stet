@@ -4,10 +4,9 @@
 // threshold they're in millionths of a vote.
 part proofs/swings
 
-import ./allocation { is_ahead, takes_part }
-import ./changes { Contest, Seat }
+import ./allocation { Seat, is_ahead, takes_part }
 import ./column { Column, Kind }
-import ./contests { wins_tie }
+import ./contests { Contest, wins_tie }
 import ./counts { Counts }
 import ./election { Election }
 import ./miscounts { largest_error }

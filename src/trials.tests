@@ -1,8 +1,8 @@
-import ./changes { Seat }
+import ./allocation { Seat }
+import ./counts
 import ./miscounts
 import ./samples { SmallRules, SmallVotes, dhondt, model_outcome, small_election, uneven_election }
 import ./tally { Example, Occurrences }
-import ./counts
 
 // Runs one trial at a time, allocates it by the model, and counts from the full list of results.
 fn plain_run(election: Election, miscounts: Miscounts, trials: Int) -> Tally {
