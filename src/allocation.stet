@@ -2,7 +2,8 @@
 part proofs/allocation
 
 import ./ratios { rank }
-import ./rules { Divisor, Rules, Votes, qualifies }
+import ./rules { Divisor, Rules, qualifies }
+import ./units { Votes }
 
 // The lists have an item for each party. The parties in `is_tied` have equal bids for the last
 // `tied_seats` seats, which `won` leaves out.

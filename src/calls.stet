@@ -6,11 +6,11 @@ import ./allocation { Outcome, Seat }
 import ./contests { Contest }
 import ./election { Election }
 import ./ranking { falls_short, fewest_to_turn, marks_for, sum_in }
-import ./rules { Votes }
 import ./swings {
   Limits, exact_swing_to_turn, is_contest, is_within_limits, swing_to_turn, totals_of, turns,
   wrong_precincts,
 }
+import ./units { Votes }
 
 // `figure` is the fewest precincts whose errors can turn the contest.
 pub data Call { contest: Contest, figure: Size }

@@ -3,7 +3,8 @@ part proofs/changes
 
 import ./allocation { Outcome, Seat, bid }
 import ./contests { Contest }
-import ./rules { Rules, Votes }
+import ./rules { Rules }
+import ./units { Votes }
 
 // Where one of the available seats goes. It's left empty if no party qualifies.
 pub type Holder = party(Seat) | tie(List<Seat>) | nobody

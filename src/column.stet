@@ -2,8 +2,7 @@
 //
 // Many precincts have the same count and error rate. Each such pair is a *kind*, which is stored
 // once, so whatever depends only on the pair is also worked out once.
-import ./counts { Count, ErrorRate, Percent }
-import ./rules { max_reported_votes, million }
+import ./units { Count, ErrorRate, Percent, max_reported_votes, million }
 
 pub type Kind { votes: u32, rate_units: u32 }
   claim @votes <= max_reported_votes and @rate_units <= million

@@ -1,7 +1,8 @@
 // A contest sets one party's seat against another's, or a party against its threshold. It's a close
 // call in the trials' report, and a call in a plan.
 import ./allocation { Bid, Outcome, Seat, bid }
-import ./rules { Rules, Votes, million }
+import ./rules { Rules }
+import ./units { Votes, million }
 
 pub type Contest = ratio(defender: Seat, challenger: Seat) | threshold(party: Size)
 

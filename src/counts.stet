@@ -1,14 +1,10 @@
 // The reported precinct counts, and the CSV that holds them.
 import csv
 import ./column { Column, Kind }
+import ./invalid { Invalid }
 import ./names { Names }
-import ./rules { Votes, max_reported_votes }
 import ./slips
-
-// A Percent's units are millionths.
-pub type Percent = Decimal(4)
-pub type ErrorRate = Percent where 0 <= it <= 100
-pub type Count = Int where 0 <= it <= max_reported_votes
+import ./units { Count, ErrorRate, Percent, Votes, max_reported_votes }
 
 // `votes` has an item for each party.
 data Precinct { name: Text, votes: List<Count>, error_rate: ErrorRate }
@@ -22,9 +18,6 @@ pub type Counts {
 }
   claim every column in @columns { column.entries().size == @names.size }
   claim @total == @columns.sum(column => column.total) and @total <= max_reported_votes
-
-// What's wrong with a file that the user supplied.
-pub data Invalid { message: Text }
 
 const name_column = "precinct"
 const rate_column = "error_percent"

@@ -1,6 +1,6 @@
 import random
-import ./counts { Count, ErrorRate }
 import ./miscounts
+import ./units { Count, ErrorRate }
 
 // Returns the first plain bits that give more than this count, or the last bits if none do.
 fn first_bits_above(spread: Spread, drawn: Int) -> Int {

@@ -1,8 +1,10 @@
 // The election as it was reported, which the trials and the plans both start from.
 import ./allocation { Outcome, allocate, is_allocation, takes_part }
 import ./changes { Change }
-import ./counts { Counts, Invalid }
-import ./rules { Rules, Votes }
+import ./counts { Counts }
+import ./invalid { Invalid }
+import ./rules { Rules }
+import ./units { Votes }
 
 // Its seats are all filled.
 pub type Election {

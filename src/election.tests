@@ -1,8 +1,5 @@
-import ./counts
-import ./samples
+import ./samples { dhondt }
 
 test "counts in which no party qualifies are refused" {
-  expect Election.new(counts.parse("precinct,Red\nA,0", 1), samples.dhondt(1, 1)) fails Invalid {
-    ..,
-  }
+  expect Election.new(counts.parse("precinct,Red\nA,0", 1), dhondt(1, 1)) fails Invalid { .. }
 }

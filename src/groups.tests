@@ -1,8 +1,9 @@
 import random
-import ./counts { ErrorRate }
+import ./counts
 import ./miscounts { Miscounts }
 import ./samples { SmallRules, uneven_election }
 import ./schedule { Schedules, every_count }
+import ./units { ErrorRate }
 
 fn expect_plain_totals(text: Str, seed: Int, first_trial: Int) {
   reported = counts.parse(text, none)

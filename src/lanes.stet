@@ -7,7 +7,8 @@ import ./allocation { Outcome, allocate, is_allocation, takes_part }
 import ./batches { Batch, LaneSet, Row, row_width, rows, width }
 import ./outlook { Outlook, bidding_votes, is_bounded }
 import ./ratios { bid_ratio, bids_above, priority, rank, ratio }
-import ./rules { Divisor, Rules, Votes, max_divisor, million }
+import ./rules { Divisor, Rules, max_divisor }
+import ./units { Votes, million }
 
 // A contender in every lane. It bids with no votes where it doesn't qualify.
 data Bidder { votes: Batch, divisor: Batch, won: Batch, qualified: LaneSet, tied: LaneSet }

@@ -3,8 +3,9 @@ import cli
 import io
 import system
 import ./calls
-import ./counts { Counts, ErrorRate, Invalid }
+import ./counts { Counts }
 import ./election { Election }
+import ./invalid { Invalid }
 import ./miscounts { Miscounts }
 import ./plan { Plan }
 import ./quick_counts
@@ -12,6 +13,7 @@ import ./report
 import ./rules_file
 import ./swings { Limits }
 import ./trials { TrialNumber }
+import ./units { ErrorRate }
 
 // Reruns a seat allocation under small counting errors, to show where a recount could matter.
 data Options {

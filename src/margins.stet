@@ -2,7 +2,8 @@
 import ./allocation { Seat, is_ahead, takes_part }
 import ./contests { Contest, wins_tie }
 import ./election { Election }
-import ./rules { Rules, Votes, million }
+import ./rules { Rules }
+import ./units { Votes, million }
 
 // Returns the fewest votes that turn the contest, if only one party's total changes. They're added
 // to a challenger or to a party below its threshold, and taken from one that has reached it.

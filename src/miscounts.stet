@@ -5,8 +5,8 @@
 // as likely, so that small counts are neither exact nor always off by one.
 import random
 import ./column { Kind }
-import ./counts { Count, Counts, ErrorRate }
-import ./rules { Votes, max_reported_votes, million }
+import ./counts { Counts }
+import ./units { Count, ErrorRate, Votes, max_reported_votes, million }
 
 // Turns 32 random bits into what a count might have been, with one multiplication and no division.
 // Picture a slot of `1 << shift` points for each possible count, from `lowest` up. A draw picks one

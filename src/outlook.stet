@@ -6,7 +6,8 @@ part proofs/outlook
 
 import ./allocation { Outcome, is_allocation, takes_part }
 import ./ratios { all_above, bid_ratio, bids_above }
-import ./rules { Divisor, Rules, Threshold, Votes, qualifies }
+import ./rules { Divisor, Rules, Threshold, qualifies }
+import ./units { Votes }
 
 pub data Range { low: Votes, high: Votes }
 

@@ -8,10 +8,10 @@ import ./contests { Contest }
 import ./election { Election }
 import ./ranking { all_but, has_marks_of, is_marked, more_to_list, with_marks }
 import ./ratios { rank }
-import ./rules { Votes }
 import ./swings {
   Limits, is_contest, is_within_limits, is_wrong, swing_to_turn, totals_of, turns, wrong_precincts,
 }
+import ./units { Votes }
 
 // A precinct, and the position of the call that put it on the list.
 pub data Listing { precinct: Size, call: Size }

@@ -4,7 +4,8 @@
 // up, and `counts.parse` reads the whole file and says what's wrong.
 import csv
 import io
-import ./counts { Columns, Count, Counts, ErrorRate }
+import ./counts { Columns, Counts }
+import ./units { Count, ErrorRate }
 
 type GaveUp {}
 

@@ -2,7 +2,8 @@
 //
 // The code compares ratios by cross multiplication. These numbers are in exactly the same order,
 // and let a proof chain comparisons without multiplying anything.
-import ./rules { Divisor, Rules, Votes }
+import ./rules { Divisor, Rules }
+import ./units { Votes }
 
 // Two different ratios are more than 2^-62 apart, so rounding down never makes them equal.
 pub spec fn ratio(votes: Int, divisor: Int) -> Int {

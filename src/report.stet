@@ -6,13 +6,13 @@ import ./allocation { Outcome, Seat, allocate }
 import ./bearings
 import ./changes { Change, Holder, tied_bids }
 import ./contests { Contest }
-import ./counts { Percent }
 import ./election { Election }
 import ./margins
 import ./miscounts { Miscounts, Trial, largest_error }
 import ./plan { Listing, Plan }
 import ./pushes
 import ./tally { Occurrences, Tally }
+import ./units { Percent, Votes }
 
 const errors_per_example = 3
 

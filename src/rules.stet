@@ -1,15 +1,9 @@
 // An election's rules, in whole numbers. A party is known by its position in `Rules.parties`.
 import json { Json }
+import ./units { Votes, million }
 
-// These maximums keep a party's votes within 32 bits even if errors double them, and votes times a
-// divisor within an Int.
-pub const max_reported_votes = 2_000_000_000
+// This keeps a party's votes times a divisor within an Int.
 pub const max_divisor = 2_000_000_000
-
-pub const million = 1_000_000
-
-// A party's total, with or without errors.
-pub type Votes = Int where 0 <= it <= 2 * max_reported_votes
 
 // Only the ratios between divisors matter, so fractional ones are scaled up to whole numbers.
 pub type Divisor = Int where 1 <= it <= max_divisor

@@ -1,7 +1,8 @@
 // Reads an election's rules from JSON.
 import json { Json }
-import ./counts { Invalid, Percent }
+import ./invalid { Invalid }
 import ./rules { Divisor, Party, Rules, TieRule, is_increasing }
+import ./units { Percent }
 
 data RulesFile {
   seats: Seats,

@@ -3,9 +3,10 @@ import random
 import ./allocation { Outcome, Seat }
 import ./batches
 import ./contests { Contest }
-import ./counts { ErrorRate }
+import ./counts
 import ./election { Election }
-import ./rules { Divisor, Party, Rules, Threshold, TieRule, Votes }
+import ./rules { Divisor, Party, Rules, Threshold, TieRule }
+import ./units { ErrorRate, Votes }
 
 // D'Hondt's divisors, with no thresholds and no tie rules.
 pub fn dhondt(parties: Size, seats: Size) -> Rules {

@@ -19,7 +19,8 @@ import ./miscounts {
   trial_totals,
 }
 import ./outlook { Outlook, Range, Sum }
-import ./rules { Rules, Votes }
+import ./rules { Rules }
+import ./units { Votes }
 
 // A party is drawn in its first `precincts`. Its errors there are at most `allowance` in all, up or
 // down, or else the trial is run again. The other precincts' errors are at most `rest`.

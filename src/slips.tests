@@ -5,7 +5,7 @@ import random { Rng }
 import system { FakeDisk }
 import ./counts { Counts }
 import ./quick_counts
-import ./rules { Votes }
+import ./units { Votes }
 
 with Fs, Disk, FileInfo, FileControl = FakeDisk.new()
 

@@ -11,7 +11,7 @@ import ./counts { Counts }
 import ./election { Election }
 import ./miscounts { largest_error }
 import ./ranking { Swing, is_marked, marks_for, sum_in }
-import ./rules { Votes, max_reported_votes, million }
+import ./units { Votes, max_reported_votes, million }
 
 // The claims about a plan are about any counts like these, given as `votes[party][precinct]`. None
 // is further from the reported one than its error rate allows, rounded up to a whole vote.

@@ -12,9 +12,9 @@ import ./groups { Group }
 import ./lanes { Awards, Standing, meant_outcome, stands_for }
 import ./miscounts { Generator, Miscounts, trial_totals }
 import ./outlook { Outlook }
-import ./rules { Votes }
 import ./schedule { Schedule, Schedules }
 import ./tally { Alike, Event, Tally }
+import ./units { Votes }
 
 // Trials are numbered from 1.
 pub type TrialNumber = Int where 1 <= it <= 1_000_000_000

@@ -1,8 +1,6 @@
 // Why the seats stay as they are while no call turns.
 part of plan
 
-import ../election
-
 spec fn marks_listings(listings: [Listing], is_listed: [Bool]) -> Bool {
   every precinct in 0..is_listed.size {
     if is_listed[precinct] {

@@ -4,8 +4,6 @@
 // and by exactly that if they lean.
 part of swings
 
-import ../election
-
 spec fn are_limits(entries: [Kind], limits: [Int]) -> Bool {
   limits.size == entries.size and every precinct, kind in entries {
     limits[precinct] == largest_error(kind.count(), kind.rate())
