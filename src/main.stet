@@ -8,11 +8,12 @@ import ./election { Election }
 import ./invalid { Invalid }
 import ./miscounts { Miscounts }
 import ./plan { Plan }
+import ./plan_report
 import ./quick_counts
-import ./report
 import ./rules_file
 import ./swings { Limits }
 import ./trials { TrialNumber }
+import ./trials_report
 import ./units { ErrorRate }
 
 // Reruns a seat allocation under small counting errors, to show where a recount could matter.
@@ -73,7 +74,7 @@ fn run_plan(election: Election, most_wrong: AtLeastOne, options: Options) -> Tex
   is_sealed = mark_sealed(election.counts, options.sealed)
   limits = Limits.new(election)
   number =
-    options.replay else return report.write_plan(election, Plan.new(limits, most_wrong, is_sealed))
+    options.replay else return plan_report.write(election, Plan.new(limits, most_wrong, is_sealed))
   shown = calls.shown(limits, most_wrong)
   call = shown.get(number - 1) else fail NoSuchCall { number }
   election.counts.csv_with(calls.example(limits, call))
@@ -86,7 +87,7 @@ fn run(election: Election, options: Options) -> Text {
   if options.replay is some(number) { return election.counts.csv_with(miscounts.votes(number)) }
 
   tally = trials.run(election, miscounts, options.trials)
-  report.write(election, miscounts, tally, options.precincts)
+  trials_report.write(election, miscounts, tally, options.precincts)
 }
 
 fn main() -> u8 {

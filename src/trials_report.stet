@@ -1,18 +1,17 @@
-// Writes the report for the auditor.
+// Writes the report on the trials: the fragile seats, and each close call with its examples.
 import parallel
-import printf
 import unicode
 import ./allocation { Outcome, Seat, allocate }
 import ./bearings
-import ./changes { Change, Holder, tied_bids }
+import ./changes { Change, Holder }
 import ./contests { Contest }
 import ./election { Election }
 import ./margins
 import ./miscounts { Miscounts, Trial, largest_error }
-import ./plan { Listing, Plan }
 import ./pushes
+import ./result_report
 import ./tally { Occurrences, Tally }
-import ./units { Percent, Votes }
+import ./wording { contest_name, counted, party_name, seat_name, share, tied_parties }
 
 const errors_per_example = 3
 
@@ -21,116 +20,28 @@ data CloseCall { contest: Contest, changes: List<(Change, Occurrences)> }
 
 // `max_precincts` is how many to list for each close call.
 pub fn write(election: Election, miscounts: Miscounts, tally: Tally, max_precincts: Int) -> Text {
-  var sections: List<Text> = [reported_result(election), summary(miscounts.seed, tally)]
-  calls = close_calls(tally)
-  if not calls.is_empty() { sections.push(fragile_seats(election, tally, calls)) }
+  var sections: List<Text> = [result_report.write(election), summary(miscounts.seed, tally)]
+  close_calls = close_calls_in(tally)
+  if not close_calls.is_empty() { sections.push(fragile_seats(election, tally, close_calls)) }
   examples = write_examples(election, miscounts, tally)
-  sections += parallel.filled_by(calls.size, at => {
-    var text = "CLOSE CALL {at + 1}: {describe_contest(election, calls[at].contest)}\n"
-    text.add(precincts_to_recount(election, calls[at].contest, max_precincts))
-    text.add(changes_with_examples(election, tally, calls[at], examples))
+  sections += parallel.filled_by(close_calls.size, at => {
+    close_call = close_calls[at]
+    var text = "CLOSE CALL {at + 1}: {describe_contest(election, close_call.contest)}\n"
+    text.add(precincts_to_recount(election, close_call.contest, max_precincts))
+    text.add(changes_with_examples(election, tally, close_call, examples))
     text
   })
 
   sections.join("\n")
 }
 
-pub fn write_plan(election: Election, plan: Plan) -> Text {
-  var heading = "RECOUNT PLAN\nAgainst errors in any {counted(plan.most_wrong, "precinct")}.\n"
-  for precinct, is_sealed in plan.is_sealed {
-    if is_sealed {
-      heading.add("Sealed: {printf.replace_control_chars(election.counts.names.at(precinct))}\n")
-    }
-  }
-
-  tables = if plan.calls.is_empty() {
-    "No errors within the limits can change a seat.\n"
-  } else {
-    advice = match plan.advice {
-      :list(listings) => plan_list(election, listings)
-      :no_list(blocked) => why_no_list(blocked)
-    }
-
-    "{plan_calls(election, plan)}\n{advice}"
-  }
-
-  "{reported_result(election)}\n{heading}\n{tables}"
-}
-
-fn plan_calls(election: Election, plan: Plan) -> Text {
-  var rows: List<List<Text>> = [["Call", "Precincts", "Contest"]]
-  for at, call in plan.calls {
-    rows.push(["{at + 1}", call.figure.with_commas(), contest_name(election, call.contest)])
-  }
-
-  unicode.format_table(rows, [:right, :right])
-}
-
-fn plan_list(election: Election, listings: [Listing]) -> Text {
-  if listings.is_empty() { return "No recount is needed.\n" }
-  var rows: List<List<Text>> = [["Precinct", "Votes", "Call"]], total = 0
-  for listing in listings {
-    votes = election.counts.columns.sum(column => column.at(listing.precinct).count())
-    rows.push([
-      election.counts.names.at(listing.precinct),
-      votes.with_commas(),
-      "{listing.call + 1}",
-    ])
-    total += votes
-  }
-
-  precincts = counted(listings.size, "precinct")
-  "Recount {precincts}, with {counted(total, "vote")} ({share(total, election.totals.sum())}).\n"
-    + unicode.format_table(rows, [:left, :right, :right])
-}
-
-fn why_no_list(blocked: [Size]) -> Text {
-  noun = if blocked.size == 1 { "call" } else { "calls" }
-  numbers = blocked.map(at => "{at + 1}").join(", ")
-  "Errors in sealed precincts alone can turn {noun} {numbers}.\n"
-    + "Recounting the others can't rule that out, so this plan has no list and confirms nothing.\n"
-}
-
-fn close_calls(tally: Tally) -> List<CloseCall> {
+fn close_calls_in(tally: Tally) -> List<CloseCall> {
   var by_contest = Map<Contest, List<(Change, Occurrences)>>()
   for entry in tally.by_change.entry_list().sorted_by(entry => -entry.value.trials) {
     by_contest.get_or_insert(entry.key.contest, []).push((entry.key, entry.value))
   }
 
   by_contest.map((contest, changes) => CloseCall { contest, changes })
-}
-
-fn reported_result(election: Election) -> Text {
-  total = election.totals.sum()
-  outcome = election.outcome
-  var rows: List<List<Text>> = [["Party", "Votes", "Share", "Seats"]]
-  for party, votes in election.totals {
-    var row: List<Text> = [
-      party_name(election, party),
-      votes.with_commas(),
-      share(votes, total),
-      outcome.won[party].with_commas(),
-    ]
-    if outcome.is_tied[party] { row.push("tied for one more") }
-    if votes > 0 and not outcome.is_qualified[party] {
-      row.push("below {its_threshold(election, party)}")
-    }
-
-    rows.push(row)
-  }
-
-  seats = counted(election.rules.seats(), "seat")
-  precincts = counted(election.counts.names.size, "precinct")
-  var text = "REPORTED RESULT\n{seats}, {counted(total, "vote")}, {precincts}\n\n"
-  text.add(unicode.format_table(rows, [:left, :right, :right, :right]))
-  if outcome.tied_seats > 0 {
-    tie = tied_parties(election, tied_bids(outcome))
-    text.add(
-      "\nUnsettled tie: the rules can't decide between {tie} for {counted(outcome.tied_seats, "seat")}.\n"
-    )
-  }
-
-  text
 }
 
 fn summary(seed: Int, tally: Tally) -> Text {
@@ -148,17 +59,17 @@ fn summary(seed: Int, tally: Tally) -> Text {
   text
 }
 
-fn fragile_seats(election: Election, tally: Tally, calls: [CloseCall]) -> Text {
-  var call_numbers = Map<Holder, List<Text>>()
-  for at, call in calls {
-    for (change, _) in call.changes {
-      call_numbers.get_or_insert(change.from, []).push_unique("{at + 1}")
+fn fragile_seats(election: Election, tally: Tally, close_calls: [CloseCall]) -> Text {
+  var numbers_by_seat = Map<Holder, List<Text>>()
+  for at, close_call in close_calls {
+    for (change, _) in close_call.changes {
+      numbers_by_seat.get_or_insert(change.from, []).push_unique("{at + 1}")
     }
   }
 
   var rows: List<List<Text>> = [["Seat", "Trials", "Share", "Close calls"]]
   for entry in tally.by_seat.entry_list().sorted_by(entry => -entry.value) {
-    numbers = call_numbers.get(entry.key) else panic("a seat is only counted with its change")
+    numbers = numbers_by_seat.get(entry.key) else panic("a seat is only counted with its change")
     rows.push([
       holder_name(election, entry.key),
       entry.value.with_commas(),
@@ -233,11 +144,13 @@ fn others_doubt(election: Election, contest: Contest, list: bearings.ShortList) 
 fn changes_with_examples(
   election: Election,
   tally: Tally,
-  call: CloseCall,
+  close_call: CloseCall,
   examples: Examples,
 ) -> Text {
   var text = ""
-  for number, changes in call.changes.group_by(((_, occurrences)) => occurrences.example.trial) {
+  for number, changes in close_call.changes.group_by(
+    ((_, occurrences)) => occurrences.example.trial
+  ) {
     text.add("\n")
     for (change, occurrences) in changes {
       (from, to) = (holder_name(election, change.from), holder_name(election, change.to))
@@ -245,7 +158,7 @@ fn changes_with_examples(
     }
 
     text.add("Example: trial {number}\n")
-    shown = examples.get((number, call.contest)) else panic("every change has an example")
+    shown = examples.get((number, close_call.contest)) else panic("every change has an example")
     for line in shown.lines() { text.add("  {line}\n") }
   }
 
@@ -315,22 +228,6 @@ fn seats_held(outcome: Outcome, party: Size) -> Text {
 
 fn step(before: Int, after: Int) -> Text { "{before.with_commas()} -> {after.with_commas()}" }
 
-fn party_name(election: Election, party: Size) -> Text {
-  printf.replace_control_chars(election.counts.parties[party])
-}
-
-fn seat_name(election: Election, seat: Seat) -> Text {
-  "{party_name(election, seat.party)} seat {seat.held + 1}"
-}
-
-fn contest_name(election: Election, contest: Contest) -> Text {
-  match contest {
-    :ratio(defender, challenger) =>
-      "{seat_name(election, defender)} against {seat_name(election, challenger)}"
-    :threshold(party) => "{party_name(election, party)} and {its_threshold(election, party)}"
-  }
-}
-
 fn holder_name(election: Election, holder: Holder) -> Text {
   match holder {
     :party(seat) => seat_name(election, seat)
@@ -339,31 +236,8 @@ fn holder_name(election: Election, holder: Holder) -> Text {
   }
 }
 
-fn tied_parties(election: Election, seats: [Seat]) -> Text {
-  names = seats.map(seat => party_name(election, seat.party))
-  "{names[..names.size - 1].join(", ")} and {names[names.size - 1]}"
-}
-
-fn its_threshold(election: Election, party: Size) -> Text {
-  "its {Percent.units(election.rules.parties[party].threshold).text().without_trailing_zeros()}% threshold"
-}
-
-fn counted(count: Int, noun: Str) -> Text {
-  "{count.with_commas()} {noun}{if count == 1 { "" } else { "s" }}"
-}
-
 fn frequency(trials: Int, tally: Tally) -> Text {
   "{counted(trials, "trial")} ({share(trials, tally.trials)})"
-}
-
-// This rounds down, so a party that's just under 5% is never shown as having it.
-fn share(part: Int, whole: Int) -> Text {
-  hundredths = part * 10_000 / whole
-  if hundredths == 0 and part > 0 {
-    "<0.01%"
-  } else {
-    "{hundredths / 100}.{(hundredths % 100).zero_pad(2)}%"
-  }
 }
 
 // A precinct that's listed has some doubt, however little.

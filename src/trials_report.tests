@@ -2,13 +2,6 @@ import ./counts
 import ./samples { SmallRules, SmallVotes, dhondt, small_election }
 import ./trials
 
-test share {
-  49_999, 1_000_000 => "4.99%"
-  1, 1_000_000      => "<0.01%"
-  0, 7              => "0.00%"
-  7, 7              => "100.00%"
-}
-
 test doubt {
   0.42444 => "42.44%"
   0.00002 => "<0.01%"
