@@ -1,12 +1,12 @@
 import random
-import ./counts
+import ./counts_file
 import ./miscounts { Miscounts }
 import ./samples { SmallRules, uneven_election }
 import ./schedule { Schedules, every_count }
 import ./units { ErrorRate }
 
 fn expect_plain_totals(text: Str, seed: Int, first_trial: Int) {
-  reported = counts.parse(text, none)
+  reported = counts_file.parse(text, none)
   miscounts = Miscounts.new(reported, seed)
   trials =
     List.filled_by(2, batch => batches.filled_by(lane => u32(first_trial + 2 * lane + batch)))

@@ -4,12 +4,14 @@ import io
 import system
 import ./calls
 import ./counts { Counts }
+import ./counts_file
 import ./election { Election }
 import ./invalid { Invalid }
 import ./miscounts { Miscounts }
 import ./plan { Plan }
 import ./plan_report
 import ./quick_counts
+import ./replay
 import ./rules_file
 import ./swings { Limits }
 import ./trials { TrialNumber }
@@ -40,7 +42,7 @@ Options is cli.Cli {
 }
 
 fn read_counts(path: Path, default_rate: ErrorRate?) -> Counts {
-  quick_counts.read(path, default_rate) else counts.parse(io.read_text(path), default_rate)
+  quick_counts.read(path, default_rate) else counts_file.parse(io.read_text(path), default_rate)
 }
 
 fn load(options: Options) -> Election {
@@ -77,14 +79,16 @@ fn run_plan(election: Election, most_wrong: AtLeastOne, options: Options) -> Tex
     options.replay else return plan_report.write(election, Plan.new(limits, most_wrong, is_sealed))
   shown = calls.shown(limits, most_wrong)
   call = shown.get(number - 1) else fail NoSuchCall { number }
-  election.counts.csv_with(calls.example(limits, call))
+  replay.write(election.counts, calls.example(limits, call))
 }
 
 fn run(election: Election, options: Options) -> Text {
   if options.plan is some(most_wrong) { return run_plan(election, most_wrong, options) }
 
   miscounts = Miscounts.new(election.counts, options.seed)
-  if options.replay is some(number) { return election.counts.csv_with(miscounts.votes(number)) }
+  if options.replay is some(number) {
+    return replay.write(election.counts, miscounts.votes(number))
+  }
 
   tally = trials.run(election, miscounts, options.trials)
   trials_report.write(election, miscounts, tally, options.precincts)

@@ -6,8 +6,8 @@ import ./command/inputs { example_counts, example_rules, one_seat, two_seats }
 test "--seed chooses the errors, for the trials and for a replay" with scenarios {
   with_files(example_rules, example_counts, () => {
     seed = each(-1, 0, 2, Int.max_value())
-    reported = counts.parse(example_counts.utf8() else panic("it's text"), 0.5)
-    drawn = reported.csv_with(Miscounts.new(reported, seed).votes(8))
+    reported = counts_file.parse(example_counts.utf8() else panic("it's text"), 0.5)
+    drawn = replay.write(reported, Miscounts.new(reported, seed).votes(8))
     expect output_of("--error 0.5 --seed {seed} --replay 8") == drawn
     expect output_of("--error 0.5 --seed {seed} --trials 9").contains("9 trials with seed {seed}.")
   })

@@ -1,4 +1,4 @@
-import ./counts
+import ./counts_file
 
 // Draws with 4,096 evenly spaced values, and counts how often each result comes up.
 fn histogram(count: Count, rate: ErrorRate) -> List<(Int, Int)> {
@@ -45,7 +45,7 @@ test "the generator gives xoshiro128+'s numbers" {
 const two_precincts = "precinct,Red,Blue,error_percent\nMill,9000,8000,\nQuay,7000,6000,"
 
 test "a trial depends on its seed and number" {
-  reported = counts.parse(two_precincts, 10)
+  reported = counts_file.parse(two_precincts, 10)
   first = Miscounts.new(reported, 1).trial(1)
   expect Miscounts.new(reported, 1).trial(1) == first
   expect Miscounts.new(reported, 1).trial(2) != first
@@ -53,13 +53,13 @@ test "a trial depends on its seed and number" {
 }
 
 test "a trial's totals are those of its counts" {
-  reported = counts.parse(two_precincts, 10)
+  reported = counts_file.parse(two_precincts, 10)
   miscounts = Miscounts.new(reported, 1)
   expect miscounts.trial(3).totals == miscounts.votes(3).map(column => Votes(column.sum()))
 }
 
 test "marking one precinct as exact leaves the others' errors alone" {
-  before = Miscounts.new(counts.parse(two_precincts, 10), 1).votes(1)
-  after = Miscounts.new(counts.parse(two_precincts + "0", 10), 1).votes(1)
+  before = Miscounts.new(counts_file.parse(two_precincts, 10), 1).votes(1)
+  after = Miscounts.new(counts_file.parse(two_precincts + "0", 10), 1).votes(1)
   expect after == [[before[0][0], 7000], [before[1][0], 6000]]
 }

@@ -1,10 +1,12 @@
 // Reads a file of counts a piece at a time, without keeping its text.
 //
 // It only has to accept ordinary files. At a mistake, or a cell with a line break in it, it gives
-// up, and `counts.parse` reads the whole file and says what's wrong.
+// up, and `counts_file.parse` reads the whole file and says what's wrong.
 import csv
 import io
-import ./counts { Columns, Counts }
+import ./counts { Counts }
+import ./counts_file
+import ./header { Layout }
 import ./units { Count, ErrorRate }
 
 type GaveUp {}
@@ -47,12 +49,12 @@ fn Reader.add(edit self, piece: [u8]) {
 fn Reader.add_line(edit self, line: [u8]) {
   if edit @rows is some(rows) { return rows.add_line(line) }
   var header = csv.named_reader(line.utf8() else fail GaveUp {}, ',')
-  columns = counts.read_header(edit header)
+  layout = Layout.read(edit header)
   @rows = Rows {
-    counts: Counts.new(columns.parties.map(column => header.names[column])),
+    counts: Counts.new(layout.party_columns.map(column => header.names[column])),
     cell_count: header.names.size,
     default_rate: @default_rate,
-    columns,
+    layout,
   }
 }
 
@@ -66,7 +68,7 @@ fn Reader.finish(take self) -> Counts {
 
 type Rows {
   counts: Counts,
-  columns: Columns,
+  layout: Layout,
   cell_count: Size,
   default_rate: ErrorRate?,
 
@@ -93,20 +95,20 @@ fn Rows.add_line(edit self, line: [u8]) {
 
   rate = row.rate else fail GaveUp {}
   if row.cell_count != @cell_count { fail GaveUp {} }
-  if not @counts.add(counts.read_name(@name_cell), @votes, rate) { fail GaveUp {} }
+  if not @counts.add(counts_file.read_name(@name_cell), @votes, rate) { fail GaveUp {} }
 }
 
 data Row { rate: ErrorRate?, cell_count: Size = 0 }
 
 inline fn Rows.add_cell(edit self, cell: [u8], edit row: Row) {
-  if row.cell_count == @columns.name {
+  if row.cell_count == @layout.name_column {
     @name_cell.clear()
     @name_cell.add(cell.utf8() else fail GaveUp {})
-  } else if row.cell_count != @columns.rate {
+  } else if row.cell_count != @layout.rate_column {
     number = cell.parse_digits(10) else cell.trim().parse_digits(10) else fail GaveUp {}
     @votes.push(Count.of(number) else fail GaveUp {})
   } else if not cell.trim().is_empty() {
-    row.rate = counts.parse_rate(cell.trim().utf8() else fail GaveUp {}) else fail GaveUp {}
+    row.rate = counts_file.parse_rate(cell.trim().utf8() else fail GaveUp {}) else fail GaveUp {}
   }
 
   row.cell_count += 1

@@ -1,5 +1,4 @@
 import random
-import ./counts
 
 fn read_in_pieces(text: [u8], size: Size, default_rate: ErrorRate?) -> Counts? {
   var reader = Reader { default_rate }
@@ -12,7 +11,7 @@ fn read_in_pieces(text: [u8], size: Size, default_rate: ErrorRate?) -> Counts? {
 }
 
 fn read_plainly(text: [u8], default_rate: ErrorRate?) -> Counts? {
-  counts.parse(try text.utf8(), default_rate) catch _ { return none }
+  counts_file.parse(try text.utf8(), default_rate) catch _ { return none }
 }
 
 const example: [u8] = embed "../example/counts.csv"

@@ -3,7 +3,7 @@ import random
 import ./allocation { Outcome, Seat }
 import ./batches
 import ./contests { Contest }
-import ./counts
+import ./counts_file
 import ./election { Election }
 import ./rules { Divisor, Party, Rules, Threshold, TieRule }
 import ./units { ErrorRate, Votes }
@@ -19,7 +19,7 @@ pub fn dhondt(parties: Size, seats: Size) -> Rules {
 // An election between Red, Blue and Green. Each row has a name, their three counts and an error
 // rate, which is `rate` where it's blank.
 pub fn election_of(rows: Str, take rules: Rules, rate: ErrorRate) -> Election {
-  Election.new(counts.parse("precinct,Red,Blue,Green,error_percent\n{rows}", rate), rules)
+  Election.new(counts_file.parse("precinct,Red,Blue,Green,error_percent\n{rows}", rate), rules)
 }
 
 // Red's second seat against Blue's first.
@@ -63,7 +63,7 @@ pub fn small_election(small: SmallRules, votes: SmallVotes, rate: ErrorRate) -> 
     text.add("\n{name}," + row[..small.party_count].map(count => "{count}").join(","))
   }
 
-  Election.new(counts.parse(text, rate), small.rules()) catch _ { return none }
+  Election.new(counts_file.parse(text, rate), small.rules()) catch _ { return none }
 }
 
 // Returns an election with enough precincts for a schedule to leave some undrawn, or none if no
@@ -76,7 +76,10 @@ pub fn uneven_election(small: SmallRules, seed: Int) -> Election? {
     text.add("\n{name}," + sizes.map(size => "{rng.below(size)}").join(","))
   }
 
-  Election.new(counts.parse(text, if rng.chance(0.5) { 3 } else { 25 }), small.rules()) catch _ {
+  Election.new(
+    counts_file.parse(text, if rng.chance(0.5) { 3 } else { 25 }),
+    small.rules(),
+  ) catch _ {
     return none
   }
 }

@@ -1,4 +1,4 @@
-import ./counts
+import ./counts_file
 import ./miscounts
 import ./rules { Party }
 import ./samples { dhondt }
@@ -18,7 +18,7 @@ pub fn every_count(miscounts: Miscounts) -> Schedule {
 // tolerances.
 fn drawn(rules: Rules, votes: Str) -> (List<(Size, Size)>, Bool) {
   rows = List.filled_by(64, name => "{name},{votes}\n").join("")
-  reported = counts.parse("precinct,A,B,C,D\n{rows}", 5) catch _ { panic("it's valid") }
+  reported = counts_file.parse("precinct,A,B,C,D\n{rows}", 5) catch _ { panic("it's valid") }
   miscounts = Miscounts.new(reported, 1)
   schedule = Schedules.new(rules, miscounts, 4.0).first
   (schedule.stages.map(stage => (stage.party, stage.precincts)), not schedule.tolerances.is_empty())

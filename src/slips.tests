@@ -4,7 +4,9 @@ import io
 import random { Rng }
 import system { FakeDisk }
 import ./counts { Counts }
+import ./counts_file
 import ./quick_counts
+import ./replay
 import ./units { Votes }
 
 with Fs, Disk, FileInfo, FileControl = FakeDisk.new()
@@ -13,7 +15,7 @@ with Fs, Disk, FileInfo, FileControl = FakeDisk.new()
 fn read_both_ways(text: Str) -> Counts {
   io.save("counts.csv", text) catch _ { panic("the fake disk has room") }
   quick = quick_counts.read("counts.csv", 1)
-  plain = counts.parse(text, 1) catch e {
+  plain = counts_file.parse(text, 1) catch e {
     expect quick is none
     fail e
   }
@@ -57,7 +59,7 @@ fn Sheet.row(self, name: Str, take cells: List<Text>) -> List<Text> {
 fn expect_accepted(sheet: Sheet) {
   reported = read_both_ways(sheet.text())
   votes = sheet.parties.map(_ => sheet.precincts.map(_ => Votes(9)))
-  for found in [reported, read_both_ways(reported.csv_with(votes))] {
+  for found in [reported, read_both_ways(replay.write(reported, votes))] {
     expect found.parties == sheet.parties.map(title => Text(title.trim()))
     expect List.filled_by(found.names.size, row => found.names.at(row))
       == sheet.precincts.map(name => Text(name.trim()))

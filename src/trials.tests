@@ -1,5 +1,5 @@
 import ./allocation { Seat }
-import ./counts
+import ./counts_file
 import ./miscounts
 import ./samples { SmallRules, SmallVotes, dhondt, model_outcome, small_election, uneven_election }
 import ./tally { Example, Occurrences }
@@ -58,7 +58,7 @@ test "so it is when counts are left undrawn and many trials stray" (small: Small
 
 test "changes keep their order when the first of them are in trials that strayed" {
   rows = List.filled_by(16, name => "{name},500,500,499,475\n").join("")
-  election = Election.new(counts.parse("precinct,A,B,C,D\n{rows}", 5), dhondt(4, 1))
+  election = Election.new(counts_file.parse("precinct,A,B,C,D\n{rows}", 5), dhondt(4, 1))
   miscounts = Miscounts.new(election.counts, each(1..4))
   schedules = Schedules.new(election.rules, miscounts, 0.7)
   expect schedules.fallback is not none
@@ -78,7 +78,7 @@ test "with no errors, every trial gives the original result" (
 test "changes come up as often as the error model says" {
   // Both reaches are almost exactly 1. Of the nine pairs of errors, Blue wins in one and ties in
   // two.
-  election = Election.new(counts.parse("precinct,Red,Blue\nA,100,99", 1.0050), dhondt(2, 1))
+  election = Election.new(counts_file.parse("precinct,Red,Blue\nA,100,99", 1.0050), dhondt(2, 1))
   tally = run(election, Miscounts.new(election.counts, 1), 9000)
   expect 2850 < tally.changed < 3150 and 1880 < tally.tied < 2120
   expect tally.by_seat == Map.of_pairs([(Holder.party(Seat { party: 0, held: 0 }), tally.changed)])

@@ -1,4 +1,4 @@
-import ./counts
+import ./counts_file
 import ./samples { SmallRules, SmallVotes, dhondt, small_election }
 import ./trials
 
@@ -10,7 +10,7 @@ test doubt {
 test "a share on the edge between two figures is added up in order" {
   // Each of these precincts has 1/32 of the doubt, so the other 31 have 96.875%.
   rows = List.filled_by(32, name => "{name},100,99\n").join("")
-  election = Election.new(counts.parse("precinct,Red,Blue\n{rows}", 1), dhondt(2, 1))
+  election = Election.new(counts_file.parse("precinct,Red,Blue\n{rows}", 1), dhondt(2, 1))
   contest = Contest.ratio(Seat { party: 0, held: 0 }, Seat { party: 1, held: 0 })
   var in_order = 0.0
   for bearing in bearings.bearings(election, contest)[1..] { in_order += bearing.share }
@@ -19,7 +19,8 @@ test "a share on the edge between two figures is added up in order" {
 }
 
 test "a margin is given both ways, with commas, and the challenger's gain first" {
-  election = Election.new(counts.parse("precinct,Large,Small\nA,990000,100500", 1), dhondt(2, 10))
+  election =
+    Election.new(counts_file.parse("precinct,Large,Small\nA,990000,100500", 1), dhondt(2, 10))
   contest = Contest.ratio(Seat { party: 1, held: 0 }, Seat { party: 0, held: 9 })
   expect describe_contest(election, contest) == """
     Small seat 1 against Large seat 10

@@ -1,4 +1,7 @@
 import random
+import ./header { name_title }
+import ./replay
+import ./units { Votes }
 
 fn Counts.precincts(self) -> List<Precinct> {
   List.filled_by(@names.size, precinct => Precinct {
@@ -30,12 +33,6 @@ test "it keeps the name of each of many precincts" {
   names = List.filled_by(300, precinct => "Précinct {precinct}")
   counts = parse("precinct,Red\n" + names.map(name => "{name},1\n").join(""), 1)
   expect counts.precincts().map(precinct => precinct.name) == names
-}
-
-test "it writes other counts for the same parties and precincts" {
-  counts = parse("Red,precinct,Blue,error_percent\n1,\"Mill, East\",2,5\n3,Quay,4,5\n", none)
-  expect counts.csv_with([[10, 30], [20, 40]])
-    == "precinct,Red,Blue\n\"Mill, East\",10,20\nQuay,30,40\n"
 }
 
 fn problem(text: Str) -> Text {
@@ -102,7 +99,7 @@ test "whatever is read can be written for a replay, and read back the same" (see
   var rng = random.new(seed), writer = csv.Writer.for_programs(',', line_ending: :lf)
   var titles = List.filled_by(rng.between(1, 4), _ => odd_names[rng.below(odd_names.size)])
   name_at = rng.below(titles.size + 1)
-  titles.insert(name_at, name_column)
+  titles.insert(name_at, name_title)
   for title in titles { writer.write_cell(title) }
   writer.end_row()
   for _ in 0..rng.between(1, 3) {
@@ -117,7 +114,7 @@ test "whatever is read can be written for a replay, and read back the same" (see
   counts = parse(writer.take_text(), 1) catch _ { return }
   rows = counts.precincts()
   votes = List.filled_by(counts.parties.size, party => rows.map(row => Votes(row.votes[party])))
-  replayed = parse(counts.csv_with(votes), 0)
+  replayed = parse(replay.write(counts, votes), 0)
   expect replayed.parties == counts.parties
   expect replayed.precincts() == rows.map(row => Precinct { ..row, error_rate: 0 })
 }
