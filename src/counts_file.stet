@@ -1,7 +1,10 @@
-// Reads the counts from CSV in the plain way, and says what's wrong with them.
+// The plain reader of the counts' CSV, which takes the whole text and says what's wrong with it.
+//
+// A malformed header is refused in header.stet, a slip in slips.stet, and all else here.
+// quick_counts.stet refuses nothing by itself, as it leaves any mistake to this reader.
 import csv
 import ./counts { Counts }
-import ./header { Layout, like_a_total, rate_title }
+import ./header { Layout, rate_title }
 import ./invalid { Invalid }
 import ./slips
 import ./units { Count, ErrorRate, Percent, max_reported_votes }
@@ -18,15 +21,10 @@ fn read_rows(text: Str, default_rate: ErrorRate?) -> Counts {
   var reader = csv.named_reader(text, ',')
   layout = Layout.read(edit reader)
   var counts = Counts.new(layout.party_columns.map(column => reader.names[column]))
-  var positions = Map<Text, Size>()  // by each precinct's name in lowercase
+  var repeats = slips.Repeats {}
   while reader.next() {
     precinct = read_precinct(reader, layout, default_rate)
-    lowercase = precinct.name.lower_ascii()
-    if positions.get(lowercase) is some(earlier) {
-      fail invalid_row(reader, listed_twice(precinct.name, counts.names.at(earlier)))
-    }
-
-    positions[lowercase] = counts.names.size
+    repeats.check(precinct.name, counts.names) catch e { fail invalid_row(reader, e.message) }
     if not counts.add(precinct.name, precinct.votes, precinct.error_rate) {
       fail invalid_row(
         reader,
@@ -35,13 +33,8 @@ fn read_rows(text: Str, default_rate: ErrorRate?) -> Counts {
     }
   }
 
-  if positions.is_empty() { fail Invalid { message: "there are no precincts" } }
+  if counts.names.size == 0 { fail Invalid { message: "there are no precincts" } }
   counts
-}
-
-fn listed_twice(name: Str, earlier: Str) -> Text {
-  problem = "the precinct \"{name}\" is listed twice"
-  if name == earlier { problem } else { "{problem}, first as \"{earlier}\"" }
 }
 
 fn read_precinct(reader: csv.Reader, layout: Layout, default_rate: ErrorRate?) -> Precinct {
@@ -58,27 +51,12 @@ fn read_precinct(reader: csv.Reader, layout: Layout, default_rate: ErrorRate?) -
   Precinct { name, votes, error_rate }
 }
 
-const line_breaks = ascii_set("\n\r")
-
 // Returns the name in a row's precinct cell.
 pub fn read_name(cell: Str) -> Str {
-  // This comes before trimming, since a swallowed row's line break can be at either end.
-  if cell.find_in(line_breaks) is not none {
-    fail Invalid { message: "the precinct's cell has a line break in it: look for a stray quote" }
-  }
-
+  slips.check_line_breaks(cell)
   name = cell.trim()
   if name.is_empty() { fail Invalid { message: "the precinct has no name" } }
-  if slips.is_total(name) {
-    fail Invalid { message: "the precinct \"{name}\" {like_a_total}" }
-  }
-
-  if slips.is_header(name) {
-    fail Invalid {
-      message: "this looks like a repeated header: remove it, or rename the precinct if it's real",
-    }
-  }
-
+  slips.check_precinct(name)
   name
 }
 

@@ -5,13 +5,13 @@ import ./slips
 
 pub const name_title = "precinct"
 pub const rate_title = "error_percent"
-pub const like_a_total = "looks like a total: remove it, or rename it if it's real"
-const like_rates = "looks like error rates: title it error_percent, or rename it if it's real"
 
+// The position of each column in a row.
 pub data Layout { name_column: Int, rate_column: Int?, party_columns: List<Int> }
 
 pub fn Layout.read(edit reader: csv.Reader) -> Layout {
-  // A column holds votes just when its title isn't that of the names or the rates.
+  // A column holds votes just when its title isn't that of the names or the rates. The titles are
+  // spelled out here, so that the claim also checks the constants.
   claim if succeeds {
     every column, title in reader.names {
       result.party_columns.has(column)
@@ -41,14 +41,7 @@ pub fn Layout.read(edit reader: csv.Reader) -> Layout {
       fail Invalid { message: "the header has two \"{title.lower_ascii()}\" columns" }
     }
 
-    if slips.is_total(title) {
-      fail Invalid { message: "the party \"{title}\" {like_a_total}" }
-    }
-
-    if slips.is_rate(title) {
-      fail Invalid { message: "the party \"{title}\" {like_rates}" }
-    }
-
+    slips.check_party(title)
     party_columns.push(column)
   }
 

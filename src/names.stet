@@ -1,6 +1,5 @@
 // The precincts' names, packed. A name often begins as the one before it does, so it's stored as
 // how many bytes the two share, then the rest, and then a byte that UTF-8 never uses.
-import xxh
 
 const end_of_name = 0xff
 
@@ -31,8 +30,11 @@ pub fn Names.push(edit self, name: Str) {
   @size += 1
 }
 
-inline fn each_in_page(page: [u8], visit: fn([u8])) {
-  var name = List<u8>(), rest = page
+pub fn Names.page_count(self) -> Size { @pages.size }
+
+// Passes one page's names as bytes, which saves checking that they're text.
+pub inline fn Names.each_on_page(self, page: Size, visit: fn([u8])) {
+  var name = List<u8>(), rest = @pages[page][..]
   while not rest.is_empty() {
     end = 1 + rest[1..].find_or_end(end_of_name)
     name.truncate(Size(rest[0]))
@@ -48,7 +50,7 @@ pub fn Names.at(self, position: Size) -> Text {
   require position < @size
 
   var found = "", place = 0
-  each_in_page(@pages[position / names_per_page], name => {
+  @each_on_page(position / names_per_page, name => {
     if place == position % names_per_page { found = as_text(name) }
     place += 1
   })
@@ -57,7 +59,7 @@ pub fn Names.at(self, position: Size) -> Text {
 }
 
 pub inline fn Names.each(self, visit: fn(Str)) {
-  for page in @pages { each_in_page(page, name => visit(as_text(name))) }
+  for page in 0..@pages.size { @each_on_page(page, name => visit(as_text(name))) }
 }
 
 // Returns each wanted name's position, or none if it isn't here, in the order that they're wanted.
@@ -70,31 +72,4 @@ pub fn Names.find_all(self, wanted: [Text]) -> Map<Text, Size?> {
   })
 
   positions
-}
-
-// Says whether two names are the same but for the case of A to Z. Only hashes are compared, so on
-// rare occasions this is true of names that are all different.
-pub fn Names.may_repeat(self) -> Bool {
-  var slots = List<u32>.filled(@size + @size / 4 + 1, 0)
-  for page in @pages {
-    // Hashing a whole page first lets the lookups wait for memory together.
-    for hash in lowercase_hashes(page) {
-      mark = u32.wrap(hash) | 1
-      var slot = Int(hash.mul_high(u64(slots.size)))
-      while slots[slot] != 0 and slots[slot] != mark {
-        slot = if slot + 1 < slots.size { slot + 1 } else { 0 }
-      }
-
-      if slots[slot] == mark { return true }
-      slots[slot] = mark
-    }
-  }
-
-  false
-}
-
-fn lowercase_hashes(page: [u8]) -> List<u64> {
-  var hashes = List<u64>()
-  each_in_page(page, name => hashes.push(xxh.xxh64(name.lower_ascii())))
-  hashes
 }

@@ -1,10 +1,13 @@
+import ./slips
+
 fn expect_kept(pushed: [Text]) {
   var names = Names.new(), visited = List<Text>()
   for name in pushed { names.push(name) }
   names.each(name => visited.push(name))
   expect visited == pushed
   expect List.filled_by(names.size, position => names.at(position)) == pushed
-  expect names.may_repeat() == (Set.of(pushed.map(name => name.lower_ascii())).size < pushed.size)
+  expect slips.may_repeat(names)
+    == (Set.of(pushed.map(name => name.lower_ascii())).size < pushed.size)
 }
 
 test "names come back as they were pushed" (pushed: List<Text>) { expect_kept(pushed) }

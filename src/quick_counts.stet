@@ -7,6 +7,7 @@ import io
 import ./counts { Counts }
 import ./counts_file
 import ./header { Layout }
+import ./slips
 import ./units { Count, ErrorRate }
 
 type GaveUp {}
@@ -62,7 +63,7 @@ fn Reader.finish(take self) -> Counts {
   last_line = replace(edit @unfinished_line, [])
   @add_line(last_line)
   rows = take @rows else fail GaveUp {}
-  if rows.counts.names.size == 0 or rows.counts.names.may_repeat() { fail GaveUp {} }
+  if rows.counts.names.size == 0 or slips.may_repeat(rows.counts.names) { fail GaveUp {} }
   take rows.counts
 }
 

@@ -122,10 +122,10 @@ test "a total is refused in any row or column, and a name that's only like one i
 
 // Returns the sheet under any header that's accepted for it.
 fn draw_export(edit rng: Rng, sheet: Sheet) -> Text {
-  name_title = in_any_case(edit rng, one_of(edit rng, ["precinct", " precinct", "precinct\t"]))
+  title = in_any_case(edit rng, one_of(edit rng, ["precinct", " precinct", "precinct\t"]))
   mark = one_of(edit rng, ["", "\u{feff}"])
   line_ending = one_of(edit rng, ["\n", "\r\n"])
-  mark + Sheet { ..sheet, name_title }.text().replace("\n", line_ending)
+  mark + Sheet { ..sheet, name_title: title }.text().replace("\n", line_ending)
 }
 
 test "two exports that are each accepted are refused where they're joined" (seed: Int) {
