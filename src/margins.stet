@@ -5,17 +5,35 @@ import ./election { Election }
 import ./rules { Rules }
 import ./units { Votes, million }
 
-// Returns the fewest votes that turn the contest, if only one party's total changes. They're added
-// to a challenger or to a party below its threshold, and taken from one that has reached it.
-pub fn margin(election: Election, contest: Contest) -> Int {
+// The fewest votes that a party has to gain or lose, if no other party's total changes.
+pub data Shift { party: Size, votes: Int }
+
+// Between two seats, the challenger's gain or the defender's loss is enough by itself to put the
+// challenger ahead. Either can be far the smaller.
+pub type Margin =
+  | to_overtake(gain: Shift, loss: Shift)
+  | to_qualify(gain: Shift)
+  | to_drop_out(loss: Shift)
+
+pub fn Margin.new(election: Election, contest: Contest) -> Margin {
+  (rules, totals) = (election.rules, election.totals)
   match contest {
-    :ratio(defender, challenger) =>
-      votes_to_overtake(election.rules, election.totals, defender, challenger)
-    :threshold(party) => votes_to_cross(election.rules, election.totals, party)
+    :ratio(defender, challenger) => {
+      gain = challengers_gain(rules, totals, defender, challenger)
+      loss = defenders_loss(rules, totals, defender, challenger)
+      :to_overtake(
+        Shift { party: challenger.party, votes: gain },
+        Shift { party: defender.party, votes: loss },
+      )
+    }
+    :threshold(party) => {
+      shift = Shift { party, votes: votes_to_cross(rules, totals, party) }
+      if election.outcome.is_qualified[party] { :to_drop_out(shift) } else { :to_qualify(shift) }
+    }
   }
 }
 
-fn votes_to_overtake(rules: Rules, totals: [Votes], defender: Seat, challenger: Seat) -> Int {
+fn challengers_gain(rules: Rules, totals: [Votes], defender: Seat, challenger: Seat) -> Int {
   require totals.size == rules.parties.size, defender.party != challenger.party
   require defender.party < totals.size, defender.held < rules.seats(), totals[defender.party] > 0
   require challenger.party < totals.size, challenger.held < rules.seats()
@@ -40,14 +58,7 @@ fn votes_to_overtake(rules: Rules, totals: [Votes], defender: Seat, challenger: 
   needed - totals[challenger.party]
 }
 
-// Returns the margin the other way: the fewest votes that the defender has to lose for the
-// challenger to be ahead, if no other party's total changes.
-pub fn votes_to_fall_behind(
-  rules: Rules,
-  totals: [Votes],
-  defender: Seat,
-  challenger: Seat,
-) -> Int {
+fn defenders_loss(rules: Rules, totals: [Votes], defender: Seat, challenger: Seat) -> Int {
   require totals.size == rules.parties.size, defender.party != challenger.party
   require defender.party < totals.size, defender.held < rules.seats()
   require challenger.party < totals.size, challenger.held < rules.seats()

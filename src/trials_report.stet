@@ -6,7 +6,7 @@ import ./bearings
 import ./changes { Change, Holder }
 import ./contests { Contest }
 import ./election { Election }
-import ./margins
+import ./margins { Margin }
 import ./miscounts { Miscounts, Trial, largest_error }
 import ./pushes
 import ./result_report
@@ -82,27 +82,21 @@ fn fragile_seats(election: Election, tally: Tally, close_calls: [CloseCall]) -> 
     + "Below, a precinct's doubt is the share of a close call's variance that its recount removes.\n"
 }
 
-// Returns a title, and a line with the margin, which goes both ways if it's between two seats.
+// Returns a title, and a line with the margin.
 fn describe_contest(election: Election, contest: Contest) -> Text {
-  title = contest_name(election, contest)
-  margin = margins.margin(election, contest)
-  match contest {
-    :ratio(defender, challenger) => {
-      name = party_name(election, challenger.party)
-      loss = margins.votes_to_fall_behind(election.rules, election.totals, defender, challenger)
-      other_way = "if {party_name(election, defender.party)} lost {counted(loss, "vote")}"
-      "{title}\n{name} would be ahead with {counted(margin, "more vote")}, or {other_way}.\n"
-    }
-    :threshold(party) => {
-      name = party_name(election, party)
-      turn = if election.outcome.is_qualified[party] {
-        "drop out if it lost {counted(margin, "vote")}"
-      } else {
-        "qualify with {counted(margin, "more vote")}"
-      }
+  margin = Margin.new(election, contest)
+  "{contest_name(election, contest)}\n{describe_margin(election, margin)}.\n"
+}
 
-      "{title}\n{name} would {turn}.\n"
-    }
+fn describe_margin(election: Election, margin: Margin) -> Text {
+  match margin {
+    :to_overtake(gain, loss) =>
+      "{party_name(election, gain.party)} would be ahead with {counted(gain.votes, "more vote")}, "
+        + "or if {party_name(election, loss.party)} lost {counted(loss.votes, "vote")}"
+    :to_qualify(gain) =>
+      "{party_name(election, gain.party)} would qualify with {counted(gain.votes, "more vote")}"
+    :to_drop_out(loss) =>
+      "{party_name(election, loss.party)} would drop out if it lost {counted(loss.votes, "vote")}"
   }
 }
 

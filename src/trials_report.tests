@@ -38,11 +38,10 @@ test "every change is listed, with an example" (small: SmallRules, votes: SmallV
     (from, to) = (holder_name(election, change.from), holder_name(election, change.to))
     expect lines.any(line => line.starts_with("{from} -> {to}, in {occurrences.trials} trial"))
     expect lines.has("Example: trial {occurrences.example.trial}")
-    expect margins.margin(election, change.contest) > 0
     expect not bearings.bearings(election, change.contest).is_empty()
-    if change.contest is :ratio(defender, challenger) {
-      loss = margins.votes_to_fall_behind(election.rules, election.totals, defender, challenger)
-      expect 0 < loss <= election.totals[defender.party]
+    expect match Margin.new(election, change.contest) {
+      :to_overtake(gain, loss) => gain.votes > 0 and 0 < loss.votes <= election.totals[loss.party]
+      :to_qualify(shift) | :to_drop_out(shift) => shift.votes > 0
     }
   }
 }
