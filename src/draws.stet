@@ -35,6 +35,10 @@ const whole_float = F32(3 << 22)
 // Rounding the bits and the scale to F32s changes their product by at most half of this fraction.
 const scale_margin = 1.0 / F64(1 << 22)
 
+// Bits times a scale come to at most half a vote past `most_scaled_error`, and `scale_margin` adds
+// a trace to that. This is safely above both, so the proofs suppose nothing about a larger product.
+const most_product = F64(most_scaled_error + 2)
+
 // How far a sum is above `whole_float`, in floats.
 fn offset(sum: F32) -> Int { Int(sum.bits()) - whole_float.bits() }
 
@@ -43,7 +47,7 @@ fn has_room(sum: F32) -> Bool { offset(sum).abs() <= (block_size - 1) * most_sca
 // Near `whole_float`, adding a product moves a sum by the nearest whole number to that product.
 fn rounds_to_nearest(sum: F32, number: F32, scale: F32) -> Bool {
   product = F64(number) * F64(scale)
-  if not (has_room(sum) and product.abs() <= 2049.0) { return true }
+  if not (has_room(sum) and product.abs() <= most_product) { return true }
   rounded = number.mul_add(scale, sum)
   added = offset(rounded) - offset(sum)
   rounded > 0.0 and F64(2 * added - 1) * 0.5 <= product <= F64(2 * added + 1) * 0.5

@@ -22,6 +22,10 @@ pub type TrialNumber = Int where 1 <= it <= 1_000_000_000
 // Enough to keep any machine's cores busy.
 const parallel_parts = 64
 
+// A part takes at most one of this many shares of the batches that are left. So the parts shrink
+// toward the end, and up to about this many cores finish together. It affects only speed.
+const shares_of_rest = 8
+
 // How far the first schedule expects a total to stray. About one trial in 700 goes further, for
 // each party that's drawn, and is run again.
 const usual_deviations = 3.2
@@ -166,7 +170,6 @@ fn run_in_parts(
 }
 
 // Divides the trials into parts of whole batches, and returns where each starts and the last ends.
-// The parts shrink toward the end, so that the cores finish together.
 fn part_bounds(count: Size) -> List<Size> {
   claim result.size > 0 and result[0] == 0 and result[result.size - 1] == count
   claim every at in 1..result.size { result[at - 1] < result[at] }
@@ -174,7 +177,7 @@ fn part_bounds(count: Size) -> List<Size> {
   largest = max(count.ceil_div(width) / parallel_parts, groups.most_batches)
   var bounds: List<Size> = [0], done = 0
   while done < count {
-    done = min(done + min((count - done).ceil_div(8 * width), largest) * width, count)
+    done = min(done + min((count - done).ceil_div(shares_of_rest * width), largest) * width, count)
     bounds.push(done)
   }
 

@@ -29,7 +29,7 @@ proof fn scales_are_apart(bits: i32, span: u32, slot_size: u32, low: F32, high: 
   }
 
   claim if bits == 0 { product(bits, low) == 0.0 }
-  claim product(bits, low).abs() <= 2049.0 and product(bits, high).abs() <= 2049.0
+  claim product(bits, low).abs() <= most_product and product(bits, high).abs() <= most_product
 }
 
 // Floats that are clearly apart stand for whole numbers in the same order.
@@ -101,9 +101,9 @@ proof fn is_nearest_error(spread: Spread, bits: i32, error: Int) {
 }
 
 proof fn stays_small(whole: Int, near: F64) {
-  require whole.abs() <= 1 << 32, near.abs() <= 2049.0
+  require whole.abs() <= 1 << 32, near.abs() <= most_product
   require F64(2 * whole - 1) * 0.5 <= near <= F64(2 * whole + 1) * 0.5
-  claim whole.abs() <= 2050
+  claim whole.abs() <= most_scaled_error + 3
 }
 
 proof fn scales_exactly(spread: Spread, bits: i32, sum: F32) {
