@@ -14,7 +14,7 @@ pub data Outcome {
   tied_seats: Size,
 }
 
-// Says whether it accounts for each seat once, whoever gets them. Every allocation does.
+// Says whether it accounts for each seat once, whoever gets them.
 pub fn Outcome.adds_up(self, rules: Rules) -> Bool {
   @is_qualified.size == rules.parties.size
     and @won.size == rules.parties.size
@@ -25,6 +25,13 @@ pub fn Outcome.adds_up(self, rules: Rules) -> Bool {
     } else {
       not @is_tied.has(true)
     }
+}
+
+// `changes.between` requires outcomes that add up, and would stop the program at any other. Nothing
+// calls this lemma, which is here to show that an allocation always passes that check.
+pub proof fn allocation_adds_up(rules: Rules, votes: [Votes], outcome: Outcome) {
+  require is_allocation(rules, votes, outcome)
+  claim outcome.adds_up(rules)
 }
 
 // The seat that a party bids for when it already holds `held` others.
@@ -116,8 +123,10 @@ pub spec fn fills_seats(rules: Rules, votes: [Votes], outcome: Outcome) -> Bool 
       == if outcome.is_qualified.has(true) { rules.divisors.size } else { 0 }
 }
 
-// All that `allocate` claims, under one name. Only one outcome meets it, as `has_one_allocation`
-// shows, so any code that meets it agrees with `allocate`.
+// The rules of an allocation: the seats are filled exactly, a party below its threshold gets
+// nothing, no party holds a seat that another has an equal or better right to, and a reported tie
+// is a real one. Only one outcome keeps them, as `has_one_allocation` shows, so any code that keeps
+// them agrees with `allocate`.
 pub spec fn is_allocation(rules: Rules, votes: [Votes], outcome: Outcome) -> Bool {
   opaque
 
@@ -178,37 +187,6 @@ fn award(edit won: [Size], is_leader: [Bool]) {
 pub fn allocate(rules: Rules, votes: [Votes]) -> Outcome {
   require votes.size == rules.parties.size
   claim terminates
-  claim result.is_qualified.size == votes.size
-    and result.won.size == votes.size
-    and result.is_tied.size == votes.size
-
-  // The seats are filled exactly.
-  claim result.won.sum() + result.tied_seats
-    == if result.is_qualified.has(true) { rules.divisors.size } else { 0 }
-
-  // A party below its threshold gets nothing, and any other with a vote takes part.
-  claim every party in 0..votes.size {
-    result.is_qualified[party]
-      == (votes[party] > 0
-        and votes[party] * 1_000_000 >= votes.sum() * rules.parties[party].threshold)
-  }
-
-  claim every party in 0..votes.size {
-    if not result.is_qualified[party] { result.won[party] == 0 and not result.is_tied[party] }
-  }
-
-  // No party holds a seat that another has an equal or better right to.
-  claim is_earned(rules, votes, result.is_qualified, result.won)
-
-  // A reported tie is a real one.
-  claim if result.tied_seats > 0 {
-    result.is_tied.count(tied => tied) > result.tied_seats
-      and (every held in result.won { held < rules.divisors.size })
-      and are_leaders(rules, votes, result.is_qualified, result.won, result.is_tied)
-  } else {
-    not result.is_tied.has(true)
-  }
-
   claim is_allocation(rules, votes, result)
 
   total = votes.sum()

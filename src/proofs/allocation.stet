@@ -85,11 +85,6 @@ pub proof fn allocation_is_ranked(rules: Rules, votes: [Votes], outcome: Outcome
   }
 }
 
-pub proof fn allocation_adds_up(rules: Rules, votes: [Votes], outcome: Outcome) {
-  require is_allocation(rules, votes, outcome)
-  claim outcome.adds_up(rules)
-}
-
 pub proof fn ranked_is_allocation(rules: Rules, votes: [Votes], outcome: Outcome) {
   require is_ranked(rules, votes, outcome)
   claim is_allocation(rules, votes, outcome)
